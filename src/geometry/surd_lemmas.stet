@@ -1,0 +1,70 @@
+// Facts about √2, on which the proofs about exact numbers rest.
+part of surd
+
+// A smaller solution can be made from any solution, so there is none.
+proof fn root_two_is_irrational(a: Int, b: Int) {
+  require a >= 0, b >= 0
+  claim if a * a == 2 * b * b { a == 0 and b == 0 }
+  decreases b
+
+  if b > 0 and a * a == 2 * b * b { root_two_is_irrational(2 * b - a, a - b) }
+}
+
+// This is what makes the order transitive.
+pub proof fn sum_is_positive(a: Int, b: Int, c: Int, d: Int) {
+  claim if is_positive(a, b) and is_positive(c, d) { is_positive(a + c, b + d) }
+
+  if not is_positive(a, b) or not is_positive(c, d) { return }
+  if a > 0 and b >= 0 {
+    adding_keeps_positive(c, d, a, b)
+  } else if c > 0 and d >= 0 {
+    adding_keeps_positive(a, b, c, d)
+  } else if a > 0 and c > 0 {
+    wholes_outweigh(a, -b, c, -d)
+  } else if a <= 0 and c <= 0 {
+    roots_outweigh(-a, b, -c, d)
+  } else if a > 0 {
+    mixed_sum_is_positive(a, -b, -c, d)
+  } else {
+    mixed_sum_is_positive(c, -d, -a, b)
+  }
+}
+
+proof fn adding_keeps_positive(a: Int, b: Int, c: Int, d: Int) {
+  require is_positive(a, b), c >= 0, d >= 0
+  claim is_positive(a + c, b + d)
+}
+
+// If a > b√2 and d√2 > c, then a + d√2 > c + b√2.
+proof fn mixed_sum_is_positive(a: Int, b: Int, c: Int, d: Int) {
+  require a >= 0, b >= 0, c >= 0, d >= 0, a * a > 2 * b * b, 2 * d * d > c * c
+  claim is_positive(a - c, d - b)
+
+  if a > c and b > d { roots_outweigh(c, d, a - c, b - d) }
+  if a <= c and d > b { wholes_outweigh(a, b, c - a, d - b) }
+  product_grows(a, a, c, c)
+  product_grows(d, d, b, b)
+}
+
+// If a > b√2 and c ≥ d√2, then a + c > (b + d)√2.
+proof fn wholes_outweigh(a: Int, b: Int, c: Int, d: Int) {
+  require a >= 0, b >= 0, c >= 0, d >= 0
+  claim if a * a > 2 * b * b and c * c >= 2 * d * d { (a + c) * (a + c) > 2 * (b + d) * (b + d) }
+
+  product_grows(2 * b * b, 2 * d * d, a * a, c * c)
+  squares_keep_order(2 * b * d, a * c)
+}
+
+// If b√2 > a and d√2 ≥ c, then (b + d)√2 > a + c.
+proof fn roots_outweigh(a: Int, b: Int, c: Int, d: Int) {
+  require a >= 0, b >= 0, c >= 0, d >= 0
+  claim if 2 * b * b > a * a and 2 * d * d >= c * c { 2 * (b + d) * (b + d) > (a + c) * (a + c) }
+
+  product_grows(a * a, c * c, 2 * b * b, 2 * d * d)
+  squares_keep_order(a * c, 2 * b * d)
+}
+
+proof fn squares_keep_order(x: Int, y: Int) {
+  require x >= 0, y >= 0
+  claim if x * x <= y * y { x <= y }
+}
