@@ -1,0 +1,96 @@
+// Points and straight edges in the eight compass directions. x grows to the east, and y to the
+// north.
+import json { Json }
+import ./surd { Surd }
+
+// A direction, in steps of 45° counterclockwise from east.
+pub type Heading = Int where 0 <= it < 8
+
+pub fn turned(heading: Heading, steps: Int) -> Heading { (heading + steps).floor_mod(8) }
+
+// Its terms are whole, so that a diagonal of this length still ends on a Point.
+pub type Length = Surd
+  where it.halves % 2 == 0 and it.root_halves % 2 == 0, "must have whole terms, as 1+2√2 has",
+    -2000 <= it.halves <= 2000 and -2000 <= it.root_halves <= 2000 and Surd {}.is_below(it),
+    "must be above 0, with terms of at most 1000"
+
+pub data Point { x: Surd = Surd {}, y: Surd = Surd {} }
+pub Point is Json
+
+pub fn Point.plus(self, other: Point) -> Point {
+  Point { x: @x.plus(other.x), y: @y.plus(other.y) }
+}
+
+pub fn Point.minus(self, other: Point) -> Point {
+  Point { x: @x.minus(other.x), y: @y.minus(other.y) }
+}
+
+pub fn Point.step(self, heading: Heading, length: Length) -> Point {
+  // (a + b√2) / √2 is b + (a / 2)√2.
+  run = if heading % 2 == 0 {
+    length
+  } else {
+    Surd { halves: length.root_halves, root_halves: length.halves / 2 }
+  }
+
+  x = match heading {
+    7 | 0 | 1 => run
+    3..=5 => run.negated()
+    else => Surd {}
+  }
+
+  y = match heading {
+    1..=3 => run
+    5..=7 => run.negated()
+    else => Surd {}
+  }
+
+  @plus(Point { x, y })
+}
+
+// How far this point lies toward `heading`. Diagonals have their own scale, so only compare two
+// results for the same heading.
+pub fn Point.along(self, heading: Heading) -> Surd {
+  distance = match heading % 4 {
+    0 => @x
+    1 => @x.plus(@y)
+    2 => @y
+    else => @y.minus(@x)
+  }
+
+  if heading < 4 { distance } else { distance.negated() }
+}
+
+pub data Segment { from: Point, to: Point, heading: Heading }
+
+pub fn Segment.reversed(self) -> Segment {
+  Segment { from: @to, to: @from, heading: turned(@heading, 4) }
+}
+
+pub fn Segment.moved(self, offset: Point) -> Segment {
+  Segment { from: @from.plus(offset), to: @to.plus(offset), heading: @heading }
+}
+
+// Whether `other` runs the opposite way on the same line, and they share more than a point. That's
+// how the sides of two pieces lie where the pieces meet.
+pub fn Segment.faces(self, other: Segment) -> Bool {
+  across = turned(@heading, 2)
+  other.heading == turned(@heading, 4)
+    and @from.along(across) == other.from.along(across)
+    and @precedes(@from, other.from)
+    and @precedes(other.to, @to)
+}
+
+// The stretches of this segment, in order, that `cover` doesn't face.
+pub fn Segment.without(self, cover: Segment) -> List<Segment> {
+  if not @faces(cover) { return [self] }
+
+  var stretches = List<Segment>()
+  if @precedes(@from, cover.to) { stretches.push(Segment { ..self, to: cover.to }) }
+  if @precedes(cover.from, @to) { stretches.push(Segment { ..self, from: cover.from }) }
+  stretches
+}
+
+fn Segment.precedes(self, first: Point, second: Point) -> Bool {
+  first.along(@heading).is_below(second.along(@heading))
+}
