@@ -1,0 +1,28 @@
+// Shapes for the tests to share.
+import ./plane { Point }
+import ./shape { Shape, Side }
+import ./surd { Surd }
+
+pub fn at(x: Int, y: Int) -> Point { Point { x: Surd(x), y: Surd(y) } }
+
+// Makes a shape from the whole length of each side, and the angle at its end.
+pub fn walk(sides: [(Int, Int)], repeat: Int = 1) -> Shape {
+  Shape { sides: sides.map(((length, angle)) => Side { length: Surd(length), angle }), repeat }
+}
+
+pub fn rectangle(width: Int, height: Int) -> Shape { walk([(width, 90), (height, 90)], 2) }
+
+// Half of a unit square, with its right angle at the origin.
+pub fn triangle() -> Shape {
+  Shape { sides: [Side { angle: 45 }, Side { length: Surd(0, 1), angle: 45 }, Side { angle: 90 }] }
+}
+
+pub fn rhombus() -> Shape { walk([(1, 135), (1, 45)], 2) }
+
+// The eight-pointed star.
+pub fn khatam() -> Shape { walk([(1, 225), (1, 90)], 8) }
+
+// Three squares wide and two high, with the top middle one missing.
+pub fn cup() -> Shape {
+  walk([(3, 90), (2, 90), (1, 90), (1, 270), (1, 270), (1, 90), (1, 90), (2, 90)])
+}
