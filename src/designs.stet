@@ -5,19 +5,54 @@ import server/private_rows { Private }
 import server/verbs { Verbs }
 import ./access
 import ./design { Design }
+import ./refusals
 import ./state { database }
 
 pub fn add_routes(edit router: http.Router<Text>) {
   // allow(mass-assignment): a design is wholly its teacher's, and its owner is stored beside it.
   router.write("POST /designs", create)
+  router.read("GET /designs", list)
+  router.read("GET /designs/:id", show)
+  router.write("DELETE /designs/:id", delete)
 }
 
 data DesignSummary is Json { id: Text, name: Text }
 
 fn create(caller: SignedIn<Text>, request: Request, design: Design) -> Response {
+  if design.fault() is some(fault) { fail refusals.of_design(fault) }
+
   database.write(request, caller, (state, tx) => {
     id = tx.new_id()
     state.designs.insert(access.writer_for(tx).key(id), Private(tx.user_id, design))
     Created(DesignSummary { id, name: design.name }).respond()
+  })
+}
+
+data DesignList is Json { designs: List<DesignSummary> }
+
+// The quota keeps this list short, so it has no pages.
+fn list(caller: SignedIn<Text>, request: Request) -> DesignList {
+  database.read(request, state => {
+    viewer = access.viewer_for(caller)
+    keys = state.designs.all().under(viewer.id()).keys()
+    DesignList {
+      designs: keys.map(((_, id)) => DesignSummary {
+        id,
+        name: access.design(state, viewer, id).name,
+      }),
+    }
+  })
+}
+
+fn show(caller: SignedIn<Text>, request: Request, id: Str) -> Design {
+  database.read(request, state => access.design(state, access.viewer_for(caller), id))
+}
+
+fn delete(caller: SignedIn<Text>, request: Request, id: Str) -> Response {
+  database.write(request, caller, (state, tx) => {
+    viewer = access.writer_for(tx)
+    _ = access.design(state, viewer, id)  // This fails unless the viewer has such a design.
+    state.designs.remove(viewer.key(id))
+    http.empty(204)
   })
 }

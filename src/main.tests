@@ -2,6 +2,7 @@
 import server/access_test { Customer }
 import server/request_search
 import server/scenarios { TestClient, anonymous, as_user, day, kill, start, wait }
+import ./samples { rosettes_json }
 
 fn with_server(scenario: fn()) { scenarios.run(main, scenario) }
 
@@ -17,15 +18,34 @@ fn log_in(name: Str) -> TestClient {
 test "a design is saved once for each idempotency key, even across a crash" with scenarios {
   with_server(() => {
     teacher = sign_up("teacher").with_header("idempotency-key", "k")
-    id = teacher.post("/designs", `{"name":"Rosettes"}`).text_at("id")
+    id = teacher.post("/designs", rosettes_json).text_at("id")
     kill()
     start([])
-    expect teacher.post("/designs", `{"name":"Rosettes"}`).text_at("id") == id
+    expect teacher.post("/designs", rosettes_json).text_at("id") == id
+  })
+}
+
+test "a teacher lists, reads and deletes a design" with scenarios {
+  with_server(() => {
+    teacher = sign_up("teacher")
+    id = teacher.post("/designs", rosettes_json).text_at("id")
+    expect teacher.get("/designs").text_at("designs.0.name") == "Four rosettes"
+    expect teacher.get("/designs/{id}").text_at("pieces.1.shape.sides.2.length") == "√2"
+    expect teacher.delete("/designs/{id}").status() == 204
+    expect teacher.get("/designs/{id}").status() == 404
+  })
+}
+
+test "a design whose piece doesn't close is refused, with the reason" with scenarios {
+  with_server(() => {
+    reply = sign_up("teacher").post("/designs", rosettes_json.replace(`"repeat": 8`, `"repeat": 7`))
+    expect reply.status() == 400 and reply.text_at("message") == "pieces[0] doesn't close"
   })
 }
 
 fn set_up_customer(name: Str) -> Customer {
   (owner, spare) = (sign_up(name), log_in(name))
+  _ = owner.post("/designs", rosettes_json.replace("Four", name))
   Customer { people: [owner], leavers: [(spare, spare.new_request("POST", "/logout", ""))] }
 }
 

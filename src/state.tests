@@ -1,5 +1,6 @@
 // These tests break each rule in `State.rules` on purpose. The routes never do, so nothing else
 // would notice if a rule were weakened or removed.
+import ./samples { rosettes }
 
 // Returns whether the rules let `user_id` make this edit, starting from a State in which Ann has
 // one design.
@@ -13,7 +14,7 @@ fn is_allowed(user_id: Str, make_edit: fn(edit State)) -> Bool {
 }
 
 fn add_design(edit state: State, teacher: Str, number: Int) {
-  state.designs.put((teacher, "{number}"), Private(teacher, Design { name: "Rosettes" }))
+  state.designs.put((teacher, "{number}"), Private(teacher, rosettes()))
 }
 
 test "a teacher can change only their own designs" {
@@ -21,7 +22,7 @@ test "a teacher can change only their own designs" {
   expect not is_allowed("bo", state => state.designs.remove(("ann", "0")))
   expect not is_allowed("bo", state => add_design(edit state, "ann", 1))
 
-  anns = Private("ann", Design { name: "Rosettes" })
+  anns = Private("ann", rosettes())
   expect not is_allowed("bo", state => state.designs.insert(("bo", "1"), anns))
 }
 

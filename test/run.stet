@@ -9,6 +9,8 @@ data Login is Json { name: Text, password: Text }
 data Joined is Json { token: Text }
 data Saved is Json { id: Text }
 
+const rosettes: Str = embed "../designs/four-rosettes.json"
+
 // Starts the server, and waits until it says that it's ready.
 fn start() -> exec.Child {
   program = settings.program("PROGRAM") else panic("PROGRAM isn't set")
@@ -25,7 +27,7 @@ fn main() {
   login = Login { name: "ann", password: "a long password" }
   token = api.post_json<Joined>("/join", json.encode(login)).token
   api.auth = web.bearer_from_secret(copy token, url)
-  _ = api.post_json<Saved>("/designs", `{"name":"Rosettes"}`)
+  _ = api.post_json<Saved>("/designs", rosettes)
 
   // On Windows, :term is a kill.
   stopped = exec.stop(server, :term, 10s)
