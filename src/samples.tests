@@ -1,9 +1,32 @@
 // Designs for the tests to share.
 import json
-import ./design { Design }
+import ./design { Color, Cut, Design, Piece }
+import ./geometry/shape { Shape }
+import ./geometry/shapes { at, rectangle }
+import ./placement { Placement }
 
 pub const rosettes_json: Str = embed "../designs/four-rosettes.json"
 
 pub fn rosettes() -> Design {
   json.decode_strict<Design>(rosettes_json) catch e { panic("the sample can't be read: {e}") }
 }
+
+// A design whose pieces each come in white and red, where red mustn't border red. Its star is a unit
+// square named "star", which keeps the tests' coordinates whole.
+pub fn plain_design(frame: Shape, others: [(Str, Shape)] = []) -> Design {
+  star = Piece { name: "star", shape: rectangle(1, 1), colors: ["white", "red"], is_star: true }
+  Design {
+    name: "Plain",
+    colors: [Color { name: "white", rgb: "#ffffff" }, Color { name: "red", rgb: "#aa0000" }],
+    keep_apart: [("red", "red")],
+    pieces: [star] + others.map(((name, shape)) => Piece { name, shape, colors: ["white", "red"] }),
+    frame,
+    tray: [Cut { piece: "star", color: "white" }],
+  }
+}
+
+pub fn white(piece: Str, x: Int, y: Int, rotation: Int = 0) -> Placement {
+  Placement { piece, color: "white", rotation, at: at(x, y) }
+}
+
+pub fn red(piece: Str, x: Int, y: Int) -> Placement { Placement { ..white(piece, x, y), color: "red" } }

@@ -1,0 +1,174 @@
+// The pieces that lie in a frame, and the rules for laying another.
+import ./design { Cut, Design, Name }
+import ./geometry/hull { Hull, Wedges }
+import ./geometry/plane { Point, Segment }
+import ./geometry/region { Region }
+import ./geometry/shape { Angle }
+import ./placement { Placement }
+
+pub data Tile { placement: Placement, region: Region }
+
+pub type Board {
+  pub readonly design: Design,
+  pub readonly wall: Region,
+  pub readonly tiles: List<Tile> = [],  // In the order that they were laid.
+  molds: Map<Name, List<Region>>,       // Each piece at the origin, by its heading.
+  sharpest_angle: Angle,
+}
+  // No point is inside two pieces, or inside a piece and the wall.
+  claim every later, tile in @tiles {
+    every earlier in 0..later { tile.region.is_apart_from(@tiles[earlier].region) }
+  }
+  claim every tile in @tiles { tile.region.is_apart_from(@wall) }
+
+// Why a piece can't be laid. A number is the position of the tile that's in the way.
+pub type Misfit =
+  | not_offered
+  | overlaps(Size)
+  | crosses_frame
+  | not_against_edge
+  | sharp_corner
+  | colors_clash(Size)
+
+// An empty frame. The design must have no fault.
+pub fn Board.new(design: Design) -> Board {
+  Board {
+    design,
+    wall: Region.outside(design.frame.trace(0)),
+    molds: Map.of(
+      design.pieces,
+      piece => (
+        piece.name,
+        List.filled_by(8, heading => Region.inside(piece.shape.trace(heading))),
+      ),
+    ),
+    sharpest_angle: design.sharpest_angle(),
+  }
+}
+
+// Lays a piece as a player does, or fails with a Misfit and changes nothing.
+pub fn Board.lay(edit self, placement: Placement) {
+  claim if fails { identical(self, old self) }
+
+  tile = @tile_for(placement) else fail Misfit.not_offered
+  if @misfit(tile) is some(misfit) { fail misfit }
+  @tiles.push(tile)
+}
+
+// Puts back a piece that was laid before. It only checks for overlap, which the type's claims need.
+pub fn Board.restore(edit self, placement: Placement) {
+  tile = @tile_for(placement) else panic("a saved piece is in its design")
+  if @collision(tile.region) is not none { panic("a saved piece overlaps nothing") }
+  @tiles.push(tile)
+}
+
+// Returns none if the design has no such piece in that color.
+pub fn Board.tile_for(self, placement: Placement) -> Tile? {
+  if not @design.offers(placement.cut()) { return none }
+  mold = (try @molds.get(placement.piece))[placement.heading()]
+  Tile { placement, region: mold.moved(placement.at) }
+}
+
+pub fn Board.misfit(self, tile: Tile) -> Misfit? {
+  if @collision(tile.region) is some(collision) { return collision }
+
+  near = @tiles_near(tile.region.bounds)
+  if not @is_against_edge(tile.region, near) { return :not_against_edge }
+  if @leaves_sharp_corner(tile.region, near) { return :sharp_corner }
+  if @color_clash(tile, near) is some(position) { :colors_clash(position) } else { none }
+}
+
+fn Board.collision(self, region: Region) -> Misfit? {
+  claim if result is none {
+    region.is_apart_from(@wall) and every tile in @tiles { region.is_apart_from(tile.region) }
+  }
+
+  // Recent tiles are the likeliest to be in the way.
+  if @tiles.find_last_where(tile => region.overlaps(tile.region)) is some(position) {
+    return :overlaps(position)
+  }
+
+  if region.overlaps(@wall) { :crosses_frame } else { none }
+}
+
+// The positions of the tiles that could touch something within `bounds`.
+pub fn Board.tiles_near(self, bounds: Hull) -> List<Size> {
+  var near = List<Size>()
+  for position, tile in @tiles {
+    if tile.region.bounds.touches(bounds) { near.push(position) }
+  }
+
+  near
+}
+
+// Whether one of the region's sides lies along an open edge, flush with either of its ends.
+fn Board.is_against_edge(self, region: Region, near: [Size]) -> Bool {
+  near.any(position => @is_flush(region, @tiles[position].region, near))
+    or @is_flush(region, @wall, near)
+}
+
+fn Board.is_flush(self, region: Region, laid: Region, near: [Size]) -> Bool {
+  region.sides.any(side => laid.sides.any(laid_side => {
+    side.faces(laid_side) and @open_stretches(laid_side, near)
+      .any(stretch => { stretch.to == side.from or stretch.from == side.to })
+  }))
+}
+
+// The stretches of a tile's or the wall's side that neither the wall nor a tile in `near` covers.
+pub fn Board.open_stretches(self, side: Segment, near: [Size]) -> List<Segment> {
+  var stretches: List<Segment> = [side]
+  cut_away(edit stretches, side, @wall)
+  for position in near { cut_away(edit stretches, side, @tiles[position].region) }
+  stretches
+}
+
+fn cut_away(edit stretches: List<Segment>, side: Segment, region: Region) {
+  for cover in region.sides {
+    if side.faces(cover) {
+      stretches = stretches.flat_map(stretch => stretch.without(cover))
+    }
+  }
+}
+
+// A new corner can only form at one of the region's corners, or where another's corner touches it.
+fn Board.leaves_sharp_corner(self, region: Region, near: [Size]) -> Bool {
+  corners = region.corners() + @wall.corners() + @corners_of(near)
+  corners.any(corner => {
+    own = region.wedges_at(corner)
+    own != 0
+      and has_gap_under(own | @wall.wedges_at(corner) | @wedges_at(corner, near), @sharpest_angle)
+  })
+}
+
+pub fn Board.corners_of(self, positions: [Size]) -> List<Point> {
+  positions.flat_map(position => @tiles[position].region.corners())
+}
+
+// The wedges around `point` that the tiles in `near` fill.
+pub fn Board.wedges_at(self, point: Point, near: [Size]) -> Wedges {
+  var wedges: Wedges = 0
+  for position in near { wedges |= @tiles[position].region.wedges_at(point) }
+  wedges
+}
+
+// Whether some run of empty wedges, between two filled ones, is narrower than `angle`.
+fn has_gap_under(filled: Wedges, angle: Angle) -> Bool {
+  for edge in 0..8 {
+    if not has_wedge(filled, edge) or has_wedge(filled, edge + 1) { continue }
+    for width in 1..angle / 45 {
+      if has_wedge(filled, edge + 1 + width) { return true }
+    }
+  }
+
+  false
+}
+
+fn has_wedge(wedges: Wedges, number: Size) -> Bool { ((wedges >> (number % 8)) & 1) == 1 }
+
+fn Board.color_clash(self, tile: Tile, near: [Size]) -> Size? {
+  near.first_where(position => {
+    other = @tiles[position]
+    @design.keeps_apart(tile.placement.color, other.placement.color)
+      and tile.region.borders(other.region)
+  })
+}

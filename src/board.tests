@@ -1,0 +1,75 @@
+import ./geometry/shape
+import ./geometry/shapes { cup, khatam, rectangle, rhombus, triangle, walk }
+import ./geometry/surd { Surd }
+import ./samples { plain_design, red, white }
+
+test "a piece may not overlap another, or cross the frame" {
+  var board = Board(plain_design(cup(), [("bar", rectangle(2, 1))]))
+  board.lay(white("bar", 0, 0))
+  expect board.lay(white("star", 1, 0)) fails :overlaps(0)
+  expect board.lay(white("bar", 2, 0)) fails :crosses_frame
+  expect board.lay(white("star", 1, 1)) fails :crosses_frame
+  expect board.lay(white("vase", 2, 0)) fails :not_offered
+  board.lay(white("bar", 3, 0, rotation: 90))
+  expect board.tiles.size == 2
+}
+
+test "a piece has to lie flush against an open edge" {
+  var board = Board(plain_design(rectangle(9, 9), [("bar", rectangle(3, 1))]))
+  board.lay(white("bar", 0, 0))
+  expect board.lay(white("star", 4, 4)) fails :not_against_edge    // It touches nothing.
+  expect board.lay(white("star", 50, 50)) fails :not_against_edge  // It's beyond the wall.
+  expect board.lay(white("star", 3, 1)) fails :not_against_edge    // It only touches a corner.
+  expect board.lay(white("star", 1, 1)) fails :not_against_edge    // It could slide along the bar.
+
+  // Now the bar's open edge ends where the next one begins.
+  board.lay(white("star", 0, 1))
+  board.lay(white("star", 1, 1))
+}
+
+test "a miss of under a millionth is still a miss" {
+  var board = Board(plain_design(rectangle(9, 9)))
+  board.lay(white("star", 0, 0))
+  var beside = white("star", 1, 0)
+  beside.at.x = Surd(1 + 665_857, -470_832)
+  expect board.lay(beside) fails :not_against_edge
+  beside.at.x = Surd(1 - 665_857, 470_832)
+  expect board.lay(beside) fails :overlaps(0)
+}
+
+fn octagon() -> shape.Shape { walk([(1, 135)], 8) }
+
+test "a 45° gap is refused, unless the set has a piece that sharp" {
+  // The octagon's side lies on the frame, and leaves 45° beside it.
+  on_the_frame = white("octagon", 7, 0)
+  frame = walk([(8, 135)], 8)
+  expect Board(plain_design(frame, [("octagon", octagon())])).lay(on_the_frame) fails :sharp_corner
+
+  var board = Board(plain_design(frame, [("octagon", octagon()), ("rhombus", rhombus())]))
+  board.lay(on_the_frame)
+}
+
+test "a sharp corner is found where another piece's corner touches the middle of a side" {
+  // A square stands on its corner, with its top at (0, 3+√2). A bar is then hung across that
+  // corner.
+  var board = Board(plain_design(walk([(9, 135)], 8), [("bar", rectangle(4, 1))]))
+  board.restore(Placement { ..white("star", 0, 3), rotation: 45 })
+  board.restore(Placement { ..white("star", 0, 0), at: Point { x: Surd(2), y: Surd(3, 1) } })
+  bar = Placement { ..white("bar", 0, 0), at: Point { x: Surd(-2), y: Surd(3, 1) } }
+  expect board.lay(bar) fails :sharp_corner
+}
+
+test "a gap is measured between filled wedges, all the way round" {
+  expect has_gap_under(0b1111_1110, 90) and has_gap_under(0b0111_1111, 90)
+  expect not has_gap_under(0b0111_1110, 90) and has_gap_under(0b0111_1110, 135)
+  expect has_gap_under(0b0000_0101, 90) and not has_gap_under(0b0000_0101, 45)
+  expect not has_gap_under(each(0, 0b1111_1111), 315)
+}
+
+test "colors that are kept apart may share a corner, but not an edge" {
+  var board = Board(plain_design(rectangle(9, 9)))
+  board.lay(red("star", 0, 0))
+  expect board.lay(red("star", 1, 0)) fails :colors_clash(0)
+  board.lay(white("star", 1, 0))
+  board.lay(red("star", 1, 1))
+}
