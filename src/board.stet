@@ -1,7 +1,7 @@
 // The pieces that lie in a frame, and the rules for laying another.
-import ./design { Cut, Design, Name }
+import ./design { Cut, Design, Name, Piece }
 import ./geometry/hull { Hull, Wedges }
-import ./geometry/plane { Point, Segment }
+import ./geometry/plane { Heading, Point, Segment }
 import ./geometry/region { Region }
 import ./geometry/shape { Angle }
 import ./placement { Placement }
@@ -51,7 +51,11 @@ pub fn Board.lay(edit self, placement: Placement) {
   claim if fails { identical(self, old self) }
 
   tile = @tile_for(placement) else fail Misfit.not_offered
-  if @misfit(tile) is some(misfit) { fail misfit }
+  if @shape_misfit(tile.region) is some(misfit) { fail misfit }
+  if @color_clash(placement.color, @tiles_bordering(tile.region)) is some(position) {
+    fail Misfit.colors_clash(position)
+  }
+
   @tiles.push(tile)
 }
 
@@ -63,19 +67,31 @@ pub fn Board.restore(edit self, placement: Placement) {
 }
 
 // Returns none if the design has no such piece in that color.
-pub fn Board.tile_for(self, placement: Placement) -> Tile? {
+fn Board.tile_for(self, placement: Placement) -> Tile? {
   if not @design.offers(placement.cut()) { return none }
-  mold = (try @molds.get(placement.piece))[placement.heading()]
-  Tile { placement, region: mold.moved(placement.at) }
+  Tile { placement, region: @mold(placement.piece, placement.heading()).moved(placement.at) }
 }
 
-pub fn Board.misfit(self, tile: Tile) -> Misfit? {
-  if @collision(tile.region) is some(collision) { return collision }
+// A piece of the design, with its first side leaving the origin toward `heading`.
+pub fn Board.mold(self, piece: Str, heading: Heading) -> read Region {
+  molds = @molds.get(piece) else panic("each of the design's pieces has molds")
+  molds[heading]
+}
 
-  near = @tiles_near(tile.region.bounds)
-  if not @is_against_edge(tile.region, near) { return :not_against_edge }
-  if @leaves_sharp_corner(tile.region, near) { return :sharp_corner }
-  if @color_clash(tile, near) is some(position) { :colors_clash(position) } else { none }
+// The colors in which `lay` would accept the piece that covers `region`.
+pub fn Board.colors_that_fit(self, piece: Piece, region: Region) -> List<Name> {
+  if @shape_misfit(region) is not none { return [] }
+
+  bordering = @tiles_bordering(region)
+  piece.colors.filter(color => @color_clash(color, bordering) is none)
+}
+
+fn Board.shape_misfit(self, region: Region) -> Misfit? {
+  if @collision(region) is some(collision) { return collision }
+
+  near = @tiles_near(region.bounds)
+  if not @is_against_edge(region, near) { return :not_against_edge }
+  if @leaves_sharp_corner(region, near) { :sharp_corner } else { none }
 }
 
 fn Board.collision(self, region: Region) -> Misfit? {
@@ -165,10 +181,10 @@ fn has_gap_under(filled: Wedges, angle: Angle) -> Bool {
 
 fn has_wedge(wedges: Wedges, number: Size) -> Bool { ((wedges >> (number % 8)) & 1) == 1 }
 
-fn Board.color_clash(self, tile: Tile, near: [Size]) -> Size? {
-  near.first_where(position => {
-    other = @tiles[position]
-    @design.keeps_apart(tile.placement.color, other.placement.color)
-      and tile.region.borders(other.region)
-  })
+fn Board.tiles_bordering(self, region: Region) -> List<Size> {
+  @tiles_near(region.bounds).filter(position => region.borders(@tiles[position].region))
+}
+
+fn Board.color_clash(self, color: Str, bordering: [Size]) -> Size? {
+  bordering.first_where(position => @design.keeps_apart(color, @tiles[position].placement.color))
 }

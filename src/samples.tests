@@ -2,7 +2,7 @@
 import json
 import ./design { Color, Cut, Design, Piece }
 import ./geometry/shape { Shape }
-import ./geometry/shapes { at, rectangle }
+import ./geometry/shapes { at, cup, khatam, rectangle, rhombus, triangle, walk }
 import ./placement { Placement }
 
 pub const rosettes_json: Str = embed "../designs/four-rosettes.json"
@@ -11,8 +11,8 @@ pub fn rosettes() -> Design {
   json.decode_strict<Design>(rosettes_json) catch e { panic("the sample can't be read: {e}") }
 }
 
-// A design whose pieces each come in white and red, where red mustn't border red. Its star is a unit
-// square named "star", which keeps the tests' coordinates whole.
+// A design whose pieces each come in white and red, where red mustn't border red. Its star is a
+// unit square named "star", which keeps the tests' coordinates whole.
 pub fn plain_design(frame: Shape, others: [(Str, Shape)] = []) -> Design {
   star = Piece { name: "star", shape: rectangle(1, 1), colors: ["white", "red"], is_star: true }
   Design {
@@ -25,8 +25,25 @@ pub fn plain_design(frame: Shape, others: [(Str, Shape)] = []) -> Design {
   }
 }
 
+// Small designs for random games: with sharp pieces, without, and with the sample's own.
+pub type Sample = sharp | blunt | rosettes
+
+pub fn Sample.design(self) -> Design {
+  match self {
+    :sharp => plain_design(walk([(4, 90), (2, 135), (2, 135)], 2), [
+      ("rhombus", rhombus()),
+      ("half", triangle()),
+      ("cup", cup()),
+    ])
+    :blunt => plain_design(walk([(3, 135)], 8), [("khatam", khatam()), ("bar", rectangle(2, 1))])
+    :rosettes => rosettes()
+  }
+}
+
 pub fn white(piece: Str, x: Int, y: Int, rotation: Int = 0) -> Placement {
   Placement { piece, color: "white", rotation, at: at(x, y) }
 }
 
-pub fn red(piece: Str, x: Int, y: Int) -> Placement { Placement { ..white(piece, x, y), color: "red" } }
+pub fn red(piece: Str, x: Int, y: Int) -> Placement {
+  Placement { ..white(piece, x, y), color: "red" }
+}

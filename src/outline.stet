@@ -1,0 +1,73 @@
+// The outline that's still open, and the pieces that fit along it.
+import ./board { Board }
+import ./design { Name, Piece }
+import ./geometry/hull { Hull }
+import ./geometry/plane { Point, Segment }
+import ./geometry/region { Region }
+import ./placement { Rotation }
+
+// The empty space is on the segment's left. `tile` is none for a stretch of the frame.
+pub data OpenEdge { segment: Segment, tile: Size? }
+
+// The newest tile's edges come first, and the frame's last.
+pub fn open_edges(board: Board) -> List<OpenEdge> {
+  var edges = List<OpenEdge>()
+  for position, tile in reverse board.tiles {
+    for segment in open_around(board, tile.region) {
+      edges.push(OpenEdge { segment, tile: position })
+    }
+  }
+
+  for segment in open_around(board, board.wall) { edges.push(OpenEdge { segment, tile: none }) }
+  edges
+}
+
+pub fn is_full(board: Board) -> Bool {
+  open_around(board, board.wall).is_empty()
+    and board.tiles.all(tile => open_around(board, tile.region).is_empty())
+}
+
+fn open_around(board: Board, region: Region) -> List<Segment> {
+  near = board.tiles_near(region.bounds)
+  region.sides.flat_map(side => {
+    bounds = Hull.around([side.from, side.to])
+    beside = near.filter(position => board.tiles[position].region.bounds.touches(bounds))
+    board.open_stretches(side, beside).map(stretch => stretch.reversed())
+  })
+}
+
+// A way to lay a piece, in any of these colors.
+pub data Fit { piece: Name, rotation: Rotation, at: Point, colors: List<Name> }
+
+// Every way to lay a piece of the design flush with an end of this edge. Rotations that a
+// symmetrical piece can't tell apart are given once.
+pub fn fits(board: Board, edge: Segment) -> List<Fit> {
+  board.design.pieces.flat_map(piece => fits_of(board, piece, edge))
+}
+
+fn fits_of(board: Board, piece: Piece, edge: Segment) -> List<Fit> {
+  var found = List<Fit>()
+  for heading in 0..piece.shape.distinct_turns() {
+    mold = board.mold(piece.name, heading)
+    for at in flush_offsets(mold, edge) {
+      colors = board.colors_that_fit(piece, mold.moved(at))
+      if not colors.is_empty() {
+        found.push(Fit { piece: piece.name, rotation: heading * 45, at, colors })
+      }
+    }
+  }
+
+  found
+}
+
+// The ways to move `mold` so that one of its sides begins or ends where `edge` does.
+fn flush_offsets(mold: Region, edge: Segment) -> List<Point> {
+  var offsets = List<Point>()
+  for side in mold.sides {
+    if side.heading != edge.heading { continue }
+    offsets.push_unique(edge.from.minus(side.from))
+    offsets.push_unique(edge.to.minus(side.to))
+  }
+
+  offsets
+}
