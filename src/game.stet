@@ -1,0 +1,190 @@
+// One game: who plays, whose turn it is, and what has been laid. The board isn't saved, since it
+// follows from the design and the placements.
+import server/store
+import ./board { Board }
+import ./design { Cut, Design }
+import ./outline
+import ./placement { Placement }
+import ./rings { Rings }
+import ./tray { Held }
+
+// A game's row is written whole at each move, so its size needs a bound.
+const max_tiles = 1000
+
+// With two passes, a player can swap a piece on the first and still lay it on their next turn.
+const passes_to_end = 2
+
+pub type SeatCount = Int where 1 <= it <= 8
+
+pub data Player {
+  member: Text,
+  tray: List<Held>,
+  passes: Size = 0,  // Since anyone last laid a piece.
+  has_left: Bool = false,
+}
+
+pub data Laid { placement: Placement, seat: Size }
+
+pub type Ending = frame_full | all_passed | all_left | tile_limit | ended_by_teacher
+pub type Stage = waiting | turn_of(Size) | over(Ending)
+
+pub type Game {
+  pub readonly design: Design,
+  pub readonly seat_count: SeatCount,
+  pub readonly players: List<Player> = [],  // By seat.
+  pub readonly laid: List<Laid> = [],
+  pub readonly rings: Rings = Rings(),
+  pub readonly stage: Stage = :waiting,
+}
+
+pub Game is store.Row
+
+pub type Refusal =
+  | not_waiting
+  | already_seated
+  | not_playing
+  | not_your_turn
+  | not_started
+  | game_over
+  | order_not_offered
+
+pub fn Game.new(take design: Design, seat_count: SeatCount) -> Game { Game { design, seat_count } }
+
+pub fn Game.board(self) -> Board {
+  var board = Board(@design)
+  for laid in @laid { board.restore(laid.placement) }
+  board
+}
+
+pub fn Game.seat_of(self, member: Str) -> Size? { @players.find_where(it => it.member == member) }
+
+pub fn Game.is_over(self) -> Bool { @stage is :over(_) }
+
+// Play begins when the last seat is taken.
+pub fn Game.join(edit self, member: Str, now: Moment) {
+  if @seat_of(member) is not none { fail Refusal.already_seated }
+  if @stage is not :waiting { fail Refusal.not_waiting }
+
+  @players.push(Player { member, tray: @design.tray.map(cut => Held { cut, ready_at: now }) })
+  if @players.size == @seat_count { @stage = :turn_of(0) }
+}
+
+// Lays a piece, and orders `order` in its place. Returns the stars whose rings it closed.
+pub fn Game.lay(
+  edit self,
+  member: Str,
+  placement: Placement,
+  order: Cut,
+  now: Moment,
+) -> List<Size> {
+  claim if fails { identical(self, old self) }
+  claim if succeeds {
+    (old @stage) is :turn_of(seat)
+      and (old @players)[seat].member == member
+      and (old @players)[seat].tray.any(
+        held => held.cut == placement.cut() and held.ready_at <= now
+      )
+      and @laid == old @laid + [Laid { placement, seat }]
+      and every star, closer in @rings.closers { (old @rings).closers.has(star) or closer == seat }
+  }
+
+  claim every star, closer in (old @rings).closers { @rings.closers.get(star) == closer }
+
+  seat = @seat_to_move(member)
+  restocked = @restocked_tray(seat, placement.cut(), order, now)
+  var board = @board()
+  board.lay(placement)
+
+  @players[seat].tray = restocked
+  for edit player in @players { player.passes = 0 }
+  @laid.push(Laid { placement, seat })
+  closed = @rings.award(board, seat)
+  @stage = if outline.is_full(board) { :over(:frame_full) } else { @stage_after(seat) }
+  closed
+}
+
+// Hands back a piece that's ready, for one that has to be cut.
+pub data Swap { give: Cut, order: Cut }
+
+pub fn Game.pass(edit self, member: Str, swap: Swap?, now: Moment) {
+  claim if succeeds {
+    (old @stage) is :turn_of(seat) and (old @players)[seat].member == member
+  }
+
+  claim @laid == old @laid and identical(@rings, old @rings)
+
+  seat = @seat_to_move(member)
+  if swap is some(it) {
+    @players[seat].tray = @restocked_tray(seat, it.give, it.order, now)
+  }
+
+  @players[seat].passes += 1
+  @stage = @stage_after(seat)
+}
+
+// Before play begins this frees the seat. Afterward the player's turns are skipped.
+pub fn Game.leave(edit self, member: Str) {
+  seat = @seat_of(member) else fail Refusal.not_playing
+  match copy @stage {
+    :waiting => _ = @players.remove(seat)
+    :over(_) => fail Refusal.game_over
+    :turn_of(mover) => {
+      @players[seat].has_left = true
+      @stage = @stage_from(mover)
+    }
+  }
+}
+
+pub fn Game.end_early(edit self) {
+  if @is_over() { fail Refusal.game_over }
+  @stage = :over(:ended_by_teacher)
+}
+
+// Once the game is over, the seats with the most rings among those who stayed. It takes a ring to
+// win.
+pub fn Game.winners(self) -> List<Size> {
+  if not @is_over() { return [] }
+
+  var winners = List<Size>(), best = 1
+  for seat, player in @players {
+    score = @rings.score(seat)
+    if player.has_left or score < best { continue }
+    if score > best { winners.clear() }
+    best = score
+    winners.push(seat)
+  }
+
+  winners
+}
+
+fn Game.seat_to_move(self, member: Str) -> Size {
+  seat = @seat_of(member) else fail Refusal.not_playing
+  match @stage {
+    :waiting => fail Refusal.not_started
+    :over(_) => fail Refusal.game_over
+    :turn_of(mover) => if mover == seat { seat } else { fail Refusal.not_your_turn }
+  }
+}
+
+fn Game.restocked_tray(self, seat: Size, used: Cut, order: Cut, now: Moment) -> List<Held> {
+  var held = copy @players[seat].tray
+  tray.replace_piece(edit held, used, order, now)
+  if not @design.offers(order) { fail Refusal.order_not_offered }
+  held
+}
+
+fn Game.stage_after(self, seat: Size) -> Stage { @stage_from(seat + 1) }
+
+// Gives the turn to the first player from this seat on who hasn't left, unless the game is over.
+fn Game.stage_from(self, first: Size) -> Stage {
+  if @laid.size >= max_tiles { return :over(:tile_limit) }
+
+  for offset in 0..@players.size {
+    seat = (first + offset) % @players.size
+    if @players[seat].has_left { continue }
+    all_passed = @players.all(player => player.has_left or player.passes >= passes_to_end)
+    return if all_passed { :over(:all_passed) } else { :turn_of(seat) }
+  }
+
+  :over(:all_left)
+}

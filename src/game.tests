@@ -1,0 +1,110 @@
+import ./geometry/shapes { rectangle }
+import ./samples { plain_design, red, white }
+
+const white_star = Cut { piece: "star", color: "white" }
+const red_star = Cut { piece: "star", color: "red" }
+
+fn day(number: Int) -> Moment { Moment.epoch() + 24h * number }
+
+// Each player holds one white star, and the frame is three by three.
+fn started(members: [Str]) -> Game {
+  var game = Game(plain_design(rectangle(3, 3)), members.size)
+  for member in members { game.join(member, day(0)) }
+  game
+}
+
+test "play begins when the seats are full, and goes by turns" {
+  var game = Game(plain_design(rectangle(3, 3)), 2)
+  game.join("ann", day(0))
+  expect game.join("ann", day(0)) fails :already_seated
+  expect game.pass("ann", none, day(0)) fails :not_started
+  game.join("bo", day(0))
+  expect game.join("cy", day(0)) fails :not_waiting
+  expect game.lay("bo", white("star", 0, 0), white_star, day(0)) fails :not_your_turn
+  expect game.lay("cy", white("star", 0, 0), white_star, day(0)) fails :not_playing
+  _ = game.lay("ann", white("star", 0, 0), white_star, day(0))
+  expect game.stage == :turn_of(1)
+}
+
+test "a replacement takes exactly a day to cut" {
+  var game = started(["ann"])
+  expect game.lay("ann", red("star", 0, 0), white_star, day(0)) fails :not_in_tray
+  expect game.lay(
+    "ann",
+    white("star", 0, 0),
+    Cut { piece: "star", color: "gold" },
+    day(0),
+  ) fails :order_not_offered
+  _ = game.lay("ann", white("star", 0, 0), red_star, day(0))
+  expect game.lay("ann", red("star", 1, 0), white_star, day(1) - 1ms) fails :being_cut(_)
+  _ = game.lay("ann", red("star", 1, 0), white_star, day(1))
+}
+
+test "a piece can be swapped on a pass, and that takes a day too" {
+  var game = started(["ann"])
+  game.pass("ann", Swap { give: white_star, order: red_star }, day(0))
+  expect game.players[0].tray == [Held { cut: red_star, ready_at: day(1) }]
+}
+
+test "whoever closes the ring wins when the frame is full" {
+  var game = started(["ann", "bo"])
+  for move in 0..9 {
+    expect game.winners().is_empty()
+    closed =
+      game.lay(["ann", "bo"][move % 2], white("star", move % 3, move / 3), white_star, day(move))
+    expect closed == if move == 8 { [4] } else { [] }
+  }
+
+  expect game.stage == :over(:frame_full) and game.winners() == [0]
+  expect game.pass("bo", none, day(9)) fails :game_over
+}
+
+test "the game ends when everyone has passed twice since the last piece" {
+  var game = started(["ann", "bo"])
+  for member in ["ann", "bo", "ann"] { game.pass(member, none, day(0)) }
+  _ = game.lay("bo", white("star", 0, 0), white_star, day(0))
+  for member in ["ann", "bo", "ann", "bo"] { game.pass(member, none, day(0)) }
+  expect game.stage == :over(:all_passed) and game.winners().is_empty()
+}
+
+test "a player who leaves is skipped" {
+  var game = started(["ann", "bo", "cy"])
+  game.leave("bo")
+  expect game.stage == :turn_of(0)
+  game.leave("ann")
+  expect game.stage == :turn_of(2)
+  game.pass("cy", none, day(0))
+  expect game.stage == :turn_of(2)
+  game.leave("cy")
+  expect game.stage == :over(:all_left)
+}
+
+test "leaving before the start frees the seat" {
+  var game = Game(plain_design(rectangle(3, 3)), 2)
+  game.join("ann", day(0))
+  game.leave("ann")
+  game.join("bo", day(0))
+  expect game.stage == :waiting and game.seat_of("bo") == 0
+}
+
+test "a tie is shared, and a player who left can't win" {
+  var game = Game(plain_design(rectangle(5, 3)), 3)
+  members = ["ann", "bo", "cy"]
+  for member in members { game.join(member, day(0)) }
+  for move in 0..15 {
+    if move == 14 and each(true, false) { game.leave("ann") }
+    _ = game.lay(members[move % 3], white("star", move % 5, move / 5), white_star, day(move))
+  }
+
+  expect game.winners() == if game.players[0].has_left { [1, 2] } else { [0, 1, 2] }
+}
+
+test "a game ends at its thousandth piece" {
+  var game = Game(plain_design(rectangle(40, 40)), 1)
+  game.join("ann", day(0))
+  game.laid = List.filled_by(998, i => Laid { placement: white("star", i % 40, i / 40), seat: 0 })
+  _ = game.lay("ann", white("star", 38, 24), white_star, day(0))
+  expect game.stage == :turn_of(0)
+  _ = game.lay("ann", white("star", 39, 24), white_star, day(1))
+  expect game.stage == :over(:tile_limit)
+}
