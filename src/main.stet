@@ -13,14 +13,23 @@ import server/saved_state
 import ./access
 import ./accounts
 import ./designs
+import ./games
 import ./state { database }
 
 // Saved rows can only be opened through these functions, which say for whom.
-claim never uses private_rows.read_as except [access.viewer_for, access.writer_for]
+claim never uses private_rows.read_as except [
+  access.viewer_for,
+  access.writer_for,
+  access.read_game,
+  access.invited_game,
+  state.State.rules,
+  state.State.remove_member,
+]
 
 fn add_routes(edit router: http.Router<Text>) {
   accounts.add_routes(edit router)
   designs.add_routes(edit router)
+  games.add_routes(edit router)
   router.health("/healthz", () => true)
 }
 

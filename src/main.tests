@@ -1,4 +1,6 @@
 // These tests run the real server on a simulated network, disk and clock.
+import json
+import tasks
 import server/access_test { Customer }
 import server/request_search
 import server/scenarios { TestClient, anonymous, as_user, day, kill, start, wait }
@@ -43,16 +45,76 @@ test "a design whose piece doesn't close is refused, with the reason" with scena
   })
 }
 
+// Returns the path of a new game, and the body that joins it.
+fn open_game(teacher: TestClient, design_json: Str, seats: Int) -> (Text, Text) {
+  design = teacher.post("/designs", design_json).text_at("id")
+  opened = teacher.post("/games", json.object().put("design", design).put("seats", seats).finish())
+  (
+    "/games/{opened.text_at("id")}",
+    json.object().put("invitation", opened.text_at("invitation")).finish(),
+  )
+}
+
+test "apprentices join by invitation, and only the teacher ends or deletes the game"
+    with scenarios {
+  with_server(() => {
+    (teacher, ann, bo) = (sign_up("teacher"), sign_up("ann"), sign_up("bo"))
+    (game, invitation) = open_game(teacher, rosettes_json, seats: 2)
+    expect ann.get(game).status() == 404
+    expect ann.post("{game}/join", `{"invitation":""}`).status() == 404
+    expect ann.post("{game}/join", invitation).text_at("status") == "waiting"
+    expect bo.post("{game}/join", invitation).text_at("status") == "playing"
+    expect ann.get(game).json_at("invitation") == "null"
+    expect ann.get(game).text_at("players.1.name") == "bo"
+    expect bo.get("/games").int_at("games.0.your_seat") == 1
+    expect bo.get("{game}/design").text_at("name") == "Four rosettes"
+
+    expect ann.post("{game}/end", "").status() == 403 and ann.delete(game).status() == 403
+    expect ann.post("{game}/leave", "").status() == 204 and bo.get(game).int_at("turn") == 1
+    expect teacher.post("{game}/end", "").status() == 204
+    expect bo.get(game).text_at("ending") == "ended_by_teacher"
+    expect teacher.delete(game).status() == 204 and bo.get("/games").int_at("games.size") == 0
+  })
+}
+
+test "when two apprentices want the last seat, one gets it" with scenarios {
+  with_server(() => {
+    (game, invitation) = open_game(sign_up("teacher"), rosettes_json, seats: 1)
+    rivals = [sign_up("ann"), sign_up("bo")]
+    statuses = simulate(
+      only: [],
+      () => tasks.map_index(2, i => rivals[i].post("{game}/join", invitation).status()),
+    )
+    expect statuses.sorted() == [200, 409]
+  })
+}
+
+test "the game goes on when a player deletes their account" with scenarios {
+  with_server(() => {
+    (game, invitation) = open_game(sign_up("teacher"), rosettes_json, seats: 2)
+    (ann, bo) = (sign_up("ann"), sign_up("bo"))
+    for player in [ann, bo] { _ = player.post("{game}/join", invitation) }
+    expect ann.delete("/me").status() == 204
+    wait(5m)
+    expect bo.get(game).int_at("turn") == 1 and bo.get(game).json_at("players.0.name") == "null"
+  })
+}
+
 fn set_up_customer(name: Str) -> Customer {
   (owner, spare) = (sign_up(name), log_in(name))
-  _ = owner.post("/designs", rosettes_json.replace("Four", name))
+  (game, invitation) = open_game(owner, rosettes_json.replace("Four", name), seats: 1)
+  _ = owner.post("{game}/join", invitation)
   Customer { people: [owner], leavers: [(spare, spare.new_request("POST", "/logout", ""))] }
 }
 
 // This fails if one customer can see or change another's data.
 test "each route keeps customers apart" with scenarios {
   set_time_limit(5m)
-  access_test.run(with_server, set_up_customer)
+
+  // An invitation is meant to work for whoever has it.
+  access_test.run(with_server, set_up_customer, [
+    :shared_input("POST /games/:id/join", "invitation"),
+  ])
 }
 
 // This sends thousands of generated requests, and fails if one breaks a rule in state.stet, causes

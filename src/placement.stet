@@ -4,7 +4,8 @@ import ./design { Cut, Name }
 import ./geometry/plane { Heading, Point }
 
 // Degrees counterclockwise.
-pub type Rotation = Int where 0 <= it < 360 and it % 45 == 0, "must be a multiple of 45 from 0 to 315"
+pub type Rotation = Int
+  where 0 <= it < 360 and it % 45 == 0, "must be a multiple of 45 from 0 to 315"
 
 // The piece's first side leaves `at`, heading `rotation` from east. Only one face is glazed, so a
 // piece is never flipped.

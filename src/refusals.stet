@@ -1,6 +1,7 @@
 // What a client is told when a design or a move is refused.
 import error { Error }
 import ./design { DesignFault }
+import ./game { Refusal }
 import ./geometry/shape { ShapeFault }
 
 pub fn of_design(fault: DesignFault) -> Error {
@@ -23,4 +24,18 @@ fn describe(fault: ShapeFault) -> error.Sentence {
     :touches_itself => "touches or crosses itself"
     :clockwise => "runs clockwise, or has its outside angles"
   }
+}
+
+pub fn of_game(refusal: Refusal) -> Error {
+  reason: error.Sentence = match refusal {
+    :not_waiting => "the game has no free seat"
+    :already_seated => "you already have a seat"
+    :not_playing => "you have no seat in this game"
+    :not_your_turn => "it isn't your turn"
+    :not_started => "the game is still waiting for players"
+    :game_over => "the game is over"
+    :order_not_offered => "the design has no such piece in that color to order"
+  }
+
+  error.conflict(reason, code: "{refusal}")
 }

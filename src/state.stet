@@ -1,39 +1,110 @@
 // The stored data, and the rules that every change to it has to pass.
-import server/private_rows { Private }
+import server/private_rows { Private, Reader }
 import server/saved_state { Tx }
 import server/store
 import ./design { Design }
+import ./game { Game }
 
-const max_designs = 200
+// The most designs that a teacher may keep, the most games, and the most that anyone may be
+// playing.
+const quota = 200
+
+pub data SavedGame { teacher: Text, invitation: Text, game: Game }
+
+pub fn SavedGame.includes(self, member: Str) -> Bool {
+  @teacher == member or @game.seat_of(member) is not none
+}
+
+pub data GameIndexes {
+  teacher: store.Index<Text>,
+  person: store.Index<Text>,  // The teacher and every player.
+  still_playing: store.Index<Text>,
+}
+
+pub GameIndexes is store.Indexes<Text, Private<SavedGame>> {
+  fn add_keys(edit self, _id: Text, stored: Private<SavedGame>) {
+    saved = stored.read_for_index(@person)
+    @teacher.add(saved.teacher)
+    @person.add(saved.teacher)
+    for player in saved.game.players {
+      if player.member != saved.teacher { @person.add(player.member) }
+      if not player.has_left and not saved.game.is_over() { @still_playing.add(player.member) }
+    }
+  }
+}
 
 pub type State {
   pub designs: store.Table<(Text, Text), Private<Design>> = store.Table(),  // by teacher and id
+  pub games: store.Table<Text, Private<SavedGame>, store.InMemory, GameIndexes> = store.Table(),
 }
 
 pub State is store.Tables
 
 pub const database = saved_state.Database<State>.new()
 
-// Deletes a removed member's designs. The library calls it as that member.
+pub fn State.save_game(edit self, id: Str, saved: SavedGame) {
+  @games.put(id, Private(saved.teacher, saved))
+}
+
+// Deletes a removed member's designs and the games that they teach, and has them leave those that
+// they're playing. The library calls it as that member.
 pub fn State.remove_member(edit self, edit tx: Tx, _member_id: Str) {
-  State { designs: _ } = self  // A new table won't compile until it's listed here.
+  State { designs: _, games: _ } = self  // A new table won't compile until it's listed here.
   _ = @designs.remove_range(:under(tx.user_id))
+  for id in @games.all_with_key(it => it.teacher, tx.user_id).keys() { @games.remove(id) }
+  for (id, stored) in @games.all_with_key(it => it.still_playing, tx.user_id).to_list() {
+    var saved = copy opened(stored, private_rows.read_as(stored.owner))
+    saved.game.leave(tx.user_id) catch refusal {
+      panic("a player can leave a running game: {refusal}")
+    }
+
+    @save_game(id, saved)
+  }
+}
+
+fn opened(stored: Private<SavedGame>, reader: Reader) -> read SavedGame {
+  from stored
+
+  stored.read(reader) else panic("the reader is the row's owner")
 }
 
 pub State is saved_state.Stored {
   keeps_members = true
 
   fn rules(before: State, after: State, edit tx: Tx) {
-    State { designs } = after  // A new table won't compile until it's listed here.
+    State { designs, games } = after  // A new table won't compile until it's listed here.
 
     only_own = designs.all_changes(before.designs, ((teacher, _), _, _) => teacher == tx.user_id)
       and designs.all_new_values(before.designs, row => row.owner, id => id == tx.user_id)
     tx.guard_rule("a teacher can change only their own designs", only_own)
 
+    fair_changes = games.all_changes(before.games, (_, earlier, later) => {
+      is_fair_change(
+        earlier.map(stored => opened(stored, private_rows.read_as(stored.owner))),
+        later.map(stored => opened(stored, private_rows.read_as(stored.owner))),
+        tx.user_id,
+      )
+    })
+
+    tx.guard_rule("only a game's own people change it, and its history stands", fair_changes)
+
     tx.guard_rule(
-      "a teacher's designs are within the quota",
-      designs.count_under(tx.user_id) <= max_designs,
-      message: "You have too many designs.",
+      "a member is within their quotas",
+      designs.count_under(tx.user_id) <= quota
+        and games.count_by(it => it.teacher, tx.user_id) <= quota
+        and games.count_by(it => it.still_playing, tx.user_id) <= quota,
+      message: "You have too many designs or games. Delete or leave one first.",
     )
   }
+}
+
+// None stands for a game that didn't exist, or no longer does.
+fn is_fair_change(earlier: SavedGame?, later: SavedGame?, member: Str) -> Bool {
+  before = earlier else return later?.teacher == member
+  after = later else return before.teacher == member
+  (before.includes(member) or after.includes(member))
+    and after.teacher == before.teacher
+    and after.game.design == before.game.design
+    and after.game.laid.first_items(before.game.laid.size) == before.game.laid
+    and before.game.rings.closers.all((star, seat) => after.game.rings.closers.get(star) == seat)
 }

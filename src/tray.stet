@@ -21,7 +21,11 @@ pub fn replace_piece(edit tray: List<Held>, used: Cut, order: Cut, now: Moment) 
 
   slot = tray.find_where(held => held.cut == used and held.ready_at <= now) else {
     soonest = tray.filter(held => held.cut == used).min_by(held => held.ready_at)
-    fail if soonest is some(held) { TrayRefusal.being_cut(held.ready_at) } else { TrayRefusal.not_in_tray }
+    fail if soonest is some(held) {
+      TrayRefusal.being_cut(held.ready_at)
+    } else {
+      TrayRefusal.not_in_tray
+    }
   }
 
   tray[slot] = Held { cut: order, ready_at: now + cutting_time }
