@@ -84,6 +84,7 @@ pub fn Game.lay(
       and (old @players)[seat].tray.any(
         held => held.cut == placement.cut() and held.ready_at <= now
       )
+      and @players[seat].tray.has(Held { cut: order, ready_at: now + 24h })
       and @laid == old @laid + [Laid { placement, seat }]
       and every star, closer in @rings.closers { (old @rings).closers.has(star) or closer == seat }
   }

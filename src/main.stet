@@ -14,6 +14,7 @@ import ./access
 import ./accounts
 import ./designs
 import ./games
+import ./play
 import ./state { database }
 
 // Saved rows can only be opened through these functions, which say for whom.
@@ -30,6 +31,7 @@ fn add_routes(edit router: http.Router<Text>) {
   accounts.add_routes(edit router)
   designs.add_routes(edit router)
   games.add_routes(edit router)
+  play.add_routes(edit router)
   router.health("/healthz", () => true)
 }
 

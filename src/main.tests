@@ -3,8 +3,10 @@ import json
 import tasks
 import server/access_test { Customer }
 import server/request_search
-import server/scenarios { TestClient, anonymous, as_user, day, kill, start, wait }
-import ./samples { rosettes_json }
+import server/scenarios { Reply, TestClient, anonymous, as_user, day, kill, start, wait }
+import ./design { Design }
+import ./samples { plain_design, rosettes_json, white }
+import ./geometry/shapes { rectangle }
 
 fn with_server(scenario: fn()) { scenarios.run(main, scenario) }
 
@@ -60,7 +62,7 @@ test "apprentices join by invitation, and only the teacher ends or deletes the g
   with_server(() => {
     (teacher, ann, bo) = (sign_up("teacher"), sign_up("ann"), sign_up("bo"))
     (game, invitation) = open_game(teacher, rosettes_json, seats: 2)
-    expect ann.get(game).status() == 404
+    for part in ["", "/design", "/outline"] { expect ann.get("{game}{part}").status() == 404 }
     expect ann.post("{game}/join", `{"invitation":""}`).status() == 404
     expect ann.post("{game}/join", invitation).text_at("status") == "waiting"
     expect bo.post("{game}/join", invitation).text_at("status") == "playing"
@@ -100,10 +102,132 @@ test "the game goes on when a player deletes their account" with scenarios {
   })
 }
 
+// Starts a game in a frame of three squares by three, and returns its path.
+fn start_small_game(players: [TestClient], design: Design = plain_design(rectangle(3, 3))) -> Text {
+  (game, invitation) = open_game(players[0], json.encode(design), players.size)
+  for player in players { _ = player.post("{game}/join", invitation) }
+  game
+}
+
+fn lay_square(player: TestClient, game: Str, x: Int, y: Int) -> Reply {
+  player.post("{game}/moves", json.encode(white("star", x, y)))
+}
+
+test "two apprentices play a game to its end, across a crash" with scenarios {
+  with_server(() => {
+    players = [sign_up("ann"), sign_up("bo")]
+    game = start_small_game(players)
+    for move in 0..9 {
+      reply = lay_square(players[move % 2], game, move % 3, move / 3)
+      expect reply.json_at("closed_rings") == if move == 8 { "[4]" } else { "[]" }
+      if move == 4 {
+        kill()
+        start([])
+      }
+
+      wait(12h)
+    }
+
+    shown = players[1].get(game)
+    expect shown.text_at("ending") == "frame_full" and shown.json_at("winners") == "[0]"
+    expect shown.int_at("players.0.score") == 1 and shown.int_at("tiles.4.ring_closed_by") == 0
+    expect players[1].get("{game}/outline").int_at("edge_count") == 0
+  })
+}
+
+test "a refused move says why, and costs neither the turn nor the piece" with scenarios {
+  with_server(() => {
+    (ann, bo) = (sign_up("ann"), sign_up("bo"))
+    game = start_small_game([ann, bo])
+    expect lay_square(bo, game, 0, 0).text_at("error") == "not_your_turn"
+    expect lay_square(ann, game, 1, 1).text_at("error") == "not_against_edge"
+    expect lay_square(ann, game, 3, 0).text_at("error") == "crosses_frame"
+    expect lay_square(ann, game, 0, 0).status() == 201
+    expect lay_square(bo, game, 0, 0).text_at("message") == "the piece would overlap tile 0"
+    expect bo.post("{game}/passes", `{}`).int_at("turn") == 0
+
+    wait(day - 1m)
+    expect lay_square(ann, game, 1, 0).text_at("error") == "being_cut"
+    wait(1m)
+    expect lay_square(ann, game, 1, 0).status() == 201
+  })
+}
+
+test "a move can order another piece, and a pass can swap one" with scenarios {
+  with_server(() => {
+    ann = sign_up("ann")
+    game = start_small_game([ann])
+    move = `{"piece":"star","color":"white","at":{"x":"0","y":"0"},"order":{"piece":"star","color":"red"}}`
+    expect ann.post("{game}/moves", move).status() == 201
+    expect ann.get(game).text_at("players.0.tray.0.color") == "red"
+
+    wait(day)
+    swap =
+      `{"swap":{"give":{"piece":"star","color":"red"},"order":{"piece":"star","color":"white"}}}`
+    expect ann.post("{game}/passes", swap).status() == 200
+    expect ann.get(game).text_at("players.0.tray.0.color") == "white"
+  })
+}
+
+test "the outline comes in pages, with the pieces that fit each edge" with scenarios {
+  with_server(() => {
+    ann = sign_up("ann")
+    game = start_small_game([ann])
+    _ = lay_square(ann, game, 0, 0)
+    first = ann.get("{game}/outline?limit=4")
+    expect first.int_at("edge_count") == 6 and first.int_at("next") == 4
+    expect first.json_at("edges.0.fits")
+      == `[{"piece":"star","rotation":0,"at":{"x":"1","y":"0"},"colors":["white","red"]}]`
+
+    second = ann.get("{game}/outline?from=4")
+    expect second.int_at("edges.size") == 2 and second.json_at("next") == "null"
+    expect ann.get("{game}/outline?from=99").int_at("edges.size") == 0
+  })
+}
+
+test "of two moves sent at once on one turn, one is laid" with scenarios {
+  with_server(() => {
+    (ann, bo) = (sign_up("ann"), sign_up("bo"))
+    game = start_small_game([ann, bo], two_squares_each())
+    statuses =
+      simulate(only: [], () => tasks.map_index(2, i => lay_square(ann, game, 2 * i, 0).status()))
+    expect statuses.sorted() == [201, 409] and ann.get(game).int_at("tiles.size") == 1
+  })
+}
+
+fn two_squares_each() -> Design {
+  design = plain_design(rectangle(3, 3))
+  Design { ..design, tray: design.tray + design.tray }
+}
+
+// This runs many times, each with a different fault: a crash, a power loss or a failing disk.
+test "whatever fails, an acknowledged move is kept, and a retry scores its ring once"
+    with scenarios {
+  set_time_limit(5m)
+  with_server(() => {
+    ann = sign_up("ann")
+    game = start_small_game([ann])
+    for move in 0..8 {
+      _ = lay_square(ann, game, move % 3, move / 3)
+      wait(day)
+    }
+
+    with_key = ann.with_header("idempotency-key", "last")
+    reply = simulate(() => lay_square(with_key, game, 2, 2))
+    if reply.end is :status(201) { expect ann.get(game).int_at("tiles.size") == 9 }
+
+    expect lay_square(with_key, game, 2, 2).json_at("closed_rings") == "[4]"
+    expect ann.get(game).int_at("tiles.size") == 9 and ann.get(game).int_at("players.0.score") == 1
+  })
+}
+
 fn set_up_customer(name: Str) -> Customer {
   (owner, spare) = (sign_up(name), log_in(name))
-  (game, invitation) = open_game(owner, rosettes_json.replace("Four", name), seats: 1)
-  _ = owner.post("{game}/join", invitation)
+  game = start_small_game([owner], Design { ..two_squares_each(), name })
+  _ = lay_square(owner, game, 0, 0)
+  swap = `{"swap":{"give":{"piece":"star","color":"white"},"order":{"piece":"star","color":"red"}}}`
+  _ = owner.post("{game}/passes", swap)
+  _ = owner.post("/designs", rosettes_json.replace("Four", name))
   Customer { people: [owner], leavers: [(spare, spare.new_request("POST", "/logout", ""))] }
 }
 
@@ -120,6 +244,7 @@ test "each route keeps customers apart" with scenarios {
 // This sends thousands of generated requests, and fails if one breaks a rule in state.stet, causes
 // a panic or gets a 500.
 test "no sequence of requests breaks a rule" (seed: request_search.Seed) with scenarios {
+  set_time_limit(5m)
   request_search.run(with_server, seed, set_up_customer)
 }
 

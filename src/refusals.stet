@@ -1,8 +1,10 @@
 // What a client is told when a design or a move is refused.
 import error { Error }
+import ./board { Misfit }
 import ./design { DesignFault }
 import ./game { Refusal }
 import ./geometry/shape { ShapeFault }
+import ./tray { TrayRefusal }
 
 pub fn of_design(fault: DesignFault) -> Error {
   reason: error.Sentence = match fault {
@@ -38,4 +40,29 @@ pub fn of_game(refusal: Refusal) -> Error {
   }
 
   error.conflict(reason, code: "{refusal}")
+}
+
+pub fn of_tray(refusal: TrayRefusal) -> Error {
+  match refusal {
+    :not_in_tray => error.conflict("your tray has no such piece in that color", code: "not_in_tray")
+    :being_cut(ready_at) =>
+      error.conflict("that piece is being cut until {ready_at}", code: "being_cut")
+  }
+}
+
+pub fn of_misfit(misfit: Misfit) -> Error {
+  match misfit {
+    :not_offered =>
+      error.conflict("the design has no such piece in that color", code: "not_offered")
+    :overlaps(tile) => error.conflict("the piece would overlap tile {tile}", code: "overlaps")
+    :crosses_frame => error.conflict("the piece would cross the frame", code: "crosses_frame")
+    :not_against_edge => error.conflict(
+      "a side has to lie along an open edge, flush with one of its ends",
+      code: "not_against_edge",
+    )
+    :sharp_corner =>
+      error.conflict("it would leave a corner sharper than any piece", code: "sharp_corner")
+    :colors_clash(tile) =>
+      error.conflict("that color may not border tile {tile}'s", code: "colors_clash")
+  }
 }

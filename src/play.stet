@@ -1,0 +1,108 @@
+// The routes for taking a turn, and for seeing what could be laid.
+import json { Json }
+import server/http { Created, Reply, Request, Response, SignedIn }
+import server/verbs { Verbs }
+import ./access
+import ./board { Board, Misfit }
+import ./design { Cut, Name }
+import ./game { Refusal, Swap }
+import ./geometry/plane { Point }
+import ./outline { Fit, OpenEdge }
+import ./placement { Placement, Rotation }
+import ./refusals
+import ./state { database }
+import ./tray { TrayRefusal }
+import ./views { GameSummary }
+
+pub fn add_routes(edit router: http.Router<Text>) {
+  router.write("POST /games/:id/moves", lay)
+  router.write("POST /games/:id/passes", pass)
+  router.read("GET /games/:id/outline", show_outline)
+}
+
+// Without an `order`, the replacement is the same as the piece that was laid.
+data Move is Json { piece: Name, color: Name, rotation: Rotation = 0, at: Point, order: Cut? }
+
+data Moved is Json { tile: Size, closed_rings: List<Size>, score: Int, game: GameSummary }
+
+fn lay(caller: SignedIn<Text>, request: Request, id: Str, move: Move) -> Response {
+  placement = Placement {
+    piece: move.piece,
+    color: move.color,
+    rotation: move.rotation,
+    at: move.at,
+  }
+
+  database.write(request, caller, (state, tx) => {
+    var saved = access.game(state, access.writer_for(tx), id)
+    tile = saved.game.laid.size
+    closed_rings = saved.game.lay(
+      tx.user_id,
+      placement,
+      move.order else placement.cut(),
+      tx.now,
+    ) catch e {
+      fail match e {
+        Refusal(refusal) => refusals.of_game(refusal)
+        TrayRefusal(refusal) => refusals.of_tray(refusal)
+        Misfit(misfit) => refusals.of_misfit(misfit)
+      }
+    }
+
+    state.save_game(id, saved)
+    summary = views.summary(id, saved.game, tx.user_id)
+    score = saved.game.rings.score(summary.your_seat else panic("whoever moved has a seat"))
+    Created(Moved { tile, closed_rings, score, game: summary }).respond()
+  })
+}
+
+data Passing is Json { swap: Swap? }
+
+fn pass(caller: SignedIn<Text>, request: Request, id: Str, passing: Passing) -> Response {
+  database.write(request, caller, (state, tx) => {
+    var saved = access.game(state, access.writer_for(tx), id)
+    saved.game.pass(tx.user_id, passing.swap, tx.now) catch e {
+      fail match e {
+        Refusal(refusal) => refusals.of_game(refusal)
+        TrayRefusal(refusal) => refusals.of_tray(refusal)
+      }
+    }
+
+    state.save_game(id, saved)
+    http.json_of(200, views.summary(id, saved.game, tx.user_id))
+  })
+}
+
+type PageSize = Int where 1 <= it <= 50
+data Wanted is http.Query { from: Size = 0, limit: PageSize = 50 }
+
+// Pages belong together only while `tile_count` stays the same.
+data OutlinePage { tile_count: Size, edge_count: Size, edges: List<EdgeView>, next: Size? }
+OutlinePage is Json { writes_null = true }
+
+data EdgeView { from: Point, to: Point, heading: Rotation, tile: Size?, fits: List<Fit> }
+EdgeView is Json { writes_null = true }
+
+fn show_outline(caller: SignedIn<Text>, request: Request, id: Str, wanted: Wanted) -> OutlinePage {
+  database.read(request, state => {
+    shown = access.game(state, access.viewer_for(caller), id).game.board()
+    all_edges = outline.open_edges(shown)
+    rest = all_edges[min(wanted.from, all_edges.size)..]
+    OutlinePage {
+      tile_count: shown.tiles.size,
+      edge_count: all_edges.size,
+      edges: rest.first_items(wanted.limit).map(edge => edge_view(shown, edge)),
+      next: if rest.size > wanted.limit { wanted.from + wanted.limit } else { none },
+    }
+  })
+}
+
+fn edge_view(shown: Board, edge: OpenEdge) -> EdgeView {
+  EdgeView {
+    from: edge.segment.from,
+    to: edge.segment.to,
+    heading: edge.segment.heading * 45,
+    tile: edge.tile,
+    fits: outline.fits(shown, edge.segment),
+  }
+}
