@@ -38,5 +38,6 @@
     {"piece": "petal", "color": "blue"},
     {"piece": "petal", "color": "black"},
     {"piece": "khatam", "color": "honey"}
-  ]
+  ],
+  "first_tile": {"piece": "khatam", "color": "honey", "at": {"x": "-1+0.5√2", "y": "1+0.5√2"}}
 }

@@ -59,6 +59,17 @@ pub fn Board.lay(edit self, placement: Placement) {
   @tiles.push(tile)
 }
 
+// Lays the teacher's piece in an empty frame, where it needn't be against an edge.
+pub fn Board.lay_first(edit self, placement: Placement) {
+  require @tiles.is_empty()
+
+  tile = @tile_for(placement) else fail Misfit.not_offered
+  if @collision(tile.region) is some(misfit) { fail misfit }
+  if not Region.inside(@design.frame.trace(0)).overlaps(tile.region) { fail Misfit.crosses_frame }
+  if @leaves_sharp_corner(tile.region, []) { fail Misfit.sharp_corner }
+  @tiles.push(tile)
+}
+
 // Puts back a piece that was laid before. It only checks for overlap, which the type's claims need.
 pub fn Board.restore(edit self, placement: Placement) {
   tile = @tile_for(placement) else panic("a saved piece is in its design")

@@ -73,3 +73,12 @@ test "colors that are kept apart may share a corner, but not an edge" {
   board.lay(white("star", 1, 0))
   board.lay(red("star", 1, 1))
 }
+
+test "the teacher's first tile may lie anywhere inside the frame, but leaves no sharp corner" {
+  var board = Board(plain_design(rectangle(9, 9)))
+  expect board.lay_first(white("star", 50, 50)) fails :crosses_frame
+  expect board.lay_first(white("star", 9, 0)) fails :crosses_frame
+  expect board.lay_first(white("star", 4, 0, rotation: 45)) fails :sharp_corner
+  board.lay_first(white("star", 4, 4))
+  board.lay(white("star", 5, 4))
+}

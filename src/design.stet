@@ -2,6 +2,7 @@
 import json { Json }
 import server/store
 import ./geometry/shape { Angle, Shape, ShapeFault }
+import ./placement { Placement }
 
 pub type Name = Text where 1 <= it.size <= 64
 
@@ -34,6 +35,8 @@ pub data Design {
   pieces: Pieces,
   frame: FrameShape,
   tray: Cuts,  // What each player starts with.
+  // The teacher may lay one piece anywhere, for the pattern to grow from.
+  first_tile: Placement? = none,
 }
 
 pub Design is Json

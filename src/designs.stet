@@ -4,6 +4,7 @@ import server/http { Created, Reply, Request, Response, SignedIn }
 import server/private_rows { Private }
 import server/verbs { Verbs }
 import ./access
+import ./board { Board }
 import ./design { Design }
 import ./refusals
 import ./state { database }
@@ -20,6 +21,10 @@ data DesignSummary is Json { id: Text, name: Text }
 
 fn create(caller: SignedIn<Text>, request: Request, design: Design) -> Response {
   if design.fault() is some(fault) { fail refusals.of_design(fault) }
+  if design.first_tile is some(placement) {
+    var board = Board(design)
+    board.lay_first(placement) catch misfit { fail refusals.of_first_tile(misfit) }
+  }
 
   database.write(request, caller, (state, tx) => {
     id = tx.new_id()

@@ -23,7 +23,8 @@ pub data Player {
   has_left: Bool = false,
 }
 
-pub data Laid { placement: Placement, seat: Size }
+// The teacher's first tile has no seat.
+pub data Laid { placement: Placement, seat: Size? }
 
 pub type Ending = frame_full | all_passed | all_left | tile_limit | ended_by_teacher
 pub type Stage = waiting | turn_of(Size) | over(Ending)
@@ -48,7 +49,15 @@ pub type Refusal =
   | game_over
   | order_not_offered
 
-pub fn Game.new(take design: Design, seat_count: SeatCount) -> Game { Game { design, seat_count } }
+pub fn Game.new(take design: Design, seat_count: SeatCount) -> Game {
+  laid: List<Laid> = if design.first_tile is some(placement) {
+    [Laid { placement, seat: none }]
+  } else {
+    []
+  }
+
+  Game { design, seat_count, laid }
+}
 
 pub fn Game.board(self) -> Board {
   var board = Board(@design)

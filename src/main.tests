@@ -5,6 +5,9 @@ import server/access_test { Customer }
 import server/request_search
 import server/scenarios { Reply, TestClient, anonymous, as_user, day, kill, start, wait }
 import ./design { Design }
+import ./geometry/plane { Point }
+import ./outline { Fit }
+import ./placement { Placement }
 import ./samples { plain_design, rosettes_json, white }
 import ./geometry/shapes { rectangle }
 
@@ -182,6 +185,45 @@ test "the outline comes in pages, with the pieces that fit each edge" with scena
     second = ann.get("{game}/outline?from=4")
     expect second.int_at("edges.size") == 2 and second.json_at("next") == "null"
     expect ann.get("{game}/outline?from=99").int_at("edges.size") == 0
+  })
+}
+
+test "eight petals close the ring around the teacher's star" with scenarios {
+  with_server(() => {
+    ann = sign_up("ann")
+    (game, invitation) = open_game(ann, rosettes_json, seats: 1)
+    _ = ann.post("{game}/join", invitation)
+    for petal in 0..8 {
+      // Of the petals that fit against the star, take one whose first corner is in its notch.
+      page = json.decode<Outline>(ann.get("{game}/outline").body)
+      star_edges = page.edges.filter(edge => edge.tile == 0)
+      fit = star_edges
+          .flat_map(
+            edge => edge.fits.filter(
+              fit => fit.piece == "petal" and fit.at == edge.from and edge.heading == fit.rotation
+            )
+          )
+          .first_where(
+            fit => star_edges.any(
+              edge => edge.to == fit.at and edge.heading == (fit.rotation + 315) % 360
+            )
+          )
+        else panic("a petal fits")
+      move = Placement { piece: "petal", color: "black", rotation: fit.rotation, at: fit.at }
+      expect ann.post("{game}/moves", json.encode(move)).json_at("closed_rings")
+        == if petal == 7 { "[0]" } else { "[]" }
+      wait(day)
+    }
+  })
+}
+
+data Outline is json.Json { edges: List<Edge> }
+data Edge { from: Point, to: Point, heading: Int, tile: Int?, fits: List<Fit> }
+
+test "a first tile outside the frame is refused" with scenarios {
+  with_server(() => {
+    reply = sign_up("teacher").post("/designs", rosettes_json.replace("-1+0.5√2", "99"))
+    expect reply.text_at("message") == "first_tile doesn't fit: the piece would cross the frame"
   })
 }
 

@@ -43,6 +43,7 @@ type Choices = List<u16> where it.size <= 12
 // Lays one of the listed fits for each choice. It stays near the newest tiles, to make tight spots.
 fn random_board(sample: Sample, choices: Choices) -> Board {
   var board = Board(sample.design())
+  if board.design.first_tile is some(first) { board.restore(first) }
   for choice in choices {
     edges = open_edges(board).first_items(6)
     moves = edges.flat_map(edge => fits(board, edge.segment)).flat_map(fit => fit.placements())

@@ -51,18 +51,23 @@ pub fn of_tray(refusal: TrayRefusal) -> Error {
 }
 
 pub fn of_misfit(misfit: Misfit) -> Error {
+  (code, reason) = explain(misfit)
+  error.conflict(reason, code)
+}
+
+pub fn of_first_tile(misfit: Misfit) -> Error {
+  error.bad_request("first_tile doesn't fit: {explain(misfit).1}", code: "bad_design")
+}
+
+// Returns a code for programs, and a reason for people.
+fn explain(misfit: Misfit) -> (error.Sentence, error.Sentence) {
   match misfit {
-    :not_offered =>
-      error.conflict("the design has no such piece in that color", code: "not_offered")
-    :overlaps(tile) => error.conflict("the piece would overlap tile {tile}", code: "overlaps")
-    :crosses_frame => error.conflict("the piece would cross the frame", code: "crosses_frame")
-    :not_against_edge => error.conflict(
-      "a side has to lie along an open edge, flush with one of its ends",
-      code: "not_against_edge",
-    )
-    :sharp_corner =>
-      error.conflict("it would leave a corner sharper than any piece", code: "sharp_corner")
-    :colors_clash(tile) =>
-      error.conflict("that color may not border tile {tile}'s", code: "colors_clash")
+    :not_offered => ("not_offered", "the design has no such piece in that color")
+    :overlaps(tile) => ("overlaps", "the piece would overlap tile {tile}")
+    :crosses_frame => ("crosses_frame", "the piece would cross the frame")
+    :not_against_edge =>
+      ("not_against_edge", "a side has to lie along an open edge, flush with one of its ends")
+    :sharp_corner => ("sharp_corner", "it would leave a corner sharper than any piece")
+    :colors_clash(tile) => ("colors_clash", "that color may not border tile {tile}'s")
   }
 }
