@@ -65,7 +65,10 @@ test "apprentices join by invitation, and only the teacher ends or deletes the g
   with_server(() => {
     (teacher, ann, bo) = (sign_up("teacher"), sign_up("ann"), sign_up("bo"))
     (game, invitation) = open_game(teacher, rosettes_json, seats: 2)
-    for part in ["", "/design", "/outline"] { expect ann.get("{game}{part}").status() == 404 }
+    for part in ["", "/design", "/outline", "/picture"] {
+      expect ann.get("{game}{part}").status() == 404
+    }
+
     expect ann.post("{game}/join", `{"invitation":""}`).status() == 404
     expect ann.post("{game}/join", invitation).text_at("status") == "waiting"
     expect bo.post("{game}/join", invitation).text_at("status") == "playing"
@@ -224,6 +227,17 @@ test "a first tile outside the frame is refused" with scenarios {
   with_server(() => {
     reply = sign_up("teacher").post("/designs", rosettes_json.replace("-1+0.5√2", "99"))
     expect reply.text_at("message") == "first_tile doesn't fit: the piece would cross the frame"
+  })
+}
+
+test "the picture shows each tile, and escapes the teacher's words" with scenarios {
+  with_server(() => {
+    ann = sign_up("ann")
+    game = start_small_game([ann], Design { ..two_squares_each(), name: "<script>" })
+    _ = lay_square(ann, game, 0, 0)
+    svg = ann.get("{game}/picture").body
+    expect svg.contains("160.00,640.00 320.00,640.00 320.00,480.00 160.00,480.00")
+    expect svg.contains("&lt;script&gt;") and not svg.contains("<script>")
   })
 }
 

@@ -8,6 +8,7 @@ import ./design { Cut, Name }
 import ./game { Refusal, Swap }
 import ./geometry/plane { Point }
 import ./outline { Fit, OpenEdge }
+import ./picture
 import ./placement { Placement, Rotation }
 import ./refusals
 import ./state { database }
@@ -18,6 +19,7 @@ pub fn add_routes(edit router: http.Router<Text>) {
   router.write("POST /games/:id/moves", lay)
   router.write("POST /games/:id/passes", pass)
   router.read("GET /games/:id/outline", show_outline)
+  router.read("GET /games/:id/picture", show_picture)
 }
 
 // Without an `order`, the replacement is the same as the piece that was laid.
@@ -105,4 +107,12 @@ fn edge_view(shown: Board, edge: OpenEdge) -> EdgeView {
     tile: edge.tile,
     fits: outline.fits(shown, edge.segment),
   }
+}
+
+fn show_picture(caller: SignedIn<Text>, request: Request, id: Str) -> Response {
+  svg = database.read(
+    request,
+    state => picture.draw(access.game(state, access.viewer_for(caller), id).game),
+  )
+  http.bytes(200, "image/svg+xml", svg.into_bytes())
 }
