@@ -75,6 +75,9 @@ fn pass(caller: SignedIn<Text>, request: Request, id: Str, passing: Passing) -> 
   })
 }
 
+// Fits are what a page costs, so it ends early with the edge that brings it to this many.
+const fits_per_page = 500
+
 type PageSize = Int where 1 <= it <= 50
 data Wanted is http.Query { from: Size = 0, limit: PageSize = 50 }
 
@@ -89,12 +92,19 @@ fn show_outline(caller: SignedIn<Text>, request: Request, id: Str, wanted: Wante
   database.read(request, state => {
     shown = access.game(state, access.viewer_for(caller), id).game.board()
     all_edges = outline.open_edges(shown)
-    rest = all_edges[min(wanted.from, all_edges.size)..]
+    var edges = List<EdgeView>(), fit_count = 0, next = wanted.from
+    while next < all_edges.size and edges.size < wanted.limit and fit_count < fits_per_page {
+      view = edge_view(shown, all_edges[next])
+      fit_count += view.fits.size
+      edges.push(view)
+      next += 1
+    }
+
     OutlinePage {
       tile_count: shown.tiles.size,
       edge_count: all_edges.size,
-      edges: rest.first_items(wanted.limit).map(edge => edge_view(shown, edge)),
-      next: if rest.size > wanted.limit { wanted.from + wanted.limit } else { none },
+      edges,
+      next: if next < all_edges.size { next } else { none },
     }
   })
 }

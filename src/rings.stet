@@ -49,7 +49,10 @@ pub fn is_ringed(board: Board, position: Size) -> Bool {
   if board.design.piece(star.placement.piece)?.is_star != true { return false }
 
   near = board.tiles_near(star.region.bounds)
-  board.corners_of(near).all(corner => {
-    star.region.wedges_at(corner) == 0 or board.wedges_at(corner, near) == all_wedges
-  })
+
+  // The star's own corners come first, since they settle most cases at once.
+  star.region.corners().all(corner => board.wedges_at(corner, near) == all_wedges)
+    and board.corners_of(near).all(corner => {
+      star.region.wedges_at(corner) == 0 or board.wedges_at(corner, near) == all_wedges
+    })
 }

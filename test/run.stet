@@ -1,4 +1,5 @@
-// Runs the built server, whose path is in PROGRAM and whose address is in URL.
+// Runs the built server with the largest design that it allows, and lays as many pieces as can be
+// laid without waiting a day. The program's path is in PROGRAM, and its address in URL.
 import exec
 import json { Json }
 import settings
@@ -7,9 +8,57 @@ import web
 
 data Login is Json { name: Text, password: Text }
 data Joined is Json { token: Text }
-data Saved is Json { id: Text }
+data Saved is Json { id: Text, invitation: Text = "" }
+data NewGame is Json { design: Text, seats: Int }
+data Joining is Json { invitation: Text }
+data Point { x: Text, y: Text }
+data Fit { piece: Text, rotation: Int, at: Point }
+data Edge { fits: List<Fit> }
+data Outline is Json { tile_count: Int, edges: List<Edge>, next: Int? }
+data Move is Json { piece: Text, color: Text, rotation: Int, at: Point }
+data Moved is Json { tile: Int }
 
+data Side { length: Text, angle: Int }
+data Shape { sides: List<Side>, repeat: Int = 1 }
+data Piece { name: Text, shape: Shape, colors: List<Text>, is_star: Bool = true }
+data Color { name: Text, rgb: Text = "#1f7a5a" }
+data Cut { piece: Text, color: Text }
+
+data Design is Json {
+  name: Text,
+  colors: List<Color>,
+  pieces: List<Piece>,
+  frame: Shape,
+  tray: List<Cut>,
+}
+
+const seats = 8
+const tray_size = 16
 const rosettes: Str = embed "../designs/four-rosettes.json"
+
+fn side(length: Int, angle: Int) -> Side { Side { length: "{length}", angle } }
+
+// It has 32 corners and no symmetry, so it fits in a great many ways.
+fn comb(back: Int) -> Shape {
+  var sides: List<Side> = [side(15, 90), side(back, 90)]
+  for _ in 0..7 {
+    sides += [side(1, 90), side(1, 270), side(1, 270), side(1, 90)]
+  }
+
+  Shape { sides: sides + [side(1, 90), side(back, 90)] }
+}
+
+fn largest_design() -> Design {
+  colors = List.filled_by(16, i => "color {i}")
+  stairs = List.filled_by(30, i => side(1000, if i % 2 == 0 { 270 } else { 90 }))
+  Design {
+    name: "Combs",
+    colors: colors.map(name => Color { name }),
+    pieces: List.filled_by(16, i => Piece { name: "comb {i}", shape: comb(2 + i), colors }),
+    frame: Shape { sides: stairs + [side(1000, 90)], repeat: 4 },
+    tray: List.filled(tray_size, Cut { piece: "comb 0", color: "color 0" }),
+  }
+}
 
 // Starts the server, and waits until it says that it's ready.
 fn start() -> exec.Child {
@@ -20,14 +69,52 @@ fn start() -> exec.Child {
   server
 }
 
-fn main() {
+fn sign_up(name: Str) -> web.Client {
   url = settings.url("URL") else panic("URL isn't set")
   var api = web.Client { site: web.site(url) }
-  server = start()
-  login = Login { name: "ann", password: "a long password" }
-  token = api.post_json<Joined>("/join", json.encode(login)).token
+  token =
+    api.post_json<Joined>("/join", json.encode(Login { name, password: "a long password" })).token
   api.auth = web.bearer_from_secret(copy token, url)
-  _ = api.post_json<Saved>("/designs", rosettes)
+  api
+}
+
+// Lays a piece from the tray at the first place that the outline offers.
+fn take_turn(player: web.Client, game: Str) {
+  var from = 0
+  loop {
+    page = player.get_json<Outline>("/games/{game}/outline?limit=4&from={from}")
+    if page.edges.flat_map(edge => edge.fits).first_where(it => it.piece == "comb 0") is some(fit) {
+      move = Move { piece: fit.piece, color: "color 0", rotation: fit.rotation, at: fit.at }
+      _ = player.post_json<Moved>("/games/{game}/moves", json.encode(move))
+      return
+    }
+
+    from = page.next else panic("nothing fits")
+  }
+}
+
+fn main() {
+  var server = start()
+  players = List.filled_by(seats, seat => sign_up("player{seat}"))
+  _ = players[0].post_json<Saved>("/designs", rosettes)
+  design = players[0].post_json<Saved>("/designs", json.encode(largest_design())).id
+  game = players[0].post_json<Saved>("/games", json.encode(NewGame { design, seats }))
+  for player in players {
+    _ = player.post_json<Saved>("/games/{game.id}/join", json.encode(Joining {
+      invitation: game.invitation,
+    }))
+  }
+
+  for turn in 0..seats * tray_size { take_turn(players[turn % seats], game.id) }
+
+  // The moves are really on the disk.
+  _ = exec.stop(server, :kill, 0s)
+  server = start()
+  page = players[0].get_json<Outline>("/games/{game.id}/outline")
+  if page.tile_count != seats * tray_size { panic("a move is lost") }
+  if page.next != page.edges.size or page.edges.size >= 50 {
+    panic("a page full of fits didn't end early")
+  }
 
   // On Windows, :term is a kill.
   stopped = exec.stop(server, :term, 10s)
