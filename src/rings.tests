@@ -1,5 +1,11 @@
+import random
 import ./geometry/shapes { rectangle }
-import ./samples { plain_design, white }
+import ./geometry/hull { Hull }
+import ./geometry/plane { Point, turned }
+import ./geometry/surd { Surd }
+import ./outline
+import ./placement { Placement }
+import ./samples { plain_design, rosettes, white }
 
 fn grid(width: Int, height: Int) -> Board {
   Board(plain_design(rectangle(width, height), [
@@ -59,4 +65,59 @@ test "a gap in the middle of a star's side keeps its ring open" {
   expect not is_ringed(board, 0)
   board.lay(white("dot", 2, 2))
   expect is_ringed(board, 0)
+}
+
+// The sample's whole pattern: four stars with eight petals each, around a square.
+fn solution(board: Board) -> List<Placement> {
+  first = board.design.first_tile else panic("the sample has a first tile")
+  var pattern: List<Placement> = [
+    Placement {
+      piece: "square",
+      color: "black",
+      rotation: 45,
+      at: Point { x: Surd(2, 2), y: Surd(2, 2) },
+    },
+  ]
+  for (column, row) in [(0, 0), (1, 0), (0, 1), (1, 1)] {
+    at = first.at.plus(Point { x: Surd(4 * column, 2 * column), y: Surd(4 * row, 2 * row) })
+    pattern.push(Placement { ..first, at })
+    for number, side in board.mold("khatam", 0).moved(at).sides {
+      if number % 2 == 1 { continue }  // The others end in a notch.
+      pattern.push(Placement {
+        piece: "petal",
+        color: "black",
+        rotation: 45 * turned(side.heading, 4),
+        at: side.to,
+      })
+    }
+  }
+
+  pattern
+}
+
+test "in any order, the sample's rings score just when the outline leaves their stars" (seed: u8) {
+  var board = Board(rosettes()), rings = Rings(), waiting = solution(board), rng = random.new(seed)
+  while not waiting.is_empty() {
+    rng.shuffle(edit waiting)
+    before = waiting.size
+    waiting.retain(placement => {
+      board.lay(placement) catch _ { return true }  // It has no edge to lie against yet.
+      _ = rings.award(board, 0)
+      open =
+        outline.open_edges(board).map(edge => Hull.around([edge.segment.from, edge.segment.to]))
+      for position, tile in board.tiles {
+        is_shut_in = not tile.region.sides.any(side => open.any(edge => edge.touches(Hull.around([
+          side.from,
+          side.to,
+        ]))))
+        expect rings.closers.has(position) == (tile.placement.piece == "khatam" and is_shut_in)
+      }
+
+      false
+    })
+
+    expect waiting.size < before
+  }
+
+  expect outline.is_full(board) and rings.score(0) == 4
 }

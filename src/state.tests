@@ -52,6 +52,21 @@ test "a piece is never taken back" {
     and not is_fair_change(played(3), played(2), "bo")
 }
 
+test "a game's design never changes" {
+  other = SavedGame { ..played(0), game: Game(rosettes(), 1) }
+  expect not is_fair_change(played(0), other, "ann")
+}
+
+test "nobody plays more than 200 games at once" {
+  var before = State {}, tx = saved_state.fake_tx("bo", Moment.epoch())
+  for i in 0..200 { before.save_game("{i}", played(0)) }
+  before.save_game("last", SavedGame { ..played(0), game: Game(played(0).game.design, 1) })
+  var after = copy before
+  after.save_game("last", played(0))
+  saved_state.run_rules(before, after, edit tx)
+  expect tx.broken_rule is some(rule) and rule.status == 409
+}
+
 test "a teacher has at most 200 games" {
   expect is_allowed("ann", state => for i in 1..200 { state.save_game("{i}", played(0)) })
   expect not is_allowed("ann", state => for i in 1..201 { state.save_game("{i}", played(0)) })
