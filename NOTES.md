@@ -19,3 +19,25 @@ The spec is a short brief. These are the readings that the program takes, for th
 5. I lay a piece only on my turn and only from my tray, and a replacement takes a full day to cut.
 6. The pieces that I'm told fit are just the ones that the board would accept.
 7. A move that was accepted is never lost, and nobody outside my game can see or change it.
+
+## Other rules
+- A piece is never flipped, since one face is glazed. A teacher defines its mirror image separately.
+- The teacher says which pieces are stars. A design needs one, and its frame may have no corner
+  sharper than any piece.
+- A length is a + b√2 with whole a and b, each within 1000 of zero.
+- Colors that are kept apart may still meet at a point. The frame has no color.
+- One move may close several rings. Laying a star in a hole that shuts it in closes its ring.
+- Any piece and color of the design can be ordered, without limit. Everyone in a game sees all trays.
+- A swap gives up a piece that's ready, and the new one takes a day.
+- The outline has its own route, and isn't in a move's reply. It lists fits for the whole design,
+  whatever the trays hold, and a page ends at 50 edges or once it has 500 fits.
+- A turn has no deadline, so a player may wait for a piece. The teacher can end a stalled game.
+- A game ends when the frame is full, when every player has passed twice since the last piece was
+  laid, when all have left, or at 1,000 pieces.
+- The most rings wins, and ties are shared. It takes a ring to win, and a player who left can't.
+- A player who leaves is skipped, and can still watch. Leaving before the start frees the seat.
+- A game has its own copy of its design. The teacher may take a seat, and alone sees the invitation.
+- Deleting an account deletes its designs and the games that it teaches. It leaves the games that it
+  plays in, where its tiles stay without a name.
+- A design has at most 16 pieces of 32 corners, 16 colors, a tray of 16 and a frame of 128 corners.
+  A member may keep 200 designs, teach 200 games and be playing 200.
