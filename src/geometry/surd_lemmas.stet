@@ -15,11 +15,8 @@ pub proof fn sum_is_positive(a: Int, b: Int, c: Int, d: Int) {
   claim if is_positive(a, b) and is_positive(c, d) { is_positive(a + c, b + d) }
 
   if not is_positive(a, b) or not is_positive(c, d) { return }
-  if a > 0 and b >= 0 {
-    adding_keeps_positive(c, d, a, b)
-  } else if c > 0 and d >= 0 {
-    adding_keeps_positive(a, b, c, d)
-  } else if a > 0 and c > 0 {
+  if (a > 0 and b >= 0) or (c > 0 and d >= 0) { return }  // Those only add to the other number.
+  if a > 0 and c > 0 {
     wholes_outweigh(a, -b, c, -d)
   } else if a <= 0 and c <= 0 {
     roots_outweigh(-a, b, -c, d)
@@ -30,11 +27,6 @@ pub proof fn sum_is_positive(a: Int, b: Int, c: Int, d: Int) {
   }
 }
 
-proof fn adding_keeps_positive(a: Int, b: Int, c: Int, d: Int) {
-  require is_positive(a, b), c >= 0, d >= 0
-  claim is_positive(a + c, b + d)
-}
-
 // If a > b√2 and d√2 > c, then a + d√2 > c + b√2.
 proof fn mixed_sum_is_positive(a: Int, b: Int, c: Int, d: Int) {
   require a >= 0, b >= 0, c >= 0, d >= 0, a * a > 2 * b * b, 2 * d * d > c * c
@@ -42,8 +34,6 @@ proof fn mixed_sum_is_positive(a: Int, b: Int, c: Int, d: Int) {
 
   if a > c and b > d { roots_outweigh(c, d, a - c, b - d) }
   if a <= c and d > b { wholes_outweigh(a, b, c - a, d - b) }
-  product_grows(a, a, c, c)
-  product_grows(d, d, b, b)
 }
 
 // If a > b√2 and c ≥ d√2, then a + c > (b + d)√2.
@@ -52,7 +42,6 @@ proof fn wholes_outweigh(a: Int, b: Int, c: Int, d: Int) {
   claim if a * a > 2 * b * b and c * c >= 2 * d * d { (a + c) * (a + c) > 2 * (b + d) * (b + d) }
 
   product_grows(2 * b * b, 2 * d * d, a * a, c * c)
-  squares_keep_order(2 * b * d, a * c)
 }
 
 // If b√2 > a and d√2 ≥ c, then (b + d)√2 > a + c.
