@@ -262,11 +262,10 @@ test "whatever fails, an acknowledged move is kept, and a retry scores its ring 
   set_time_limit(5m)
   with_server(() => {
     ann = sign_up("ann")
-    game = start_small_game([ann])
-    for move in 0..8 {
-      _ = lay_square(ann, game, move % 3, move / 3)
-      wait(day)
-    }
+    var design = two_squares_each()
+    design.tray = List.filled(9, design.tray[0])
+    game = start_small_game([ann], design)
+    for move in 0..8 { _ = lay_square(ann, game, move % 3, move / 3) }
 
     with_key = ann.with_header("idempotency-key", "last")
     reply = simulate(() => lay_square(with_key, game, 2, 2))
