@@ -1,37 +1,69 @@
+import random
+import ./drawn
+import ./polygon { Polygon, spot_of }
+import ./shape { Shape }
 import ./shapes { at, cup, khatam, rectangle, rhombus, triangle }
 
-// A plain test of whether a point is in a loop, by counting the sides above it in floats.
-fn is_inside(sides: [Segment], x: F64, y: F64) -> Bool {
-  above = sides.count(side => {
-    (x0, y0) = (side.from.x.approximately(), side.from.y.approximately())
-    (x1, y1) = (side.to.x.approximately(), side.to.y.approximately())
-    (x0 < x) != (x1 < x) and y < y0 + (y1 - y0) * (x - x0) / (x1 - x0)
-  })
+// Looks all around the shape's corners and the given points, and compares with the plain polygon.
+fn expect_exact_cover(shape: Shape, heading: Int, points: [Point]) {
+  sides = shape.trace(heading)
+  (inside, wall) = (Region.inside(sides), Region.outside(sides))
+  plain = Polygon(shape, rotation: 45 * heading)
+  for point in inside.corners() + points {
+    var expected: Wedges = 0
+    for wedge, probe in spot_of(point).probes() {
+      if plain.contains(probe) { expected |= u8(1 << wedge) }
+    }
 
-  above % 2 == 1
+    expect inside.wedges_at(point) == expected
+    expect wall.wedges_at(point) == (wall.bounds.wedges_at(point) & ~expected)
+  }
+
+  // The wall goes all the way round.
+  expect inside.corners().all(corner => wall.bounds.wedges_at(corner) == hull.all_wedges)
 }
 
 test "the cells cover a shape, its wall covers the rest, and neither covers more" {
-  sides = each(khatam(), cup(), rhombus(), triangle()).trace(each(0..8))
-  (inside, wall) = (Region.inside(sides), Region.outside(sides))
-  var points = inside.corners()
+  var points = List<Point>()
   for x in -8..=8 {
     for y in -8..=8 {
       points.push(Point { x: Surd { halves: x }, y: Surd { root_halves: y } })
     }
   }
 
-  for point in points {
-    for wedge in 0..8 {
-      toward = (22.5 + 45.0 * F64(wedge)).to_radians()
-      x = point.x.approximately() + 0.0001 * toward.cos()
-      y = point.y.approximately() + 0.0001 * toward.sin()
-      bit = u8(1 << wedge)
-      expect ((inside.wedges_at(point) & bit) != 0) == is_inside(sides, x, y)
-      if (wall.bounds.wedges_at(point) & bit) != 0 {
-        expect ((wall.wedges_at(point) & bit) == 0) == is_inside(sides, x, y)
-      }
-    }
+  expect_exact_cover(each(khatam(), cup(), rhombus(), triangle()), each(0..8), points)
+}
+
+test "that holds for drawn pieces and frames, up to the largest" (
+  seed: u32,
+  heading: plane.Heading,
+) {
+  set_time_limit(120s)
+  var rng = random.new(seed)
+  shape = drawn.shape(edit rng, drawn.one_of(edit rng, [5, 8, 16, 32, 32, 128]))
+
+  // Cells end where a side passes above or below a corner.
+  sides = shape.trace(heading)
+  points = List.filled_by(16, _ => drawn.one_of(edit rng, sides).from.x).flat_map(x => {
+    sides
+      .filter(side => side.from.x.is_below(x) != side.to.x.is_below(x))
+      .map(side => point_at(side, x))
+  })
+
+  expect_exact_cover(shape, heading, points)
+}
+
+test "drawn pieces that meet at a corner overlap just when plain polygons do" (seed: u32) {
+  set_time_limit(120s)
+  var rng = random.new(seed)
+  (fixed, loose) = (drawn.shape(edit rng, 32), drawn.shape(edit rng, 3 + rng.below(10)))
+  heading = rng.below(8)
+  (region, mold) = (Region.inside(fixed.trace(0)), Region.inside(loose.trace(heading)))
+  for corner in region.corners() {
+    offset = corner.minus(drawn.one_of(edit rng, mold.corners()))
+    expected = Polygon(loose, spot_of(offset), 45 * heading).overlaps(Polygon(fixed))
+    expect region.overlaps(mold.moved(offset)) == expected
+    expect mold.moved(offset).overlaps(region) == expected
   }
 }
 

@@ -1,3 +1,6 @@
+import random
+import ./drawn
+import ./polygon { Polygon }
 import ./shapes { cup, khatam, rectangle, rhombus, triangle, walk }
 
 test "stars and polygons close exactly" {
@@ -23,4 +26,43 @@ test "symmetry is found however the shape is written" {
   expect rectangle(1, 1).distinct_turns() == 2 and walk([(1, 90)], 4).distinct_turns() == 2
   expect rhombus().distinct_turns() == 4 and rectangle(1, 2).distinct_turns() == 4
   expect triangle().distinct_turns() == 8 and cup().distinct_turns() == 8
+}
+
+test "a closed walk has the fault that the model finds, forward or mirrored" (seed: u32) {
+  var rng = random.new(seed)
+  for walked in drawn.closed_walks(edit rng, 32) {
+    mirrored = Shape { sides: walked.sides.map(side => Side { ..side, angle: 360 - side.angle }) }
+    expect walked.fault() == polygon.fault_of(walked)
+    expect mirrored.fault() == polygon.fault_of(mirrored)
+  }
+}
+
+test "so does a walk as long as a frame's" (seed: u32) {
+  set_time_limit(120s)
+  var rng = random.new(seed)
+  for walked in drawn.closed_walks(edit rng, 128).last_items(8) {
+    expect walked.fault() == polygon.fault_of(walked)
+  }
+}
+
+test "a shape with one length or angle changed isn't closed" (seed: u32) {
+  var rng = random.new(seed), shape = drawn.shape(edit rng, 3 + rng.below(30))
+  shape = Shape { sides: List.filled(shape.repeat, shape.sides).flat_map(sides => sides) }
+  edit side = shape.sides[rng.below(shape.sides.size)]
+  if each(true, false) {
+    side.length = side.length.plus(Surd(577, -408))  // This is under a thousandth.
+  } else {
+    side.angle = 360 - side.angle
+  }
+
+  expect shape.fault() == :not_closed
+}
+
+test "a drawn shape looks the same at just the turns that are left out" (seed: u32) {
+  var rng = random.new(seed)
+  shape = drawn.shape(edit rng, 3 + rng.below(30))
+  for turn in 1..8 {
+    looks_the_same = Polygon(shape, rotation: 45 * turn).slides_onto(Polygon(shape))
+    expect looks_the_same == (turn % shape.distinct_turns() == 0)
+  }
 }
