@@ -1,156 +1,150 @@
-// A slow, plain version of the rules for the tests to compare with. It works in floats, on polygons
-// that it draws itself from the design, and shares no geometry with the program.
-import ./design { Design }
-import ./geometry/plane { Point }
-import ./geometry/shape { Shape }
+// A slow, plain version of the board's rules for the tests to compare with. It works in floats, on
+// polygons that it draws itself from the design, and shares no geometry with the program.
+import ./board { Misfit }
+import ./design { Design, Piece }
+import ./geometry/polygon { Line, Polygon, Spot, spot_of }
 import ./placement { Placement }
 
-pub data Spot { x: F64, y: F64 }
+pub data Tile { polygon: Polygon, piece: Text, color: Text, is_star: Bool }
 
-pub fn spot_of(point: Point) -> Spot {
-  Spot { x: point.x.approximately(), y: point.y.approximately() }
+fn Tile.new(piece: Piece, color: Str, rotation: Int, at: Spot) -> Tile {
+  Tile { polygon: Polygon(piece.shape, at, rotation), piece: piece.name, color, is_star: piece.is_star }
 }
 
-pub fn Spot.is_at(self, other: Spot) -> Bool { @distance(other) < 0.000_001 }
-
-pub fn Spot.distance(self, other: Spot) -> F64 {
-  ((@x - other.x).powi(2) + (@y - other.y).powi(2)).sqrt()
+pub fn Tile.is_same(self, other: Tile) -> Bool {
+  @piece == other.piece and @color == other.color and @polygon.is_at(other.polygon)
 }
 
-fn Spot.toward(self, degrees: F64, distance: F64) -> Spot {
-  Spot {
-    x: @x + distance * degrees.to_radians().cos(),
-    y: @y + distance * degrees.to_radians().sin(),
-  }
-}
+// The empty space is on the line's left.
+pub data Edge { line: Line, tile: Size? }
 
-// A spot just inside each of the eight wedges around this one.
-fn Spot.probes(self) -> List<Spot> {
-  List.filled_by(8, wedge => @toward(22.5 + 45.0 * F64(wedge), 0.000_1))
-}
-
-pub data Polygon { corners: List<Spot>, color: Text = "" }
-
-fn draw(shape: Shape, start: Spot, rotation: Int) -> List<Spot> {
-  var corners = List<Spot>(), spot = start, degrees = rotation
-  for _ in 0..shape.repeat {
-    for side in shape.sides {
-      corners.push(spot)
-      spot = spot.toward(F64(degrees), side.length.approximately())
-      degrees += 180 - side.angle
-    }
-  }
-
-  corners
-}
-
-fn Polygon.sides(self) -> List<(Spot, Spot)> {
-  List.filled_by(@corners.size, i => (@corners[i], @corners[(i + 1) % @corners.size]))
-}
-
-fn Polygon.contains(self, spot: Spot) -> Bool {
-  above = @sides().count(((a, b)) => {
-    (a.x < spot.x) != (b.x < spot.x) and spot.y < a.y + (b.y - a.y) * (spot.x - a.x) / (b.x - a.x)
-  })
-
-  above % 2 == 1
-}
-
-fn lies_on(spot: Spot, side: (Spot, Spot)) -> Bool {
-  side.0.distance(spot) + spot.distance(side.1) - side.0.distance(side.1) < 0.000_000_001
-}
-
-pub data Model { design: Design, frame: Polygon, tiles: List<Polygon> }
+pub data Model { design: Design, frame: Polygon, tiles: List<Tile> = [], outline: List<Edge> = [] }
 
 pub fn Model.new(design: Design, placements: [Placement]) -> Model {
-  tiles = placements.map(placement => {
-    piece = design.pieces.first_where(it => it.name == placement.piece) else panic("no such piece")
-    Polygon {
-      corners: draw(piece.shape, spot_of(placement.at), placement.rotation),
-      color: placement.color,
+  var model = Model { design, frame: Polygon(design.frame) }
+  model.tiles = placements.map(placement => model.tile_for(placement))
+  model.outline = model.open_edges()
+  model
+}
+
+pub fn Model.tile_for(self, placement: Placement) -> Tile {
+  piece = @design.pieces.first_where(it => it.name == placement.piece) else panic("no such piece")
+  Tile(piece, placement.color, placement.rotation, spot_of(placement.at))
+}
+
+// The frame, and the tiles in one part of it.
+data Patch { frame: Polygon, tiles: List<Polygon> }
+
+fn Model.around(self, polygon: Polygon) -> Patch {
+  Patch {
+    frame: @frame,
+    tiles: @tiles.filter(tile => tile.polygon.is_near(polygon)).map(tile => tile.polygon),
+  }
+}
+
+fn Patch.corners(self) -> List<Spot> { @frame.corners() + @tiles.flat_map(tile => tile.corners()) }
+
+fn Patch.is_tiled(self, spot: Spot) -> Bool { @tiles.any(tile => tile.contains(spot)) }
+
+fn Patch.is_empty(self, spot: Spot) -> Bool { not @is_tiled(spot) and @frame.contains(spot) }
+
+// Cuts a side at every corner that's on it.
+fn bits(side: Line, corners: [Spot]) -> List<Line> {
+  stops = corners.filter(corner => side.has(corner)).sorted_by(corner => corner.distance(side.from))
+  List.filled_by(stops.size - 1, i => Line { from: stops[i], to: stops[i + 1] })
+    .filter(bit => not bit.from.is_at(bit.to))
+}
+
+fn Model.open_edges(self) -> List<Edge> {
+  var edges = @around(@frame).open_stretches(@frame.sides).map(line => Edge { line, tile: none })
+  for position, tile in @tiles {
+    stretches = @around(tile.polygon).open_stretches(tile.polygon.sides.map(side => side.reversed()))
+    edges += stretches.map(line => Edge { line, tile: position })
+  }
+
+  edges
+}
+
+// The stretches of these sides that have empty space on their left.
+fn Patch.open_stretches(self, sides: [Line]) -> List<Line> {
+  corners = @corners()
+  var stretches = List<Line>()
+  for side in sides {
+    for run in bits(side, corners).split_where(bit => not @is_empty(bit.left())) {
+      if not run.is_empty() { stretches.push(Line { from: run[0].from, to: run[run.size - 1].to }) }
     }
+  }
+
+  stretches
+}
+
+// The first rule that laying this tile would break.
+pub fn Model.misfit(self, tile: Tile) -> Misfit? {
+  polygon = tile.polygon
+  in_the_way =
+    @tiles.find_last_where(it => it.polygon.is_near(polygon) and it.polygon.overlaps(polygon))
+  if in_the_way is some(position) { return :overlaps(position) }
+  if not polygon.is_within(@frame) { return :crosses_frame }
+  if not polygon.sides.any(side => @outline.any(edge => side.is_flush_with(edge.line))) {
+    return :not_against_edge
+  }
+
+  if @leaves_sharp_corner(polygon) { return :sharp_corner }
+  if @tiles.find_where(it => @clash(tile, it)) is some(position) { return :colors_clash(position) }
+  none
+}
+
+pub fn Model.leaves_sharp_corner(self, polygon: Polygon) -> Bool {
+  var patch = @around(polygon)
+  patch.tiles.push(polygon)
+  angles = @design.pieces.flat_map(piece => piece.shape.sides.map(side => side.angle))
+  patch.corners().filter(corner => polygon.has_on_side(corner)).any(corner => {
+    wedges = corner.probes().map(probe => patch.is_empty(probe))
+
+    // Going round twice shows every gap whole. The first and last may be cut short.
+    gaps = (wedges + wedges).split_where(is_empty => not is_empty).map(run => 45 * run.size)
+    gaps[1..gaps.size - 1].any(gap => gap > 0 and angles.all(angle => gap < angle))
   })
-
-  Model {
-    design,
-    frame: Polygon { corners: draw(design.frame, Spot { x: 0.0, y: 0.0 }, 0) },
-    tiles,
-  }
 }
 
-pub fn Model.corners(self) -> List<Spot> { @frame.corners + @tiles.flat_map(tile => tile.corners) }
-
-// How many things are at a spot, where the outside of the frame is one.
-fn Model.layers(self, spot: Spot) -> Int {
-  @tiles.count(tile => tile.contains(spot)) + if @frame.contains(spot) { 0 } else { 1 }
-}
-
-// Any overlap of two polygons has a corner, which is one of theirs or a place where their sides
-// cross.
-pub fn Model.last_overlaps(self) -> Bool {
-  last = @tiles[@tiles.size - 1]
-  others = @frame.sides() + @tiles[..@tiles.size - 1].flat_map(tile => tile.sides())
-  last.sides().any(side => others.any(other => straddles(side, other) and straddles(other, side)))
-    or @corners()
-      .any(corner => corner.probes().any(probe => last.contains(probe) and @layers(probe) > 1))
-}
-
-fn straddles(side: (Spot, Spot), line: (Spot, Spot)) -> Bool {
-  leftness(side.0, line) * leftness(side.1, line) < -0.000_000_001
-}
-
-fn leftness(spot: Spot, line: (Spot, Spot)) -> F64 {
-  (line.1.x - line.0.x) * (spot.y - line.0.y) - (line.1.y - line.0.y) * (spot.x - line.0.x)
-}
-
-// The sharpest empty corner anywhere on the board, in degrees.
-pub fn Model.sharpest_gap(self) -> Int {
-  var sharpest = 360
-  for corner in @corners() {
-    around = corner.probes().map(probe => @layers(probe) > 0)
-    runs = (around + around).split_where(is_filled => is_filled)
-    for i in 1..runs.size - 1 {
-      if not runs[i].is_empty() { sharpest = min(sharpest, 45 * runs[i].size) }
-    }
+fn Model.clash(self, one: Tile, other: Tile) -> Bool {
+  apart = @design.keep_apart
+  if not apart.has((one.color, other.color)) and not apart.has((other.color, one.color)) {
+    return false
   }
 
-  sharpest
+  corners = one.polygon.corners() + other.polygon.corners()
+  one.polygon.sides.any(side => bits(side, corners).any(bit => other.polygon.contains(bit.right())))
 }
 
-// Cuts a polygon's sides at every corner of the board. Returns each bit's length, with a spot just
-// to the right of its middle and one just to the left.
-fn Model.bits(self, polygon: Polygon) -> List<(F64, Spot, Spot)> {
-  var bits = List<(F64, Spot, Spot)>()
-  for side in polygon.sides() {
-    stops = @corners()
-      .filter(corner => lies_on(corner, side))
-      .sorted_by(corner => corner.distance(side.0))
-    degrees = (side.1.y - side.0.y).atan2(side.1.x - side.0.x).to_degrees()
-    for i in 1..stops.size {
-      length = stops[i - 1].distance(stops[i])
-      if length < 0.000_001 { continue }
-      middle = stops[i - 1].toward(degrees, length / 2.0)
-      bits.push(
-        (length, middle.toward(degrees - 90.0, 0.000_1), middle.toward(degrees + 90.0, 0.000_1))
-      )
-    }
-  }
+// Whether it's a star with tiles all along its sides, and all around every corner on them.
+pub fn Model.is_ringed(self, tile: Tile) -> Bool {
+  if not tile.is_star { return false }
 
-  bits
-}
-
-pub fn Model.open_length(self) -> F64 {
-  @bits(@frame).sum(((length, _, left)) => if @layers(left) == 0 { length } else { 0.0 })
-    + @tiles
-      .flat_map(tile => @bits(tile))
-      .sum(((length, right, _)) => if @layers(right) == 0 { length } else { 0.0 })
-}
-
-pub fn Model.last_clashes(self) -> Bool {
-  last = @tiles[@tiles.size - 1]
-  @bits(last).any(((_, right, _)) => @tiles.any(tile => {
-    tile.contains(right)
-      and (@design.keep_apart.has((last.color, tile.color))
-        or @design.keep_apart.has((tile.color, last.color)))
+  patch = @around(tile.polygon)
+  corners = patch.corners()
+  tile.polygon.sides.all(side => bits(side, corners).all(bit => {
+    patch.is_tiled(bit.right()) and bit.from.probes().all(probe => patch.is_tiled(probe))
   }))
+}
+
+// Every tile that could be laid flush with this edge. It tries each corner of each piece on both of
+// the edge's ends, at all eight rotations.
+pub fn Model.fits(self, edge: Line) -> List<Tile> {
+  var flush = List<Tile>()
+  for piece in @design.pieces {
+    for rotation in 0..360 by 45 {
+      for corner in Polygon(piece.shape, rotation: rotation).corners() {
+        for end in [edge.from, edge.to] {
+          tile = Tile(piece, piece.colors[0], rotation, end.minus(corner))
+          is_flush = tile.polygon.sides.any(side => side.is_flush_with(edge))
+          if is_flush and not flush.any(it => it.is_same(tile)) {
+            flush += piece.colors.map(color => Tile { ..tile, color })
+          }
+        }
+      }
+    }
+  }
+
+  flush.filter(tile => @misfit(tile) is none)
 }

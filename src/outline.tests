@@ -1,6 +1,7 @@
 import ./board { Misfit }
 import ./geometry/shapes { at, rectangle }
-import ./model { Model, spot_of }
+import ./geometry/polygon { Line, spot_of }
+import ./model { Model }
 import ./placement { Placement }
 import ./samples { Sample, plain_design, red, white }
 
@@ -54,11 +55,37 @@ fn random_board(sample: Sample, choices: Choices) -> Board {
   board
 }
 
-test "the outline is as long as the model says" (sample: Sample, choices: Choices) {
+fn line_of(segment: Segment) -> Line {
+  Line { from: spot_of(segment.from), to: spot_of(segment.to) }
+}
+
+fn expect_same_outline(board: Board, model: Model) {
+  edges = open_edges(board)
+  expect edges.size == model.outline.size and is_full(board) == edges.is_empty()
+  for expected in model.outline {
+    expect edges.any(
+      edge => edge.tile == expected.tile and line_of(edge.segment).is_at(expected.line)
+    )
+  }
+}
+
+// Each fit has to be listed, and only once.
+fn expect_same_fits(board: Board, model: Model, edge: Segment) {
+  listed = fits(board, edge).flat_map(fit => fit.placements()).map(move => model.tile_for(move))
+  expected = model.fits(line_of(edge))
+  expect listed.size == expected.size
+  for tile in expected { expect listed.any(it => it.is_same(tile)) }
+}
+
+test "the outline and its fits are the model's" (sample: Sample, choices: Choices, pick: u16) {
+  set_time_limit(120s)
   board = random_board(sample, choices)
-  length =
-    open_edges(board).sum(edge => spot_of(edge.segment.from).distance(spot_of(edge.segment.to)))
-  expect (length - Model(board.design, placements(board)).open_length()).abs() < 0.000_1
+  model = Model(board.design, placements(board))
+  expect_same_outline(board, model)
+  edges = open_edges(board).first_items(8)
+  if not edges.is_empty() {
+    expect_same_fits(board, model, edges[pick % edges.size].segment)
+  }
 }
 
 // Every way to put a corner of a piece on one corner of the outline, whether it fits or not.
@@ -105,23 +132,12 @@ test "the board refuses what the model does, and the rest is listed" (
   if edges.is_empty() { return }
 
   listed = listed_moves(board).map(move => footprint(board, move))
-  sharpest = if sample is :sharp { 45 } else { 90 }
+  model = Model(board.design, placements(board))
   for number, attempt in attempts_at(board, edges[pick % edges.size].segment.from, color) {
     misfit = refusal(board, attempt)
     expect listed.has(footprint(board, attempt)) == (misfit is none)
 
     // The model is slow, so it's shown one attempt in seven.
-    if (number + pick) % 7 != 0 { continue }
-    model = Model(board.design, placements(board) + [attempt])
-    match misfit {
-      some(:overlaps(_) | :crosses_frame) => expect model.last_overlaps()
-      some(:not_against_edge) => expect not model.last_overlaps()
-      some(:sharp_corner) => expect model.sharpest_gap() < sharpest
-      some(:colors_clash(_)) => expect model.last_clashes()
-      some(:not_offered) => panic("only the design's pieces are tried")
-      none => expect not model.last_overlaps()
-        and model.sharpest_gap() >= sharpest
-        and not model.last_clashes()
-    }
+    if (number + pick) % 7 == 0 { expect misfit == model.misfit(model.tile_for(attempt)) }
   }
 }

@@ -28,9 +28,13 @@ fn Spot.toward(self, degrees: F64, distance: F64) -> Spot {
   }
 }
 
+pub fn Spot.minus(self, other: Spot) -> Spot { Spot { x: @x - other.x, y: @y - other.y } }
+
+const probe_steps = List.filled_by(8, wedge => Spot {}.toward(22.5 + 45.0 * F64(wedge), hair))
+
 // A spot just inside each of the eight wedges around this one.
 pub fn Spot.probes(self) -> List<Spot> {
-  List.filled_by(8, wedge => @toward(22.5 + 45.0 * F64(wedge), hair))
+  probe_steps.map(step => Spot { x: @x + step.x, y: @y + step.y })
 }
 
 pub data Line { from: Spot, to: Spot }
@@ -38,6 +42,14 @@ pub data Line { from: Spot, to: Spot }
 pub fn Line.length(self) -> F64 { @from.distance(@to) }
 
 pub fn Line.reversed(self) -> Line { Line { from: @to, to: @from } }
+
+pub fn Line.is_at(self, other: Line) -> Bool { @from.is_at(other.from) and @to.is_at(other.to) }
+
+// Whether they run the same way, and begin or end together.
+pub fn Line.is_flush_with(self, other: Line) -> Bool {
+  (@from.is_at(other.from) and (@has(other.to) or other.has(@to)))
+    or (@to.is_at(other.to) and (@has(other.from) or other.has(@from)))
+}
 
 // A spot just to the left of its middle.
 pub fn Line.left(self) -> Spot {
@@ -65,7 +77,8 @@ fn Line.crosses(self, other: Line) -> Bool {
   @side_of(other.from) * @side_of(other.to) < 0 and other.side_of(@from) * other.side_of(@to) < 0
 }
 
-pub data Polygon { sides: List<Line> }
+// No part of it is farther than `radius` from `center`, which saves looking at distant polygons.
+pub data Polygon { sides: List<Line>, center: Spot, radius: F64 }
 
 pub fn Polygon.new(shape: Shape, start: Spot = Spot {}, rotation: Int = 0) -> Polygon {
   var sides = List<Line>(), from = start, degrees = rotation
@@ -77,7 +90,17 @@ pub fn Polygon.new(shape: Shape, start: Spot = Spot {}, rotation: Int = 0) -> Po
     }
   }
 
-  Polygon { sides }
+  // Rounding would leave a crack here, and `contains` would miscount below it.
+  if from.is_at(start) { sides[sides.size - 1].to = start }
+
+  count = F64(sides.size)
+  center = Spot { x: sides.sum(it => it.from.x) / count, y: sides.sum(it => it.from.y) / count }
+  farthest = sides.max_by(it => it.from.distance(center)) else panic("a shape has a side")
+  Polygon { sides, center, radius: farthest.from.distance(center) + hair }
+}
+
+pub fn Polygon.is_near(self, other: Polygon) -> Bool {
+  @center.distance(other.center) < @radius + other.radius
 }
 
 pub fn Polygon.corners(self) -> List<Spot> { @sides.map(side => side.from) }
@@ -109,16 +132,15 @@ fn Polygon.has_part(self, other: Polygon, is_inside: Bool) -> Bool {
 
 // Whether one can be slid onto the other, without turning it.
 pub fn Polygon.slides_onto(self, other: Polygon) -> Bool {
-  (ours, theirs) = (@corners_from_center(), other.corners_from_center())
+  ours = @corners().map(corner => corner.minus(@center))
+  theirs = other.corners().map(corner => corner.minus(other.center))
   ours.size == theirs.size and any shift in 0..ours.size {
     every i in 0..ours.size { ours[i].is_at(theirs[(i + shift) % ours.size]) }
   }
 }
 
-fn Polygon.corners_from_center(self) -> List<Spot> {
-  count = F64(@sides.size)
-  (x, y) = (@sides.sum(side => side.from.x) / count, @sides.sum(side => side.from.y) / count)
-  @corners().map(corner => Spot { x: corner.x - x, y: corner.y - y })
+pub fn Polygon.is_at(self, other: Polygon) -> Bool {
+  @center.is_at(other.center) and @slides_onto(other)
 }
 
 // What `Shape.fault` should say.
