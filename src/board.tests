@@ -1,6 +1,9 @@
+import random
 import ./geometry/shape
 import ./geometry/shapes { cup, khatam, rectangle, rhombus, triangle, walk }
 import ./geometry/surd { Surd }
+import ./model { Model }
+import ./random_play
 import ./samples { plain_design, red, white }
 
 test "a piece may not overlap another, or cross the frame" {
@@ -81,4 +84,24 @@ test "the teacher's first tile may lie anywhere inside the frame, but leaves no 
   expect board.lay_first(white("star", 4, 0, rotation: 45)) fails :sharp_corner
   board.lay_first(white("star", 4, 4))
   board.lay(white("star", 5, 4))
+}
+
+test "in a drawn frame, the first tile is refused just when the model refuses it" (seed: u32) {
+  set_time_limit(120s)
+  var rng = random.new(seed)
+  empty = Board(random_play.drawn_design(edit rng))
+  model = Model(empty.design, [])
+  for _ in 0..30 {
+    point = random_play.point_near_frame(edit rng, empty)
+    attempt = random_play.attempt_at(edit rng, empty.design, point)
+    polygon = model.tile_for(attempt).polygon
+    var board = copy empty
+    if not polygon.is_within(model.frame) {
+      expect board.lay_first(attempt) fails :crosses_frame
+    } else if model.leaves_sharp_corner(polygon) {
+      expect board.lay_first(attempt) fails :sharp_corner
+    } else {
+      expect board.lay_first(attempt) succeeds
+    }
+  }
 }

@@ -117,8 +117,12 @@ fn Model.clash(self, one: Tile, other: Tile) -> Bool {
   one.polygon.sides.any(side => bits(side, corners).any(bit => other.polygon.contains(bit.right())))
 }
 
+pub fn Model.ringed_stars(self) -> List<Size> {
+  List.filled_by(@tiles.size, position => Size(position)).filter(it => @is_ringed(@tiles[it]))
+}
+
 // Whether it's a star with tiles all along its sides, and all around every corner on them.
-pub fn Model.is_ringed(self, tile: Tile) -> Bool {
+fn Model.is_ringed(self, tile: Tile) -> Bool {
   if not tile.is_star { return false }
 
   patch = @around(tile.polygon)

@@ -1,8 +1,12 @@
+import random
 import ./board { Misfit }
+import ./geometry/drawn { one_of }
 import ./geometry/shapes { at, rectangle }
 import ./geometry/polygon { Line, spot_of }
+import ./geometry/surd { Surd }
 import ./model { Model }
 import ./placement { Placement }
+import ./random_play
 import ./samples { Sample, plain_design, red, white }
 
 test "an edge that's partly covered stays open for the rest" {
@@ -139,5 +143,25 @@ test "the board refuses what the model does, and the rest is listed" (
 
     // The model is slow, so it's shown one attempt in seven.
     if (number + pick) % 7 == 0 { expect misfit == model.misfit(model.tile_for(attempt)) }
+  }
+}
+
+test "in long games on drawn designs, the outline, fits and refusals are the model's" (seed: u32) {
+  set_time_limit(5m)
+  var rng = random.new(seed)
+  moves = rng.below(60)
+  board = random_play.play(edit rng, moves, _ => {})
+  model = Model(board.design, placements(board))
+  expect_same_outline(board, model)
+
+  edges = open_edges(board)
+  if edges.is_empty() { return }
+  expect_same_fits(board, model, one_of(edit rng, edges).segment)
+  for _ in 0..100 {
+    // Some are slid along the edge, so that they needn't be flush with its end.
+    edge = one_of(edit rng, edges).segment
+    point = one_of(edit rng, [edge.from, edge.to, edge.from.step(edge.heading, Surd(1))])
+    attempt = random_play.attempt_at(edit rng, board.design, point)
+    expect refusal(board, attempt) == model.misfit(model.tile_for(attempt))
   }
 }

@@ -3,8 +3,10 @@ import ./geometry/shapes { rectangle }
 import ./geometry/hull { Hull }
 import ./geometry/plane { Point, turned }
 import ./geometry/surd { Surd }
+import ./model { Model }
 import ./outline
 import ./placement { Placement }
+import ./random_play
 import ./samples { plain_design, rosettes, white }
 
 fn grid(width: Int, height: Int) -> Board {
@@ -120,4 +122,16 @@ test "in any order, the sample's rings score just when the outline leaves their 
   }
 
   expect outline.is_full(board) and rings.score(0) == 4
+}
+
+test "on drawn designs, a move is awarded just the rings that the model sees it close" (seed: u32) {
+  set_time_limit(5m)
+  var rng = random.new(seed), rings = Rings(), ringed = List<Size>()
+  _ = random_play.play(edit rng, 50, board => {
+    model = Model(board.design, board.tiles.map(tile => tile.placement))
+    before = replace(edit ringed, model.ringed_stars())
+    expect rings.award(board, 0) == ringed.filter(star => not before.has(star))
+  })
+
+  expect rings.score(0) == ringed.size
 }

@@ -12,29 +12,33 @@ data Leg { heading: Int, length: Surd }
 data Sketch { motif: List<Leg>, repeat: Int }
 
 // A sound shape, which usually has nearly as many corners as it may.
-pub fn shape(edit rng: Rng, max_corners: Int) -> Shape {
-  grow(edit rng, max_corners, _ => {})
+pub fn shape(edit rng: Rng, max_corners: Int, min_angle: Int = 45) -> Shape {
+  grow(edit rng, Limits { max_corners, min_angle }, _ => {})
 }
 
 // Every closed walk that's tried on the way to such a shape. Many only just touch themselves.
 pub fn closed_walks(edit rng: Rng, max_corners: Int) -> List<Shape> {
   var walks = List<Shape>()
-  _ = grow(edit rng, max_corners, walk => walks.push(walk))
+  _ = grow(edit rng, Limits { max_corners }, walk => walks.push(walk))
   walks
 }
 
 pub fn one_of<T: Copy>(edit rng: Rng, choices: [T]) -> T { choices[rng.below(choices.size)] }
 
-fn grow(edit rng: Rng, max_corners: Int, on_try: fn(Shape)) -> Shape {
-  require max_corners >= 3
+data Limits { max_corners: Int, min_angle: Int = 45 }
 
-  var sketch = plain_sketch(edit rng, max_corners)
+fn Limits.allow(self, sides: [Side]) -> Bool {
+  sides.size <= @max_corners and sides.all(side => side.angle >= @min_angle)
+}
+
+fn grow(edit rng: Rng, limits: Limits, on_try: fn(Shape)) -> Shape {
+  var sketch = plain_sketch(edit rng, limits)
   var sides = sketch.sides() else panic("a plain polygon never doubles back")
-  for _ in 0..3 * max_corners / sketch.repeat {
-    if sides.size + sketch.repeat > max_corners { break }
+  for _ in 0..3 * limits.max_corners / sketch.repeat {
+    if sides.size + sketch.repeat > limits.max_corners { break }
     tried = sketch.dented(edit rng)
     tried_sides = tried.sides() else continue
-    if tried_sides.size > max_corners { continue }
+    if not limits.allow(tried_sides) { continue }
     on_try(Shape { sides: tried_sides })
     if polygon.fault_of(Shape { sides: tried_sides }) is none {
       (sketch, sides) = (tried, tried_sides)
@@ -46,8 +50,8 @@ fn grow(edit rng: Rng, max_corners: Int, on_try: fn(Shape)) -> Shape {
   Shape { sides: sides[..sides.size / repeat], repeat }
 }
 
-// A triangle, a parallelogram, a square or an octagon, with room for that many corners.
-fn plain_sketch(edit rng: Rng, max_corners: Int) -> Sketch {
+// A triangle, a parallelogram, a square or an octagon.
+fn plain_sketch(edit rng: Rng, limits: Limits) -> Sketch {
   size = drawn_length(edit rng)
   base = Leg { heading: 0, length: size }
   sketches = [
@@ -63,9 +67,9 @@ fn plain_sketch(edit rng: Rng, max_corners: Int) -> Sketch {
     Sketch { motif: [base], repeat: 8 },
   ]
 
-  var sketch = one_of(edit rng, sketches.filter(it => it.legs().size <= max_corners))
+  var sketch = one_of(edit rng, sketches.filter(it => it.sides() is some(sides) and limits.allow(sides)))
   if rng.below(3) == 0 { sketch = Sketch { motif: sketch.legs(), repeat: 1 } }
-  scale = 1 + max_corners / (4 * sketch.legs().size)
+  scale = 1 + limits.max_corners / (4 * sketch.legs().size)
   Sketch { ..sketch, motif: sketch.motif.flat_map(leg => List.filled(scale, leg)) }
 }
 
