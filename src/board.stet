@@ -15,11 +15,11 @@ pub type Board {
   molds: Map<Name, List<Region>>,       // Each piece at the origin, by its heading.
   sharpest_angle: Angle,
 }
-  // No point is inside two pieces, or inside a piece and the wall.
+  // No point is inside two pieces, and every piece is inside the frame.
   claim every later, tile in @tiles {
     every earlier in 0..later { tile.region.is_apart_from(@tiles[earlier].region) }
   }
-  claim every tile in @tiles { tile.region.is_apart_from(@wall) }
+  claim every tile in @tiles { tile.region.is_walled_in_by(@wall) }
 
 // Why a piece can't be laid. A number is the position of the tile that's in the way.
 pub type Misfit =
@@ -65,15 +65,16 @@ pub fn Board.lay_first(edit self, placement: Placement) {
 
   tile = @tile_for(placement) else fail Misfit.not_offered
   if @collision(tile.region) is some(misfit) { fail misfit }
-  if not Region.inside(@design.frame.trace(0)).overlaps(tile.region) { fail Misfit.crosses_frame }
+  if @is_beyond_wall(tile.region) { fail Misfit.crosses_frame }
   if @leaves_sharp_corner(tile.region, []) { fail Misfit.sharp_corner }
   @tiles.push(tile)
 }
 
-// Puts back a piece that was laid before. It only checks for overlap, which the type's claims need.
+// Puts back a piece that was laid before. It only checks what the type's claims need.
 pub fn Board.restore(edit self, placement: Placement) {
   tile = @tile_for(placement) else panic("a saved piece is in its design")
   if @collision(tile.region) is not none { panic("a saved piece overlaps nothing") }
+  if @is_beyond_wall(tile.region) { panic("a saved piece is inside the frame") }
   @tiles.push(tile)
 }
 
@@ -101,7 +102,7 @@ fn Board.shape_misfit(self, region: Region) -> Misfit? {
   if @collision(region) is some(collision) { return collision }
 
   near = @tiles_near(region.bounds)
-  if not @is_against_edge(region, near) { return :not_against_edge }
+  if @is_beyond_wall(region) or not @is_against_edge(region, near) { return :not_against_edge }
   if @leaves_sharp_corner(region, near) { :sharp_corner } else { none }
 }
 
@@ -117,6 +118,9 @@ fn Board.collision(self, region: Region) -> Misfit? {
 
   if region.overlaps(@wall) { :crosses_frame } else { none }
 }
+
+// The wall is only a band, so a piece can be clear of it and still be outside the frame.
+fn Board.is_beyond_wall(self, region: Region) -> Bool { not region.bounds.is_within(@wall.bounds) }
 
 // The positions of the tiles that could touch something within `bounds`.
 pub fn Board.tiles_near(self, bounds: Hull) -> List<Size> {

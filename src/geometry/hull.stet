@@ -1,7 +1,7 @@
 // Convex figures whose sides run in the eight compass directions. Such a figure is just the points
 // whose x, y, x + y and y - x each lie in a range, so comparing two takes no multiplication.
 import ./plane { Point }
-import ./surd { Surd, is_positive }
+import ./surd { Surd, Value }
 
 data Span { low: Surd, high: Surd }
 
@@ -48,18 +48,25 @@ pub fn Hull.southwest(self) -> Point { Point { x: @x.low, y: @y.low } }
 
 pub fn Hull.northeast(self) -> Point { Point { x: @x.high, y: @y.high } }
 
-// Whether the point is inside, and not on the boundary.
-pub spec fn Hull.holds(self, point: Point) -> Bool {
-  Point { x, y } = point
-  @x.holds(x.halves, x.root_halves)
-    and @y.holds(y.halves, y.root_halves)
-    and @sum.holds(x.halves + y.halves, x.root_halves + y.root_halves)
-    and @difference.holds(y.halves - x.halves, y.root_halves - x.root_halves)
+// What each of a Hull's spans limits.
+pub type Axis = x | y | sum | difference
+
+pub spec fn Axis.of(self, point: Point) -> Value {
+  (x, y) = (point.x.value(), point.y.value())
+  match self { :x => x; :y => y; :sum => x.plus(y); :difference => y.minus(x) }
 }
 
-spec fn Span.holds(self, halves: Int, root_halves: Int) -> Bool {
-  is_positive(halves - @low.halves, root_halves - @low.root_halves)
-    and is_positive(@high.halves - halves, @high.root_halves - root_halves)
+spec fn Hull.span(self, axis: Axis) -> Span {
+  match axis { :x => @x; :y => @y; :sum => @sum; :difference => @difference }
+}
+
+pub spec fn Hull.low(self, axis: Axis) -> Value { @span(axis).low.value() }
+
+pub spec fn Hull.high(self, axis: Axis) -> Value { @span(axis).high.value() }
+
+// Whether the point is inside, and not on the boundary.
+pub spec fn Hull.holds(self, point: Point) -> Bool {
+  every axis: Axis { @low(axis).is_below(axis.of(point)) and axis.of(point).is_below(@high(axis)) }
 }
 
 // Whether the two share some area. A common side or corner doesn't count.
@@ -67,11 +74,12 @@ pub fn Hull.overlaps(self, other: Hull) -> Bool {
   claim every point: Point {
     if @holds(point) and other.holds(point) { result }
   } by {
-    Point { x, y } = point
-    spans_meet(@x, other.x, x.halves, x.root_halves)
-    spans_meet(@y, other.y, y.halves, y.root_halves)
-    spans_meet(@sum, other.sum, x.halves + y.halves, x.root_halves + y.root_halves)
-    spans_meet(@difference, other.difference, y.halves - x.halves, y.root_halves - x.root_halves)
+    prove every axis: Axis {
+      @low(axis).is_below(other.high(axis)) and other.low(axis).is_below(@high(axis))
+    } by {
+      surd.chain(@low(axis), axis.of(point), other.high(axis))
+      surd.chain(other.low(axis), axis.of(point), @high(axis))
+    }
   }
 
   @x.overlaps(other.x)
@@ -84,28 +92,27 @@ fn Span.overlaps(self, other: Span) -> Bool {
   @low.is_below(other.high) and other.low.is_below(@high)
 }
 
-// If two spans hold the same number, each begins before the other ends.
-proof fn spans_meet(first: Span, second: Span, a: Int, b: Int) {
-  claim if first.holds(a, b) and second.holds(a, b) {
-    first.begins_before_end_of(second) and second.begins_before_end_of(first)
+// Whether all of this one is in the other. Their boundaries may touch.
+pub fn Hull.is_within(self, other: Hull) -> Bool {
+  claim every point: Point {
+    if result and @holds(point) { other.holds(point) }
+  } by {
+    prove every axis: Axis {
+      other.low(axis).is_below(axis.of(point)) and axis.of(point).is_below(other.high(axis))
+    } by {
+      surd.chain(other.low(axis), @low(axis), axis.of(point))
+      surd.chain(axis.of(point), @high(axis), other.high(axis))
+    }
   }
 
-  surd.sum_is_positive(
-    a - first.low.halves,
-    b - first.low.root_halves,
-    second.high.halves - a,
-    second.high.root_halves - b,
-  )
-  surd.sum_is_positive(
-    a - second.low.halves,
-    b - second.low.root_halves,
-    first.high.halves - a,
-    first.high.root_halves - b,
-  )
+  @x.is_within(other.x)
+    and @y.is_within(other.y)
+    and @sum.is_within(other.sum)
+    and @difference.is_within(other.difference)
 }
 
-spec fn Span.begins_before_end_of(self, other: Span) -> Bool {
-  is_positive(other.high.halves - @low.halves, other.high.root_halves - @low.root_halves)
+fn Span.is_within(self, other: Span) -> Bool {
+  not @low.is_below(other.low) and not other.high.is_below(@high)
 }
 
 // Whether the two have any point in common, even on their boundaries.

@@ -111,6 +111,11 @@ pub spec fn Region.is_apart_from(self, other: Region) -> Bool {
   every point: Point { not (@holds(point) and other.holds(point)) }
 }
 
+// Whether it's all in the hollow that `wall` surrounds, and not in the wall or beyond it.
+pub spec fn Region.is_walled_in_by(self, wall: Region) -> Bool {
+  every point: Point { if @holds(point) { wall.bounds.holds(point) and not wall.holds(point) } }
+}
+
 // Whether the two share some area. A common side or corner doesn't count.
 pub fn Region.overlaps(self, other: Region) -> Bool {
   claim result or @is_apart_from(other)

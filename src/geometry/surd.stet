@@ -21,13 +21,33 @@ pub fn Surd.minus(self, other: Surd) -> Surd {
 
 pub fn Surd.negated(self) -> Surd { Surd {}.minus(self) }
 
+// A Surd's value, for claims to use. Its terms have no limit, so its sums can't overflow.
+pub spec data Value { halves: Int, root_halves: Int }
+
+pub spec fn Surd.value(self) -> Value { Value { halves: @halves, root_halves: @root_halves } }
+
+pub spec fn Value.plus(self, other: Value) -> Value {
+  Value { halves: @halves + other.halves, root_halves: @root_halves + other.root_halves }
+}
+
+pub spec fn Value.minus(self, other: Value) -> Value {
+  Value { halves: @halves - other.halves, root_halves: @root_halves - other.root_halves }
+}
+
+pub spec fn Value.is_below(self, other: Value) -> Bool {
+  is_positive(other.halves - @halves, other.root_halves - @root_halves)
+}
+
+pub spec fn Value.is_at_most(self, other: Value) -> Bool { not other.is_below(self) }
+
 // Whether a + b√2 is above zero. Where the terms have opposite signs, their squares decide.
 pub spec fn is_positive(a: Int, b: Int) -> Bool {
+  opaque
   if a > 0 { b >= 0 or a * a > 2 * b * b } else { b > 0 and 2 * b * b > a * a }
 }
 
 pub fn Surd.is_below(self, other: Surd) -> Bool {
-  claim result == is_positive(other.halves - @halves, other.root_halves - @root_halves)
+  claim result == @value().is_below(other.value())
 
   a = i128(other.halves - @halves)
   b = i128(other.root_halves - @root_halves)
@@ -49,7 +69,7 @@ pub fn Surd.approximately(self) -> F64 { (F64(@halves) + F64(@root_halves) * F64
 pub proof fn no_difference_is_lost(x: Surd, y: Surd) {
   claim if x == y { not x.is_below(y) } else { x.is_below(y) != y.is_below(x) }
 
-  root_two_is_irrational((y.halves - x.halves).abs(), (y.root_halves - x.root_halves).abs())
+  one_is_lower(x.value(), y.value())
 }
 
 // Numbers are sent as text, such as "3", "-0.5√2" or "1.5+2√2".

@@ -1,6 +1,27 @@
 // Facts about √2, on which the proofs about exact numbers rest.
 part of surd
 
+// What follows from two comparisons in a row.
+pub proof fn chain(x: Value, y: Value, z: Value) {
+  claim if x.is_below(y) { x.is_at_most(y) }
+  claim if y.is_below(z) { y.is_at_most(z) }
+  claim if x.is_at_most(y) and y.is_at_most(z) {
+    x.is_at_most(z) and x.is_below(z) == (x.is_below(y) or y.is_below(z))
+  }
+
+  one_is_lower(x, y)
+  one_is_lower(y, z)
+  one_is_lower(x, z)
+  (first, second) = (y.minus(x), z.minus(y))
+  sum_is_positive(first.halves, first.root_halves, second.halves, second.root_halves)
+}
+
+pub proof fn one_is_lower(x: Value, y: Value) {
+  claim if x == y { not x.is_below(y) } else { x.is_below(y) != y.is_below(x) }
+
+  root_two_is_irrational((y.halves - x.halves).abs(), (y.root_halves - x.root_halves).abs())
+}
+
 // A smaller solution can be made from any solution, so there is none.
 proof fn root_two_is_irrational(a: Int, b: Int) {
   require a >= 0, b >= 0
@@ -11,7 +32,7 @@ proof fn root_two_is_irrational(a: Int, b: Int) {
 }
 
 // This is what makes the order transitive.
-pub proof fn sum_is_positive(a: Int, b: Int, c: Int, d: Int) {
+proof fn sum_is_positive(a: Int, b: Int, c: Int, d: Int) {
   claim if is_positive(a, b) and is_positive(c, d) { is_positive(a + c, b + d) }
 
   if not is_positive(a, b) or not is_positive(c, d) { return }
