@@ -1,8 +1,10 @@
 // The pieces that lie in a frame, and the rules for laying another.
+part board_rules
+
 import ./design { Cut, Design, Name, Piece }
 import ./geometry/hull { Hull, Wedges }
 import ./geometry/plane { Heading, Point, Segment }
-import ./geometry/region { Region }
+import ./geometry/region { Region, neighbors_meet }
 import ./geometry/shape { Angle }
 import ./placement { Placement }
 
@@ -49,6 +51,17 @@ pub fn Board.new(design: Design) -> Board {
 // Lays a piece as a player does, or fails with a Misfit and changes nothing.
 pub fn Board.lay(edit self, placement: Placement) {
   claim if fails { identical(self, old self) }
+  claim if succeeds {
+    @tiles.last() is some(tile)
+      and tile.placement == placement
+      and @tiles == old @tiles + [tile]
+      and (old self).keeps_the_rules(tile)
+  }
+
+  // It's refused for its color only if that's true.
+  claim if fails :colors_clash(_) {
+    @tile_for(placement) is some(tile) and not @keeps_colors_apart(tile)
+  }
 
   tile = @tile_for(placement) else fail Misfit.not_offered
   if @shape_misfit(tile.region) is some(misfit) { fail misfit }
@@ -124,6 +137,11 @@ fn Board.is_beyond_wall(self, region: Region) -> Bool { not region.bounds.is_wit
 
 // The positions of the tiles that could touch something within `bounds`.
 pub fn Board.tiles_near(self, bounds: Hull) -> List<Size> {
+  claim every position in result { position < @tiles.size }
+  claim every position, tile in @tiles {
+    if tile.region.bounds.meets(bounds) { result.has(position) }
+  }
+
   var near = List<Size>()
   for position, tile in @tiles {
     if tile.region.bounds.touches(bounds) { near.push(position) }
@@ -134,11 +152,25 @@ pub fn Board.tiles_near(self, bounds: Hull) -> List<Size> {
 
 // Whether one of the region's sides lies along an open edge, flush with either of its ends.
 fn Board.is_against_edge(self, region: Region, near: [Size]) -> Bool {
+  claim if result { @rests_on_an_edge(region) }
+
   near.any(position => @is_flush(region, @tiles[position].region, near))
     or @is_flush(region, @wall, near)
 }
 
 fn Board.is_flush(self, region: Region, laid: Region, near: [Size]) -> Bool {
+  claim if result {
+    any side in region.sides {
+      any laid_side in laid.sides {
+        side.lies_against(laid_side)
+          and (side.from == laid_side.to
+            or side.to == laid_side.from
+            or @has_corner(side.from)
+            or @has_corner(side.to))
+      }
+    }
+  }
+
   region.sides.any(side => laid.sides.any(laid_side => {
     side.faces(laid_side) and @open_stretches(laid_side, near)
       .any(stretch => { stretch.to == side.from or stretch.from == side.to })
@@ -147,6 +179,11 @@ fn Board.is_flush(self, region: Region, laid: Region, near: [Size]) -> Bool {
 
 // The stretches of a tile's or the wall's side that neither the wall nor a tile in `near` covers.
 pub fn Board.open_stretches(self, side: Segment, near: [Size]) -> List<Segment> {
+  claim every stretch in result {
+    (stretch.from == side.from or @has_corner(stretch.from))
+      and (stretch.to == side.to or @has_corner(stretch.to))
+  }
+
   var stretches: List<Segment> = [side]
   cut_away(edit stretches, side, @wall)
   for position in near { cut_away(edit stretches, side, @tiles[position].region) }
@@ -154,6 +191,11 @@ pub fn Board.open_stretches(self, side: Segment, near: [Size]) -> List<Segment> 
 }
 
 fn cut_away(edit stretches: List<Segment>, side: Segment, region: Region) {
+  claim every stretch in stretches {
+    (region.has_corner(stretch.from) or any whole in old stretches { whole.from == stretch.from })
+      and (region.has_corner(stretch.to) or any whole in old stretches { whole.to == stretch.to })
+  }
+
   for cover in region.sides {
     if side.faces(cover) {
       stretches = stretches.flat_map(stretch => stretch.without(cover))
@@ -197,6 +239,13 @@ fn has_gap_under(filled: Wedges, angle: Angle) -> Bool {
 fn has_wedge(wedges: Wedges, number: Size) -> Bool { ((wedges >> (number % 8)) & 1) == 1 }
 
 fn Board.tiles_bordering(self, region: Region) -> List<Size> {
+  claim every position in result { position < @tiles.size }
+  claim every position, tile in @tiles {
+    result.has(position) == region.lies_against(tile.region)
+  } by {
+    neighbors_meet(region, tile.region)
+  }
+
   @tiles_near(region.bounds).filter(position => region.borders(@tiles[position].region))
 }
 

@@ -8,7 +8,12 @@ import ./placement { Placement }
 pub data Tile { polygon: Polygon, piece: Text, color: Text, is_star: Bool }
 
 fn Tile.new(piece: Piece, color: Str, rotation: Int, at: Spot) -> Tile {
-  Tile { polygon: Polygon(piece.shape, at, rotation), piece: piece.name, color, is_star: piece.is_star }
+  Tile {
+    polygon: Polygon(piece.shape, at, rotation),
+    piece: piece.name,
+    color,
+    is_star: piece.is_star,
+  }
 }
 
 pub fn Tile.is_same(self, other: Tile) -> Bool {
@@ -51,14 +56,16 @@ fn Patch.is_empty(self, spot: Spot) -> Bool { not @is_tiled(spot) and @frame.con
 // Cuts a side at every corner that's on it.
 fn bits(side: Line, corners: [Spot]) -> List<Line> {
   stops = corners.filter(corner => side.has(corner)).sorted_by(corner => corner.distance(side.from))
-  List.filled_by(stops.size - 1, i => Line { from: stops[i], to: stops[i + 1] })
+  List
+    .filled_by(stops.size - 1, i => Line { from: stops[i], to: stops[i + 1] })
     .filter(bit => not bit.from.is_at(bit.to))
 }
 
 fn Model.open_edges(self) -> List<Edge> {
   var edges = @around(@frame).open_stretches(@frame.sides).map(line => Edge { line, tile: none })
   for position, tile in @tiles {
-    stretches = @around(tile.polygon).open_stretches(tile.polygon.sides.map(side => side.reversed()))
+    stretches =
+      @around(tile.polygon).open_stretches(tile.polygon.sides.map(side => side.reversed()))
     edges += stretches.map(line => Edge { line, tile: position })
   }
 
@@ -71,7 +78,9 @@ fn Patch.open_stretches(self, sides: [Line]) -> List<Line> {
   var stretches = List<Line>()
   for side in sides {
     for run in bits(side, corners).split_where(bit => not @is_empty(bit.left())) {
-      if not run.is_empty() { stretches.push(Line { from: run[0].from, to: run[run.size - 1].to }) }
+      if not run.is_empty() {
+        stretches.push(Line { from: run[0].from, to: run[run.size - 1].to })
+      }
     }
   }
 

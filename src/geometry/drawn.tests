@@ -67,7 +67,8 @@ fn plain_sketch(edit rng: Rng, limits: Limits) -> Sketch {
     Sketch { motif: [base], repeat: 8 },
   ]
 
-  var sketch = one_of(edit rng, sketches.filter(it => it.sides() is some(sides) and limits.allow(sides)))
+  var sketch =
+    one_of(edit rng, sketches.filter(it => it.sides() is some(sides) and limits.allow(sides)))
   if rng.below(3) == 0 { sketch = Sketch { motif: sketch.legs(), repeat: 1 } }
   scale = 1 + limits.max_corners / (4 * sketch.legs().size)
   Sketch { ..sketch, motif: sketch.motif.flat_map(leg => List.filled(scale, leg)) }

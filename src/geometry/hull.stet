@@ -1,6 +1,6 @@
 // Convex figures whose sides run in the eight compass directions. Such a figure is just the points
 // whose x, y, x + y and y - x each lie in a range, so comparing two takes no multiplication.
-import ./plane { Point }
+import ./plane { Heading, Point }
 import ./surd { Surd, Value }
 
 data Span { low: Surd, high: Surd }
@@ -10,28 +10,44 @@ pub type Hull { x: Span, y: Span, sum: Span, difference: Span }
 // The smallest Hull around some points.
 pub fn Hull.around(points: [Point]) -> Hull {
   require not points.is_empty()
+  claim every point in points { result.covers(point) }
 
   Hull {
-    x: span_of(points, point => point.x),
-    y: span_of(points, point => point.y),
-    sum: span_of(points, point => point.along(1)),
-    difference: span_of(points, point => point.along(3)),
+    x: span_of(points, 0),
+    y: span_of(points, 2),
+    sum: span_of(points, 1),
+    difference: span_of(points, 3),
   }
 }
 
-fn span_of(points: [Point], measure: fn(Point) -> Surd) -> Span {
+fn span_of(points: [Point], heading: Heading) -> Span {
   require not points.is_empty()
+  claim every point in points { result.covers(point.reach(heading)) }
 
-  var low = measure(points[0]), high = low
-  for point in points[1..] {
-    value = measure(point)
-    (low, high) = (low.lesser(value), high.greater(value))
+  first = points[0].along(heading)
+  var span = Span { low: first, high: first }
+  for point in points { span = span.including(point.along(heading)) }
+  span
+}
+
+fn Span.including(self, added: Surd) -> Span {
+  claim result.covers(added.value()) by { surd.one_is_lower(added.value(), added.value()) }
+  claim every value: Value {
+    if @covers(value) { result.covers(value) }
+  } by {
+    surd.chain(added.value(), @low.value(), value)
+    surd.chain(value, @high.value(), added.value())
   }
 
-  Span { low, high }
+  Span { low: @low.lesser(added), high: @high.greater(added) }
 }
 
 pub fn Hull.moved(self, offset: Point) -> Hull {
+  claim every axis in 0..4 {
+    result.low(axis) == @low(axis).plus(offset.reach(axis))
+      and result.high(axis) == @high(axis).plus(offset.reach(axis))
+  }
+
   Hull {
     x: @x.moved(offset.x),
     y: @y.moved(offset.y),
@@ -48,25 +64,41 @@ pub fn Hull.southwest(self) -> Point { Point { x: @x.low, y: @y.low } }
 
 pub fn Hull.northeast(self) -> Point { Point { x: @x.high, y: @y.high } }
 
-// What each of a Hull's spans limits.
-pub type Axis = x | y | sum | difference
-
-pub spec fn Axis.of(self, point: Point) -> Value {
-  (x, y) = (point.x.value(), point.y.value())
-  match self { :x => x; :y => y; :sum => x.plus(y); :difference => y.minus(x) }
+// Each span limits how far a point reaches toward one of the first four headings.
+spec fn Hull.span(self, axis: Int) -> Span {
+  match axis {
+    0 => @x
+    1 => @sum
+    2 => @y
+    else => @difference
+  }
 }
 
-spec fn Hull.span(self, axis: Axis) -> Span {
-  match axis { :x => @x; :y => @y; :sum => @sum; :difference => @difference }
-}
+pub spec fn Hull.low(self, axis: Int) -> Value { @span(axis).low.value() }
 
-pub spec fn Hull.low(self, axis: Axis) -> Value { @span(axis).low.value() }
-
-pub spec fn Hull.high(self, axis: Axis) -> Value { @span(axis).high.value() }
+pub spec fn Hull.high(self, axis: Int) -> Value { @span(axis).high.value() }
 
 // Whether the point is inside, and not on the boundary.
 pub spec fn Hull.holds(self, point: Point) -> Bool {
-  every axis: Axis { @low(axis).is_below(axis.of(point)) and axis.of(point).is_below(@high(axis)) }
+  every axis in 0..4 {
+    @low(axis).is_below(point.reach(axis)) and point.reach(axis).is_below(@high(axis))
+  }
+}
+
+// Whether the point is inside, or on the boundary.
+pub spec fn Hull.covers(self, point: Point) -> Bool {
+  every axis in 0..4 { @span(axis).covers(point.reach(axis)) }
+}
+
+spec fn Span.covers(self, value: Value) -> Bool {
+  @low.value().is_at_most(value) and value.is_at_most(@high.value())
+}
+
+// Whether no gap lies between the two.
+pub spec fn Hull.meets(self, other: Hull) -> Bool {
+  every axis in 0..4 {
+    @low(axis).is_at_most(other.high(axis)) and other.low(axis).is_at_most(@high(axis))
+  }
 }
 
 // Whether the two share some area. A common side or corner doesn't count.
@@ -74,11 +106,11 @@ pub fn Hull.overlaps(self, other: Hull) -> Bool {
   claim every point: Point {
     if @holds(point) and other.holds(point) { result }
   } by {
-    prove every axis: Axis {
+    prove every axis in 0..4 {
       @low(axis).is_below(other.high(axis)) and other.low(axis).is_below(@high(axis))
     } by {
-      surd.chain(@low(axis), axis.of(point), other.high(axis))
-      surd.chain(other.low(axis), axis.of(point), @high(axis))
+      surd.chain(@low(axis), point.reach(axis), other.high(axis))
+      surd.chain(other.low(axis), point.reach(axis), @high(axis))
     }
   }
 
@@ -97,11 +129,11 @@ pub fn Hull.is_within(self, other: Hull) -> Bool {
   claim every point: Point {
     if result and @holds(point) { other.holds(point) }
   } by {
-    prove every axis: Axis {
-      other.low(axis).is_below(axis.of(point)) and axis.of(point).is_below(other.high(axis))
+    prove every axis in 0..4 {
+      other.low(axis).is_below(point.reach(axis)) and point.reach(axis).is_below(other.high(axis))
     } by {
-      surd.chain(other.low(axis), @low(axis), axis.of(point))
-      surd.chain(axis.of(point), @high(axis), other.high(axis))
+      surd.chain(other.low(axis), @low(axis), point.reach(axis))
+      surd.chain(point.reach(axis), @high(axis), other.high(axis))
     }
   }
 
@@ -117,6 +149,8 @@ fn Span.is_within(self, other: Span) -> Bool {
 
 // Whether the two have any point in common, even on their boundaries.
 pub fn Hull.touches(self, other: Hull) -> Bool {
+  claim result == @meets(other)
+
   @x.touches(other.x)
     and @y.touches(other.y)
     and @sum.touches(other.sum)

@@ -1,7 +1,7 @@
 // Points and straight edges in the eight compass directions. x grows to the east, and y to the
 // north.
 import json { Json }
-import ./surd { Surd }
+import ./surd { Surd, Value }
 
 // A direction, in steps of 45° counterclockwise from east.
 pub type Heading = Int where 0 <= it < 8
@@ -51,6 +51,8 @@ pub fn Point.step(self, heading: Heading, length: Length) -> Point {
 // How far this point lies toward `heading`. Diagonals have their own scale, so only compare two
 // results for the same heading.
 pub fn Point.along(self, heading: Heading) -> Surd {
+  claim result.value() == @reach(heading)
+
   distance = match heading % 4 {
     0 => @x
     1 => @x.plus(@y)
@@ -61,7 +63,36 @@ pub fn Point.along(self, heading: Heading) -> Surd {
   if heading < 4 { distance } else { distance.negated() }
 }
 
+// What `along` returns, for claims to use.
+pub spec fn Point.reach(self, heading: Int) -> Value {
+  (x, y, zero) = (@x.value(), @y.value(), Surd {}.value())
+  match heading.floor_mod(8) {
+    0 => x
+    1 => x.plus(y)
+    2 => y
+    3 => y.minus(x)
+    4 => zero.minus(x)
+    5 => zero.minus(x).minus(y)
+    6 => zero.minus(y)
+    else => x.minus(y)
+  }
+}
+
 pub data Segment { from: Point, to: Point, heading: Heading }
+
+// Whether the point is on this segment's line, which goes on past its ends.
+pub spec fn Segment.is_in_line_with(self, point: Point) -> Bool {
+  point.reach(@heading + 2) == @from.reach(@heading + 2)
+}
+
+// Whether the two run opposite ways on one line, and each begins before the other ends.
+pub spec fn Segment.lies_against(self, other: Segment) -> Bool {
+  opaque
+  (other.heading - @heading).abs() == 4
+    and @is_in_line_with(other.from)
+    and @from.reach(@heading).is_below(other.from.reach(@heading))
+    and other.to.reach(@heading).is_below(@to.reach(@heading))
+}
 
 pub fn Segment.reversed(self) -> Segment {
   Segment { from: @to, to: @from, heading: turned(@heading, 4) }
@@ -74,6 +105,8 @@ pub fn Segment.moved(self, offset: Point) -> Segment {
 // Whether `other` runs the opposite way on the same line, and they share more than a point. That's
 // how the sides of two pieces lie where the pieces meet.
 pub fn Segment.faces(self, other: Segment) -> Bool {
+  claim result == @lies_against(other)
+
   across = turned(@heading, 2)
   other.heading == turned(@heading, 4)
     and @from.along(across) == other.from.along(across)
@@ -83,6 +116,11 @@ pub fn Segment.faces(self, other: Segment) -> Bool {
 
 // The stretches of this segment, in order, that `cover` doesn't face.
 pub fn Segment.without(self, cover: Segment) -> List<Segment> {
+  claim every stretch in result {
+    (stretch.from == @from or stretch.from == cover.from)
+      and (stretch.to == @to or stretch.to == cover.to)
+  }
+
   if not @faces(cover) { return [self] }
 
   var stretches = List<Segment>()

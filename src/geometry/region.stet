@@ -1,5 +1,7 @@
 // The area that a piece, or the wall around a frame, takes up. It's kept both as its sides, to find
 // what it lies against, and as convex cells, to find what it overlaps.
+part region_lemmas
+
 import ./hull { Hull, Wedges }
 import ./plane { Point, Segment }
 import ./surd { Surd }
@@ -9,24 +11,46 @@ pub type Region {
   pub readonly bounds: Hull,
   cells: List<Hull>,
 }
+  claim every side in @sides {
+    side.is_in_line_with(side.to) and @bounds.covers(side.from) and @bounds.covers(side.to)
+  }
 
 // The inside of a counterclockwise loop that doesn't touch itself.
 pub fn Region.inside(take sides: List<Segment>) -> Region {
+  proved require every side in sides { side.is_in_line_with(side.to) }
+
   Region { bounds: bounds_of(sides), cells: cells_between(sides), sides }
 }
 
 // A wall all around such a loop. Its sides are just those that face the inside.
 pub fn Region.outside(loop_sides: [Segment]) -> Region {
+  proved require every side in loop_sides { side.is_in_line_with(side.to) }
+
   inner = bounds_of(loop_sides)
   margin = Point { x: Surd(1), y: Surd(1) }
   (southwest, northeast) = (inner.southwest().minus(margin), inner.northeast().plus(margin))
   bottom = Segment { from: southwest, to: Point { x: northeast.x, y: southwest.y }, heading: 0 }
   top = Segment { from: northeast, to: Point { x: southwest.x, y: northeast.y }, heading: 4 }
   sides = loop_sides.map(side => side.reversed())
-  Region { bounds: bounds_of([bottom, top]), cells: cells_between(sides + [bottom, top]), sides }
+  bounds = bounds_of([bottom, top])
+  prove every point: Point {
+    if inner.covers(point) { bounds.covers(point) }
+  } by {
+    surd.chain(southwest.reach(0), inner.low(0), point.reach(0))
+    surd.chain(southwest.reach(2), inner.low(2), point.reach(2))
+    surd.chain(point.reach(0), inner.high(0), northeast.reach(0))
+    surd.chain(point.reach(2), inner.high(2), northeast.reach(2))
+    box_is_covered(bounds, southwest, northeast, point)
+  }
+
+  Region { bounds, cells: cells_between(sides + [bottom, top]), sides }
 }
 
-fn bounds_of(sides: [Segment]) -> Hull { Hull.around(sides.flat_map(side => [side.from, side.to])) }
+fn bounds_of(sides: [Segment]) -> Hull {
+  claim every side in sides { result.covers(side.from) and result.covers(side.to) }
+
+  Hull.around(sides.flat_map(side => [side.from, side.to]))
+}
 
 // The area between two sides, over a range of x.
 data Trapezoid { floor: Segment, ceiling: Segment, left: Surd, right: Surd }
@@ -102,6 +126,10 @@ pub fn Region.moved(self, offset: Point) -> Region {
 
 pub fn Region.corners(self) -> List<Point> { @sides.map(side => side.from) }
 
+pub spec fn Region.has_corner(self, point: Point) -> Bool {
+  any side in @sides { side.from == point or side.to == point }
+}
+
 // Whether the point is inside one of the region's cells.
 pub spec fn Region.holds(self, point: Point) -> Bool {
   @bounds.holds(point) and any cell in @cells { cell.holds(point) }
@@ -113,7 +141,9 @@ pub spec fn Region.is_apart_from(self, other: Region) -> Bool {
 
 // Whether it's all in the hollow that `wall` surrounds, and not in the wall or beyond it.
 pub spec fn Region.is_walled_in_by(self, wall: Region) -> Bool {
-  every point: Point { if @holds(point) { wall.bounds.holds(point) and not wall.holds(point) } }
+  every point: Point {
+    if @holds(point) { wall.bounds.holds(point) and not wall.holds(point) }
+  }
 }
 
 // Whether the two share some area. A common side or corner doesn't count.
@@ -126,7 +156,15 @@ pub fn Region.overlaps(self, other: Region) -> Bool {
 }
 
 // Whether the two share a stretch of a side, and not just a point.
+pub spec fn Region.lies_against(self, other: Region) -> Bool {
+  any ours in @sides {
+    any theirs in other.sides { ours.lies_against(theirs) }
+  }
+}
+
 pub fn Region.borders(self, other: Region) -> Bool {
+  claim result == @lies_against(other)
+
   @sides.any(ours => other.sides.any(theirs => ours.faces(theirs)))
 }
 

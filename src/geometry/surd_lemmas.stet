@@ -16,6 +16,15 @@ pub proof fn chain(x: Value, y: Value, z: Value) {
   sum_is_positive(first.halves, first.root_halves, second.halves, second.root_halves)
 }
 
+pub proof fn doubling_keeps_order(x: Value, y: Value) {
+  claim x.plus(x).is_below(y.plus(y)) == x.is_below(y)
+  claim y.plus(y).is_below(x.plus(x)) == y.is_below(x)
+  claim x.is_at_most(x) and (x.is_at_most(y) or y.is_at_most(x))
+
+  chain(x.plus(x), x.plus(y), y.plus(y))
+  chain(y.plus(y), x.plus(y), x.plus(x))
+}
+
 pub proof fn one_is_lower(x: Value, y: Value) {
   claim if x == y { not x.is_below(y) } else { x.is_below(y) != y.is_below(x) }
 

@@ -1,0 +1,89 @@
+// Why it's safe to skip a region whose bounds are out of reach.
+part of region
+
+pub proof fn neighbors_meet(one: Region, other: Region) {
+  claim if one.lies_against(other) { other.bounds.meets(one.bounds) }
+
+  prove every ours in one.sides {
+    every theirs in other.sides {
+      if ours.lies_against(theirs) { other.bounds.meets(one.bounds) }
+    }
+  } by {
+    sides_meet(one.bounds, ours, other.bounds, theirs)
+  }
+}
+
+proof fn sides_meet(one: Hull, ours: Segment, other: Hull, theirs: Segment) {
+  require ours.is_in_line_with(ours.to), one.covers(ours.from), one.covers(ours.to)
+  require theirs.is_in_line_with(theirs.to), other.covers(theirs.from), other.covers(theirs.to)
+  require ours.lies_against(theirs)
+  claim other.meets(one)
+
+  prove every axis in 0..4 {
+    one.low(axis).is_at_most(other.high(axis)) and other.low(axis).is_at_most(one.high(axis))
+  } by {
+    prove ours.is_in_line_with(theirs.to) by { cases ours.heading }
+    line_keeps_order(ours.heading, ours.from, theirs.from, axis)
+    line_keeps_order(ours.heading, theirs.to, ours.to, axis)
+    spans_meet(one, ours.from, other, theirs.from, axis)
+    spans_meet(one, ours.to, other, theirs.to, axis)
+    spans_meet(other, theirs.from, one, ours.from, axis)
+    spans_meet(other, theirs.to, one, ours.to, axis)
+  }
+}
+
+// Going along a line, a point's reach on an axis never falls, or else it never rises.
+proof fn line_keeps_order(heading: plane.Heading, first: Point, second: Point, axis: Int) {
+  require 0 <= axis < 4, first.reach(heading + 2) == second.reach(heading + 2)
+  require first.reach(heading).is_below(second.reach(heading))
+  claim if 2 < (heading - axis).abs() < 6 {
+    second.reach(axis).is_at_most(first.reach(axis))
+  } else {
+    first.reach(axis).is_at_most(second.reach(axis))
+  } by {
+    cases heading, axis
+  }
+
+  surd.doubling_keeps_order(first.reach(0), second.reach(0))
+  surd.doubling_keeps_order(first.reach(2), second.reach(2))
+}
+
+proof fn spans_meet(one: Hull, first: Point, other: Hull, second: Point, axis: Int) {
+  require 0 <= axis < 4, one.covers(first), other.covers(second)
+  claim if first.reach(axis).is_at_most(second.reach(axis)) {
+    one.low(axis).is_at_most(other.high(axis))
+  }
+
+  surd.chain(one.low(axis), first.reach(axis), second.reach(axis))
+  surd.chain(one.low(axis), second.reach(axis), other.high(axis))
+}
+
+// A Hull that covers the corners of a box covers all of it.
+proof fn box_is_covered(bounds: Hull, southwest: Point, northeast: Point, point: Point) {
+  spec southeast = Point { x: northeast.x, y: southwest.y }
+  spec northwest = Point { x: southwest.x, y: northeast.y }
+
+  require bounds.covers(southwest),
+    bounds.covers(southeast),
+    bounds.covers(northeast),
+    bounds.covers(northwest)
+  require southwest.reach(0).is_at_most(point.reach(0)),
+    point.reach(0).is_at_most(northeast.reach(0))
+  require southwest.reach(2).is_at_most(point.reach(2)),
+    point.reach(2).is_at_most(northeast.reach(2))
+
+  claim bounds.covers(point)
+
+  (below, above) = (Point { ..point, y: southwest.y }, Point { ..point, y: northeast.y })
+  prove every axis in 0..4 {
+    bounds.low(axis).is_at_most(point.reach(axis))
+      and point.reach(axis).is_at_most(bounds.high(axis))
+  } by {
+    (lowest, highest) = if axis == 3 { (southeast, northwest) } else { (southwest, northeast) }
+    surd.chain(bounds.low(axis), lowest.reach(axis), below.reach(axis))
+    surd.chain(bounds.low(axis), below.reach(axis), point.reach(axis))
+    surd.chain(above.reach(axis), highest.reach(axis), bounds.high(axis))
+    surd.chain(point.reach(axis), above.reach(axis), bounds.high(axis))
+    cases axis
+  }
+}
