@@ -2,9 +2,9 @@
 part board_rules
 
 import ./design { Cut, Design, Name, Piece }
-import ./geometry/hull { Hull, Wedges }
+import ./geometry/hull { Hull, Wedges, has_wedge }
 import ./geometry/plane { Heading, Point, Segment }
-import ./geometry/region { Region, neighbors_meet }
+import ./geometry/region { Region, corner_meets, neighbors_meet }
 import ./geometry/shape { Angle }
 import ./placement { Placement }
 
@@ -22,6 +22,7 @@ pub type Board {
     every earlier in 0..later { tile.region.is_apart_from(@tiles[earlier].region) }
   }
   claim every tile in @tiles { tile.region.is_walled_in_by(@wall) }
+  claim @sharpest_angle == @design.sharpest_angle()
 
 // Why a piece can't be laid. A number is the position of the tile that's in the way.
 pub type Misfit =
@@ -58,7 +59,11 @@ pub fn Board.lay(edit self, placement: Placement) {
       and (old self).keeps_the_rules(tile)
   }
 
-  // It's refused for its color only if that's true.
+  // It's refused for a corner or a color only if it breaks that rule.
+  claim if fails :sharp_corner {
+    @tile_for(placement) is some(tile) and not @keeps_corners_wide(tile.region)
+  }
+
   claim if fails :colors_clash(_) {
     @tile_for(placement) is some(tile) and not @keeps_colors_apart(tile)
   }
@@ -75,6 +80,7 @@ pub fn Board.lay(edit self, placement: Placement) {
 // Lays the teacher's piece in an empty frame, where it needn't be against an edge.
 pub fn Board.lay_first(edit self, placement: Placement) {
   require @tiles.is_empty()
+  claim every tile in @tiles { (old self).keeps_corners_wide(tile.region) }
 
   tile = @tile_for(placement) else fail Misfit.not_offered
   if @collision(tile.region) is some(misfit) { fail misfit }
@@ -137,10 +143,7 @@ fn Board.is_beyond_wall(self, region: Region) -> Bool { not region.bounds.is_wit
 
 // The positions of the tiles that could touch something within `bounds`.
 pub fn Board.tiles_near(self, bounds: Hull) -> List<Size> {
-  claim every position in result { position < @tiles.size }
-  claim every position, tile in @tiles {
-    if tile.region.bounds.meets(bounds) { result.has(position) }
-  }
+  claim @includes_all_near(result, bounds)
 
   var near = List<Size>()
   for position, tile in @tiles {
@@ -205,27 +208,78 @@ fn cut_away(edit stretches: List<Segment>, side: Segment, region: Region) {
 
 // A new corner can only form at one of the region's corners, or where another's corner touches it.
 fn Board.leaves_sharp_corner(self, region: Region, near: [Size]) -> Bool {
+  proved require @includes_all_near(near, region.bounds)
+  claim result == not @keeps_corners_wide(region)
+
   corners = region.corners() + @wall.corners() + @corners_of(near)
-  corners.any(corner => {
-    own = region.wedges_at(corner)
-    own != 0
-      and has_gap_under(own | @wall.wedges_at(corner) | @wedges_at(corner, near), @sharpest_angle)
-  })
+  prove every tile in @tiles {
+    every side in tile.region.sides {
+      if @is_sharp_at(side.from, region) { tile.region.bounds.meets(region.bounds) }
+    }
+  } by {
+    corner_meets(region, tile.region, side.from)
+  }
+
+  corners.any(corner => @leaves_sharp_gap(corner, region, near))
+}
+
+fn Board.leaves_sharp_gap(self, point: Point, region: Region, near: [Size]) -> Bool {
+  proved require @includes_all_near(near, region.bounds)
+  claim result == @is_sharp_at(point, region)
+
+  own = region.wedges_at(point)
+  if own == 0 { return false }
+
+  filled = hull.either(own, hull.either(@wall.wedges_at(point), @wedges_at(point, near)))
+  prove region.reaches(point)
+  prove every tile in @tiles {
+    if tile.region.reaches(point) { tile.region.bounds.meets(region.bounds) }
+  } by {
+    corner_meets(region, tile.region, point)
+  }
+
+  prove every wedge in 0..8 { has_wedge(filled, wedge) == @is_filled(point, wedge, region) }
+
+  has_gap_under(filled, @sharpest_angle)
 }
 
 pub fn Board.corners_of(self, positions: [Size]) -> List<Point> {
+  claim every point: Point {
+    result.has(point) == any position in positions {
+      @tiles[position].region.sides.any(side => side.from == point)
+    }
+  }
+
   positions.flat_map(position => @tiles[position].region.corners())
 }
 
 // The wedges around `point` that the tiles in `near` fill.
 pub fn Board.wedges_at(self, point: Point, near: [Size]) -> Wedges {
+  claim every wedge in 0..8 {
+    has_wedge(result, wedge) == any position in near { @tiles[position].region.fills(point, wedge) }
+  }
+
   var wedges: Wedges = 0
-  for position in near { wedges |= @tiles[position].region.wedges_at(point) }
+  for done, position in near {
+    invariant every i in 0..done { near[i] < @tiles.size }
+    invariant every wedge in 0..8 {
+      has_wedge(wedges, wedge) == any i in 0..done { @tiles[near[i]].region.fills(point, wedge) }
+    }
+
+    wedges = hull.either(wedges, @tiles[position].region.wedges_at(point))
+  }
+
   wedges
 }
 
 // Whether some run of empty wedges, between two filled ones, is narrower than `angle`.
 fn has_gap_under(filled: Wedges, angle: Angle) -> Bool {
+  claim result == any edge in 0..8 {
+    has_wedge(filled, edge) and not has_wedge(filled, (edge + 1) % 8) and any width in 1..8 {
+      45 * width < angle and has_wedge(filled, (edge + 1 + width) % 8)
+    }
+  }
+
   for edge in 0..8 {
     if not has_wedge(filled, edge) or has_wedge(filled, edge + 1) { continue }
     for width in 1..angle / 45 {
@@ -235,8 +289,6 @@ fn has_gap_under(filled: Wedges, angle: Angle) -> Bool {
 
   false
 }
-
-fn has_wedge(wedges: Wedges, number: Size) -> Bool { ((wedges >> (number % 8)) & 1) == 1 }
 
 fn Board.tiles_bordering(self, region: Region) -> List<Size> {
   claim every position in result { position < @tiles.size }

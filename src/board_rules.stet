@@ -3,7 +3,7 @@
 part of board
 
 pub spec fn Board.keeps_the_rules(self, tile: Tile) -> Bool {
-  @rests_on_an_edge(tile.region) and @keeps_colors_apart(tile)
+  @rests_on_an_edge(tile.region) and @keeps_corners_wide(tile.region) and @keeps_colors_apart(tile)
 }
 
 // One of its sides lies against the frame or a tile, and ends at a corner that's already there.
@@ -19,10 +19,45 @@ spec fn Board.has_corner(self, point: Point) -> Bool {
   @wall.has_corner(point) or any tile in @tiles { tile.region.has_corner(point) }
 }
 
+// It leaves no sharp gap at its own corners, or where it touches a corner of the frame or of a
+// tile.
+spec fn Board.keeps_corners_wide(self, region: Region) -> Bool {
+  every side in region.sides { not @is_sharp_at(side.from, region) }
+    and every side in @wall.sides { not @is_sharp_at(side.from, region) }
+    and every tile in @tiles {
+      every side in tile.region.sides { not @is_sharp_at(side.from, region) }
+    }
+}
+
+// Whether `region` touches the point, and would leave a gap there that's sharper than any piece.
+spec fn Board.is_sharp_at(self, point: Point, region: Region) -> Bool {
+  opaque
+  region.reaches(point) and any edge in 0..8 {
+    @is_filled(point, edge, region)
+      and not @is_filled(point, (edge + 1) % 8, region)
+      and any width in 1..8 {
+        45 * width < @sharpest_angle and @is_filled(point, (edge + 1 + width) % 8, region)
+      }
+  }
+}
+
+spec fn Board.is_filled(self, point: Point, wedge: Int, added: Region) -> Bool {
+  opaque
+  added.fills(point, wedge)
+    or @wall.fills(point, wedge)
+    or any tile in @tiles { tile.region.fills(point, wedge) }
+}
+
 spec fn Board.keeps_colors_apart(self, tile: Tile) -> Bool {
   every other in @tiles {
     if tile.region.lies_against(other.region) {
       not @design.keeps_apart(tile.placement.color, other.placement.color)
     }
+  }
+}
+
+pub spec fn Board.includes_all_near(self, positions: [Size], bounds: Hull) -> Bool {
+  every position in positions { position < @tiles.size } and every position, tile in @tiles {
+    if tile.region.bounds.meets(bounds) { positions.has(position) }
   }
 }

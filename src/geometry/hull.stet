@@ -166,8 +166,37 @@ pub type Wedges = u8
 
 pub const all_wedges: Wedges = 0b1111_1111
 
+// A number past 7 goes on round the point.
+pub fn has_wedge(wedges: Wedges, number: Size) -> Bool { ((wedges >> (number % 8)) & 1) == 1 }
+
+pub fn either(some_wedges: Wedges, others: Wedges) -> Wedges {
+  claim every wedge in 0..8 {
+    has_wedge(result, wedge) == (has_wedge(some_wedges, wedge) or has_wedge(others, wedge))
+  }
+
+  some_wedges | others
+}
+
+// Whether a small enough step from `point` into this wedge ends inside the figure.
+pub spec fn Hull.fills(self, point: Point, wedge: Int) -> Bool {
+  opaque
+  every axis in 0..4 {
+    reach = point.reach(axis)
+    is_rising = (wedge - axis).floor_mod(8) is 6 | 7 | 0 | 1  // It's within 90° of the axis.
+    if reach == @low(axis) {
+      is_rising
+    } else if reach == @high(axis) {
+      not is_rising
+    } else {
+      @low(axis).is_below(reach) and reach.is_below(@high(axis))
+    }
+  }
+}
+
 // The wedges that this figure fills, right next to `point`.
 pub fn Hull.wedges_at(self, point: Point) -> Wedges {
+  claim every wedge in 0..8 { has_wedge(result, wedge) == @fills(point, wedge) } by { cases wedge }
+
   @x.wedges_at(point.x, rising: 0b1100_0011)
     & @sum.wedges_at(point.along(1), rising: 0b1000_0111)
     & @y.wedges_at(point.y, rising: 0b0000_1111)

@@ -2,7 +2,7 @@
 // what it lies against, and as convex cells, to find what it overlaps.
 part region_lemmas
 
-import ./hull { Hull, Wedges }
+import ./hull { Hull, Wedges, has_wedge }
 import ./plane { Point, Segment }
 import ./surd { Surd }
 
@@ -11,6 +11,7 @@ pub type Region {
   pub readonly bounds: Hull,
   cells: List<Hull>,
 }
+  claim not @sides.is_empty()
   claim every side in @sides {
     side.is_in_line_with(side.to) and @bounds.covers(side.from) and @bounds.covers(side.to)
   }
@@ -168,11 +169,30 @@ pub fn Region.borders(self, other: Region) -> Bool {
   @sides.any(ours => other.sides.any(theirs => ours.faces(theirs)))
 }
 
+pub spec fn Region.fills(self, point: Point, wedge: Int) -> Bool {
+  opaque
+  @bounds.fills(point, wedge) and any cell in @cells { cell.fills(point, wedge) }
+}
+
+pub spec fn Region.reaches(self, point: Point) -> Bool {
+  any wedge in 0..8 { @fills(point, wedge) }
+}
+
 // The wedges that this region fills, right next to `point`.
 pub fn Region.wedges_at(self, point: Point) -> Wedges {
-  if @bounds.wedges_at(point) == 0 { return 0 }
+  claim every wedge in 0..8 { has_wedge(result, wedge) == @fills(point, wedge) }
+
+  within_bounds = @bounds.wedges_at(point)
+  if within_bounds == 0 { return 0 }
 
   var wedges: Wedges = 0
-  for cell in @cells { wedges |= cell.wedges_at(point) }
-  wedges
+  for done, cell in @cells {
+    invariant every wedge in 0..8 {
+      has_wedge(wedges, wedge) == any i in 0..done { @cells[i].fills(point, wedge) }
+    }
+
+    wedges = hull.either(wedges, cell.wedges_at(point))
+  }
+
+  wedges & within_bounds
 }

@@ -87,3 +87,33 @@ proof fn box_is_covered(bounds: Hull, southwest: Point, northeast: Point, point:
     cases axis
   }
 }
+
+pub proof fn corner_meets(one: Region, other: Region, point: Point) {
+  spec is_shared = one.reaches(point) and (other.reaches(point) or other.has_corner(point))
+  claim if is_shared { other.bounds.meets(one.bounds) }
+
+  if not is_shared { return }
+  reached_point_is_covered(one, point)
+  reached_point_is_covered(other, point)
+  prove every axis in 0..4 {
+    one.bounds.low(axis).is_at_most(other.bounds.high(axis))
+      and other.bounds.low(axis).is_at_most(one.bounds.high(axis))
+  } by {
+    surd.chain(one.bounds.low(axis), point.reach(axis), other.bounds.high(axis))
+    surd.chain(other.bounds.low(axis), point.reach(axis), one.bounds.high(axis))
+  }
+}
+
+proof fn reached_point_is_covered(region: Region, point: Point) {
+  claim if region.reaches(point) { region.bounds.covers(point) }
+
+  if not region.reaches(point) { return }
+  (bounds, corner) = (region.bounds, region.sides[0].from)
+  prove every axis in 0..4 {
+    bounds.low(axis).is_at_most(point.reach(axis))
+      and point.reach(axis).is_at_most(bounds.high(axis))
+  } by {
+    surd.chain(bounds.low(axis), corner.reach(axis), bounds.high(axis))
+    surd.chain(bounds.low(axis), point.reach(axis), bounds.high(axis))
+  }
+}
