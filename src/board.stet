@@ -6,15 +6,18 @@ import ./geometry/hull { Hull, Wedges, has_wedge }
 import ./geometry/plane { Heading, Point, Segment }
 import ./geometry/region { Region, corner_meets, neighbors_meet }
 import ./geometry/shape { Angle }
-import ./placement { Placement }
+import ./placement { Placement, Rotation }
 
 pub data Tile { placement: Placement, region: Region }
+
+// Each piece at the origin, by its heading.
+type Molds = Map<Name, List<Region>>
 
 pub type Board {
   pub readonly design: Design,
   pub readonly wall: Region,
   pub readonly tiles: List<Tile> = [],  // In the order that they were laid.
-  molds: Map<Name, List<Region>>,       // Each piece at the origin, by its heading.
+  molds: Molds,
   sharpest_angle: Angle,
 }
   // No point is inside two pieces, and every piece is inside the frame.
@@ -22,7 +25,13 @@ pub type Board {
     every earlier in 0..later { tile.region.is_apart_from(@tiles[earlier].region) }
   }
   claim every tile in @tiles { tile.region.is_walled_in_by(@wall) }
-  claim @sharpest_angle == @design.sharpest_angle()
+
+  // All else follows from the design and the placements.
+  claim @wall == Region.outside(@design.frame.trace(0))
+  claim identical(@molds, molds_of(@design)) and @sharpest_angle == @design.sharpest_angle()
+  claim every tile in @tiles {
+    @design.offers(tile.placement.cut()) and tile.region == cast(@molds, tile.placement)
+  }
 
 // Why a piece can't be laid. A number is the position of the tile that's in the way.
 pub type Misfit =
@@ -38,19 +47,32 @@ pub fn Board.new(design: Design) -> Board {
   Board {
     design,
     wall: Region.outside(design.frame.trace(0)),
-    molds: Map.of(
-      design.pieces,
-      piece => (
-        piece.name,
-        List.filled_by(8, heading => Region.inside(piece.shape.trace(heading))),
-      ),
-    ),
+    molds: molds_of(design),
     sharpest_angle: design.sharpest_angle(),
   }
 }
 
+fn molds_of(design: Design) -> Molds {
+  claim every name, molds in result {
+    molds.size == 8 and any piece in design.pieces {
+      piece.name == name
+        and every heading in 0..8 { molds[heading].sides == piece.shape.trace(heading) }
+    }
+  }
+
+  Map.of(design.pieces, piece => {
+    (piece.name, List.filled_by(8, heading => Region.inside(piece.shape.trace(heading))))
+  })
+}
+
+// The area that a piece of the design covers when it's laid.
+fn cast(molds: Molds, placement: Placement) -> Region {
+  molds[placement.piece][placement.heading()].moved(placement.at)
+}
+
 // Lays a piece as a player does, or fails with a Misfit and changes nothing.
 pub fn Board.lay(edit self, placement: Placement) {
+  claim succeeds == (old self).accepts(placement)
   claim if fails { identical(self, old self) }
   claim if succeeds {
     @tiles.last() is some(tile)
@@ -69,12 +91,13 @@ pub fn Board.lay(edit self, placement: Placement) {
   }
 
   tile = @tile_for(placement) else fail Misfit.not_offered
-  if @shape_misfit(tile.region) is some(misfit) { fail misfit }
-  if @color_clash(placement.color, @tiles_bordering(tile.region)) is some(position) {
-    fail Misfit.colors_clash(position)
-  }
-
+  if @misfit(tile) is some(misfit) { fail misfit }
   @tiles.push(tile)
+}
+
+// Whether `lay` would succeed.
+pub fn Board.accepts(self, placement: Placement) -> Bool {
+  @tile_for(placement) is some(tile) and @misfit(tile) is none
 }
 
 // Lays the teacher's piece in an empty frame, where it needn't be against an edge.
@@ -100,7 +123,7 @@ pub fn Board.restore(edit self, placement: Placement) {
 // Returns none if the design has no such piece in that color.
 fn Board.tile_for(self, placement: Placement) -> Tile? {
   if not @design.offers(placement.cut()) { return none }
-  Tile { placement, region: @mold(placement.piece, placement.heading()).moved(placement.at) }
+  Tile { placement, region: cast(@molds, placement) }
 }
 
 // A piece of the design, with its first side leaving the origin toward `heading`.
@@ -109,12 +132,23 @@ pub fn Board.mold(self, piece: Str, heading: Heading) -> read Region {
   molds[heading]
 }
 
-// The colors in which `lay` would accept the piece that covers `region`.
-pub fn Board.colors_that_fit(self, piece: Piece, region: Region) -> List<Name> {
+// The colors in which `lay` would accept the piece there.
+pub fn Board.colors_that_fit(self, name: Name, rotation: Rotation, at: Point) -> List<Name> {
+  claim every color: Name {
+    result.has(color) == @accepts(Placement { piece: name, color, rotation, at })
+  }
+
+  piece = @design.piece(name) else return []
+  region = @mold(name, rotation / 45).moved(at)
   if @shape_misfit(region) is not none { return [] }
 
   bordering = @tiles_bordering(region)
   piece.colors.filter(color => @color_clash(color, bordering) is none)
+}
+
+fn Board.misfit(self, tile: Tile) -> Misfit? {
+  if @shape_misfit(tile.region) is some(misfit) { return misfit }
+  :colors_clash(try @color_clash(tile.placement.color, @tiles_bordering(tile.region)))
 }
 
 fn Board.shape_misfit(self, region: Region) -> Misfit? {

@@ -4,7 +4,7 @@ import ./design { Name, Piece }
 import ./geometry/hull { Hull }
 import ./geometry/plane { Point, Segment }
 import ./geometry/region { Region }
-import ./placement { Rotation }
+import ./placement { Placement, Rotation }
 
 // The empty space is on the segment's left. `tile` is none for a stretch of the frame.
 pub data OpenEdge { segment: Segment, tile: Size? }
@@ -39,18 +39,30 @@ fn open_around(board: Board, region: Region) -> List<Segment> {
 // A way to lay a piece, in any of these colors.
 pub data Fit { piece: Name, rotation: Rotation, at: Point, colors: List<Name> }
 
+// Whether it has some colors, and they're just those that the board would accept.
+pub spec fn Fit.is_true_of(self, board: Board) -> Bool {
+  not @colors.is_empty() and every color: Name {
+    @colors.has(color)
+      == board.accepts(Placement { piece: @piece, color, rotation: @rotation, at: @at })
+  }
+}
+
 // Every way to lay a piece of the design flush with an end of this edge. Rotations that a
 // symmetrical piece can't tell apart are given once.
 pub fn fits(board: Board, edge: Segment) -> List<Fit> {
+  claim every fit in result { fit.is_true_of(board) }
+
   board.design.pieces.flat_map(piece => fits_of(board, piece, edge))
 }
 
 fn fits_of(board: Board, piece: Piece, edge: Segment) -> List<Fit> {
+  claim every fit in result { fit.is_true_of(board) }
+
   var found = List<Fit>()
   for heading in 0..piece.shape.distinct_turns() {
     mold = board.mold(piece.name, heading)
     for at in flush_offsets(mold, edge) {
-      colors = board.colors_that_fit(piece, mold.moved(at))
+      colors = board.colors_that_fit(piece.name, heading * 45, at)
       if not colors.is_empty() {
         found.push(Fit { piece: piece.name, rotation: heading * 45, at, colors })
       }
