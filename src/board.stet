@@ -114,6 +114,10 @@ pub fn Board.lay_first(edit self, placement: Placement) {
 
 // Puts back a piece that was laid before. It only checks what the type's claims need.
 pub fn Board.restore(edit self, placement: Placement) {
+  claim @tiles.last() is some(tile)
+    and tile.placement == placement
+    and @tiles == old @tiles + [tile]
+
   tile = @tile_for(placement) else panic("a saved piece is in its design")
   if @collision(tile.region) is not none { panic("a saved piece overlaps nothing") }
   if @is_beyond_wall(tile.region) { panic("a saved piece is inside the frame") }

@@ -61,3 +61,10 @@ pub spec fn Board.includes_all_near(self, positions: [Size], bounds: Hull) -> Bo
     if tile.region.bounds.meets(bounds) { positions.has(position) }
   }
 }
+
+// So a board that's rebuilt from a saved game is the one that the moves were made on.
+pub proof fn placements_decide(one: Board, other: Board) {
+  require one.design == other.design, one.tiles.size == other.tiles.size
+  require every position, tile in one.tiles { tile.placement == other.tiles[position].placement }
+  claim identical(one, other)
+}

@@ -1,7 +1,7 @@
 // One game: who plays, whose turn it is, and what has been laid. The board isn't saved, since it
 // follows from the design and the placements.
 import server/store
-import ./board { Board }
+import ./board { Board, placements_decide }
 import ./design { Cut, Design }
 import ./outline
 import ./placement { Placement }
@@ -37,6 +37,10 @@ pub type Game {
   pub readonly rings: Rings = Rings(),
   pub readonly stage: Stage = :waiting,
 }
+  // Each ring belongs to a tile and a player. Seats only shift before the start, when there's none.
+  claim every star, closer in @rings.closers {
+    star < @laid.size and closer < @players.size and @stage is not :waiting
+  }
 
 pub Game is store.Row
 
@@ -60,9 +64,17 @@ pub fn Game.new(take design: Design, seat_count: SeatCount) -> Game {
 }
 
 pub fn Game.board(self) -> Board {
+  claim @is_played_on(result)
+
   var board = Board(@design)
   for laid in @laid { board.restore(laid.placement) }
   board
+}
+
+pub spec fn Game.is_played_on(self, board: Board) -> Bool {
+  board.design == @design
+    and board.tiles.size == @laid.size
+    and every position, laid in @laid { board.tiles[position].placement == laid.placement }
 }
 
 pub fn Game.seat_of(self, member: Str) -> Size? { @players.find_where(it => it.member == member) }
@@ -96,6 +108,32 @@ pub fn Game.lay(
       and @players[seat].tray.has(Held { cut: order, ready_at: now + 24h })
       and @laid == old @laid + [Laid { placement, seat }]
       and every star, closer in @rings.closers { (old @rings).closers.has(star) or closer == seat }
+      and every player: Size {
+        @rings.score(player)
+          == (old @rings).score(player) + if player == seat { result.size } else { 0 }
+      }
+  }
+
+  // The board accepted the piece, and a move that keeps every rule is never refused.
+  claim succeeds
+    == ((old self).may_use(member, placement.cut(), now)
+      and @design.offers(order)
+      and (old self).board().accepts(placement))
+
+  // It awards and returns just the rings that are closed on the new board, and hadn't scored.
+  claim if succeeds and @board() returns after {
+    every star: Size {
+      result.has(star)
+        == (star < @laid.size
+          and rings.is_ringed(after, star)
+          and not (old @rings).closers.has(star))
+    }
+  }
+
+  claim if succeeds {
+    every star: Size {
+      @rings.closers.has(star) == (result.has(star) or (old @rings).closers.has(star))
+    }
   }
 
   claim every star, closer in (old @rings).closers { @rings.closers.get(star) == closer }
@@ -110,7 +148,33 @@ pub fn Game.lay(
   @laid.push(Laid { placement, seat })
   closed = @rings.award(board, seat)
   @stage = if outline.is_full(board) { :over(:frame_full) } else { @stage_after(seat) }
+  prove every rebuilt: Board {
+    if @is_played_on(rebuilt) { identical(rebuilt, board) }
+  } by {
+    placements_decide(rebuilt, board)
+  }
+
   closed
+}
+
+// It's this member's turn, and they hold such a piece that's ready.
+spec fn Game.may_use(self, member: Str, cut: Cut, now: Moment) -> Bool {
+  @stage is :turn_of(seat)
+    and @seat_of(member) == seat
+    and @players[seat].tray.any(held => held.cut == cut and held.ready_at <= now)
+}
+
+// Every ring is a point for just one player.
+pub proof fn scores_add_up(game: Game) {
+  claim range_list(0, game.players.size).sum(seat => game.rings.score(seat))
+    == game.rings.closers.size
+
+  counts_add_up(game.rings.closers.values(), game.players.size)
+}
+
+proof fn counts_add_up(closers: [Size], seats: Size) {
+  claim range_list(0, seats).sum(seat => closers.count(it => it == seat))
+    == closers.count(it => it < seats)
 }
 
 // Hands back a piece that's ready, for one that has to be cut.
@@ -153,10 +217,23 @@ pub fn Game.end_early(edit self) {
 // Once the game is over, the seats with the most rings among those who stayed. It takes a ring to
 // win.
 pub fn Game.winners(self) -> List<Size> {
+  claim every seat: Size {
+    result.has(seat)
+      == (@is_over()
+        and @final_score(seat) > 0
+        and every other in 0..@players.size { @final_score(other) <= @final_score(seat) })
+  }
+
   if not @is_over() { return [] }
 
   var winners = List<Size>(), best = 1
   for seat, player in @players {
+    invariant best >= 1 and (best == 1 or any other in 0..seat { @final_score(other) == best })
+    invariant every other in 0..seat { @final_score(other) <= best }
+    invariant every other: Size {
+      winners.has(other) == (other < seat and @final_score(other) == best)
+    }
+
     score = @rings.score(seat)
     if player.has_left or score < best { continue }
     if score > best { winners.clear() }
@@ -165,6 +242,10 @@ pub fn Game.winners(self) -> List<Size> {
   }
 
   winners
+}
+
+spec fn Game.final_score(self, seat: Size) -> Int {
+  if seat < @players.size and not @players[seat].has_left { @rings.score(seat) } else { 0 }
 }
 
 fn Game.seat_to_move(self, member: Str) -> Size {

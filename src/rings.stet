@@ -1,7 +1,9 @@
 // Closed rings around stars, and who closed each.
 import server/store
 import ./board { Board }
-import ./geometry/hull { all_wedges }
+import ./geometry/hull { all_wedges, has_wedge }
+import ./geometry/plane { Point }
+import ./geometry/region { Region, corner_meets }
 
 pub type Rings {
   pub readonly closers: Map<Size, Size> = Map(),  // From a star's position to a player's seat.
@@ -26,6 +28,16 @@ pub fn Rings.award(edit self, board: Board, seat: Size) -> List<Size> {
       or (closer == seat and star < board.tiles.size and is_ringed(board, star))
   }
 
+  // It returns just the new rings, and each is a point for `seat` alone.
+  claim every star: Size {
+    result.has(star) == (@closers.has(star) and not (old @closers).has(star))
+  }
+
+  claim @closers.size == (old @closers).size + result.size
+  claim every player: Size {
+    @score(player) == (old self).score(player) + if player == seat { result.size } else { 0 }
+  }
+
   var closed = List<Size>()
   for star in 0..board.tiles.size {
     if not @closers.has(star) and is_ringed(board, star) {
@@ -44,15 +56,57 @@ pub fn Rings.score(self, seat: Size) -> Int { @closers.count((_, closer) => clos
 // opening would end at a corner of the star or of a neighbor, so it's enough to look at those.
 pub fn is_ringed(board: Board, position: Size) -> Bool {
   require position < board.tiles.size
+  spec tile = board.tiles[position]
+  claim result
+    == (board.design.piece(tile.placement.piece)?.is_star == true
+      and is_shut_in(board, tile.region))
 
   star = board.tiles[position]
   if board.design.piece(star.placement.piece)?.is_star != true { return false }
 
   near = board.tiles_near(star.region.bounds)
 
+  prove every other in board.tiles {
+    every point: Point {
+      if star.region.comes_to(point) and other.region.comes_to(point) {
+        other.region.bounds.meets(star.region.bounds)
+      }
+    }
+  } by {
+    corner_meets(star.region, other.region, point)
+  }
+
   // The star's own corners come first, since they settle most cases at once.
-  star.region.corners().all(corner => board.wedges_at(corner, near) == all_wedges)
+  star.region.corners().all(corner => is_buried(board, corner, near))
     and board.corners_of(near).all(corner => {
-      star.region.wedges_at(corner) == 0 or board.wedges_at(corner, near) == all_wedges
+      not star.region.touches(corner) or is_buried(board, corner, near)
     })
+}
+
+fn is_buried(board: Board, point: Point, near: [Size]) -> Bool {
+  claim if every position, tile in board.tiles {
+    near.has(position) or not tile.region.reaches(point)
+  } {
+    result == has_tiles_all_round(board, point)
+  }
+
+  filled = board.wedges_at(point, near)
+  prove (filled == all_wedges) == every wedge in 0..8 { has_wedge(filled, wedge) } by bits
+  filled == all_wedges
+}
+
+// There are tiles all round each of its corners, and each corner of a tile that it touches.
+spec fn is_shut_in(board: Board, star: Region) -> Bool {
+  every side in star.sides { has_tiles_all_round(board, side.from) } and every tile in board.tiles {
+    every side in tile.region.sides {
+      if star.reaches(side.from) { has_tiles_all_round(board, side.from) }
+    }
+  }
+}
+
+spec fn has_tiles_all_round(board: Board, point: Point) -> Bool {
+  opaque
+  every wedge in 0..8 {
+    any tile in board.tiles { tile.region.fills(point, wedge) }
+  }
 }

@@ -178,6 +178,15 @@ pub spec fn Region.reaches(self, point: Point) -> Bool {
   any wedge in 0..8 { @fills(point, wedge) }
 }
 
+pub spec fn Region.comes_to(self, point: Point) -> Bool { @reaches(point) or @has_corner(point) }
+
+// Whether the point is inside, or on the boundary.
+pub fn Region.touches(self, point: Point) -> Bool {
+  claim result == @reaches(point)
+
+  @wedges_at(point) != 0
+}
+
 // The wedges that this region fills, right next to `point`.
 pub fn Region.wedges_at(self, point: Point) -> Wedges {
   claim every wedge in 0..8 { has_wedge(result, wedge) == @fills(point, wedge) }

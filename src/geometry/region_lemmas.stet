@@ -89,7 +89,7 @@ proof fn box_is_covered(bounds: Hull, southwest: Point, northeast: Point, point:
 }
 
 pub proof fn corner_meets(one: Region, other: Region, point: Point) {
-  spec is_shared = one.reaches(point) and (other.reaches(point) or other.has_corner(point))
+  spec is_shared = one.comes_to(point) and other.comes_to(point)
   claim if is_shared { other.bounds.meets(one.bounds) }
 
   if not is_shared { return }
