@@ -42,6 +42,9 @@ pub type Game {
     star < @laid.size and closer < @players.size and @stage is not :waiting
   }
 
+  // So the claims of `lay` cover every piece that's added, and every ring.
+  claim every method except [lay] { @laid == old @laid and identical(@rings, old @rings) }
+
 pub Game is store.Row
 
 pub type Refusal =
@@ -198,6 +201,9 @@ pub fn Game.pass(edit self, member: Str, swap: Swap?, now: Moment) {
 
 // Before play begins this frees the seat. Afterward the player's turns are skipped.
 pub fn Game.leave(edit self, member: Str) {
+  claim succeeds == ((old self).seat_of(member) is not none and not (old self).is_over())
+  claim @design == old @design
+
   seat = @seat_of(member) else fail Refusal.not_playing
   match copy @stage {
     :waiting => _ = @players.remove(seat)

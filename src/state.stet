@@ -1,5 +1,5 @@
 // The stored data, and the rules that every change to it has to pass.
-import server/private_rows { Private, Reader }
+import server/private_rows { Private }
 import server/saved_state { Tx }
 import server/store
 import ./design { Design }
@@ -23,6 +23,11 @@ pub data GameIndexes {
 
 pub GameIndexes is store.Indexes<Text, Private<SavedGame>> {
   fn add_keys(edit self, _id: Text, stored: Private<SavedGame>) {
+    claim every key: Text {
+      @teacher.has(key)
+        == ((old @teacher).has(key) or key == stored.read_for_index(@person).teacher)
+    }
+
     saved = stored.read_for_index(@person)
     @teacher.add(saved.teacher)
     @person.add(saved.teacher)
@@ -51,9 +56,17 @@ pub fn State.save_game(edit self, id: Str, saved: SavedGame) {
 pub fn State.remove_member(edit self, edit tx: Tx, _member_id: Str) {
   State { designs: _, games: _ } = self  // A new table won't compile until it's listed here.
   _ = @designs.remove_range(:under(tx.user_id))
-  for id in @games.all_with_key(it => it.teacher, tx.user_id).keys() { @games.remove(id) }
+  spec before = self
+  for id in @games.all_with_key(it => it.teacher, tx.user_id).keys() {
+    invariant @is_fair_since(before, tx.user_id)
+
+    @games.remove(id)
+  }
+
   for (id, stored) in @games.all_with_key(it => it.still_playing, tx.user_id).to_list() {
-    var saved = copy opened(stored, private_rows.read_as(stored.owner))
+    invariant @is_fair_since(before, tx.user_id)
+
+    var saved = copy opened(stored)
     saved.game.leave(tx.user_id) catch refusal {
       panic("a player can leave a running game: {refusal}")
     }
@@ -62,10 +75,22 @@ pub fn State.remove_member(edit self, edit tx: Tx, _member_id: Str) {
   }
 }
 
-fn opened(stored: Private<SavedGame>, reader: Reader) -> read SavedGame {
+spec fn State.is_fair_since(self, before: State, member: Str) -> Bool {
+  every id: Text {
+    (earlier, later) = (before.games.row(id), @games.row(id))
+    identical(earlier, later)
+      or is_fair_change(
+        earlier.map(stored => opened(stored)),
+        later.map(stored => opened(stored)),
+        member,
+      )
+  }
+}
+
+fn opened(stored: Private<SavedGame>) -> read SavedGame {
   from stored
 
-  stored.read(reader) else panic("the reader is the row's owner")
+  stored.read(private_rows.read_as(stored.owner)) else panic("the reader is the row's owner")
 }
 
 pub State is saved_state.Stored {
@@ -76,17 +101,20 @@ pub State is saved_state.Stored {
 
     only_own = designs.all_changes(before.designs, ((teacher, _), _, _) => teacher == tx.user_id)
       and designs.all_new_values(before.designs, row => row.owner, id => id == tx.user_id)
-    tx.guard_rule("a teacher can change only their own designs", only_own)
+    kept_only_own = tx.keeps_rule("a teacher can change only their own designs", only_own)
+    proved require kept_only_own
 
     fair_changes = games.all_changes(before.games, (_, earlier, later) => {
       is_fair_change(
-        earlier.map(stored => opened(stored, private_rows.read_as(stored.owner))),
-        later.map(stored => opened(stored, private_rows.read_as(stored.owner))),
+        earlier.map(stored => opened(stored)),
+        later.map(stored => opened(stored)),
         tx.user_id,
       )
     })
 
-    tx.guard_rule("only a game's own people change it, and its history stands", fair_changes)
+    kept_fair_changes =
+      tx.keeps_rule("only a game's own people change it, and its history stands", fair_changes)
+    proved require kept_fair_changes
 
     tx.guard_rule(
       "a member is within their quotas",
