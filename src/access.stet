@@ -1,12 +1,13 @@
 // Who may do what. Handlers look inside rows only through these functions, and don't test the
-// caller themselves.
+// caller themselves. privacy.stet proves that they give nothing away, so add any new one there.
 
 import error
 import server/http
 import server/private_rows { Private, Reader }
 import server/saved_state { Tx }
 import ./design { Design }
-import ./state { SavedGame, State }
+import ./game { Game }
+import ./state { SavedGame, State, opened }
 
 // Who is asking. The field is private, so that handlers can't test a role or read a row themselves.
 pub check Viewer { reader: Reader }
@@ -37,41 +38,44 @@ pub fn design(state: State, viewer: Viewer, id: Str) -> Design {
 }
 
 // Returns none unless the viewer teaches this game or has a seat in it.
-pub fn read_game(viewer: Viewer, stored: Private<SavedGame>) -> SavedGame? {
-  claim if result is some(saved) {
-    saved.teacher == viewer.reader.owner
-      or saved.game.players.any(it => it.member == viewer.reader.owner)
-  }
+pub fn read_game(viewer: Viewer, stored: Private<SavedGame>) -> Game? {
+  spec row = opened(stored)
+  spec is_theirs =
+    row.teacher == viewer.id() or row.game.players.any(it => it.member == viewer.id())
+  claim if is_theirs { result is some(game) and identical(game, row.game) } else { result is none }
 
-  saved = try stored.read(private_rows.read_as(stored.owner))
-  if saved.includes(viewer.id()) { saved } else { none }
+  saved = opened(stored)
+  if saved.includes(viewer.id()) { saved.game } else { none }
 }
 
 // Anyone else's game gets 404.
-pub fn game(state: State, viewer: Viewer, id: Str) -> SavedGame {
+pub fn game(state: State, viewer: Viewer, id: Str) -> Game {
   error.found(read_game(viewer, error.found(state.games.get(id))))
 }
 
-pub fn taught_game(state: State, viewer: Viewer, id: Str) -> SavedGame {
-  saved = game(state, viewer, id)
-  if saved.teacher != viewer.id() {
+pub fn taught_game(state: State, viewer: Viewer, id: Str) -> Game {
+  claim succeeds == (state.games.row(id) is some(row) and opened(row).teacher == viewer.id())
+
+  stored = error.found(state.games.get(id))
+  taught = error.found(read_game(viewer, stored))
+  if opened(stored).teacher != viewer.id() {
     fail error.forbidden("only the game's teacher may do that", code: "not_teacher")
   }
 
-  saved
+  taught
 }
 
 // A game that the caller means to join. A wrong invitation gets 404.
-pub fn invited_game(state: State, id: Str, code: Str) -> SavedGame {
-  claim if succeeds { result.invitation == code }
+pub fn invited_game(state: State, id: Str, code: Str) -> Game {
+  claim succeeds == (state.games.row(id) is some(row) and opened(row).invitation == code)
 
-  stored = error.found(state.games.get(id))
-  saved = error.found(stored.read(private_rows.read_as(stored.owner)))
+  saved = opened(error.found(state.games.get(id)))
   if saved.invitation != code { fail error.not_found() }
-  saved
+  saved.game
 }
 
-// It's for the teacher to choose who's invited.
-pub fn invitation(viewer: Viewer, saved: SavedGame) -> Text? {
+// It's for the teacher to choose who's invited. No other function lets a handler see this.
+pub fn invitation(state: State, viewer: Viewer, id: Str) -> Text? {
+  saved = opened(try state.games.get(id))
   if saved.teacher == viewer.id() { saved.invitation } else { none }
 }

@@ -42,7 +42,9 @@ pub type Game {
     star < @laid.size and closer < @players.size and @stage is not :waiting
   }
 
-  // So the claims of `lay` cover every piece that's added, and every ring.
+  claim every method { @continues(old self) }
+
+  // Only `lay` adds a piece or a ring, so its claims cover them all.
   claim every method except [lay] { @laid == old @laid and identical(@rings, old @rings) }
 
 pub Game is store.Row
@@ -78,6 +80,18 @@ pub spec fn Game.is_played_on(self, board: Board) -> Bool {
   board.design == @design
     and board.tiles.size == @laid.size
     and every position, laid in @laid { board.tiles[position].placement == laid.placement }
+}
+
+// Whether it has the earlier game's design, and all of its pieces and rings.
+pub fn Game.continues(self, earlier: Game) -> Bool {
+  claim result
+    == (@design == earlier.design
+      and earlier.laid.is_prefix_of(@laid)
+      and every star, seat in earlier.rings.closers { @rings.closers.get(star) == seat })
+
+  @design == earlier.design
+    and @laid.first_items(earlier.laid.size) == earlier.laid
+    and earlier.rings.closers.all((star, seat) => @rings.closers.get(star) == seat)
 }
 
 pub fn Game.seat_of(self, member: Str) -> Size? { @players.find_where(it => it.member == member) }
@@ -202,7 +216,6 @@ pub fn Game.pass(edit self, member: Str, swap: Swap?, now: Moment) {
 // Before play begins this frees the seat. Afterward the player's turns are skipped.
 pub fn Game.leave(edit self, member: Str) {
   claim succeeds == ((old self).seat_of(member) is not none and not (old self).is_over())
-  claim @design == old @design
 
   seat = @seat_of(member) else fail Refusal.not_playing
   match copy @stage {

@@ -48,7 +48,7 @@ fn list(caller: SignedIn<Text>, request: Request, wanted: Wanted) -> GameList {
     viewer = access.viewer_for(caller)
     rows = state.games.all_with_key(it => it.person, viewer.id()).reversed()
     page = rows.page(wanted.from, wanted.limit, (id, stored) => {
-      views.summary(id, (try access.read_game(viewer, stored)).game, viewer.id())
+      views.summary(id, try access.read_game(viewer, stored), viewer.id())
     })
 
     GameList { games: page.items, next: page.next }
@@ -59,40 +59,40 @@ fn show(caller: SignedIn<Text>, request: Request, id: Str) -> GameView {
   people = database.members()
   database.read(request, state => {
     viewer = access.viewer_for(caller)
-    saved = access.game(state, viewer, id)
-    views.game(id, saved.game, viewer.id(), people, access.invitation(viewer, saved))
+    game = access.game(state, viewer, id)
+    views.game(id, game, viewer.id(), people, access.invitation(state, viewer, id))
   })
 }
 
 fn show_design(caller: SignedIn<Text>, request: Request, id: Str) -> Design {
-  database.read(request, state => access.game(state, access.viewer_for(caller), id).game.design)
+  database.read(request, state => access.game(state, access.viewer_for(caller), id).design)
 }
 
 data Joining is Json { invitation: Text }
 
 fn join(caller: SignedIn<Text>, request: Request, id: Str, joining: Joining) -> Response {
   database.write(request, caller, (state, tx) => {
-    var saved = access.invited_game(state, id, joining.invitation)
-    saved.game.join(tx.user_id, tx.now) catch refusal { fail refusals.of_game(refusal) }
-    state.save_game(id, saved)
-    http.json_of(200, views.summary(id, saved.game, tx.user_id))
+    var game = access.invited_game(state, id, joining.invitation)
+    game.join(tx.user_id, tx.now) catch refusal { fail refusals.of_game(refusal) }
+    state.update_game(id, game)
+    http.json_of(200, views.summary(id, game, tx.user_id))
   })
 }
 
 fn leave(caller: SignedIn<Text>, request: Request, id: Str) -> Response {
   database.write(request, caller, (state, tx) => {
-    var saved = access.game(state, access.writer_for(tx), id)
-    saved.game.leave(tx.user_id) catch refusal { fail refusals.of_game(refusal) }
-    state.save_game(id, saved)
+    var game = access.game(state, access.writer_for(tx), id)
+    game.leave(tx.user_id) catch refusal { fail refusals.of_game(refusal) }
+    state.update_game(id, game)
     http.empty(204)
   })
 }
 
 fn end(caller: SignedIn<Text>, request: Request, id: Str) -> Response {
   database.write(request, caller, (state, tx) => {
-    var saved = access.taught_game(state, access.writer_for(tx), id)
-    saved.game.end_early() catch refusal { fail refusals.of_game(refusal) }
-    state.save_game(id, saved)
+    var game = access.taught_game(state, access.writer_for(tx), id)
+    game.end_early() catch refusal { fail refusals.of_game(refusal) }
+    state.update_game(id, game)
     http.empty(204)
   })
 }

@@ -15,6 +15,7 @@ import ./accounts
 import ./designs
 import ./games
 import ./play
+import ./privacy
 import ./state { database }
 
 // Saved rows can only be opened through these functions, which say for whom.
@@ -22,8 +23,11 @@ claim never uses private_rows.read_as except [
   access.viewer_for,
   access.writer_for,
   access.read_game,
+  access.taught_game,
   access.invited_game,
+  access.invitation,
   state.State.rules,
+  state.State.update_game,
   state.State.remove_member,
 ]
 

@@ -36,9 +36,9 @@ fn lay(caller: SignedIn<Text>, request: Request, id: Str, move: Move) -> Respons
   }
 
   database.write(request, caller, (state, tx) => {
-    var saved = access.game(state, access.writer_for(tx), id)
-    tile = saved.game.laid.size
-    closed_rings = saved.game.lay(
+    var game = access.game(state, access.writer_for(tx), id)
+    tile = game.laid.size
+    closed_rings = game.lay(
       tx.user_id,
       placement,
       move.order else placement.cut(),
@@ -51,9 +51,9 @@ fn lay(caller: SignedIn<Text>, request: Request, id: Str, move: Move) -> Respons
       }
     }
 
-    state.save_game(id, saved)
-    summary = views.summary(id, saved.game, tx.user_id)
-    score = saved.game.rings.score(summary.your_seat else panic("whoever moved has a seat"))
+    state.update_game(id, game)
+    summary = views.summary(id, game, tx.user_id)
+    score = game.rings.score(summary.your_seat else panic("whoever moved has a seat"))
     Created(Moved { tile, closed_rings, score, game: summary }).respond()
   })
 }
@@ -62,16 +62,16 @@ data Passing is Json { swap: Swap? }
 
 fn pass(caller: SignedIn<Text>, request: Request, id: Str, passing: Passing) -> Response {
   database.write(request, caller, (state, tx) => {
-    var saved = access.game(state, access.writer_for(tx), id)
-    saved.game.pass(tx.user_id, passing.swap, tx.now) catch e {
+    var game = access.game(state, access.writer_for(tx), id)
+    game.pass(tx.user_id, passing.swap, tx.now) catch e {
       fail match e {
         Refusal(refusal) => refusals.of_game(refusal)
         TrayRefusal(refusal) => refusals.of_tray(refusal)
       }
     }
 
-    state.save_game(id, saved)
-    http.json_of(200, views.summary(id, saved.game, tx.user_id))
+    state.update_game(id, game)
+    http.json_of(200, views.summary(id, game, tx.user_id))
   })
 }
 
@@ -90,7 +90,7 @@ EdgeView is Json { writes_null = true }
 
 fn show_outline(caller: SignedIn<Text>, request: Request, id: Str, wanted: Wanted) -> OutlinePage {
   database.read(request, state => {
-    shown = access.game(state, access.viewer_for(caller), id).game.board()
+    shown = access.game(state, access.viewer_for(caller), id).board()
     all_edges = outline.open_edges(shown)
     var edges = List<EdgeView>(), fit_count = 0, next = wanted.from
     while next < all_edges.size and edges.size < wanted.limit and fit_count < fits_per_page {
@@ -122,7 +122,7 @@ fn edge_view(shown: Board, edge: OpenEdge) -> EdgeView {
 fn show_picture(caller: SignedIn<Text>, request: Request, id: Str) -> Response {
   svg = database.read(
     request,
-    state => picture.draw(access.game(state, access.viewer_for(caller), id).game),
+    state => picture.draw(access.game(state, access.viewer_for(caller), id)),
   )
   http.bytes(200, "image/svg+xml", svg.into_bytes())
 }

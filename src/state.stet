@@ -47,7 +47,13 @@ pub State is store.Tables
 
 pub const database = saved_state.Database<State>.new()
 
-pub fn State.save_game(edit self, id: Str, saved: SavedGame) {
+// Replaces a game that's already stored, and keeps its teacher and invitation.
+pub fn State.update_game(edit self, id: Str, take game: Game) {
+  saved = opened(@games.get(id) else panic("the game was read in the same change"))
+  @save_game(id, SavedGame { teacher: saved.teacher, invitation: saved.invitation, game })
+}
+
+fn State.save_game(edit self, id: Str, saved: SavedGame) {
   @games.put(id, Private(saved.teacher, saved))
 }
 
@@ -87,7 +93,8 @@ spec fn State.is_fair_since(self, before: State, member: Str) -> Bool {
   }
 }
 
-fn opened(stored: Private<SavedGame>) -> read SavedGame {
+// This opens anyone's game, so a claim in main.stet lists who may call it.
+pub fn opened(stored: Private<SavedGame>) -> read SavedGame {
   from stored
 
   stored.read(private_rows.read_as(stored.owner)) else panic("the reader is the row's owner")
@@ -132,7 +139,5 @@ fn is_fair_change(earlier: SavedGame?, later: SavedGame?, member: Str) -> Bool {
   after = later else return before.teacher == member
   (before.includes(member) or after.includes(member))
     and after.teacher == before.teacher
-    and after.game.design == before.game.design
-    and after.game.laid.first_items(before.game.laid.size) == before.game.laid
-    and before.game.rings.closers.all((star, seat) => after.game.rings.closers.get(star) == seat)
+    and after.game.continues(before.game)
 }
