@@ -4,6 +4,7 @@ import tasks
 import server/access_test { Customer }
 import server/request_search
 import server/scenarios { Reply, TestClient, anonymous, as_user, day, kill, start, wait }
+import server/two_worlds
 import ./design { Design }
 import ./geometry/plane { Point }
 import ./outline { Fit }
@@ -278,7 +279,17 @@ test "whatever fails, an acknowledged move is kept, and a retry scores its ring 
 
 fn set_up_customer(name: Str) -> Customer {
   (owner, spare) = (sign_up(name), log_in(name))
-  game = start_small_game([owner], Design { ..two_squares_each(), name })
+
+  // The outline shows no text but the names of pieces, so one of those is the customer's.
+  var design = plain_design(rectangle(3, 3), [("{name}'s bar", rectangle(2, 1))])
+  design = Design {
+    ..design,
+    name,
+    tray: design.tray + design.tray,
+    first_tile: white("star", 3, 2, rotation: 90),
+  }
+
+  game = start_small_game([owner], design)
   _ = lay_square(owner, game, 0, 0)
   swap = `{"swap":{"give":{"piece":"star","color":"white"},"order":{"piece":"star","color":"red"}}}`
   _ = owner.post("{game}/passes", swap)
@@ -294,6 +305,81 @@ test "each route keeps customers apart" with scenarios {
   access_test.run(with_server, set_up_customer, [
     :shared_input("POST /games/:id/join", "invitation"),
   ])
+}
+
+test "a stranger can't tell that a game exists" with scenarios {
+  set_time_limit(5m)
+
+  // The made-up join would use the real invitation, which is meant to work. So the scene sends its
+  // own, with the invitation to another game.
+  two_worlds.run(
+    with_server,
+    worlds => {
+      (ann, cy) = (sign_up("ann"), sign_up("cy"))
+      (_, own_invitation) = open_game(cy, json.encode(two_squares_each()), seats: 2)
+      hidden = worlds.secretly(owner: ann, outsiders: [cy, anonymous()], () => {
+        game = start_small_game([ann])
+        expect lay_square(ann, game, 0, 0).status() == 201
+        ann.get(game)
+      })
+
+      path = "/games/{hidden.text_at("id")}"
+      for outsider in [cy, anonymous()] {
+        _ = outsider.post("{path}/join", own_invitation)
+        _ = outsider.post("{path}/passes", `{}`)
+        _ = outsider.post("{path}/leave", "")
+      }
+
+      worlds.also_get(["/games?limit=1"])
+    },
+    except: ["POST /games/:id/join"],
+  )
+}
+
+test "nothing that a player is sent has the invitation in it" with scenarios {
+  with_server(() => {
+    (teacher, ann) = (sign_up("teacher"), sign_up("ann"))
+    (game, invitation) = open_game(teacher, json.encode(two_squares_each()), seats: 1)
+    code = teacher.get(game).text_at("invitation")
+    expect invitation.contains(code) and code.size == 36
+
+    replies = [
+      ann.post("{game}/join", `{"invitation":"wrong"}`),
+      ann.post("{game}/join", invitation),
+      ann.post("{game}/join", invitation),
+      lay_square(ann, game, 0, 0),
+      lay_square(ann, game, 0, 0),
+      ann.post("{game}/passes", `{}`),
+      ann.get("/games"),
+      ann.get(game),
+      ann.get("{game}/design"),
+      ann.get("{game}/outline"),
+      ann.get("{game}/picture"),
+      ann.post("{game}/end", ""),
+      ann.delete(game),
+      ann.post("{game}/leave", ""),
+    ]
+
+    expect replies.map(reply => reply.status())
+      == [404, 200, 409, 201, 409, 200, 200, 200, 200, 200, 200, 403, 403, 204]
+    expect not replies.any(reply => reply.contains(code))
+    expect teacher.get(game).text_at("invitation") == code
+  })
+}
+
+test "an invitation opens only its own game, and giving up a seat gives up the view"
+    with scenarios {
+  with_server(() => {
+    (teacher, ann) = (sign_up("teacher"), sign_up("ann"))
+    (game, invitation) = open_game(teacher, rosettes_json, seats: 2)
+    (other_game, _) = open_game(teacher, rosettes_json, seats: 2)
+    expect ann.post("{other_game}/join", invitation).status() == 404
+    expect ann.post("{game}/join", invitation).status() == 200
+    expect ann.get("{game}/outline").status() == 200
+
+    expect ann.post("{game}/leave", "").status() == 204
+    expect ann.get("{game}/outline").status() == 404 and ann.get("/games").int_at("games.size") == 0
+  })
 }
 
 // This sends thousands of generated requests, and fails if one breaks a rule in state.stet, causes
