@@ -123,6 +123,7 @@ pub fn Game.lay(
         held => held.cut == placement.cut() and held.ready_at <= now
       )
       and @players[seat].tray.has(Held { cut: order, ready_at: now + 24h })
+      and @has_restocked(old self, seat, Swap { give: placement.cut(), order }, now)
       and @laid == old @laid + [Laid { placement, seat }]
       and every star, closer in @rings.closers { (old @rings).closers.has(star) or closer == seat }
       and every player: Size {
@@ -181,6 +182,17 @@ spec fn Game.may_use(self, member: Str, cut: Cut, now: Moment) -> Bool {
     and @players[seat].tray.any(held => held.cut == cut and held.ready_at <= now)
 }
 
+// Whether no tray has changed, apart from this swap in the one at `seat`.
+spec fn Game.has_restocked(self, earlier: Game, seat: Size, swap: Swap?, now: Moment) -> Bool {
+  @players.size == earlier.players.size and every each_seat, player in earlier.players {
+    if each_seat == seat and swap is some(it) {
+      tray.is_restocked(player.tray, @players[seat].tray, it.give, it.order, now)
+    } else {
+      @players[each_seat].tray == player.tray
+    }
+  }
+}
+
 // Every ring is a point for just one player.
 pub proof fn scores_add_up(game: Game) {
   claim range_list(0, game.players.size).sum(seat => game.rings.score(seat))
@@ -199,9 +211,12 @@ pub data Swap { give: Cut, order: Cut }
 
 pub fn Game.pass(edit self, member: Str, swap: Swap?, now: Moment) {
   claim if succeeds {
-    (old @stage) is :turn_of(seat) and (old @players)[seat].member == member
+    (old @stage) is :turn_of(seat)
+      and (old @players)[seat].member == member
+      and @has_restocked(old self, seat, swap, now)
   }
 
+  claim if fails { identical(self, old self) }
   claim @laid == old @laid and identical(@rings, old @rings)
 
   seat = @seat_to_move(member)

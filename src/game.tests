@@ -108,3 +108,45 @@ test "a game ends at its thousandth piece" {
   _ = game.lay("ann", white("star", 39, 24), white_star, day(1))
   expect game.stage == :over(:tile_limit)
 }
+
+type Apprentice = ann | bo | cy
+type Action = lay | pass | leave(Apprentice)
+type Actions = List<Action> where it.size <= 40
+
+test "turns go round, and the game ends, as a plain queue says" (actions: Actions) {
+  var queue: List<Text> = ["ann", "bo", "cy"], game = started(["ann", "bo", "cy"])
+  var passers = List<Text>(), tiles = 0
+  for action in actions {
+    mover = copy queue[0]
+    match action {
+      :lay => {
+        _ = game.lay(mover, white("star", tiles % 3, tiles / 3), white_star, day(tiles))
+        tiles += 1
+        passers.clear()
+        queue = queue[1..] + [mover]
+      }
+      :pass => {
+        game.pass(mover, none, day(tiles))
+        passers.push(mover)
+        queue = queue[1..] + [mover]
+      }
+      :leave(leaver) => {
+        game.leave(leaver.name)
+        queue.retain(member => member != leaver.name)
+      }
+    }
+
+    expected: Stage = if tiles == 9 {
+      :over(:frame_full)
+    } else if queue.is_empty() {
+      :over(:all_left)
+    } else if queue.all(member => passers.count(passer => passer == member) >= 2) {
+      :over(:all_passed)
+    } else {
+      :turn_of(Int(Apprentice.from_name(queue[0]) else panic("only apprentices play")))
+    }
+
+    expect game.stage == expected
+    if game.is_over() { break }
+  }
+}

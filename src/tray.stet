@@ -11,13 +11,7 @@ pub type TrayRefusal = not_in_tray | being_cut(Moment)
 pub fn replace_piece(edit tray: List<Held>, used: Cut, order: Cut, now: Moment) {
   claim succeeds == any held in old tray { held.cut == used and held.ready_at <= now }
   claim if fails { tray == old tray }
-  claim if succeeds {
-    any slot, held in old tray {
-      held.cut == used
-        and held.ready_at <= now
-        and tray == (old tray).with_item_at(slot, Held { cut: order, ready_at: now + 24h })
-    }
-  }
+  claim if succeeds { is_restocked(old tray, tray, used, order, now) }
 
   slot = tray.find_where(held => held.cut == used and held.ready_at <= now) else {
     soonest = tray.filter(held => held.cut == used).min_by(held => held.ready_at)
@@ -29,4 +23,20 @@ pub fn replace_piece(edit tray: List<Held>, used: Cut, order: Cut, now: Moment) 
   }
 
   tray[slot] = Held { cut: order, ready_at: now + cutting_time }
+}
+
+// Whether the only difference is that a piece which was ready has given way to one that takes a
+// day.
+pub spec fn is_restocked(
+  before: [Held],
+  after: [Held],
+  used: Cut,
+  order: Cut,
+  now: Moment,
+) -> Bool {
+  any slot, held in before {
+    held.cut == used
+      and held.ready_at <= now
+      and after == before.with_item_at(slot, Held { cut: order, ready_at: now + 24h })
+  }
 }
