@@ -2,8 +2,9 @@
 part board_rules
 
 import ./design { Cut, Design, Name, Piece }
+import ./geometry/enclosure { is_inside, is_outside }
 import ./geometry/hull { Hull, Wedges, has_wedge }
-import ./geometry/plane { Heading, Point, Segment }
+import ./geometry/plane { Heading, Place, Point, Segment }
 import ./geometry/region { Region, corner_meets, neighbors_meet }
 import ./geometry/shape { Angle }
 import ./placement { Placement, Rotation }
@@ -25,6 +26,11 @@ pub type Board {
     every earlier in 0..later { tile.region.is_apart_from(@tiles[earlier].region) }
   }
   claim every tile in @tiles { tile.region.is_walled_in_by(@wall) }
+
+  // Those claims are about cells, which leave out no part of a piece or of the wall.
+  claim every _, molds in @molds { molds.all(mold => mold.holds_its_inside()) }
+  claim every tile in @tiles { tile.region.holds_its_inside() }
+  claim @wall.holds_the_outside_of(@design.frame.trace(0))
 
   // All else follows from the design and the placements.
   claim @wall == Region.outside(@design.frame.trace(0))
@@ -54,7 +60,7 @@ pub fn Board.new(design: Design) -> Board {
 
 fn molds_of(design: Design) -> Molds {
   claim every name, molds in result {
-    molds.size == 8 and any piece in design.pieces {
+    molds.size == 8 and molds.all(mold => mold.holds_its_inside()) and any piece in design.pieces {
       piece.name == name
         and every heading in 0..8 { molds[heading].sides == piece.shape.trace(heading) }
     }
@@ -126,6 +132,8 @@ pub fn Board.restore(edit self, placement: Placement) {
 
 // Returns none if the design has no such piece in that color.
 fn Board.tile_for(self, placement: Placement) -> Tile? {
+  claim if result is some(tile) { tile.region.holds_its_inside() }
+
   if not @design.offers(placement.cut()) { return none }
   Tile { placement, region: cast(@molds, placement) }
 }

@@ -2,6 +2,16 @@
 // board, and take no shortcuts.
 part of board
 
+// Pieces never overlap or cross the frame. This is about the polygons that their sides draw.
+pub proof fn nothing_overlaps(board: Board, point: Place) {
+  claim every position, tile in board.tiles {
+    if is_inside(tile.region.sides, point) {
+      not is_outside(board.design.frame.trace(0), point)
+        and every earlier in 0..position { not is_inside(board.tiles[earlier].region.sides, point) }
+    }
+  }
+}
+
 pub spec fn Board.keeps_the_rules(self, tile: Tile) -> Bool {
   @rests_on_an_edge(tile.region) and @keeps_corners_wide(tile.region) and @keeps_colors_apart(tile)
 }

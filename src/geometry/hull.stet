@@ -1,6 +1,6 @@
 // Convex figures whose sides run in the eight compass directions. Such a figure is just the points
 // whose x, y, x + y and y - x each lie in a range, so comparing two takes no multiplication.
-import ./plane { Heading, Point }
+import ./plane { Heading, Place, Point }
 import ./surd { Surd, Value }
 
 data Span { low: Surd, high: Surd }
@@ -11,6 +11,10 @@ pub type Hull { x: Span, y: Span, sum: Span, difference: Span }
 pub fn Hull.around(points: [Point]) -> Hull {
   require not points.is_empty()
   claim every point in points { result.covers(point) }
+  claim every axis in 0..4 {
+    points.any(point => point.reach(axis) == result.low(axis))
+      and points.any(point => point.reach(axis) == result.high(axis))
+  }
 
   Hull {
     x: span_of(points, 0),
@@ -23,6 +27,8 @@ pub fn Hull.around(points: [Point]) -> Hull {
 fn span_of(points: [Point], heading: Heading) -> Span {
   require not points.is_empty()
   claim every point in points { result.covers(point.reach(heading)) }
+  claim points.any(point => point.reach(heading) == result.low.value())
+  claim points.any(point => point.reach(heading) == result.high.value())
 
   first = points[0].along(heading)
   var span = Span { low: first, high: first }
@@ -47,6 +53,8 @@ pub fn Hull.moved(self, offset: Point) -> Hull {
     result.low(axis) == @low(axis).plus(offset.reach(axis))
       and result.high(axis) == @high(axis).plus(offset.reach(axis))
   }
+
+  claim every point: Place { result.holds(point) == @holds(point.minus(offset)) }
 
   Hull {
     x: @x.moved(offset.x),
@@ -79,7 +87,7 @@ pub spec fn Hull.low(self, axis: Int) -> Value { @span(axis).low.value() }
 pub spec fn Hull.high(self, axis: Int) -> Value { @span(axis).high.value() }
 
 // Whether the point is inside, and not on the boundary.
-pub spec fn Hull.holds(self, point: Point) -> Bool {
+pub spec fn Hull.holds(self, point: Place) -> Bool {
   every axis in 0..4 {
     @low(axis).is_below(point.reach(axis)) and point.reach(axis).is_below(@high(axis))
   }
@@ -103,7 +111,7 @@ pub spec fn Hull.meets(self, other: Hull) -> Bool {
 
 // Whether the two share some area. A common side or corner doesn't count.
 pub fn Hull.overlaps(self, other: Hull) -> Bool {
-  claim every point: Point {
+  claim every point: Place {
     if @holds(point) and other.holds(point) { result }
   } by {
     prove every axis in 0..4 {
@@ -126,7 +134,7 @@ fn Span.overlaps(self, other: Span) -> Bool {
 
 // Whether all of this one is in the other. Their boundaries may touch.
 pub fn Hull.is_within(self, other: Hull) -> Bool {
-  claim every point: Point {
+  claim every point: Place {
     if result and @holds(point) { other.holds(point) }
   } by {
     prove every axis in 0..4 {

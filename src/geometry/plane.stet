@@ -64,8 +64,19 @@ pub fn Point.along(self, heading: Heading) -> Surd {
 }
 
 // What `along` returns, for claims to use.
-pub spec fn Point.reach(self, heading: Int) -> Value {
-  (x, y, zero) = (@x.value(), @y.value(), Surd {}.value())
+pub spec fn Point.reach(self, heading: Int) -> Value { @place().reach(heading) }
+
+// A point whose coordinates have no limit.
+pub spec data Place { x: Value, y: Value }
+
+pub spec fn Point.place(self) -> Place { Place { x: @x.value(), y: @y.value() } }
+
+pub spec fn Place.minus(self, offset: Point) -> Place {
+  Place { x: @x.minus(offset.x.value()), y: @y.minus(offset.y.value()) }
+}
+
+pub spec fn Place.reach(self, heading: Int) -> Value {
+  (x, y, zero) = (@x, @y, Surd {}.value())
   match heading.floor_mod(8) {
     0 => x
     1 => x.plus(y)
@@ -95,6 +106,8 @@ pub spec fn Segment.lies_against(self, other: Segment) -> Bool {
 }
 
 pub fn Segment.reversed(self) -> Segment {
+  claim result.is_in_line_with(result.to) == @is_in_line_with(@to)
+
   Segment { from: @to, to: @from, heading: turned(@heading, 4) }
 }
 

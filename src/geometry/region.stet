@@ -2,8 +2,10 @@
 // what it lies against, and as convex cells, to find what it overlaps.
 part region_lemmas
 
+import ./cells { cells_between }
+import ./enclosure { is_inside, is_outside, passes_over, passes_under }
 import ./hull { Hull, Wedges, has_wedge }
-import ./plane { Point, Segment }
+import ./plane { Place, Point, Segment }
 import ./surd { Surd }
 
 pub type Region {
@@ -19,13 +21,17 @@ pub type Region {
 // The inside of a counterclockwise loop that doesn't touch itself.
 pub fn Region.inside(take sides: List<Segment>) -> Region {
   proved require every side in sides { side.is_in_line_with(side.to) }
+  claim result.sides == old sides and result.holds_its_inside()
 
-  Region { bounds: bounds_of(sides), cells: cells_between(sides), sides }
+  region = Region { bounds: bounds_of(sides), cells: cells_between(sides), sides }
+  proof bounds_hold_what_is_between(region)
+  region
 }
 
 // A wall all around such a loop. Its sides are just those that face the inside.
 pub fn Region.outside(loop_sides: [Segment]) -> Region {
   proved require every side in loop_sides { side.is_in_line_with(side.to) }
+  claim result.holds_the_outside_of(loop_sides)
 
   inner = bounds_of(loop_sides)
   margin = Point { x: Surd(1), y: Surd(1) }
@@ -33,15 +39,16 @@ pub fn Region.outside(loop_sides: [Segment]) -> Region {
   bottom = Segment { from: southwest, to: Point { x: northeast.x, y: southwest.y }, heading: 0 }
   top = Segment { from: northeast, to: Point { x: southwest.x, y: northeast.y }, heading: 4 }
   sides = loop_sides.map(side => side.reversed())
-  bounds = bounds_of([bottom, top])
-  prove every point: Point {
-    if inner.covers(point) { bounds.covers(point) }
+  prove every side in sides { side.is_in_line_with(side.to) }
+  bounds = Hull.around([bottom.from, bottom.to, top.from, top.to])
+  proof box_surrounds(inner, loop_sides[0].from, bounds, southwest, northeast)
+  prove every point: Place {
+    if bounds.holds(point) and is_outside(loop_sides, point) {
+      is_inside(sides + [bottom, top], point)
+    }
   } by {
-    surd.chain(southwest.reach(0), inner.low(0), point.reach(0))
-    surd.chain(southwest.reach(2), inner.low(2), point.reach(2))
-    surd.chain(point.reach(0), inner.high(0), northeast.reach(0))
-    surd.chain(point.reach(2), inner.high(2), northeast.reach(2))
-    box_is_covered(bounds, southwest, northeast, point)
+    prove passes_under(bottom, point) and passes_over(top, point)
+    enclosure.outside_is_in_wall(loop_sides, sides, bottom, top, point)
   }
 
   Region { bounds, cells: cells_between(sides + [bottom, top]), sides }
@@ -53,71 +60,16 @@ fn bounds_of(sides: [Segment]) -> Hull {
   Hull.around(sides.flat_map(side => [side.from, side.to]))
 }
 
-// The area between two sides, over a range of x.
-data Trapezoid { floor: Segment, ceiling: Segment, left: Surd, right: Surd }
-
-// Cuts the area into vertical strips, at every corner. Going up a strip, the sides that cross it
-// enter and leave the area by turns.
-fn cells_between(sides: [Segment]) -> List<Hull> {
-  var cuts = sides.flat_map(side => [side.from.x, side.to.x])
-  cuts.sort_with((a, b) => a.is_below(b))
-  cuts.dedup()
-
-  var trapezoids = List<Trapezoid>()
-  for i in 1..cuts.size {
-    (left, right) = (cuts[i - 1], cuts[i])
-    for pair in crossing_upward(sides, left, right).chunks(2) {
-      [floor, ceiling] = pair else panic("a closed loop leaves each strip as often as it enters")
-      continued = trapezoids.find_where(
-        it => it.floor == floor and it.ceiling == ceiling and it.right == left
-      )
-      if continued is some(at) {
-        trapezoids[at].right = right
-      } else {
-        trapezoids.push(Trapezoid { floor, ceiling, left, right })
-      }
+pub fn Region.moved(self, offset: Point) -> Region {
+  claim if @holds_its_inside() { result.holds_its_inside() } by {
+    prove every point: Place {
+      if is_inside(result.sides, point) { result.holds(point) }
+    } by {
+      enclosure.moving_keeps_inside(@sides, result.sides, offset, point)
+      prove @holds(point.minus(offset))
     }
   }
 
-  trapezoids.map(trapezoid => trapezoid.hull())
-}
-
-// The sides that cross a strip, from the lowest up.
-fn crossing_upward(sides: [Segment], left: Surd, right: Surd) -> List<Segment> {
-  var crossing = sides.filter(side => {
-    side.from.x.lesser(side.to.x).is_below(right) and left.is_below(side.from.x.greater(side.to.x))
-  })
-
-  crossing.sort_with((a, b) => {
-    point_at(a, left).y
-      .plus(point_at(a, right).y)
-      .is_below(point_at(b, left).y.plus(point_at(b, right).y))
-  })
-
-  crossing
-}
-
-fn Trapezoid.hull(self) -> Hull {
-  Hull.around([
-    point_at(@floor, @left),
-    point_at(@floor, @right),
-    point_at(@ceiling, @left),
-    point_at(@ceiling, @right),
-  ])
-}
-
-// Where a side's line has this x.
-fn point_at(side: Segment, x: Surd) -> Point {
-  run = x.minus(side.from.x)
-  match side.heading % 4 {
-    0 => Point { x, y: side.from.y }
-    1 => Point { x, y: side.from.y.plus(run) }
-    3 => Point { x, y: side.from.y.minus(run) }
-    else => panic("a vertical side crosses no strip")
-  }
-}
-
-pub fn Region.moved(self, offset: Point) -> Region {
   Region {
     sides: @sides.map(side => side.moved(offset)),
     bounds: @bounds.moved(offset),
@@ -132,17 +84,33 @@ pub spec fn Region.has_corner(self, point: Point) -> Bool {
 }
 
 // Whether the point is inside one of the region's cells.
-pub spec fn Region.holds(self, point: Point) -> Bool {
+pub spec fn Region.holds(self, point: Place) -> Bool {
   @bounds.holds(point) and any cell in @cells { cell.holds(point) }
 }
 
+// Whether the cells leave out no part of the polygon that the sides draw.
+pub spec fn Region.holds_its_inside(self) -> Bool {
+  opaque
+  every point: Place {
+    if is_inside(@sides, point) { @holds(point) }
+  }
+}
+
+// The same for a wall, as far as its bounds go.
+pub spec fn Region.holds_the_outside_of(self, loop_sides: [Segment]) -> Bool {
+  opaque
+  every point: Place {
+    if @bounds.holds(point) and is_outside(loop_sides, point) { @holds(point) }
+  }
+}
+
 pub spec fn Region.is_apart_from(self, other: Region) -> Bool {
-  every point: Point { not (@holds(point) and other.holds(point)) }
+  every point: Place { not (@holds(point) and other.holds(point)) }
 }
 
 // Whether it's all in the hollow that `wall` surrounds, and not in the wall or beyond it.
 pub spec fn Region.is_walled_in_by(self, wall: Region) -> Bool {
-  every point: Point {
+  every point: Place {
     if @holds(point) { wall.bounds.holds(point) and not wall.holds(point) }
   }
 }

@@ -3,6 +3,7 @@ import ./drawn
 import ./polygon { Polygon, spot_of }
 import ./shape { Shape }
 import ./shapes { at, cup, khatam, rectangle, rhombus, triangle }
+import ./cells
 
 // Looks all around the shape's corners and the given points, and compares with the plain polygon.
 fn expect_exact_cover(shape: Shape, heading: Int, points: [Point]) {
@@ -47,7 +48,7 @@ test "that holds for drawn pieces and frames, up to the largest" (
   points = List.filled_by(16, _ => drawn.one_of(edit rng, sides).from.x).flat_map(x => {
     sides
       .filter(side => side.from.x.is_below(x) != side.to.x.is_below(x))
-      .map(side => point_at(side, x))
+      .map(side => cells.point_at(side, x))
   })
 
   expect_exact_cover(shape, heading, points)

@@ -1,4 +1,4 @@
-// Why it's safe to skip a region whose bounds are out of reach.
+// A region's bounds take in all of it, so it's safe to skip one whose bounds are out of reach.
 part of region
 
 pub proof fn neighbors_meet(one: Region, other: Region) {
@@ -115,5 +115,77 @@ proof fn reached_point_is_covered(region: Region, point: Point) {
   } by {
     surd.chain(bounds.low(axis), corner.reach(axis), bounds.high(axis))
     surd.chain(bounds.low(axis), point.reach(axis), bounds.high(axis))
+  }
+}
+
+// `bounds` is the Hull of a box that's one unit wider than `inner` all round.
+proof fn box_surrounds(
+  inner: Hull,
+  covered: Point,
+  bounds: Hull,
+  southwest: Point,
+  northeast: Point,
+) {
+  spec corners = [
+    southwest,
+    Point { x: northeast.x, y: southwest.y },
+    northeast,
+    Point { x: southwest.x, y: northeast.y },
+  ]
+  spec one = Surd(1).value()
+
+  require inner.covers(covered), every corner in corners { bounds.covers(corner) }
+  require every axis in 0..4 {
+    corners.any(it => it.reach(axis) == bounds.low(axis))
+      and corners.any(it => it.reach(axis) == bounds.high(axis))
+  }
+
+  require southwest.reach(0) == inner.low(0).minus(one),
+    northeast.reach(0) == inner.high(0).plus(one)
+  require southwest.reach(2) == inner.low(2).minus(one),
+    northeast.reach(2) == inner.high(2).plus(one)
+
+  claim every point: Point {
+    if inner.covers(point) { bounds.covers(point) }
+  }
+
+  claim bounds.low(0) == southwest.reach(0) and bounds.high(0) == northeast.reach(0)
+  claim bounds.low(2) == southwest.reach(2) and bounds.high(2) == northeast.reach(2)
+
+  margin_is_clear(inner, covered, 0)
+  margin_is_clear(inner, covered, 2)
+  prove every point: Point {
+    if inner.covers(point) { bounds.covers(point) }
+  } by {
+    margin_is_clear(inner, point, 0)
+    margin_is_clear(inner, point, 2)
+    box_is_covered(bounds, southwest, northeast, point)
+  }
+}
+
+proof fn margin_is_clear(inner: Hull, point: Point, axis: Int) {
+  require 0 <= axis < 4, inner.covers(point)
+
+  spec low = inner.low(axis).minus(Surd(1).value())
+  spec high = inner.high(axis).plus(Surd(1).value())
+  claim low.is_at_most(point.reach(axis))
+    and point.reach(axis).is_at_most(high)
+    and low.is_below(high)
+
+  unfold surd.is_positive(2, 0)
+  surd.chain(low, inner.low(axis), point.reach(axis))
+  surd.chain(point.reach(axis), inner.high(axis), high)
+  surd.chain(low, point.reach(axis), high)
+}
+
+proof fn bounds_hold_what_is_between(region: Region) {
+  claim every point: Place {
+    every floor in region.sides {
+      every ceiling in region.sides {
+        if passes_under(floor, point) and passes_over(ceiling, point) { region.bounds.holds(point) }
+      }
+    }
+  } by {
+    enclosure.between_is_held(region.bounds, floor, ceiling, point)
   }
 }
