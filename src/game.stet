@@ -42,7 +42,7 @@ pub type Game {
     star < @laid.size and closer < @players.size and @stage is not :waiting
   }
 
-  claim every method { @continues(old self) }
+  claim every method { @keeps_history_of(old self) }
 
   // Only `lay` adds a piece or a ring, so its claims cover them all.
   claim every method except [lay] { @laid == old @laid and identical(@rings, old @rings) }
@@ -83,11 +83,15 @@ pub spec fn Game.is_played_on(self, board: Board) -> Bool {
 }
 
 // Whether it has the earlier game's design, and all of its pieces and rings.
+pub spec fn Game.keeps_history_of(self, earlier: Game) -> Bool {
+  opaque
+  @design == earlier.design
+    and earlier.laid.is_prefix_of(@laid)
+    and every star, seat in earlier.rings.closers { @rings.closers.get(star) == seat }
+}
+
 pub fn Game.continues(self, earlier: Game) -> Bool {
-  claim result
-    == (@design == earlier.design
-      and earlier.laid.is_prefix_of(@laid)
-      and every star, seat in earlier.rings.closers { @rings.closers.get(star) == seat })
+  claim result == @keeps_history_of(earlier)
 
   @design == earlier.design
     and @laid.first_items(earlier.laid.size) == earlier.laid
@@ -164,6 +168,7 @@ pub fn Game.lay(
   @players[seat].tray = restocked
   for edit player in @players { player.passes = 0 }
   @laid.push(Laid { placement, seat })
+  prove (old @laid).is_prefix_of(@laid)  // This keeps the proof quick.
   closed = @rings.award(board, seat)
   @stage = if outline.is_full(board) { :over(:frame_full) } else { @stage_after(seat) }
   prove every rebuilt: Board {
@@ -184,6 +189,7 @@ spec fn Game.may_use(self, member: Str, cut: Cut, now: Moment) -> Bool {
 
 // Whether no tray has changed, apart from this swap in the one at `seat`.
 spec fn Game.has_restocked(self, earlier: Game, seat: Size, swap: Swap?, now: Moment) -> Bool {
+  opaque
   @players.size == earlier.players.size and every each_seat, player in earlier.players {
     if each_seat == seat and swap is some(it) {
       tray.is_restocked(player.tray, @players[seat].tray, it.give, it.order, now)

@@ -49,6 +49,13 @@ pub const database = saved_state.Database<State>.new()
 
 // Replaces a game that's already stored, and keeps its teacher and invitation.
 pub fn State.update_game(edit self, id: Str, take game: Game) {
+  claim @games.differs_only_at(old @games, id) and identical(@designs, old @designs)
+  claim (old @games).row(id) is some(before)
+    and @games.row(id) is some(after)
+    and opened(after).teacher == opened(before).teacher
+    and opened(after).invitation == opened(before).invitation
+    and identical(opened(after).game, old game)
+
   saved = opened(@games.get(id) else panic("the game was read in the same change"))
   @save_game(id, SavedGame { teacher: saved.teacher, invitation: saved.invitation, game })
 }
