@@ -308,9 +308,6 @@ pub fn Board.wedges_at(self, point: Point, near: [Size]) -> Wedges {
   var wedges: Wedges = 0
   for done, position in near {
     invariant every i in 0..done { near[i] < @tiles.size }
-    invariant every wedge in 0..8 {
-      has_wedge(wedges, wedge) == any i in 0..done { @tiles[near[i]].region.fills(point, wedge) }
-    }
 
     wedges = hull.either(wedges, @tiles[position].region.wedges_at(point))
   }

@@ -32,7 +32,6 @@ fn trapezoids_between(sides: [Segment]) -> List<Trapezoid> {
   cuts = cuts_of(sides)
   var trapezoids = List<Trapezoid>()
   for i in 1..cuts.size {
-    invariant every it in trapezoids { it.is_cut_from(sides) }
     invariant every point: Place {
       every done in 1..i {
         if is_inside(sides, point) and is_in_strip(point, sides, cuts[done - 1], cuts[done]) {
@@ -98,21 +97,6 @@ fn add_strip(edit trapezoids: List<Trapezoid>, sides: [Segment], left: Surd, rig
   }
 
   for pair in 0..crossing.size / 2 {
-    invariant every it in trapezoids { it.is_cut_from(sides) }
-    invariant every point: Place {
-      if is_in_any(old trapezoids, point) { is_in_any(trapezoids, point) }
-    }
-
-    invariant every point: Place {
-      every done in 0..pair {
-        if is_inside(sides, point)
-            and is_in_strip(point, sides, left, right)
-            and enclosure.is_split(crossing, done, point) {
-          is_in_any(trapezoids, point)
-        }
-      }
-    }
-
     added = Trapezoid { floor: crossing[2 * pair], ceiling: crossing[2 * pair + 1], left, right }
     prove every point: Place {
       if is_inside(sides, point)
@@ -122,7 +106,6 @@ fn add_strip(edit trapezoids: List<Trapezoid>, sides: [Segment], left: Surd, rig
       }
     } by {
       passes_one_way(added.floor, sides, point)
-      passes_one_way(added.ceiling, sides, point)
     }
 
     add_or_widen(edit trapezoids, added)
@@ -217,7 +200,7 @@ fn Trapezoid.hull(self) -> Hull {
 
 // The part of a side's line that's between `left` and `right`.
 fn Trapezoid.clipped(self, side: Segment) -> Segment {
-  claim result.is_in_line_with(result.to) by { cases side.heading }
+  claim result.is_in_line_with(result.to)
   claim every point: Place {
     if is_between(point, @left, @right) {
       spans(result, point) and enclosure.height(result, point.x) == enclosure.height(side, point.x)

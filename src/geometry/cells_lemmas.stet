@@ -60,7 +60,6 @@ proof fn some_strip_has(point: Place, sides: [Segment], cuts: [Surd]) {
   prove any side in sides { spans(side, point) }
 
   i = cuts.find_where(cut => point.x.is_below(cut.value())) else 0
-  prove point.x.is_below(cuts[i].value())
   prove every cut in cuts {
     if cut.value().is_below(point.x) { i > 0 }
   } by {
@@ -96,8 +95,6 @@ proof fn corner_is_to_one_side(corner: Surd, point: Place, left: Surd, right: Su
 
   surd.chain(corner.value(), left.value(), point.x)
   surd.chain(corner.value(), point.x, right.value())
-  surd.chain(point.x, right.value(), corner.value())
-  surd.chain(left.value(), point.x, corner.value())
 }
 
 proof fn passes_one_way(side: Segment, sides: [Segment], point: Place) {

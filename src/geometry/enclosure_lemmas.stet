@@ -35,16 +35,10 @@ pub proof fn outside_is_in_wall(
 
   prove every i, side in sides {
     if spans(side, point) { height(reversed[i], point.x) == height(side, point.x) }
-  } by {
-    surd.chain(side.from.x.value(), point.x, side.to.x.value())
-    cases side.heading
   }
 
   counts_agree(sides, point, reversed, point)
-  surd.one_is_lower(point.x, point.x)
-  surd.one_is_lower(point.y, height(top, point.x))
   prove is_clear(reversed, point) and is_clear([bottom, top], point)
-  prove not passes_under(top, point)
 }
 
 proof fn counts_agree(sides: [Segment], point: Place, others: [Segment], other_point: Place) {
@@ -66,8 +60,6 @@ pub proof fn some_pair_is_split(sides: [Segment], pairs: Int, point: Place) {
 
   if pairs > 0 {
     some_pair_is_split(sides, pairs - 1, point)
-    prove sides[..2 * pairs]
-      == sides[..2 * pairs - 2] + [sides[2 * pairs - 2], sides[2 * pairs - 1]]
     unfold is_split(sides, pairs - 1, point)
   }
 }
@@ -93,7 +85,6 @@ pub proof fn between_is_held(hull: Hull, floor: Segment, ceiling: Segment, point
     side_is_covered(hull, ceiling, point, axis)
     surd.chain(hull.low(axis), under.reach(axis), point.reach(axis))
     surd.chain(point.reach(axis), over.reach(axis), hull.high(axis))
-    cases axis
   }
 
   (west, east) = ends(floor, point)
@@ -127,7 +118,6 @@ proof fn side_is_covered(hull: Hull, side: Segment, point: Place, axis: Int) {
   prove lowest.reach(axis).is_at_most(reach) and reach.is_at_most(highest.reach(axis)) by {
     surd.doubling_keeps_order(west.x.value(), point.x)
     surd.doubling_keeps_order(point.x, east.x.value())
-    cases side.heading, axis
   }
 
   surd.chain(hull.low(axis), lowest.reach(axis), reach)

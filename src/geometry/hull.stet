@@ -37,7 +37,7 @@ fn span_of(points: [Point], heading: Heading) -> Span {
 }
 
 fn Span.including(self, added: Surd) -> Span {
-  claim result.covers(added.value()) by { surd.one_is_lower(added.value(), added.value()) }
+  claim result.covers(added.value())
   claim every value: Value {
     if @covers(value) { result.covers(value) }
   } by {
@@ -203,7 +203,7 @@ pub spec fn Hull.fills(self, point: Point, wedge: Int) -> Bool {
 
 // The wedges that this figure fills, right next to `point`.
 pub fn Hull.wedges_at(self, point: Point) -> Wedges {
-  claim every wedge in 0..8 { has_wedge(result, wedge) == @fills(point, wedge) } by { cases wedge }
+  claim every wedge in 0..8 { has_wedge(result, wedge) == @fills(point, wedge) }
 
   @x.wedges_at(point.x, rising: 0b1100_0011)
     & @sum.wedges_at(point.along(1), rising: 0b1000_0111)

@@ -39,7 +39,6 @@ pub fn Region.outside(loop_sides: [Segment]) -> Region {
   bottom = Segment { from: southwest, to: Point { x: northeast.x, y: southwest.y }, heading: 0 }
   top = Segment { from: northeast, to: Point { x: southwest.x, y: northeast.y }, heading: 4 }
   sides = loop_sides.map(side => side.reversed())
-  prove every side in sides { side.is_in_line_with(side.to) }
   bounds = Hull.around([bottom.from, bottom.to, top.from, top.to])
   proof box_surrounds(inner, loop_sides[0].from, bounds, southwest, northeast)
   prove every point: Place {
@@ -47,7 +46,6 @@ pub fn Region.outside(loop_sides: [Segment]) -> Region {
       is_inside(sides + [bottom, top], point)
     }
   } by {
-    prove passes_under(bottom, point) and passes_over(top, point)
     enclosure.outside_is_in_wall(loop_sides, sides, bottom, top, point)
   }
 

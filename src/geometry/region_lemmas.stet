@@ -22,7 +22,6 @@ proof fn sides_meet(one: Hull, ours: Segment, other: Hull, theirs: Segment) {
   prove every axis in 0..4 {
     one.low(axis).is_at_most(other.high(axis)) and other.low(axis).is_at_most(one.high(axis))
   } by {
-    prove ours.is_in_line_with(theirs.to) by { cases ours.heading }
     line_keeps_order(ours.heading, ours.from, theirs.from, axis)
     line_keeps_order(ours.heading, theirs.to, ours.to, axis)
     spans_meet(one, ours.from, other, theirs.from, axis)
@@ -84,7 +83,6 @@ proof fn box_is_covered(bounds: Hull, southwest: Point, northeast: Point, point:
     surd.chain(bounds.low(axis), below.reach(axis), point.reach(axis))
     surd.chain(above.reach(axis), highest.reach(axis), bounds.high(axis))
     surd.chain(point.reach(axis), above.reach(axis), bounds.high(axis))
-    cases axis
   }
 }
 
@@ -157,8 +155,6 @@ proof fn box_surrounds(
   prove every point: Point {
     if inner.covers(point) { bounds.covers(point) }
   } by {
-    margin_is_clear(inner, point, 0)
-    margin_is_clear(inner, point, 2)
     box_is_covered(bounds, southwest, northeast, point)
   }
 }
@@ -172,7 +168,6 @@ proof fn margin_is_clear(inner: Hull, point: Point, axis: Int) {
     and point.reach(axis).is_at_most(high)
     and low.is_below(high)
 
-  unfold surd.is_positive(2, 0)
   surd.chain(low, inner.low(axis), point.reach(axis))
   surd.chain(point.reach(axis), inner.high(axis), high)
   surd.chain(low, point.reach(axis), high)

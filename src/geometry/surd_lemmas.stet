@@ -10,8 +10,6 @@ pub proof fn chain(x: Value, y: Value, z: Value) {
   }
 
   one_is_lower(x, y)
-  one_is_lower(y, z)
-  one_is_lower(x, z)
   (first, second) = (y.minus(x), z.minus(y))
   sum_is_positive(first.halves, first.root_halves, second.halves, second.root_halves)
 }
@@ -20,9 +18,6 @@ pub proof fn doubling_keeps_order(x: Value, y: Value) {
   claim x.plus(x).is_below(y.plus(y)) == x.is_below(y)
   claim y.plus(y).is_below(x.plus(x)) == y.is_below(x)
   claim x.is_at_most(x) and (x.is_at_most(y) or y.is_at_most(x))
-
-  chain(x.plus(x), x.plus(y), y.plus(y))
-  chain(y.plus(y), x.plus(y), x.plus(x))
 }
 
 pub proof fn one_is_lower(x: Value, y: Value) {
