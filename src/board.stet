@@ -1,7 +1,7 @@
 // The pieces that lie in a frame, and the rules for laying another.
 part board_rules
 
-import ./design { Cut, Design, Name, Piece }
+import ./design { Design, Name }
 import ./geometry/enclosure { is_inside, is_outside }
 import ./geometry/hull { Hull, Wedges, has_wedge }
 import ./geometry/plane { Heading, Place, Point, Segment }

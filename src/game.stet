@@ -168,8 +168,10 @@ pub fn Game.lay(
   @players[seat].tray = restocked
   for edit player in @players { player.passes = 0 }
   @laid.push(Laid { placement, seat })
-  prove (old @laid).is_prefix_of(@laid)  // This keeps the proof quick.
   closed = @rings.award(board, seat)
+
+  // Without this, proving the type's claim takes a long search.
+  prove every star, closer in @rings.closers { star < @laid.size and closer < @players.size }
   @stage = if outline.is_full(board) { :over(:frame_full) } else { @stage_after(seat) }
   prove every rebuilt: Board {
     if @is_played_on(rebuilt) { identical(rebuilt, board) }
@@ -308,6 +310,8 @@ fn Game.stage_after(self, seat: Size) -> Stage { @stage_from(seat + 1) }
 
 // Gives the turn to the first player from this seat on who hasn't left, unless the game is over.
 fn Game.stage_from(self, first: Size) -> Stage {
+  claim result is not :waiting
+
   if @laid.size >= max_tiles { return :over(:tile_limit) }
 
   for offset in 0..@players.size {
