@@ -61,19 +61,50 @@ share an edge, `tray` is what each player starts with, and `first_tile` is optio
 
 ## What's proved, and what isn't
 
-Proved:
+Proved of the board:
 - Comparing exact numbers never takes two different ones for equal, however close they are.
-- No point is inside two pieces, or inside a piece and the wall around the frame. This is about the
-  convex cells that each is cut into. That the cells match the teacher's shape is only tested. Saved
-  pieces are checked for overlap again whenever the board is rebuilt.
-- A ring that has scored keeps its player and never scores again, and a new one goes to the player
-  who moved. Recognizing that a ring is closed is only tested.
-- A piece is laid only on its player's turn, and only if one like it is ready in their tray. Its
-  replacement is ready 24 hours later. A refused move changes nothing in the game.
+- No area is inside two pieces, or inside a piece and outside the frame. This is about the polygons
+  that their sides draw. That those sides are the teacher's walk, put where the player asked, is only
+  tested. Saved pieces are checked for both again whenever the board is rebuilt.
+- An accepted piece shares no stretch of a side with a color that's kept apart from its own.
+- It leaves no gap sharper than every piece, at any corner that it touches. Gaps are measured on the
+  convex cells that pieces and the wall are cut into. Those are proved to leave no area out, but that
+  they take in no more is only tested.
+- A move is refused for a color or a corner only if it breaks that rule. That one refused for an
+  overlap, the frame or the edge rule really breaks it is only tested.
+- An accepted piece has a side against the frame or a tile, which ends at a corner that was already
+  there. That this is the end of an open edge is only tested.
+- Each listed fit has just the colors that the board would accept there. That no fit is left out is
+  only tested.
 
-Checked on every change: only a game's own people alter it, its design stays the same, and no laid
-piece or scored ring is taken back.
+Proved of a game:
+- A move is accepted just when it's the player's turn, such a piece is ready in their tray, the design
+  offers what they order, and the board accepts the piece. That piece is the one that's added.
+- A move or a swap uses up one piece, whose replacement is ready 24 hours later, and changes nothing
+  else in any tray. A refused move or pass changes nothing in the game.
+- A move is awarded just the rings that are now closed and hadn't scored. Each is a point for the
+  mover alone, who keeps it, and the scores add up to the rings. Closed means that tiles' cells fill
+  in all round every corner on the star. That this leaves no gap along a side is only tested.
+- The winners are those who stayed and have the most rings, if they have any.
 
-Only tested: the rules on edges, corners and colors, the outline and the list of fits (largely against
-a plain model, in random games); how games end and who wins; who can see a game; and that moves
-survive crashes and retries.
+Proved of every route:
+- Only its teacher changes a design, and only its teacher and players change a game, counting one who
+  joins. A game's design stays the same, and no piece or ring is taken back. These are also checked
+  on every change.
+- Handlers can open rows only through src/access.stet. No answer or refusal from there depends on a
+  game's invitation, except for its teacher or someone who sends it. Nor does one depend on another
+  teacher's design, or on a game that the caller isn't in and has no invitation to. That each handler
+  passes the real caller, and doesn't count or look for rows that it can't open, is only tested. Timing
+  isn't covered.
+
+The proofs say nothing of a request that panics, which fails and saves nothing.
+
+Checked on every change, and not proved: the quotas of designs and games.
+
+Also only tested:
+- Which walks are sound shapes, their symmetries, and the open outline. These and the board's tested
+  parts above are compared with a plain model in floats, on drawn shapes of up to 128 corners and in
+  random games of up to 60 pieces.
+- Whose turn is next, and how a game ends.
+- That each route passes on what was sent and replies with what the game says, such as `closed_rings`,
+  and that moves survive crashes and retries.
