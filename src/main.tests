@@ -10,7 +10,8 @@ import ./geometry/plane { Point }
 import ./outline { Fit }
 import ./placement { Placement }
 import ./samples { plain_design, rosettes_json, white }
-import ./geometry/shapes { rectangle }
+import ./geometry/shapes { rectangle, stairs }
+import ./geometry/surd { Surd }
 
 fn with_server(scenario: fn()) { scenarios.run(main, scenario) }
 
@@ -139,6 +140,26 @@ test "two apprentices play a game to its end, across a crash" with scenarios {
     expect shown.text_at("ending") == "frame_full" and shown.json_at("winners") == "[0]"
     expect shown.int_at("players.0.score") == 1 and shown.int_at("tiles.4.ring_closed_by") == 0
     expect players[1].get("{game}/outline").int_at("edge_count") == 0
+  })
+}
+
+// Every piece is near all the others, so these moves take the most work. A scene counts CPU time
+// in steps, and stops a change at a fifth of the pieces that the built server would.
+test "a frame can be filled with pieces that are slow to tell apart" with scenarios {
+  set_time_limit(5m)
+  with_server(() => {
+    (ann, count) = (sign_up("ann"), 200)
+    first = white("stairs", 0, 0)
+    design = plain_design(stairs(count), [("stairs", stairs(1))])
+    game = start_small_game([ann], Design { ..design, tray: List.filled(16, first.cut()) })
+    for move in 0..count {
+      offset = Surd { root_halves: move }
+      placement = Placement { ..first, at: Point { x: offset, y: offset } }
+      expect ann.post("{game}/moves", json.encode(placement)).status() == 201
+      if move % 16 == 15 { wait(day) }
+    }
+
+    expect ann.get(game).text_at("ending") == "frame_full"
   })
 }
 

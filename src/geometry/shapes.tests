@@ -26,3 +26,14 @@ pub fn khatam() -> Shape { walk([(1, 225), (1, 90)], 8) }
 pub fn cup() -> Shape {
   walk([(3, 90), (2, 90), (1, 90), (1, 270), (1, 270), (1, 90), (1, 90), (2, 90)])
 }
+
+// A flight of long steps, with 32 corners. Copies of it stack by (√2/2, √2/2) for each unit of
+// `thickness`, and no simple bound tells one of them from another.
+pub fn stairs(thickness: Int) -> Shape {
+  length = Surd(0, 1000)
+  steps = List.filled_by(14, i => Side { length, angle: if i % 2 == 0 { 270 } else { 90 } })
+  Shape {
+    sides: steps + [Side { length, angle: 135 }, Side { length: Surd(thickness), angle: 45 }],
+    repeat: 2,
+  }
+}
