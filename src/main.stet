@@ -12,6 +12,7 @@ import server/private_rows
 import server/saved_state
 import ./access
 import ./accounts
+import ./board
 import ./designs
 import ./games
 import ./play
@@ -30,6 +31,14 @@ claim never uses private_rows.read_as except [
   state.State.update_game,
   state.State.remove_member,
 ]
+
+// A board can take seconds to build or search, so that's only done where other requests can go on.
+// In a change it would hold up every writer, and be stopped after a second.
+claim before board.Board.new(_) inside http.Request.compute, saved_state.Database.read { true }
+
+claim before board.Board.tiles_near(_, _) inside http.Request.compute, saved_state.Database.read {
+  true
+}
 
 fn add_routes(edit router: http.Router<Text>) {
   accounts.add_routes(edit router)
