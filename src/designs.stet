@@ -20,17 +20,20 @@ pub fn add_routes(edit router: http.Router<Text>) {
 data DesignSummary is Json { id: Text, name: Text }
 
 fn create(caller: SignedIn<Text>, request: Request, design: Design) -> Response {
-  if design.fault() is some(fault) { fail refusals.of_design(fault) }
-  if design.first_tile is some(placement) {
-    var board = Board(design)
-    board.lay_first(placement) catch misfit { fail refusals.of_first_tile(misfit) }
-  }
-
+  request.compute(() => refuse_if_unplayable(design))
   database.write(request, caller, (state, tx) => {
     id = tx.new_id()
     state.designs.insert(access.writer_for(tx).key(id), Private(tx.user_id, design))
     Created(DesignSummary { id, name: design.name }).respond()
   })
+}
+
+fn refuse_if_unplayable(design: Design) {
+  if design.fault() is some(fault) { fail refusals.of_design(fault) }
+  if design.first_tile is some(placement) {
+    var board = Board(design)
+    board.lay_first(placement) catch misfit { fail refusals.of_first_tile(misfit) }
+  }
 }
 
 data DesignList is Json { designs: List<DesignSummary> }

@@ -273,6 +273,25 @@ test "of two moves sent at once on one turn, one is laid" with scenarios {
   })
 }
 
+test "moves and a leave that are sent at once all take effect" with scenarios {
+  set_time_limit(120s)
+  with_server(() => {
+    (ann, bo, cy) = (sign_up("ann"), sign_up("bo"), sign_up("cy"))
+    game = start_small_game([ann, bo], two_squares_each())
+    alone = start_small_game([cy], two_squares_each())
+    statuses = simulate(only: [], () => tasks.map_index(4, i => match i {
+      0 => lay_square(ann, game, 0, 0).status()
+      1 => bo.post("{game}/leave", "").status()
+      else => lay_square(cy.with_header("idempotency-key", "{i}"), alone, 2 * (i - 2), 0).status()
+    }))
+
+    expect statuses == [201, 204, 201, 201] and cy.get(alone).int_at("tiles.size") == 2
+    shown = ann.get(game)
+    expect shown.int_at("tiles.size") == 1 and shown.int_at("turn") == 0
+    expect shown.json_at("players.1.has_left") == "true"
+  })
+}
+
 fn two_squares_each() -> Design {
   design = plain_design(rectangle(3, 3))
   Design { ..design, tray: design.tray + design.tray }

@@ -1,8 +1,9 @@
 // The routes for taking a turn, and for seeing what could be laid.
+import error
 import json { Json }
 import server/http { Created, Reply, Request, Response, SignedIn }
 import server/verbs { Verbs }
-import ./access
+import ./access { Viewer }
 import ./board { Board, Misfit }
 import ./design { Cut, Name }
 import ./game { Refusal, Swap }
@@ -11,8 +12,9 @@ import ./outline { Fit, OpenEdge }
 import ./picture
 import ./placement { Placement, Rotation }
 import ./refusals
-import ./state { database }
+import ./state { database, State }
 import ./tray { TrayRefusal }
+import ./trial { Trial }
 import ./views { GameSummary }
 
 pub fn add_routes(edit router: http.Router<Text>) {
@@ -27,7 +29,27 @@ data Move is Json { piece: Name, color: Name, rotation: Rotation = 0, at: Point,
 
 data Moved is Json { tile: Size, closed_rings: List<Size>, score: Int, game: GameSummary }
 
+// If the game changes while the move is being judged, it's judged again.
 fn lay(caller: SignedIn<Text>, request: Request, id: Str, move: Move) -> Response {
+  loop {
+    now = Clock.now()
+    verdict = database.read(request, state => {
+      Verdict.accepted(try_move(state, access.viewer_for(caller), id, move, now) catch refusal {
+        return Verdict.refused(refusal)
+      })
+    })
+
+    return save_move(caller, request, id, verdict) catch error.Error { code: "game_changed", .. } {
+      continue
+    }
+  }
+}
+
+// A refusal waits for the write too, since a retry of a move that was laid gets its first reply.
+type Verdict = accepted(Trial) | refused(error.Error)
+
+fn try_move(state: State, viewer: Viewer, id: Str, move: Move, now: Moment) -> Trial {
+  game = access.game(state, viewer, id)
   placement = Placement {
     piece: move.piece,
     color: move.color,
@@ -35,26 +57,36 @@ fn lay(caller: SignedIn<Text>, request: Request, id: Str, move: Move) -> Respons
     at: move.at,
   }
 
+  Trial(game, viewer.id(), placement, move.order else placement.cut(), now) catch e {
+    fail match e {
+      Refusal(refusal) => refusals.of_game(refusal)
+      TrayRefusal(refusal) => refusals.of_tray(refusal)
+      Misfit(misfit) => refusals.of_misfit(misfit)
+    }
+  }
+}
+
+fn save_move(caller: SignedIn<Text>, request: Request, id: Str, verdict: Verdict) -> Response {
   database.write(request, caller, (state, tx) => {
-    var game = access.game(state, access.writer_for(tx), id)
-    tile = game.laid.size
-    closed_rings = game.lay(
-      tx.user_id,
-      placement,
-      move.order else placement.cut(),
-      tx.now,
-    ) catch e {
-      fail match e {
-        Refusal(refusal) => refusals.of_game(refusal)
-        TrayRefusal(refusal) => refusals.of_tray(refusal)
-        Misfit(misfit) => refusals.of_misfit(misfit)
-      }
+    trial = match verdict {
+      :accepted(it) => it
+      :refused(refusal) => fail refusal
+    }
+
+    game = trial.outcome_for(access.game(state, access.writer_for(tx), id)) else {
+      tx.rollback()  // This lets the request write again.
+      fail error.conflict("the game has changed", code: "game_changed")
     }
 
     state.update_game(id, game)
     summary = views.summary(id, game, tx.user_id)
     score = game.rings.score(summary.your_seat else panic("whoever moved has a seat"))
-    Created(Moved { tile, closed_rings, score, game: summary }).respond()
+    Created(Moved {
+      tile: game.laid.size - 1,
+      closed_rings: trial.closed_rings,
+      score,
+      game: summary,
+    }).respond()
   })
 }
 
