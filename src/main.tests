@@ -252,6 +252,23 @@ test "a first tile outside the frame is refused" with scenarios {
   })
 }
 
+test "a listed fit can be laid, however large the terms of the first tile's place" with scenarios {
+  with_server(() => {
+    ann = sign_up("ann")
+    at = Point { x: Surd(1_000_000_000, -707_106_780), y: Surd(3) }  // That x is about 1.7.
+    design = Design {
+      ..plain_design(rectangle(9, 9)),
+      first_tile: Placement { ..white("star", 0, 0), at },
+    }
+
+    game = start_small_game([ann], design)
+    east = ann.get("{game}/outline").json_at("edges.1.fits.0.at")
+    expect east.contains("1000000001")
+    move = "\{\"piece\":\"star\",\"color\":\"white\",\"at\":{east}}"
+    expect ann.post("{game}/moves", move).status() == 201
+  })
+}
+
 test "the picture shows each tile, and escapes the teacher's words" with scenarios {
   with_server(() => {
     ann = sign_up("ann")
