@@ -9,7 +9,7 @@ import ./rings { Rings }
 import ./tray { Held }
 
 // A game's row is written whole at each move, so its size needs a bound.
-const max_tiles = 1000
+pub const max_tiles = 1000
 
 // With two passes, a player can swap a piece on the first and still lay it on their next turn.
 const passes_to_end = 2
