@@ -79,6 +79,11 @@ pub type DesignFault =
   | no_star
   | frame_too_sharp
   | tray_not_offered
+  | first_tile_terms_too_large
+
+// Terms that nearly cancel can be huge inside a small frame. This leaves room to write the places
+// of the pieces that follow the first.
+const largest_first_term = 1_000_000_000
 
 pub fn Design.fault(self) -> DesignFault? {
   for position, piece in @pieces {
@@ -97,6 +102,11 @@ pub fn Design.fault(self) -> DesignFault? {
   if not @pieces.any(piece => piece.is_star) { return :no_star }
   if @frame.sharpest_angle() < @sharpest_angle() { return :frame_too_sharp }
   if not @tray.all(cut => @offers(cut)) { return :tray_not_offered }
+  if @first_tile is some(first)
+      and not [first.at.x, first.at.y].all(it => it.has_terms_within(largest_first_term)) {
+    return :first_tile_terms_too_large
+  }
+
   none
 }
 

@@ -1,5 +1,5 @@
 import ./geometry/shapes { triangle, walk }
-import ./samples { rosettes, rosettes_json }
+import ./samples { rosettes, rosettes_json, white }
 
 fn fault_after(change: fn(edit Design)) -> DesignFault? {
   var design = rosettes()
@@ -23,6 +23,8 @@ test "each fault of a design is named" {
   expect fault_after(it => it.pieces[0].is_star = false) == :no_star
   expect fault_after(it => it.frame = triangle()) == :frame_too_sharp
   expect fault_after(it => it.tray[0].color = "honey") == :tray_not_offered
+  expect fault_after(it => it.first_tile = white("khatam", 0, -1_000_000_001))
+    == :first_tile_terms_too_large
 }
 
 test "angles, lengths and colors are checked as they're read" {

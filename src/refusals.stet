@@ -15,6 +15,7 @@ pub fn of_design(fault: DesignFault) -> Error {
     :no_star => "no piece is a star, so nobody could score"
     :frame_too_sharp => "the frame has a corner sharper than any piece"
     :tray_not_offered => "the tray has a piece or a color that the design doesn't offer"
+    :first_tile_terms_too_large => "first_tile's place may have terms of at most a billion"
   }
 
   error.bad_request(reason, code: "bad_design")

@@ -21,6 +21,10 @@ pub fn Surd.minus(self, other: Surd) -> Surd {
 
 pub fn Surd.negated(self) -> Surd { Surd {}.minus(self) }
 
+pub fn Surd.has_terms_within(self, limit: Int) -> Bool {
+  -2 * limit <= @halves <= 2 * limit and -2 * limit <= @root_halves <= 2 * limit
+}
+
 // A Surd's value, for claims to use. Its terms have no limit, so its sums can't overflow.
 pub spec data Value { halves: Int, root_halves: Int }
 
@@ -106,8 +110,9 @@ fn halves_text(halves: Int) -> Text {
   "{if halves < 0 { "-" } else { "" }}{halves.abs() / 2}{if halves % 2 == 0 { "" } else { ".5" }}"
 }
 
-// No game gets near this, and sums of such numbers are far from overflowing.
-const largest_term = 1_000_000_000
+// A game can't get this far from where it may start, and sums of such numbers are far from
+// overflowing.
+const largest_term = 2_000_000_000
 
 // Reads a whole number or one that ends in ".5", and returns twice that.
 fn read_halves(text: Str) -> Int? {
