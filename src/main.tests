@@ -252,6 +252,15 @@ test "a first tile outside the frame is refused" with scenarios {
   })
 }
 
+test "a first tile that fills the frame is refused" with scenarios {
+  with_server(() => {
+    design = Design { ..plain_design(rectangle(1, 1)), first_tile: white("star", 0, 0) }
+    reply = sign_up("teacher").post("/designs", json.encode(design))
+    expect reply.status() == 400
+    expect reply.text_at("message") == "first_tile fills the frame, so nobody could move"
+  })
+}
+
 test "a listed fit can be laid, however large the terms of the first tile's place" with scenarios {
   with_server(() => {
     ann = sign_up("ann")
