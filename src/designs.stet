@@ -6,6 +6,8 @@ import server/verbs { Verbs }
 import ./access
 import ./board { Board }
 import ./design { Design }
+import ./game { Game }
+import ./outline
 import ./refusals
 import ./state { database }
 
@@ -29,6 +31,11 @@ fn create(caller: SignedIn<Text>, request: Request, design: Design) -> Response 
 }
 
 fn refuse_if_unplayable(design: Design) {
+  // No game begins with its frame full.
+  claim if succeeds and design.first_tile is not none and Game(design, 1).board() returns start {
+    not outline.is_full(start)
+  }
+
   if design.fault() is some(fault) { fail refusals.of_design(fault) }
   if design.first_tile is some(placement) {
     var board = Board(design)

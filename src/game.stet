@@ -160,6 +160,13 @@ pub fn Game.lay(
 
   claim every star, closer in (old @rings).closers { @rings.closers.get(star) == closer }
 
+  // Play never goes on in a full frame, or past the last piece.
+  claim if succeeds and @board() returns after {
+    (@stage == :over(:frame_full)) == outline.is_full(after)
+  }
+
+  claim if succeeds and @laid.size >= max_tiles { @is_over() }
+
   seat = @seat_to_move(member)
   restocked = @restocked_tray(seat, placement.cut(), order, now)
   var board = @board()
@@ -310,7 +317,8 @@ fn Game.stage_after(self, seat: Size) -> Stage { @stage_from(seat + 1) }
 
 // Gives the turn to the first player from this seat on who hasn't left, unless the game is over.
 fn Game.stage_from(self, first: Size) -> Stage {
-  claim result is not :waiting
+  claim result is not :waiting and result != :over(:frame_full)
+  claim if @laid.size >= max_tiles { result == :over(:tile_limit) }
 
   if @laid.size >= max_tiles { return :over(:tile_limit) }
 
