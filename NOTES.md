@@ -23,7 +23,7 @@ The spec is a short brief. These are the readings that the program takes, for th
 ## Other rules
 - A piece is never flipped, since one face is glazed. A teacher defines its mirror image separately.
 - The teacher says which pieces are stars. A design needs one, and its frame may have no corner
-  sharper than any piece.
+  sharper than any piece. Its first tile may not fill the frame.
 - A length is a + b√2 with whole a and b, each within 1000 of zero. The terms of the first
   tile's place are within a billion, and a move's within two billion.
 - Colors that are kept apart may still meet at a point. The frame has no color.

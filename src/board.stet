@@ -109,6 +109,7 @@ pub fn Board.accepts(self, placement: Placement) -> Bool {
 // Lays the teacher's piece in an empty frame, where it needn't be against an edge.
 pub fn Board.lay_first(edit self, placement: Placement) {
   require @tiles.is_empty()
+  claim if succeeds { @tiles.size == 1 and @tiles[0].placement == placement }
   claim every tile in @tiles { (old self).keeps_corners_wide(tile.region) }
 
   tile = @tile_for(placement) else fail Misfit.not_offered

@@ -60,6 +60,10 @@ pub fn of_first_tile(misfit: Misfit) -> Error {
   error.bad_request("first_tile doesn't fit: {explain(misfit).1}", code: "bad_design")
 }
 
+pub fn of_full_frame() -> Error {
+  error.bad_request("first_tile fills the frame, so nobody could move", code: "bad_design")
+}
+
 // Returns a code for programs, and a reason for people.
 fn explain(misfit: Misfit) -> (error.Sentence, error.Sentence) {
   match misfit {
