@@ -5,12 +5,12 @@ import server/access_test { Customer }
 import server/request_search
 import server/scenarios { Reply, TestClient, anonymous, as_user, day, kill, start, wait }
 import server/two_worlds
-import ./design { Design }
+import ./design { Design, Piece }
 import ./geometry/plane { Point }
 import ./outline { Fit }
 import ./placement { Placement }
 import ./samples { plain_design, rosettes_json, white }
-import ./geometry/shapes { rectangle, stairs }
+import ./geometry/shapes { rectangle, stairs, written_out }
 import ./geometry/surd { Surd }
 
 fn with_server(scenario: fn()) { scenarios.run(main, scenario) }
@@ -49,6 +49,21 @@ test "a design whose piece doesn't close is refused, with the reason" with scena
   with_server(() => {
     reply = sign_up("teacher").post("/designs", rosettes_json.replace(`"repeat": 8`, `"repeat": 7`))
     expect reply.status() == 400 and reply.text_at("message") == "pieces[0] doesn't close"
+  })
+}
+
+test "a design of sixteen pieces with 32 corners may be sent indented" with scenarios {
+  with_server(() => {
+    var design = plain_design(written_out(stairs(99)))
+    design.pieces = List.filled_by(16, i => Piece {
+      ..design.pieces[0],
+      name: "stairs {i}",
+      shape: written_out(stairs(1 + i)),
+    })
+
+    design.tray[0].piece = "stairs 0"
+    body = json.pretty(json.encode(design), "    ")
+    expect sign_up("teacher").post("/designs", body).status() == 201
   })
 }
 

@@ -1,7 +1,7 @@
 import random
 import ./drawn
 import ./polygon { Polygon }
-import ./shapes { cup, khatam, rectangle, rhombus, triangle, walk }
+import ./shapes { cup, khatam, rectangle, rhombus, triangle, walk, written_out }
 
 test "stars and polygons close exactly" {
   expect each(khatam(), cup(), rhombus(), triangle(), rectangle(1, 1000)).fault() is none
@@ -47,7 +47,7 @@ test "so does a walk as long as a frame's" (seed: u32) {
 
 test "a shape with one length or angle changed isn't closed" (seed: u32) {
   var rng = random.new(seed), shape = drawn.shape(edit rng, 3 + rng.below(30))
-  shape = Shape { sides: List.filled(shape.repeat, shape.sides).flat_map(sides => sides) }
+  shape = written_out(shape)
   edit side = shape.sides[rng.below(shape.sides.size)]
   if each(true, false) {
     side.length = side.length.plus(Surd(577, -408))  // This is under a thousandth.

@@ -37,3 +37,8 @@ pub fn stairs(thickness: Int) -> Shape {
     repeat: 2,
   }
 }
+
+// The same shape, with every side listed.
+pub fn written_out(shape: Shape) -> Shape {
+  Shape { sides: List.filled(shape.repeat, shape.sides).flat_map(sides => sides) }
+}
