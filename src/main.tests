@@ -5,12 +5,13 @@ import server/access_test { Customer }
 import server/request_search
 import server/scenarios { Reply, TestClient, anonymous, as_user, day, kill, start, wait }
 import server/two_worlds
-import ./design { Design, Piece }
+import ./design { Color, Design, Name, Piece }
 import ./geometry/plane { Point }
 import ./outline { Fit }
 import ./placement { Placement }
 import ./samples { plain_design, rosettes_json, white }
-import ./geometry/shapes { rectangle, stairs, written_out }
+import ./geometry/shape { Shape, Side }
+import ./geometry/shapes { at, rectangle, stairs, written_out }
 import ./geometry/surd { Surd }
 
 fn with_server(scenario: fn()) { scenarios.run(main, scenario) }
@@ -64,6 +65,41 @@ test "a design of sixteen pieces with 32 corners may be sent indented" with scen
     design.tray[0].piece = "stairs 0"
     body = json.pretty(json.encode(design), "    ")
     expect sign_up("teacher").post("/designs", body).status() == 201
+  })
+}
+
+// Every list is as long as it may be, and so is every name, which `letter` fills out.
+fn largest_design(letter: Str) -> Design {
+  names = List.filled_by(16, i => Name(i.zero_pad(2) + letter.repeat(62 / letter.size)))
+  step = Surd(1000, 1000)
+  steps = List.filled_by(30, i => Side { length: step, angle: if i % 2 == 0 { 270 } else { 90 } })
+  first = Placement { piece: names[0], color: names[0], at: at(10_000, 0) }
+  Design {
+    name: names[0],
+    colors: names.map(name => Color { name, rgb: "#ffffff" }),
+    keep_apart: names.flat_map(one => names.map(other => (one, other))),
+    pieces: names.map(name => Piece {
+      name,
+      shape: written_out(stairs(1)),
+      colors: names,
+      is_star: true,
+    }),
+    frame: written_out(Shape { sides: steps + [Side { length: step, angle: 90 }], repeat: 4 }),
+    tray: List.filled(16, first.cut()),
+    first_tile: first,
+  }
+}
+
+test "a design at every limit is saved whole, however its JSON is written" with scenarios {
+  set_time_limit(120s)
+  design = largest_design(each("a", "ز", "\u{1}"))  // JSON takes six bytes for the last.
+  compact = json.encode(design)
+  body = each(compact, json.pretty(compact, "    "), compact.replace("ز", `\u0632`))
+  with_server(() => {
+    teacher = sign_up("teacher")
+    reply = teacher.post("/designs", body)
+    expect reply.status() == 201
+    expect json.decode<Design>(teacher.get("/designs/{reply.text_at("id")}").body) == design
   })
 }
 
@@ -279,10 +315,10 @@ test "a first tile that fills the frame is refused" with scenarios {
 test "a listed fit can be laid, however large the terms of the first tile's place" with scenarios {
   with_server(() => {
     ann = sign_up("ann")
-    at = Point { x: Surd(1_000_000_000, -707_106_780), y: Surd(3) }  // That x is about 1.7.
+    place = Point { x: Surd(1_000_000_000, -707_106_780), y: Surd(3) }  // That x is about 1.7.
     design = Design {
       ..plain_design(rectangle(9, 9)),
-      first_tile: Placement { ..white("star", 0, 0), at },
+      first_tile: Placement { ..white("star", 0, 0), at: place },
     }
 
     game = start_small_game([ann], design)
