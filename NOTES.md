@@ -42,3 +42,4 @@ The spec is a short brief. These are the readings that the program takes, for th
   plays in, where its tiles stay without a name.
 - A design has at most 16 pieces of 32 corners, 16 colors, a tray of 16 and a frame of 128 corners.
   A member may keep 200 designs, teach 200 games and be playing 200.
+- A name has at most 64 bytes. A design's JSON may take 1 MiB, and any other body 64 KiB.

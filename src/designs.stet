@@ -12,8 +12,13 @@ import ./refusals
 import ./state { database }
 
 pub fn add_routes(edit router: http.Router<Text>) {
-  // allow(mass-assignment): a design is wholly its teacher's, and its owner is stored beside it.
-  router.write("POST /designs", create)
+  // The largest design takes under half of this, even if it's indented and its names are all
+  // escapes.
+  router.with(http.Options { max_body: 1 << 20 }, group => {
+    // allow(mass-assignment): a design is wholly its teacher's, and its owner is stored beside it.
+    group.write("POST /designs", create)
+  })
+
   router.read("GET /designs", list)
   router.read("GET /designs/:id", show)
   router.write("DELETE /designs/:id", delete)
