@@ -47,6 +47,19 @@ pub type Game {
   // Only `lay` adds a piece or a ring, so its claims cover them all.
   claim every method except [lay] { @laid == old @laid and identical(@rings, old @rings) }
 
+  // Once play begins, a seat and so its rings stay with one member, and only a turn changes a tray.
+  claim every method { @keeps_seats_of(old self) }
+  claim every method except [lay, pass] {
+    if (old @stage) is not :waiting {
+      every seat, player in old @players { @players[seat].tray == player.tray }
+    }
+  }
+
+  // A result is final.
+  claim every method {
+    if (old self).is_over() { identical(self, old self) }
+  }
+
 pub Game is store.Row
 
 pub type Refusal =
@@ -88,6 +101,13 @@ pub spec fn Game.keeps_history_of(self, earlier: Game) -> Bool {
   @design == earlier.design
     and earlier.laid.is_prefix_of(@laid)
     and every star, seat in earlier.rings.closers { @rings.closers.get(star) == seat }
+}
+
+spec fn Game.keeps_seats_of(self, earlier: Game) -> Bool {
+  earlier.stage is :waiting
+    or (@stage is not :waiting
+      and @players.size == earlier.players.size
+      and every seat, player in earlier.players { @players[seat].member == player.member })
 }
 
 pub fn Game.continues(self, earlier: Game) -> Bool {
