@@ -1,12 +1,15 @@
 import random
 import ./board { Misfit }
+import ./design { Design }
 import ./geometry/drawn { one_of }
+import ./geometry/shape { Shape, Side }
 import ./geometry/shapes { at, rectangle }
 import ./geometry/polygon { Line, spot_of }
 import ./geometry/surd { Surd }
 import ./model { Model }
 import ./placement { Placement }
 import ./random_play
+import ./rings
 import ./samples { Sample, plain_design, red, white }
 
 test "an edge that's partly covered stays open for the rest" {
@@ -163,5 +166,49 @@ test "in long games on drawn designs, the outline, fits and refusals are the mod
     point = one_of(edit rng, [edge.from, edge.to, edge.from.step(edge.heading, Surd(1))])
     attempt = random_play.attempt_at(edit rng, board.design, point)
     expect refusal(board, attempt) == model.misfit(model.tile_for(attempt))
+  }
+}
+
+// Multiplies by a number whose terms are whole.
+fn times(x: Surd, factor: Surd) -> Surd {
+  (whole, roots) = (factor.halves / 2, factor.root_halves / 2)
+  Surd {
+    halves: x.halves * whole + 2 * x.root_halves * roots,
+    root_halves: x.halves * roots + x.root_halves * whole,
+  }
+}
+
+fn scaled_shape(shape: Shape, factor: Surd) -> Shape {
+  Shape { ..shape, sides: shape.sides.map(it => Side { ..it, length: times(it.length, factor) }) }
+}
+
+fn scaled_design(design: Design, factor: Surd) -> Design {
+  Design {
+    ..design,
+    pieces: design.pieces.map(it => Piece { ..it, shape: scaled_shape(it.shape, factor) }),
+    frame: scaled_shape(design.frame, factor),
+  }
+}
+
+fn scaled_move(move: Placement, factor: Surd) -> Placement {
+  Placement { ..move, at: Point { x: times(move.at.x, factor), y: times(move.at.y, factor) } }
+}
+
+// The model's floats can't judge lengths whose terms nearly cancel, but size shouldn't matter.
+test "a game goes the same way at 1/198 of its size, and at 198 times" (
+  sample: Sample,
+  choices: Choices,
+  is_smaller: Bool,
+) {
+  set_time_limit(120s)
+  factor = Surd(99, if is_smaller { -70 } else { 70 })
+  board = random_board(sample, choices)
+  var scaled = Board(scaled_design(board.design, factor))
+  expect scaled.design.fault() is none
+  for move in placements(board) { scaled.restore(scaled_move(move, factor)) }
+
+  expect listed_moves(scaled) == listed_moves(board).map(move => scaled_move(move, factor))
+  for tile in 0..board.tiles.size {
+    expect rings.is_ringed(scaled, tile) == rings.is_ringed(board, tile)
   }
 }
