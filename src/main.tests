@@ -232,6 +232,15 @@ test "a refused move says why, and costs neither the turn nor the piece" with sc
   })
 }
 
+test "a starting piece can be laid after the clock is set back" with scenarios {
+  with_server(() => {
+    ann = sign_up("ann")
+    game = start_small_game([ann])
+    scenarios.move_clock(each(-1h, -1s))
+    expect lay_square(ann, game, 0, 0).status() == 201
+  })
+}
+
 test "a move can order another piece, and a pass can swap one" with scenarios {
   with_server(() => {
     ann = sign_up("ann")
