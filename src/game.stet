@@ -124,6 +124,15 @@ pub fn Game.is_over(self) -> Bool { @stage is :over(_) }
 
 // Play begins when the last seat is taken.
 pub fn Game.join(edit self, member: Str, now: Moment) {
+  // The newcomer holds the design's tray, and can use all of it whatever the date.
+  claim if succeeds {
+    @players.size == (old @players).size + 1 and every position, cut in @design.tray {
+      @players[(old @players).size].tray.get(position) is some(held)
+        and held.cut == cut
+        and held.ready_at <= Moment.epoch()
+    }
+  }
+
   if @seat_of(member) is not none { fail Refusal.already_seated }
   if @stage is not :waiting { fail Refusal.not_waiting }
 
