@@ -29,6 +29,8 @@ The spec is a short brief. These are the readings that the program takes, for th
 - Colors that are kept apart may still meet at a point. The frame has no color.
 - One move may close several rings. Laying a star in a hole that shuts it in closes its ring.
 - Any piece and color of the design can be ordered, without limit. Everyone in a game sees all trays.
+- A starting piece is ready whatever the date, so its `ready_at` is the start of 1970. A
+  replacement's day goes by the server's clock, from when the move is judged.
 - A swap gives up a piece that's ready, and the new one takes a day.
 - The outline has its own route, and isn't in a move's reply. It lists fits for the whole design,
   whatever the trays hold, and a page ends at 50 edges or once it has 500 fits.

@@ -123,7 +123,7 @@ pub fn Game.seat_of(self, member: Str) -> Size? { @players.find_where(it => it.m
 pub fn Game.is_over(self) -> Bool { @stage is :over(_) }
 
 // Play begins when the last seat is taken.
-pub fn Game.join(edit self, member: Str, now: Moment) {
+pub fn Game.join(edit self, member: Str) {
   // The newcomer holds the design's tray, and can use all of it whatever the date.
   claim if succeeds {
     @players.size == (old @players).size + 1 and every position, cut in @design.tray {
@@ -136,7 +136,8 @@ pub fn Game.join(edit self, member: Str, now: Moment) {
   if @seat_of(member) is not none { fail Refusal.already_seated }
   if @stage is not :waiting { fail Refusal.not_waiting }
 
-  @players.push(Player { member, tray: @design.tray.map(cut => Held { cut, ready_at: now }) })
+  starting_tray = @design.tray.map(cut => Held { cut, ready_at: Moment.epoch() })
+  @players.push(Player { member, tray: starting_tray })
   if @players.size == @seat_count { @stage = :turn_of(0) }
 }
 

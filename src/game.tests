@@ -9,17 +9,17 @@ fn day(number: Int) -> Moment { Moment.epoch() + 24h * number }
 // Each player holds one white star, and the frame is three by three.
 fn started(members: [Str]) -> Game {
   var game = Game(plain_design(rectangle(3, 3)), members.size)
-  for member in members { game.join(member, day(0)) }
+  for member in members { game.join(member) }
   game
 }
 
 test "play begins when the seats are full, and goes by turns" {
   var game = Game(plain_design(rectangle(3, 3)), 2)
-  game.join("ann", day(0))
-  expect game.join("ann", day(0)) fails :already_seated
+  game.join("ann")
+  expect game.join("ann") fails :already_seated
   expect game.pass("ann", none, day(0)) fails :not_started
-  game.join("bo", day(0))
-  expect game.join("cy", day(0)) fails :not_waiting
+  game.join("bo")
+  expect game.join("cy") fails :not_waiting
   expect game.lay("bo", white("star", 0, 0), white_star, day(0)) fails :not_your_turn
   expect game.lay("cy", white("star", 0, 0), white_star, day(0)) fails :not_playing
   _ = game.lay("ann", white("star", 0, 0), white_star, day(0))
@@ -81,16 +81,16 @@ test "a player who leaves is skipped" {
 
 test "leaving before the start frees the seat" {
   var game = Game(plain_design(rectangle(3, 3)), 2)
-  game.join("ann", day(0))
+  game.join("ann")
   game.leave("ann")
-  game.join("bo", day(0))
+  game.join("bo")
   expect game.stage == :waiting and game.seat_of("bo") == 0
 }
 
 test "a tie is shared, and a player who left can't win" {
   var game = Game(plain_design(rectangle(5, 3)), 3)
   members = ["ann", "bo", "cy"]
-  for member in members { game.join(member, day(0)) }
+  for member in members { game.join(member) }
   for move in 0..15 {
     if move == 14 and each(true, false) { game.leave("ann") }
     _ = game.lay(members[move % 3], white("star", move % 5, move / 5), white_star, day(move))
@@ -101,7 +101,7 @@ test "a tie is shared, and a player who left can't win" {
 
 test "a game ends at its thousandth piece" {
   var game = Game(plain_design(rectangle(40, 40)), 1)
-  game.join("ann", day(0))
+  game.join("ann")
   game.laid = List.filled_by(998, i => Laid { placement: white("star", i % 40, i / 40), seat: 0 })
   _ = game.lay("ann", white("star", 38, 24), white_star, day(0))
   expect game.stage == :turn_of(0)

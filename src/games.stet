@@ -73,7 +73,7 @@ data Joining is Json { invitation: Text }
 fn join(caller: SignedIn<Text>, request: Request, id: Str, joining: Joining) -> Response {
   database.write(request, caller, (state, tx) => {
     var game = access.invited_game(state, id, joining.invitation)
-    game.join(tx.user_id, tx.now) catch refusal { fail refusals.of_game(refusal) }
+    game.join(tx.user_id) catch refusal { fail refusals.of_game(refusal) }
     state.update_game(id, game)
     http.json_of(200, views.summary(id, game, tx.user_id))
   })

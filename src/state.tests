@@ -22,7 +22,7 @@ fn add_design(edit state: State, teacher: Str, number: Int) {
 // Ann's game, in which Bo has laid this many pieces. The ninth closes a ring and fills the frame.
 fn played(moves: Int) -> SavedGame {
   var game = Game(plain_design(rectangle(3, 3)), 1)
-  game.join("bo", Moment.epoch()) catch _ { panic("there's a seat") }
+  game.join("bo") catch _ { panic("there's a seat") }
   for move in 0..moves {
     placement = white("star", move % 3, move / 3)
     _ = game.lay("bo", placement, placement.cut(), Moment.epoch() + 24h * move) catch _ {
