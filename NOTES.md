@@ -10,6 +10,13 @@ The spec is a short brief. These are the readings that the program takes, for th
 - **What is "against an existing edge"?** Along an open edge of a piece or of the frame, and flush
   with one end of it. A piece that could slide would have endless places, and they couldn't be listed.
 - **Who is a teacher?** Anyone with an account, for the designs and games that they make.
+- **May a teacher play?** Yes, and so one who is ahead can end the game and win. The alternatives are
+  that a teacher takes no seat, or that a game which is ended early has no winner.
+- **May a teacher delete a game that others have played?** Yes, at any time, and deleting the account
+  does so too. That is the one way to lose an accepted move. The alternative is to keep the game for
+  its players.
+- **Who may sign up?** Anyone who can reach the server, and games are all kept in memory. One account
+  can take 40 MB in 400 requests. A public server would need a sign-up code or smaller quotas.
 
 ## Rules that must always hold
 1. Pieces never overlap, and never cross the frame.
@@ -18,7 +25,8 @@ The spec is a short brief. These are the readings that the program takes, for th
 4. Each completed ring scores once, for the player who closed it.
 5. I lay a piece only on my turn and only from my tray, and a replacement takes a full day to cut.
 6. The pieces that I'm told fit are just the ones that the board would accept.
-7. A move that was accepted is never lost, and nobody outside my game can see or change it.
+7. A move that was accepted is never lost while its game is kept, and nobody outside my game can see
+   or change it.
 
 ## Other rules
 - A piece is never flipped, since one face is glazed. A teacher defines its mirror image separately.

@@ -44,7 +44,8 @@ api /games/$game/picture > board.svg
 
 Games and outlines come in pages: send a reply's `next` as `?from=`. A refused move gets 409, with a
 `message` and an `error` such as `overlaps`, `sharp_corner` or `being_cut`. A write can be retried
-safely with an `idempotency-key` header. Seats and tiles are numbered from 0.
+safely with an `idempotency-key` header. A repeated `POST /games` gets 409 `already_done`, since its
+reply has a secret, so look for the game in `GET /games`. Seats and tiles are numbered from 0.
 
 ## Shapes and numbers
 
@@ -80,17 +81,26 @@ Proved of the board:
 Proved of a game:
 - A move is accepted just when it's the player's turn, such a piece is ready in their tray, the design
   offers what they order, and the board accepts the piece. That piece is the one that's added.
+- A player starts with the design's tray, all ready. Once play begins, each seat stays with its
+  member, and only a move or a pass changes a tray.
 - A move or a swap uses up one piece, whose replacement is ready 24 hours later, and changes nothing
   else in any tray. A refused move or pass changes nothing in the game.
 - A move is awarded just the rings that are now closed and hadn't scored. Each is a point for the
   mover alone, who keeps it, and the scores add up to the rings. Closed means that tiles' cells fill
   in all round every corner on the star. That this leaves no gap along a side is only tested.
-- The winners are those who stayed and have the most rings, if they have any.
+- A move ends the game with `frame_full` just when it leaves no open edge, and a design is refused if
+  its first tile leaves none. Finding the open edges is only tested. No game goes on past the limit
+  on pieces.
+- The winners are those who stayed and have the most rings, if they have any. A game that's over
+  never changes, until it's deleted.
 
 Proved of every route:
 - Only its teacher changes a design, and only its teacher and players change a game, counting one who
-  joins. A game's design stays the same, and no piece or ring is taken back. These are also checked
-  on every change.
+  joins. That joining takes the invitation is only tested. A game's design stays the same, and no
+  piece or ring is taken back. These are also checked on every change.
+- A board is built and searched for overlaps only in a read or a side computation, so that a slow move
+  isn't judged in the change that saves it. That a move is saved only if its game hasn't changed in
+  the meantime is proved of src/trial.stet, and only tested of the route.
 - Handlers can open rows only through src/access.stet. No answer or refusal from there depends on a
   game's invitation, except for its teacher or someone who sends it. Nor does one depend on another
   teacher's design, or on a game that the caller isn't in and has no invitation to. That each handler
@@ -105,6 +115,8 @@ Also only tested:
 - Which walks are sound shapes, their symmetries, and the open outline. These and the board's tested
   parts above are compared with a plain model in floats, on drawn shapes of up to 128 corners and in
   random games of up to 60 pieces.
-- Whose turn is next, and how a game ends.
+- Whose turn is next, and that a game ends when all have passed or left.
+- That a game goes the same way at any size, that every place that it could reach can be sent, and
+  that a design at every limit is saved.
 - That each route passes on what was sent and replies with what the game says, such as `closed_rings`,
   and that moves survive crashes and retries.
