@@ -1,34 +1,33 @@
 # Notes
 
 ## Open questions
-The spec is a short brief. These are the readings that the program takes, for the owner to confirm.
-
-- **When is a ring closed?** When pieces shut in every side and every corner of the star. The frame
-  isn't part of a ring, so a star that touches it never scores.
-- **What is "sharper than any piece"?** Sharper than the sharpest corner in the whole set, whatever
-  the players hold and whatever its color.
-- **What is "against an existing edge"?** Along an open edge of a piece or of the frame, and flush
-  with one end of it. A piece that could slide would have endless places, and they couldn't be listed.
-- **Who is a teacher?** Anyone with an account, for the designs and games that they make.
-- **May a teacher play?** Yes, and so one who is ahead can end the game and win. The alternatives are
-  that a teacher takes no seat, or that a game which is ended early has no winner.
-- **May a teacher delete a game that others have played?** Yes, at any time, and deleting the account
-  does so too. That is the one way to lose an accepted move. The alternative is to keep the game for
-  its players.
-- **Who may sign up?** Anyone who can reach the server, and games are all kept in memory. One account
-  can take 40 MB in 400 requests. A public server would need a sign-up code or smaller quotas.
+None.
 
 ## Rules that must always hold
 1. Pieces never overlap, and never cross the frame.
 2. Edges meet exactly or not at all. Rounding never opens or hides a gap.
 3. No move leaves a corner sharper than every piece in the set, or puts forbidden colors side by side.
-4. Each completed ring scores once, for the player who closed it.
-5. I lay a piece only on my turn and only from my tray, and a replacement takes a full day to cut.
+4. Each completed ring scores once, for the player who closed it. A ring that has scored is never
+   broken.
+5. I lay or lift a piece only on my turn. I lay only from my tray, and a replacement takes a full day
+   to cut.
 6. The pieces that I'm told fit are just the ones that the board would accept.
-7. A move that was accepted is never lost while its game is kept, and nobody outside my game can see
-   or change it.
+7. A move that was accepted stays in the game's record while the game is kept, even if its piece is
+   lifted, and nobody outside my game can see or change it.
+8. A lifted piece counts for nothing on the board: fits, refusals and rings go by the pieces that
+   remain. A tile's number is never changed or used again.
+9. A preview tells me just what the move would do to the board, and changes nothing.
 
 ## Other rules
+- A ring is closed when pieces shut in every side and every corner of the star. The frame isn't part
+  of a ring, so a star that touches it never scores.
+- "Sharper than any piece" goes by the sharpest corner in the whole set, whatever the players hold
+  and whatever its color.
+- "Against an existing edge" is along an open edge of a piece or of the frame, and flush with one end
+  of it.
+- Anyone with an account is a teacher, for the designs and games that they make.
+- A teacher may play, and so one who is ahead can end the game and win.
+- A teacher may delete a game at any time, even one that others have played.
 - A piece is never flipped, since one face is glazed. A teacher defines its mirror image separately.
 - The teacher says which pieces are stars. A design needs one, and its frame may have no corner
   sharper than any piece. Its first tile may not fill the frame.
@@ -44,10 +43,12 @@ The spec is a short brief. These are the readings that the program takes, for th
   whatever the trays hold, and a page ends at 50 edges or once it has 500 fits.
 - A turn has no deadline, so a player may wait for a piece. The teacher can end a stalled game.
 - A game ends when the frame is full, when every player has passed twice since the last piece was
-  laid, when all have left, or at 1,000 pieces.
+  laid or lifted, when all have left, or at 1,000 pieces, counting lifted ones.
+- A lift of any whole number that isn't a tile's, even a negative one, gets `no_such_tile`.
+- A preview's `order` may be any JSON at all.
 - The most rings wins, and ties are shared. It takes a ring to win, and a player who left can't.
 - A player who leaves is skipped, and can still watch. Leaving before the start frees the seat.
-- A game has its own copy of its design. The teacher may take a seat, and alone sees the invitation.
+- A game has its own copy of its design. The teacher alone sees the invitation.
 - Deleting an account deletes its designs and the games that it teaches. It leaves the games that it
   plays in, where its tiles stay without a name.
 - A design has at most 16 pieces of 32 corners, 16 colors, a tray of 16 and a frame of 128 corners.
