@@ -35,7 +35,7 @@ api /games/$game/picture > board.svg
 | `POST /games/:id/join` | Takes the next seat, given the `invitation`. Play begins when all are taken |
 | `GET /games` | Your games, newest first |
 | `GET /games/:id`, `/games/:id/design` | The turn, trays, tiles, scores and winners; the design |
-| `GET /games/:id/outline` | The open edges, each with the pieces and colors that fit there |
+| `GET /games/:id/outline` | The open edges, each with the pieces and colors that fit there, and whether it's `dead` |
 | `GET /games/:id/picture` | The board as SVG |
 | `POST /games/:id/moves` | Lays a `piece` in a `color`, with a `rotation`, `at` a point, and returns the `closed_rings`. An `order` of `{piece, color}` chooses the replacement, which is otherwise the same again |
 | `POST /games/:id/passes` | Passes, with `{}` or a `swap` of `{give, order}` |
@@ -46,6 +46,11 @@ Games and outlines come in pages: send a reply's `next` as `?from=`. A refused m
 `message` and an `error` such as `overlaps`, `sharp_corner` or `being_cut`. A write can be retried
 safely with an `idempotency-key` header. A repeated `POST /games` gets 409 `already_done`, since its
 reply has a secret, so look for the game in `GET /games`. Seats and tiles are numbered from 0.
+
+## Dead edges
+
+An open edge is dead when no piece of the design fits it in any color, whatever the trays hold. A move
+that leaves one is still legal. A board without dead edges may still be impossible to finish.
 
 ## Shapes and numbers
 

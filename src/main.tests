@@ -9,7 +9,7 @@ import ./design { Color, Design, Name, Piece }
 import ./geometry/plane { Point }
 import ./outline { Fit }
 import ./placement { Placement }
-import ./samples { plain_design, rosettes_json, white }
+import ./samples { bar, plain_design, rosettes_json, star, stars_and_bars, white }
 import ./geometry/shape { Shape, Side }
 import ./geometry/shapes { at, rectangle, stairs, written_out }
 import ./geometry/surd { Surd }
@@ -303,7 +303,7 @@ test "eight petals close the ring around the teacher's star" with scenarios {
 }
 
 data Outline is json.Json { edges: List<Edge> }
-data Edge { from: Point, to: Point, heading: Int, tile: Int?, fits: List<Fit> }
+data Edge { from: Point, to: Point, heading: Int, tile: Int?, dead: Bool, fits: List<Fit> }
 
 test "a first tile outside the frame is refused" with scenarios {
   with_server(() => {
@@ -521,5 +521,57 @@ test "an old session needs the password to delete the account" with scenarios {
     wait(day)
     expect ann.delete("/me").status() == 403
     expect ann.call("DELETE", "/me", `{"password":"ann password"}`).status() == 204
+  })
+}
+
+// A game that Ann, in seat 0, and Bo are playing. Its teacher has no seat.
+data Bench { game: Text, teacher: TestClient, ann: TestClient, bo: TestClient }
+
+fn start_bench(design: Design = stars_and_bars()) -> Bench {
+  (teacher, ann, bo) = (sign_up("teacher"), sign_up("ann"), sign_up("bo"))
+  (game, invitation) = open_game(teacher, json.encode(design), seats: 2)
+  for player in [ann, bo] { _ = player.post("{game}/join", invitation) }
+  Bench { game, teacher, ann, bo }
+}
+
+fn Bench.shown(self) -> Reply { @ann.get(@game) }
+
+fn Bench.mover(self) -> TestClient {
+  if @shown().int_at("turn") == 0 { @ann } else { @bo }
+}
+
+// The players lay these by turns. Returns the last one's reply.
+fn Bench.lay(self, placements: [Placement]) -> Reply {
+  replies = placements.map(placement => @mover().post("{@game}/moves", json.encode(placement)))
+  for reply in replies { expect reply.status() == 201 }
+  replies[replies.size - 1]
+}
+
+fn Bench.outline(self) -> Outline { json.decode<Outline>(@ann.get("{@game}/outline").body) }
+
+data DeadEdge { from: Point, to: Point, heading: Int, tile: Int? }
+DeadEdge is json.Json { writes_null = true }
+
+fn Bench.dead_edges(self) -> List<DeadEdge> {
+  @outline().edges
+    .filter(edge => edge.dead)
+    .map(edge => DeadEdge { from: edge.from, to: edge.to, heading: edge.heading, tile: edge.tile })
+}
+
+// What a star at (0, 0) and a bar at (2, 0) leave between them.
+const dead_hole: List<DeadEdge> = [
+  DeadEdge { from: at(2, 0), to: at(2, 1), heading: 90, tile: 2 },
+  DeadEdge { from: at(1, 1), to: at(1, 0), heading: 270, tile: 1 },
+  DeadEdge { from: at(2, 1), to: at(1, 1), heading: 180, tile: 0 },
+  DeadEdge { from: at(1, 0), to: at(2, 0), heading: 0, tile: none },
+]
+
+test "an edge is dead if no piece of the design fits it, whatever the trays hold" with scenarios {
+  with_server(() => {
+    bench = start_bench(Design { ..stars_and_bars(), tray: [star(0, 0).cut(), bar(0, 0).cut()] })
+    _ = bench.lay([star(0, 0)])
+    expect bench.outline().edges.size == 10 and bench.dead_edges().is_empty()
+    _ = bench.lay([bar(2, 0)])
+    expect bench.outline().edges.size == 12 and bench.dead_edges() == dead_hole
   })
 }

@@ -117,7 +117,15 @@ data Wanted is http.Query { from: Size = 0, limit: PageSize = 50 }
 data OutlinePage { tile_count: Size, edge_count: Size, edges: List<EdgeView>, next: Size? }
 OutlinePage is Json { writes_null = true }
 
-data EdgeView { from: Point, to: Point, heading: Rotation, tile: Size?, fits: List<Fit> }
+data EdgeView {
+  from: Point,
+  to: Point,
+  heading: Rotation,
+  tile: Size?,
+  dead: Bool,
+  fits: List<Fit>,
+}
+
 EdgeView is Json { writes_null = true }
 
 fn show_outline(caller: SignedIn<Text>, request: Request, id: Str, wanted: Wanted) -> OutlinePage {
@@ -142,12 +150,14 @@ fn show_outline(caller: SignedIn<Text>, request: Request, id: Str, wanted: Wante
 }
 
 fn edge_view(shown: Board, edge: OpenEdge) -> EdgeView {
+  fits = outline.fits(shown, edge.segment)
   EdgeView {
     from: edge.segment.from,
     to: edge.segment.to,
     heading: edge.segment.heading * 45,
     tile: edge.tile,
-    fits: outline.fits(shown, edge.segment),
+    dead: fits.is_empty(),
+    fits,
   }
 }
 

@@ -47,3 +47,27 @@ pub fn white(piece: Str, x: Int, y: Int, rotation: Int = 0) -> Placement {
 pub fn red(piece: Str, x: Int, y: Int) -> Placement {
   Placement { ..white(piece, x, y), color: "red" }
 }
+
+// A panel of four by four that's easy to spoil, since a star may not lie against a star.
+pub fn stars_and_bars() -> Design {
+  Design {
+    name: "Stars and bars",
+    colors: [Color { name: "honey", rgb: "#e0a030" }, Color { name: "blue", rgb: "#23509e" }],
+    keep_apart: [("honey", "honey")],
+    pieces: [
+      Piece { name: "star", shape: rectangle(1, 1), colors: ["honey"], is_star: true },
+      Piece { name: "bar", shape: rectangle(2, 1), colors: ["blue"] },
+    ],
+    frame: rectangle(4, 4),
+    tray: List.filled(8, star(0, 0).cut()) + List.filled(8, bar(0, 0).cut()),
+    first_tile: star(1, 1),
+  }
+}
+
+pub fn star(x: Int, y: Int) -> Placement {
+  Placement { piece: "star", color: "honey", at: at(x, y) }
+}
+
+pub fn bar(x: Int, y: Int, rotation: Int = 0) -> Placement {
+  Placement { piece: "bar", color: "blue", rotation, at: at(x, y) }
+}
