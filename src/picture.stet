@@ -1,10 +1,14 @@
-// Draws a game as SVG. This is the only place where coordinates are rounded.
+// Draws a game as SVG. Coordinates are rounded for nothing else.
+import colors
 import markup
+import ./design { Name, Rgb }
 import ./game { Game }
-import ./geometry/plane { Point }
+import ./geometry/disc { Disc }
+import ./geometry/plane { Heading, Point }
 import ./outline
 
 const longer_side_pixels = 800.0
+const largest_font_pixels = 28.0
 
 // Maps the board to pixels, with north at the top.
 data Canvas { west: F64, north: F64, scale: F64 }
@@ -17,6 +21,27 @@ fn Canvas.pixel(self, point: Point) -> Text {
 
 fn Canvas.points(self, points: [Point]) -> Text { points.map(point => @pixel(point)).join(" ") }
 
+// Writes a tile's number in `room`, which is measured from the point that the tile was laid at.
+fn Canvas.label(self, number: Size, at: Point, room: Disc, glaze: Rgb) -> Html {
+  x = (at.x.approximately() + room.x - @west) * @scale
+  y = (@north - at.y.approximately() - room.y) * @scale
+  size = font_size("{number}", room.radius * @scale)
+  "<text x='{x.to_fixed(2)}' y='{y.to_fixed(2)}' dy='0.35em' font-size='{size.to_fixed(2)}' fill='{ink_on(glaze)}'>{number}</text>"
+}
+
+// The size at which the digits fit in a circle, with a margin. A digit is at most 0.65 em wide.
+fn font_size(digits: Str, radius: F64) -> F64 {
+  diagonal_ems = ((0.65 * F64(digits.size)).powi(2) + 1.0).sqrt()
+  min(1.7 * radius / diagonal_ems, largest_font_pixels)
+}
+
+// Black or white, whichever stands out more. They do equally well at a lightness of about 0.56.
+fn ink_on(glaze: Rgb) -> Text {
+  color = colors.parse(glaze) else panic("an Rgb is a CSS color")
+  (lightness, _, _) = color.to_oklab()
+  if lightness > 0.56 { "#000000" } else { "#ffffff" }
+}
+
 // Open edges are dashed, and a star whose ring has scored is outlined in red.
 pub fn draw(game: Game) -> Text {
   board = game.board()
@@ -25,12 +50,19 @@ pub fn draw(game: Game) -> Text {
   scale = longer_side_pixels / max(size.x.approximately(), size.y.approximately())
   canvas = Canvas { west: southwest.x.approximately(), north: northeast.y.approximately(), scale }
 
-  var tiles = List<Html>()
+  var tiles = List<Html>(), labels = List<Html>(), rooms = Map<(Name, Heading), Disc>()
   for position, tile in board.tiles {
     color = game.design.color(tile.placement.color) else panic("a tile's color is in its design")
     tiles.push(
       "<polygon points='{canvas.points(tile.region.corners())}' fill='{color.rgb}'><title>{position}: {color.name} {tile.placement.piece}</title></polygon>"
     )
+
+    (piece, heading) = (tile.placement.piece, tile.placement.heading())
+    room = rooms.get_or_insert_by(
+      (piece, heading),
+      () => Disc.inside(board.mold(piece, heading).corners()),
+    )
+    labels.push(canvas.label(position, tile.placement.at, room, color.rgb))
   }
 
   var marks = List<Html>()
@@ -52,6 +84,7 @@ pub fn draw(game: Game) -> Text {
     <polygon points="{canvas.points(board.wall.corners())}" fill="#e4d8c2"/>
     <g stroke="#faf6ec" stroke-width="2" stroke-linejoin="round">{tiles}</g>
     <g fill="none" stroke-width="2" stroke-linejoin="round">{marks}</g>
+    <g font-family="sans-serif" text-anchor="middle" pointer-events="none">{labels}</g>
     </svg>
     """
   svg.xml()

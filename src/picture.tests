@@ -1,0 +1,33 @@
+import ./samples { bar, stars_and_bars }
+import ./placement { Placement }
+
+// The picture once these are laid. A unit is 800/6 pixels, and the wall is a unit thick.
+fn drawn_after(placements: [Placement]) -> Text {
+  var game = Game(stars_and_bars(), 1)
+  game.join("ann")
+  for placement in placements {
+    _ = game.lay("ann", placement, placement.cut(), Moment.epoch())
+  }
+
+  draw(game)
+}
+
+test "each tile has its number in its middle, dark on honey and light on blue" {
+  svg = drawn_after([bar(3, 1, 90)])
+  expect svg.contains(
+    `<text x='333.33' y='466.67' dy='0.35em' font-size='28.00' fill='#000000'>0</text>`
+  )
+  expect svg.contains(
+    `<text x='466.67' y='400.00' dy='0.35em' font-size='28.00' fill='#ffffff'>1</text>`
+  )
+}
+
+test "a number's ink goes by how bright its tile looks" {
+  expect ink_on(each("#ffffff", "#00FF00", "#ffff00", "#808080")) == "#000000"
+  expect ink_on(each("#000000", "#0000FF", "#aa0000", "#666666")) == "#ffffff"
+}
+
+test "a longer number is set smaller, to stay inside a small tile" {
+  sizes = [9, 99, 999].map(number => font_size("{number}", radius: 5.0).to_fixed(1))
+  expect sizes == ["7.1", "5.2", "3.9"]
+}
