@@ -36,7 +36,7 @@ api /games/$game/picture > board.svg
 | `GET /games` | Your games, newest first |
 | `GET /games/:id`, `/games/:id/design` | The turn, trays, tiles, scores and winners; the design |
 | `GET /games/:id/outline` | The open edges, each with the pieces and colors that fit there, and whether it's `dead` |
-| `GET /games/:id/picture` | The board as SVG, with each tile's number |
+| `GET /games/:id/picture` | The board as SVG, with each tile's number. Open edges are dashed, dead ones violet and scored rings red |
 | `POST /games/:id/moves` | Lays a `piece` in a `color`, with a `rotation`, `at` a point, and returns the `closed_rings`. An `order` of `{piece, color}` chooses the replacement, which is otherwise the same again |
 | `POST /games/:id/passes` | Passes, with `{}` or a `swap` of `{give, order}` |
 | `POST /games/:id/leave` | Leaves a game |

@@ -55,6 +55,23 @@ pub fn fits(board: Board, edge: Segment) -> List<Fit> {
   board.design.pieces.flat_map(piece => fits_of(board, piece, edge))
 }
 
+// Whether no piece of the design fits this edge, in any color.
+pub fn is_dead(board: Board, edge: Segment) -> Bool {
+  board.design.pieces.all(piece => fits_of(board, piece, edge).is_empty())
+}
+
+// Every open edge. Each list is in the outline's order.
+pub data Survey { live: List<OpenEdge> = [], dead: List<OpenEdge> = [] }
+
+pub fn survey(board: Board) -> Survey {
+  var found = Survey {}
+  for edge in open_edges(board) {
+    if is_dead(board, edge.segment) { found.dead.push(edge) } else { found.live.push(edge) }
+  }
+
+  found
+}
+
 fn fits_of(board: Board, piece: Piece, edge: Segment) -> List<Fit> {
   claim every fit in result { fit.is_true_of(board) }
 

@@ -42,7 +42,8 @@ fn ink_on(glaze: Rgb) -> Text {
   if lightness > 0.56 { "#000000" } else { "#ffffff" }
 }
 
-// Open edges are dashed, and a star whose ring has scored is outlined in red.
+// Open edges are dashed, dead ones are thick and violet, and a star whose ring has scored is
+// outlined in red.
 pub fn draw(game: Game) -> Text {
   board = game.board()
   (southwest, northeast) = (board.wall.bounds.southwest(), board.wall.bounds.northeast())
@@ -66,7 +67,8 @@ pub fn draw(game: Game) -> Text {
   }
 
   var marks = List<Html>()
-  for edge in outline.open_edges(board) {
+  edges = outline.survey(board)
+  for edge in edges.live {
     marks.push(
       "<polyline points='{canvas.points([edge.segment.from, edge.segment.to])}' stroke='#6b5b45' stroke-dasharray='5 5'/>"
     )
@@ -75,6 +77,12 @@ pub fn draw(game: Game) -> Text {
   for star, _ in game.rings.closers {
     marks.push(
       "<polygon points='{canvas.points(board.tiles[star].region.corners())}' stroke='#b3261e' stroke-width='4'/>"
+    )
+  }
+
+  for edge in edges.dead {
+    marks.push(
+      "<polyline points='{canvas.points([edge.segment.from, edge.segment.to])}' stroke='#9b1fff' stroke-width='5'/>"
     )
   }
 

@@ -1,4 +1,4 @@
-import ./samples { bar, stars_and_bars }
+import ./samples { bar, star, stars_and_bars }
 import ./placement { Placement }
 
 // The picture once these are laid. A unit is 800/6 pixels, and the wall is a unit thick.
@@ -30,4 +30,12 @@ test "a number's ink goes by how bright its tile looks" {
 test "a longer number is set smaller, to stay inside a small tile" {
   sizes = [9, 99, 999].map(number => font_size("{number}", radius: 5.0).to_fixed(1))
   expect sizes == ["7.1", "5.2", "3.9"]
+}
+
+test "dead edges are drawn unlike open ones, and unlike a ring that has scored" {
+  svg = drawn_after([bar(0, 0), bar(3, 0, 90), bar(3, 3, 180), bar(0, 3, 270), star(3, 1)])
+  dead = "stroke='#9b1fff' stroke-width='5'/>"
+  expect svg.count(dead) == 4 and svg.contains("points='533.33,666.67 666.67,666.67' {dead}")
+  expect svg.count("stroke='#6b5b45' stroke-dasharray='5 5'/>") == 7
+  expect svg.count("stroke='#b3261e' stroke-width='4'/>") == 1
 }
