@@ -38,6 +38,7 @@ api /games/$game/picture > board.svg
 | `GET /games/:id/outline` | The open edges, each with the pieces and colors that fit there, and whether it's `dead` |
 | `GET /games/:id/picture` | The board as SVG, with each tile's number. Open edges are dashed, dead ones violet and scored rings red |
 | `POST /games/:id/moves` | Lays a `piece` in a `color`, with a `rotation`, `at` a point, and returns the `closed_rings`. An `order` of `{piece, color}` chooses the replacement, which is otherwise the same again |
+| `POST /games/:id/previews` | Says what a move would do, without making it |
 | `POST /games/:id/passes` | Passes, with `{}` or a `swap` of `{give, order}` |
 | `POST /games/:id/leave` | Leaves a game |
 | `POST /games/:id/end`, `DELETE /games/:id` | The teacher ends or deletes it |
@@ -47,10 +48,15 @@ Games and outlines come in pages: send a reply's `next` as `?from=`. A refused m
 safely with an `idempotency-key` header. A repeated `POST /games` gets 409 `already_done`, since its
 reply has a secret, so look for the game in `GET /games`. Seats and tiles are numbered from 0.
 
-## Dead edges
+## Dead edges and previews
 
 An open edge is dead when no piece of the design fits it in any color, whatever the trays hold. A move
 that leaves one is still legal. A board without dead edges may still be impossible to finish.
+
+A preview takes a move's body, and ignores its `order`. During play, anyone who can see the game may
+ask for one, whatever the turn or the trays. It gets the refusal that the board would give the move,
+or else the move's `closed_rings`, the `dead_edges` that would be new, and the `picture` as it would
+then be.
 
 ## Shapes and numbers
 

@@ -327,13 +327,19 @@ spec fn Game.final_score(self, seat: Size) -> Int {
   if seat < @players.size and not @players[seat].has_left { @rings.score(seat) } else { 0 }
 }
 
-fn Game.seat_to_move(self, member: Str) -> Size {
-  seat = @seat_of(member) else fail Refusal.not_playing
+// The seat whose turn it is. It fails outside play.
+pub fn Game.mover(self) -> Size {
   match @stage {
     :waiting => fail Refusal.not_started
     :over(_) => fail Refusal.game_over
-    :turn_of(mover) => if mover == seat { seat } else { fail Refusal.not_your_turn }
+    :turn_of(seat) => seat
   }
+}
+
+fn Game.seat_to_move(self, member: Str) -> Size {
+  seat = @seat_of(member) else fail Refusal.not_playing
+  if @mover() != seat { fail Refusal.not_your_turn }
+  seat
 }
 
 fn Game.restocked_tray(self, seat: Size, used: Cut, order: Cut, now: Moment) -> List<Held> {

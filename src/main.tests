@@ -417,6 +417,8 @@ fn set_up_customer(name: Str) -> Customer {
 
   game = start_small_game([owner], design)
   _ = lay_square(owner, game, 0, 0)
+  move = `{"piece":"star","color":"white","rotation":0,"at":{"x":"1","y":"0"},"order":{"piece":"star","color":"red"}}`
+  _ = owner.post("{game}/previews", move)
   swap = `{"swap":{"give":{"piece":"star","color":"white"},"order":{"piece":"star","color":"red"}}}`
   _ = owner.post("{game}/passes", swap)
   _ = owner.post("/designs", rosettes_json.replace("Four", name))
@@ -453,6 +455,7 @@ test "a stranger can't tell that a game exists" with scenarios {
       for outsider in [cy, anonymous()] {
         _ = outsider.post("{path}/join", own_invitation)
         _ = outsider.post("{path}/passes", `{}`)
+        _ = outsider.post("{path}/previews", json.encode(white("star", 1, 0)))
         _ = outsider.post("{path}/leave", "")
       }
 
@@ -481,13 +484,14 @@ test "nothing that a player is sent has the invitation in it" with scenarios {
       ann.get("{game}/design"),
       ann.get("{game}/outline"),
       ann.get("{game}/picture"),
+      ann.post("{game}/previews", json.encode(white("star", 1, 0))),
       ann.post("{game}/end", ""),
       ann.delete(game),
       ann.post("{game}/leave", ""),
     ]
 
     expect replies.map(reply => reply.status())
-      == [404, 200, 409, 201, 409, 200, 200, 200, 200, 200, 200, 403, 403, 204]
+      == [404, 200, 409, 201, 409, 200, 200, 200, 200, 200, 200, 200, 403, 403, 204]
     expect not replies.any(reply => reply.contains(code))
     expect teacher.get(game).text_at("invitation") == code
   })
@@ -573,5 +577,71 @@ test "an edge is dead if no piece of the design fits it, whatever the trays hold
     expect bench.outline().edges.size == 10 and bench.dead_edges().is_empty()
     _ = bench.lay([bar(2, 0)])
     expect bench.outline().edges.size == 12 and bench.dead_edges() == dead_hole
+  })
+}
+
+fn Bench.preview(self, asker: TestClient, placement: Placement) -> Reply {
+  asker.post("{@game}/previews", json.encode(placement))
+}
+
+fn Bench.picture(self) -> Text { @ann.get("{@game}/picture").body }
+
+// The code of a 409.
+fn conflict(reply: Reply) -> Text {
+  expect reply.status() == 409
+  reply.text_at("error")
+}
+
+test "a preview warns anyone in the game of dead edges, and changes nothing" with scenarios {
+  with_server(() => {
+    bench = start_bench()
+    _ = bench.lay([star(0, 0)])
+    before = (bench.shown().body, bench.outline())
+    tried = bench.preview(bench.ann, bar(2, 0))
+    expect tried.status() == 200 and tried.json_at("closed_rings") == "[]"
+    expect tried.json_at("dead_edges") == json.encode(dead_hole)
+    expect bench.preview(bench.teacher, bar(2, 0)).body == tried.body
+    expect bench.preview(sign_up("cy"), bar(2, 0)).status() == 404
+
+    expect conflict(bench.preview(bench.ann, star(2, 1))) == "colors_clash"
+    honey_bar = Placement { ..bar(2, 0), color: "honey" }
+    expect conflict(bench.preview(bench.ann, honey_bar)) == "not_offered"
+    expect (bench.shown().body, bench.outline()) == before
+
+    _ = bench.lay([bar(2, 0)])
+    expect bench.picture() == tried.text_at("picture")
+  })
+}
+
+test "a preview leaves out edges that are dead already, and shows the ring that it would close"
+    with scenarios {
+  with_server(() => {
+    bench = start_bench()
+    _ = bench.lay([bar(2, 1), star(2, 0)])
+    expect bench.dead_edges().size == 4 and bench.dead_edges().count(edge => edge.tile == 2) == 1
+    expect bench.preview(bench.ann, star(2, 2)).json_at("dead_edges") == "[]"
+
+    _ = bench.lay([star(2, 2), bar(0, 0), bar(1, 1, 90)])
+    tried = bench.preview(bench.ann, bar(2, 2, 90))
+    expect tried.json_at("closed_rings") == "[0]"
+    expect bench.lay([bar(2, 2, 90)]).json_at("closed_rings") == "[0]"
+    expect bench.picture() == tried.text_at("picture")
+    expect bench.preview(bench.ann, bar(2, 3)).json_at("closed_rings") == "[]"
+  })
+}
+
+test "a preview ignores the trays and any order, but needs a game in play" with scenarios {
+  with_server(() => {
+    (teacher, ann) = (sign_up("teacher"), sign_up("ann"))
+    design = Design { ..stars_and_bars(), tray: [star(0, 0).cut()] }
+    (game, invitation) = open_game(teacher, json.encode(design), seats: 1)
+    order = each(`{"piece":"vase","color":"gold"}`, "null", "7")
+    move = `{"piece":"bar","color":"blue","at":{"x":"0","y":"0"},"order":` + order + "}"
+    expect conflict(teacher.post("{game}/previews", move)) == "not_started"
+    _ = ann.post("{game}/join", invitation)
+    expect ann.post("{game}/previews", move).status() == 200
+    expect ann.post("{game}/previews", move.replace("order", "rotaton")).status() == 400
+    _ = teacher.post("{game}/end", "")
+    expect conflict(ann.post("{game}/previews", move)) == "game_over"
   })
 }

@@ -1,11 +1,13 @@
 // Draws a game as SVG. Coordinates are rounded for nothing else.
 import colors
 import markup
+import ./board { Board }
 import ./design { Name, Rgb }
 import ./game { Game }
 import ./geometry/disc { Disc }
 import ./geometry/plane { Heading, Point }
-import ./outline
+import ./outline { Survey }
+import ./rings { Rings }
 
 const longer_side_pixels = 800.0
 const largest_font_pixels = 28.0
@@ -42,10 +44,14 @@ fn ink_on(glaze: Rgb) -> Text {
   if lightness > 0.56 { "#000000" } else { "#ffffff" }
 }
 
-// Open edges are dashed, dead ones are thick and violet, and a star whose ring has scored is
-// outlined in red.
 pub fn draw(game: Game) -> Text {
   board = game.board()
+  of_board(board, game.rings, outline.survey(board))
+}
+
+// Open edges are dashed, dead ones are thick and violet, and a star whose ring has scored is
+// outlined in red.
+pub fn of_board(board: Board, rings: Rings, edges: Survey) -> Text {
   (southwest, northeast) = (board.wall.bounds.southwest(), board.wall.bounds.northeast())
   size = northeast.minus(southwest)
   scale = longer_side_pixels / max(size.x.approximately(), size.y.approximately())
@@ -53,7 +59,7 @@ pub fn draw(game: Game) -> Text {
 
   var tiles = List<Html>(), labels = List<Html>(), rooms = Map<(Name, Heading), Disc>()
   for position, tile in board.tiles {
-    color = game.design.color(tile.placement.color) else panic("a tile's color is in its design")
+    color = board.design.color(tile.placement.color) else panic("a tile's color is in its design")
     tiles.push(
       "<polygon points='{canvas.points(tile.region.corners())}' fill='{color.rgb}'><title>{position}: {color.name} {tile.placement.piece}</title></polygon>"
     )
@@ -67,14 +73,13 @@ pub fn draw(game: Game) -> Text {
   }
 
   var marks = List<Html>()
-  edges = outline.survey(board)
   for edge in edges.live {
     marks.push(
       "<polyline points='{canvas.points([edge.segment.from, edge.segment.to])}' stroke='#6b5b45' stroke-dasharray='5 5'/>"
     )
   }
 
-  for star, _ in game.rings.closers {
+  for star, _ in rings.closers {
     marks.push(
       "<polygon points='{canvas.points(board.tiles[star].region.corners())}' stroke='#b3261e' stroke-width='4'/>"
     )
@@ -88,7 +93,7 @@ pub fn draw(game: Game) -> Text {
 
   svg: Html = """
     <svg xmlns="http://www.w3.org/2000/svg" viewBox="0 0 {canvas.pixel(Point { x: northeast.x, y: southwest.y })}">
-    <title>{game.design.name}</title>
+    <title>{board.design.name}</title>
     <polygon points="{canvas.points(board.wall.corners())}" fill="#e4d8c2"/>
     <g stroke="#faf6ec" stroke-width="2" stroke-linejoin="round">{tiles}</g>
     <g fill="none" stroke-width="2" stroke-linejoin="round">{marks}</g>

@@ -1,5 +1,6 @@
 // The routes for taking a turn, and for seeing what could be laid.
 import error
+import format
 import json { Json }
 import server/http { Created, Reply, Request, Response, SignedIn }
 import server/verbs { Verbs }
@@ -11,6 +12,7 @@ import ./geometry/plane { Point }
 import ./outline { Fit, OpenEdge }
 import ./picture
 import ./placement { Placement, Rotation }
+import ./preview { Preview }
 import ./refusals
 import ./state { database, State }
 import ./tray { TrayRefusal }
@@ -20,6 +22,7 @@ import ./views { GameSummary }
 pub fn add_routes(edit router: http.Router<Text>) {
   router.write("POST /games/:id/moves", lay)
   router.write("POST /games/:id/passes", pass)
+  router.read("POST /games/:id/previews", show_preview)
   router.read("GET /games/:id/outline", show_outline)
   router.read("GET /games/:id/picture", show_picture)
 }
@@ -117,16 +120,10 @@ data Wanted is http.Query { from: Size = 0, limit: PageSize = 50 }
 data OutlinePage { tile_count: Size, edge_count: Size, edges: List<EdgeView>, next: Size? }
 OutlinePage is Json { writes_null = true }
 
-data EdgeView {
-  from: Point,
-  to: Point,
-  heading: Rotation,
-  tile: Size?,
-  dead: Bool,
-  fits: List<Fit>,
-}
+data EdgePlace { from: Point, to: Point, heading: Rotation, tile: Size? }
+EdgePlace is Json { writes_null = true }
 
-EdgeView is Json { writes_null = true }
+data EdgeView { place: format.Flat<EdgePlace>, dead: Bool, fits: List<Fit> }
 
 fn show_outline(caller: SignedIn<Text>, request: Request, id: Str, wanted: Wanted) -> OutlinePage {
   database.read(request, state => {
@@ -151,13 +148,15 @@ fn show_outline(caller: SignedIn<Text>, request: Request, id: Str, wanted: Wante
 
 fn edge_view(shown: Board, edge: OpenEdge) -> EdgeView {
   fits = outline.fits(shown, edge.segment)
-  EdgeView {
+  EdgeView { place: format.Flat(place_of(edge)), dead: fits.is_empty(), fits }
+}
+
+fn place_of(edge: OpenEdge) -> EdgePlace {
+  EdgePlace {
     from: edge.segment.from,
     to: edge.segment.to,
     heading: edge.segment.heading * 45,
     tile: edge.tile,
-    dead: fits.is_empty(),
-    fits,
   }
 }
 
@@ -167,4 +166,27 @@ fn show_picture(caller: SignedIn<Text>, request: Request, id: Str) -> Response {
     state => picture.draw(access.game(state, access.viewer_for(caller), id)),
   )
   http.bytes(200, "image/svg+xml", svg.into_bytes())
+}
+
+// A move's body, whose `order` isn't looked at.
+data DryMove is Json { placement: format.Flat<Placement>, order: json.RawJson? }
+
+data PreviewView is Json { closed_rings: List<Size>, dead_edges: List<EdgePlace>, picture: Text }
+
+fn show_preview(caller: SignedIn<Text>, request: Request, id: Str, move: DryMove) -> PreviewView {
+  database.read(request, state => {
+    game = access.game(state, access.viewer_for(caller), id)
+    shown = Preview(game, move.placement.value) catch e {
+      fail match e {
+        Refusal(refusal) => refusals.of_game(refusal)
+        Misfit(misfit) => refusals.of_misfit(misfit)
+      }
+    }
+
+    PreviewView {
+      closed_rings: shown.closed_rings,
+      dead_edges: shown.dead_edges.map(place_of),
+      picture: shown.picture,
+    }
+  })
 }
