@@ -9,7 +9,8 @@ import ./geometry/region { Region, corner_meets, neighbors_meet }
 import ./geometry/shape { Angle }
 import ./placement { Placement, Rotation }
 
-pub data Tile { placement: Placement, region: Region }
+// Players know a tile by its number, which never changes. Its position in a Board's list can.
+pub data Tile { number: Size, placement: Placement, region: Region }
 
 // Each piece at the origin, by its heading.
 type Molds = Map<Name, List<Region>>
@@ -18,6 +19,7 @@ pub type Board {
   pub readonly design: Design,
   pub readonly wall: Region,
   pub readonly tiles: List<Tile> = [],  // In the order that they were laid.
+  pub readonly next_number: Size = 0,
   molds: Molds,
   sharpest_angle: Angle,
 }
@@ -39,7 +41,7 @@ pub type Board {
     @design.offers(tile.placement.cut()) and tile.region == cast(@molds, tile.placement)
   }
 
-// Why a piece can't be laid. A number is the position of the tile that's in the way.
+// Why a piece can't be laid. A number is that of the tile that's in the way.
 pub type Misfit =
   | not_offered
   | overlaps(Size)
@@ -83,6 +85,8 @@ pub fn Board.lay(edit self, placement: Placement) {
   claim if succeeds {
     @tiles.last() is some(tile)
       and tile.placement == placement
+      and tile.number == old @next_number
+      and @next_number == tile.number + 1
       and @tiles == old @tiles + [tile]
       and (old self).keeps_the_rules(tile)
   }
@@ -99,6 +103,7 @@ pub fn Board.lay(edit self, placement: Placement) {
   tile = @tile_for(placement) else fail Misfit.not_offered
   if @misfit(tile) is some(misfit) { fail misfit }
   @tiles.push(tile)
+  @next_number += 1
 }
 
 // Whether `lay` would succeed.
@@ -117,26 +122,33 @@ pub fn Board.lay_first(edit self, placement: Placement) {
   if @is_beyond_wall(tile.region) { fail Misfit.crosses_frame }
   if @leaves_sharp_corner(tile.region, []) { fail Misfit.sharp_corner }
   @tiles.push(tile)
+  @next_number += 1
 }
 
 // Puts back a piece that was laid before. It only checks what the type's claims need.
 pub fn Board.restore(edit self, placement: Placement) {
   claim @tiles.last() is some(tile)
     and tile.placement == placement
+    and tile.number == old @next_number
+    and @next_number == tile.number + 1
     and @tiles == old @tiles + [tile]
 
   tile = @tile_for(placement) else panic("a saved piece is in its design")
   if @collision(tile.region) is not none { panic("a saved piece overlaps nothing") }
   if @is_beyond_wall(tile.region) { panic("a saved piece is inside the frame") }
   @tiles.push(tile)
+  @next_number += 1
 }
+
+// Uses up the number of a piece that's no longer on the board.
+pub fn Board.skip_number(edit self) { @next_number += 1 }
 
 // Returns none if the design has no such piece in that color.
 fn Board.tile_for(self, placement: Placement) -> Tile? {
   claim if result is some(tile) { tile.region.holds_its_inside() }
 
   if not @design.offers(placement.cut()) { return none }
-  Tile { placement, region: cast(@molds, placement) }
+  Tile { number: @next_number, placement, region: cast(@molds, placement) }
 }
 
 // A piece of the design, with its first side leaving the origin toward `heading`.
@@ -161,7 +173,8 @@ pub fn Board.colors_that_fit(self, name: Name, rotation: Rotation, at: Point) ->
 
 fn Board.misfit(self, tile: Tile) -> Misfit? {
   if @shape_misfit(tile.region) is some(misfit) { return misfit }
-  :colors_clash(try @color_clash(tile.placement.color, @tiles_bordering(tile.region)))
+  position = try @color_clash(tile.placement.color, @tiles_bordering(tile.region))
+  :colors_clash(@tiles[position].number)
 }
 
 fn Board.shape_misfit(self, region: Region) -> Misfit? {
@@ -179,7 +192,7 @@ fn Board.collision(self, region: Region) -> Misfit? {
 
   // Recent tiles are the likeliest to be in the way.
   if @tiles.find_last_where(tile => region.overlaps(tile.region)) is some(position) {
-    return :overlaps(position)
+    return :overlaps(@tiles[position].number)
   }
 
   if region.overlaps(@wall) { :crosses_frame } else { none }

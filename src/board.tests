@@ -77,6 +77,14 @@ test "colors that are kept apart may share a corner, but not an edge" {
   board.lay(red("star", 1, 1))
 }
 
+test "a refusal names a tile by its number, even after one that's skipped" {
+  var board = Board(plain_design(rectangle(9, 9)))
+  board.skip_number()
+  board.lay(red("star", 0, 0))
+  expect board.lay(red("star", 0, 0)) fails :overlaps(1)
+  expect board.lay(red("star", 1, 0)) fails :colors_clash(1)
+}
+
 test "the teacher's first tile may lie anywhere inside the frame, but leaves no sharp corner" {
   var board = Board(plain_design(rectangle(9, 9)))
   expect board.lay_first(white("star", 50, 50)) fails :crosses_frame

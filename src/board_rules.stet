@@ -75,6 +75,11 @@ pub spec fn Board.includes_all_near(self, positions: [Size], bounds: Hull) -> Bo
 // So a board that's rebuilt from a saved game is the one that the moves were made on.
 pub proof fn placements_decide(one: Board, other: Board) {
   require one.design == other.design, one.tiles.size == other.tiles.size
-  require every position, tile in one.tiles { tile.placement == other.tiles[position].placement }
+  require one.next_number == other.next_number
+  require every position, tile in one.tiles {
+    tile.number == other.tiles[position].number
+      and tile.placement == other.tiles[position].placement
+  }
+
   claim identical(one, other)
 }

@@ -92,7 +92,10 @@ pub fn Game.board(self) -> Board {
 pub spec fn Game.is_played_on(self, board: Board) -> Bool {
   board.design == @design
     and board.tiles.size == @laid.size
-    and every position, laid in @laid { board.tiles[position].placement == laid.placement }
+    and board.next_number == @laid.size
+    and every position, laid in @laid {
+      board.tiles[position].number == position and board.tiles[position].placement == laid.placement
+    }
 }
 
 // Whether it has the earlier game's design, and all of its pieces and rings.
@@ -175,10 +178,7 @@ pub fn Game.lay(
   // It awards and returns just the rings that are closed on the new board, and hadn't scored.
   claim if succeeds and @board() returns after {
     every star: Size {
-      result.has(star)
-        == (star < @laid.size
-          and rings.is_ringed(after, star)
-          and not (old @rings).closers.has(star))
+      result.has(star) == (rings.has_ring(after, star) and not (old @rings).closers.has(star))
     }
   }
 

@@ -6,15 +6,15 @@ import ./geometry/plane { Point, Segment }
 import ./geometry/region { Region }
 import ./placement { Placement, Rotation }
 
-// The empty space is on the segment's left. `tile` is none for a stretch of the frame.
+// The empty space is on the segment's left. `tile` is a number, or none for a stretch of the frame.
 pub data OpenEdge { segment: Segment, tile: Size? }
 
 // The newest tile's edges come first, and the frame's last.
 pub fn open_edges(board: Board) -> List<OpenEdge> {
   var edges = List<OpenEdge>()
-  for position, tile in reverse board.tiles {
+  for tile in reverse board.tiles {
     for segment in open_around(board, tile.region) {
-      edges.push(OpenEdge { segment, tile: position })
+      edges.push(OpenEdge { segment, tile: tile.number })
     }
   }
 

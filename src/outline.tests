@@ -208,7 +208,7 @@ test "a game goes the same way at 1/198 of its size, and at 198 times" (
   for move in placements(board) { scaled.restore(scaled_move(move, factor)) }
 
   expect listed_moves(scaled) == listed_moves(board).map(move => scaled_move(move, factor))
-  for tile in 0..board.tiles.size {
-    expect rings.is_ringed(scaled, tile) == rings.is_ringed(board, tile)
+  for position, tile in board.tiles {
+    expect rings.is_ringed(scaled, scaled.tiles[position]) == rings.is_ringed(board, tile)
   }
 }

@@ -58,10 +58,10 @@ pub fn of_board(board: Board, rings: Rings, edges: Survey) -> Text {
   canvas = Canvas { west: southwest.x.approximately(), north: northeast.y.approximately(), scale }
 
   var tiles = List<Html>(), labels = List<Html>(), rooms = Map<(Name, Heading), Disc>()
-  for position, tile in board.tiles {
+  for tile in board.tiles {
     color = board.design.color(tile.placement.color) else panic("a tile's color is in its design")
     tiles.push(
-      "<polygon points='{canvas.points(tile.region.corners())}' fill='{color.rgb}'><title>{position}: {color.name} {tile.placement.piece}</title></polygon>"
+      "<polygon points='{canvas.points(tile.region.corners())}' fill='{color.rgb}'><title>{tile.number}: {color.name} {tile.placement.piece}</title></polygon>"
     )
 
     (piece, heading) = (tile.placement.piece, tile.placement.heading())
@@ -69,7 +69,7 @@ pub fn of_board(board: Board, rings: Rings, edges: Survey) -> Text {
       (piece, heading),
       () => Disc.inside(board.mold(piece, heading).corners()),
     )
-    labels.push(canvas.label(position, tile.placement.at, room, color.rgb))
+    labels.push(canvas.label(tile.number, tile.placement.at, room, color.rgb))
   }
 
   var marks = List<Html>()
@@ -79,9 +79,10 @@ pub fn of_board(board: Board, rings: Rings, edges: Survey) -> Text {
     )
   }
 
-  for star, _ in rings.closers {
+  for star in board.tiles {
+    if not rings.closers.has(star.number) { continue }
     marks.push(
-      "<polygon points='{canvas.points(board.tiles[star].region.corners())}' stroke='#b3261e' stroke-width='4'/>"
+      "<polygon points='{canvas.points(star.region.corners())}' stroke='#b3261e' stroke-width='4'/>"
     )
   }
 

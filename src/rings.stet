@@ -1,12 +1,12 @@
 // Closed rings around stars, and who closed each.
 import server/store
-import ./board { Board }
+import ./board { Board, Tile }
 import ./geometry/hull { all_wedges, has_wedge }
 import ./geometry/plane { Point }
 import ./geometry/region { Region, corner_meets }
 
 pub type Rings {
-  pub readonly closers: Map<Size, Size> = Map(),  // From a star's position to a player's seat.
+  pub readonly closers: Map<Size, Size> = Map(),  // From a star's number to a player's seat.
 }
 
 pub Rings is store.Row
@@ -19,13 +19,12 @@ pub fn Rings.award(edit self, board: Board, seat: Size) -> List<Size> {
   claim every star, closer in old @closers { @closers.get(star) == closer and not result.has(star) }
 
   // Every closed ring has now scored, and nothing else is new.
-  claim every star in 0..board.tiles.size {
-    if is_ringed(board, star) { @closers.has(star) }
+  claim every star: Size {
+    if has_ring(board, star) { @closers.has(star) }
   }
 
   claim every star, closer in @closers {
-    (old @closers).has(star)
-      or (closer == seat and star < board.tiles.size and is_ringed(board, star))
+    (old @closers).has(star) or (closer == seat and has_ring(board, star))
   }
 
   // It returns just the new rings, and each is a point for `seat` alone.
@@ -39,10 +38,10 @@ pub fn Rings.award(edit self, board: Board, seat: Size) -> List<Size> {
   }
 
   var closed = List<Size>()
-  for star in 0..board.tiles.size {
-    if not @closers.has(star) and is_ringed(board, star) {
-      @closers[star] = seat
-      closed.push(star)
+  for star in board.tiles {
+    if not @closers.has(star.number) and is_ringed(board, star) {
+      @closers[star.number] = seat
+      closed.push(star.number)
     }
   }
 
@@ -54,14 +53,9 @@ pub fn Rings.score(self, seat: Size) -> Int { @closers.count((_, closer) => clos
 
 // Whether this tile is a star that other pieces shut in, along its sides and at its corners. Any
 // opening would end at a corner of the star or of a neighbor, so it's enough to look at those.
-pub fn is_ringed(board: Board, position: Size) -> Bool {
-  require position < board.tiles.size
-  spec tile = board.tiles[position]
-  claim result
-    == (board.design.piece(tile.placement.piece)?.is_star == true
-      and is_shut_in(board, tile.region))
+pub fn is_ringed(board: Board, star: Tile) -> Bool {
+  claim result == is_ringed_star(board, star)
 
-  star = board.tiles[position]
   if board.design.piece(star.placement.piece)?.is_star != true { return false }
 
   near = board.tiles_near(star.region.bounds)
@@ -93,6 +87,15 @@ fn is_buried(board: Board, point: Point, near: [Size]) -> Bool {
   filled = board.wedges_at(point, near)
   prove (filled == all_wedges) == every wedge in 0..8 { has_wedge(filled, wedge) } by bits
   filled == all_wedges
+}
+
+// Whether the tile with this number is on the board, and is a star whose ring is closed.
+pub spec fn has_ring(board: Board, number: Size) -> Bool {
+  any tile in board.tiles { tile.number == number and is_ringed_star(board, tile) }
+}
+
+spec fn is_ringed_star(board: Board, tile: Tile) -> Bool {
+  board.design.piece(tile.placement.piece)?.is_star == true and is_shut_in(board, tile.region)
 }
 
 // There are tiles all round each of its corners, and each corner of a tile that it touches.

@@ -64,9 +64,9 @@ test "a gap in the middle of a star's side keeps its ring open" {
     }
   }
 
-  expect not is_ringed(board, 0)
+  expect not is_ringed(board, board.tiles[0])
   board.lay(white("dot", 2, 2))
-  expect is_ringed(board, 0)
+  expect is_ringed(board, board.tiles[0])
 }
 
 // The sample's whole pattern: four stars with eight petals each, around a square.
