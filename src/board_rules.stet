@@ -72,6 +72,10 @@ pub spec fn Board.includes_all_near(self, positions: [Size], bounds: Hull) -> Bo
   }
 }
 
+pub spec fn Board.listing(self) -> [(Int, Placement)] {
+  @tiles.map(tile => (Int(tile.number), tile.placement))
+}
+
 // So a board that's rebuilt from a saved game is the one that the moves were made on.
 pub proof fn placements_decide(one: Board, other: Board) {
   require one.design == other.design, one.tiles.size == other.tiles.size

@@ -19,12 +19,19 @@ pub type SeatCount = Int where 1 <= it <= 8
 pub data Player {
   member: Text,
   tray: List<Held>,
-  passes: Size = 0,  // Since anyone last laid a piece.
+  passes: Size = 0,  // Since anyone last laid or lifted a piece.
   has_left: Bool = false,
 }
 
 // The teacher's first tile has no seat.
-pub data Laid { placement: Placement, seat: Size? }
+pub data Laid { placement: Placement, seat: Size?, lifted_by: Size? = none }
+
+// Whether it's the same piece, which may have been lifted since.
+fn Laid.continues(self, earlier: Laid) -> Bool {
+  @placement == earlier.placement
+    and @seat == earlier.seat
+    and (earlier.lifted_by is none or @lifted_by == earlier.lifted_by)
+}
 
 pub type Ending = frame_full | all_passed | all_left | tile_limit | ended_by_teacher
 pub type Stage = waiting | turn_of(Size) | over(Ending)
@@ -33,7 +40,7 @@ pub type Game {
   pub readonly design: Design,
   pub readonly seat_count: SeatCount,
   pub readonly players: List<Player> = [],  // By seat.
-  pub readonly laid: List<Laid> = [],
+  pub readonly laid: List<Laid> = [],       // By number, with those that were lifted.
   pub readonly rings: Rings = Rings(),
   pub readonly stage: Stage = :waiting,
 }
@@ -44,8 +51,12 @@ pub type Game {
 
   claim every method { @keeps_history_of(old self) }
 
-  // Only `lay` adds a piece or a ring, so its claims cover them all.
-  claim every method except [lay] { @laid == old @laid and identical(@rings, old @rings) }
+  // Only `lay` adds a piece or a ring, and only `lift` takes a piece off, so their claims cover
+  // all.
+  claim every method except [lay] {
+    @laid.size == (old @laid).size and identical(@rings, old @rings)
+  }
+  claim every method except [lay, lift] { @laid == old @laid }
 
   // Once play begins, a seat and so its rings stay with one member, and only a turn changes a tray.
   claim every method { @keeps_seats_of(old self) }
@@ -70,6 +81,9 @@ pub type Refusal =
   | not_started
   | game_over
   | order_not_offered
+  | no_such_tile
+  | tile_set
+  | no_dead_edge
 
 pub fn Game.new(take design: Design, seat_count: SeatCount) -> Game {
   laid: List<Laid> = if design.first_tile is some(placement) {
@@ -85,24 +99,37 @@ pub fn Game.board(self) -> Board {
   claim @is_played_on(result)
 
   var board = Board(@design)
-  for laid in @laid { board.restore(laid.placement) }
+  for laid in @laid {
+    if laid.lifted_by is none { board.restore(laid.placement) } else { board.skip_number() }
+  }
+
   board
 }
 
+// Whether the board has just the pieces that haven't been lifted, each under its own number.
 pub spec fn Game.is_played_on(self, board: Board) -> Bool {
   board.design == @design
-    and board.tiles.size == @laid.size
     and board.next_number == @laid.size
-    and every position, laid in @laid {
-      board.tiles[position].number == position and board.tiles[position].placement == laid.placement
-    }
+    and board.listing() == remaining(@laid)
 }
 
-// Whether it has the earlier game's design, and all of its pieces and rings.
+spec fn remaining(laid: [Laid]) -> [(Int, Placement)] {
+  last = laid.last() else return []
+  earlier = remaining(laid[..laid.size - 1])
+  if last.lifted_by is none { earlier + [(laid.size - 1, last.placement)] } else { earlier }
+}
+
+// It goes up by one whenever the board changes.
+pub fn Game.version(self) -> Size { @laid.size + @laid.count(laid => laid.lifted_by is not none) }
+
+// Whether it has the earlier game's design, and its record of pieces, lifts and rings.
 pub spec fn Game.keeps_history_of(self, earlier: Game) -> Bool {
   opaque
   @design == earlier.design
-    and earlier.laid.is_prefix_of(@laid)
+    and earlier.laid.size <= @laid.size
+    and every number, laid in earlier.laid {
+      @laid[number] == laid or Laid { ..@laid[number], lifted_by: none } == laid
+    }
     and every star, seat in earlier.rings.closers { @rings.closers.get(star) == seat }
 }
 
@@ -117,7 +144,8 @@ pub fn Game.continues(self, earlier: Game) -> Bool {
   claim result == @keeps_history_of(earlier)
 
   @design == earlier.design
-    and @laid.first_items(earlier.laid.size) == earlier.laid
+    and earlier.laid.size <= @laid.size
+    and every number, laid in earlier.laid { @laid[number].continues(laid) }
     and earlier.rings.closers.all((star, seat) => @rings.closers.get(star) == seat)
 }
 
@@ -270,6 +298,19 @@ pub fn Game.pass(edit self, member: Str, swap: Swap?, now: Moment) {
   }
 
   @players[seat].passes += 1
+  @stage = @stage_after(seat)
+}
+
+// Takes a tile that's in the way off the board, whoever laid it, and throws it away.
+pub fn Game.lift(edit self, member: Str, number: Int) {
+  seat = @seat_to_move(member)
+  board = @board()
+  tile = board.tiles.first_where(it => it.number == number) else fail Refusal.no_such_tile
+  if @laid[number].seat is none or @rings.include(board, tile) { fail Refusal.tile_set }
+  if not outline.has_dead_edge(board, tile.region) { fail Refusal.no_dead_edge }
+
+  for edit player in @players { player.passes = 0 }
+  @laid[number].lifted_by = seat
   @stage = @stage_after(seat)
 }
 

@@ -1,5 +1,5 @@
 import ./geometry/shapes { rectangle }
-import ./samples { plain_design, red, white }
+import ./samples { bar, plain_design, red, star, stars_and_bars, white }
 
 const white_star = Cut { piece: "star", color: "white" }
 const red_star = Cut { piece: "star", color: "red" }
@@ -107,6 +107,47 @@ test "a game ends at its thousandth piece" {
   expect game.stage == :turn_of(0)
   _ = game.lay("ann", white("star", 39, 24), white_star, day(1))
   expect game.stage == :over(:tile_limit)
+}
+
+// Ann lays these in a game of her own.
+fn played_alone(placements: [Placement], design: Design = stars_and_bars()) -> Game {
+  var game = Game(design, 1)
+  game.join("ann")
+  for placement in placements { _ = game.lay("ann", placement, placement.cut(), day(0)) }
+  game
+}
+
+test "tile 0 can be lifted if a player laid it, and a tile that's left touching nothing stays" {
+  var game = played_alone([bar(1, 0, 90), star(1, 1), bar(2, 0)], Design {
+    ..stars_and_bars(),
+    first_tile: none,
+  })
+
+  game.lift("ann", 0)
+  expect game.board().tiles.map(tile => tile.number) == [1, 2] and game.version() == 4
+  expect outline.open_edges(game.board()).count(edge => edge.tile == 1) == 4
+  expect game.lift("ann", each(0, 3, -1, Int.max_value())) fails :no_such_tile
+}
+
+test "a player's star is set once its ring has scored, and so is all that touches it" {
+  ring = [bar(0, 0), star(1, 1), bar(3, 0, 90), bar(3, 3, 180), bar(0, 3, 270)]
+  var game = played_alone(ring, Design { ..stars_and_bars(), first_tile: none })
+  expect game.rings.closers.has(1)
+  expect game.lift("ann", each(0..5)) fails :tile_set
+}
+
+test "a lift needs a seat, and a game in play" {
+  var game = Game(stars_and_bars(), 2)
+  game.join("ann")
+  expect game.lift("bo", 9) fails :not_playing
+  expect game.lift("ann", 9) fails :not_started
+}
+
+test "lifted pieces count toward the thousand" {
+  var game = started(["ann"])
+  game.laid = List.filled(999, Laid { placement: white("star", 0, 0), seat: 0, lifted_by: 0 })
+  _ = game.lay("ann", white("star", 0, 0), white_star, day(0))
+  expect game.stage == :over(:tile_limit) and game.version() == 1999
 }
 
 type Apprentice = ann | bo | cy

@@ -60,6 +60,11 @@ pub fn is_dead(board: Board, edge: Segment) -> Bool {
   board.design.pieces.all(piece => fits_of(board, piece, edge).is_empty())
 }
 
+// Whether one of a tile's own open edges is dead.
+pub fn has_dead_edge(board: Board, tile: Region) -> Bool {
+  open_around(board, tile).any(edge => is_dead(board, edge))
+}
+
 // Every open edge. Each list is in the outline's order.
 pub data Survey { live: List<OpenEdge> = [], dead: List<OpenEdge> = [] }
 

@@ -38,6 +38,9 @@ pub fn of_game(refusal: Refusal) -> Error {
     :not_started => "the game is still waiting for players"
     :game_over => "the game is over"
     :order_not_offered => "the design has no such piece in that color to order"
+    :no_such_tile => "that tile was never laid, or is already lifted"
+    :tile_set => "that's the design's first tile, or part of a ring that has scored"
+    :no_dead_edge => "none of that tile's open edges is dead"
   }
 
   error.conflict(reason, code: "{refusal}")

@@ -51,6 +51,19 @@ pub fn Rings.award(edit self, board: Board, seat: Size) -> List<Size> {
 // A point for each ring.
 pub fn Rings.score(self, seat: Size) -> Int { @closers.count((_, closer) => closer == seat) }
 
+// Whether the tile is a star whose ring has scored, or touches one, even at a point. Two pieces
+// that touch always do so at a corner of one of them.
+pub fn Rings.include(self, board: Board, tile: Tile) -> Bool {
+  if @closers.has(tile.number) { return true }
+
+  near = board.tiles_near(tile.region.bounds)
+  contacts = board.corners_of(near).filter(corner => tile.region.touches(corner))
+  near.any(position => {
+    star = board.tiles[position]
+    @closers.has(star.number) and contacts.any(corner => star.region.touches(corner))
+  })
+}
+
 // Whether this tile is a star that other pieces shut in, along its sides and at its corners. Any
 // opening would end at a corner of the star or of a neighbor, so it's enough to look at those.
 pub fn is_ringed(board: Board, star: Tile) -> Bool {

@@ -1,6 +1,6 @@
 // These tests break each rule in `State.rules` on purpose. The routes never do, so nothing else
 // would notice if a rule were weakened or removed.
-import ./samples { rosettes, plain_design, white }
+import ./samples { bar, rosettes, plain_design, star, stars_and_bars, white }
 import ./geometry/shapes { rectangle }
 
 // Returns whether the rules let `user_id` make this edit, starting from a State in which Ann has
@@ -50,6 +50,18 @@ test "only its own people change a game, and only its teacher adds or removes it
 test "a piece is never taken back" {
   expect is_fair_change(played(2), played(3), "bo")
     and not is_fair_change(played(3), played(2), "bo")
+}
+
+test "a piece may be lifted, but a lift is never taken back" {
+  var spoiled = SavedGame { ..played(0), game: Game(stars_and_bars(), 1) }
+  spoiled.game.join("bo")
+  for move in [star(0, 0), bar(2, 0)] {
+    _ = spoiled.game.lay("bo", move, move.cut(), Moment.epoch())
+  }
+
+  var mended = copy spoiled
+  mended.game.lift("bo", 2)
+  expect is_fair_change(spoiled, mended, "bo") and not is_fair_change(mended, spoiled, "bo")
 }
 
 test "a game's design never changes" {
