@@ -39,6 +39,7 @@ api /games/$game/picture > board.svg
 | `GET /games/:id/picture` | The board as SVG, with each tile's number. Open edges are dashed, dead ones violet and scored rings red |
 | `POST /games/:id/moves` | Lays a `piece` in a `color`, with a `rotation`, `at` a point, and returns the `closed_rings`. An `order` of `{piece, color}` chooses the replacement, which is otherwise the same again |
 | `POST /games/:id/previews` | Says what a move would do, without making it |
+| `POST /games/:id/lifts` | Spends your turn on taking a `tile` off the board, and replies as a pass does |
 | `POST /games/:id/passes` | Passes, with `{}` or a `swap` of `{give, order}` |
 | `POST /games/:id/leave` | Leaves a game |
 | `POST /games/:id/end`, `DELETE /games/:id` | The teacher ends or deletes it |
@@ -48,7 +49,7 @@ Games and outlines come in pages: send a reply's `next` as `?from=`. A refused m
 safely with an `idempotency-key` header. A repeated `POST /games` gets 409 `already_done`, since its
 reply has a secret, so look for the game in `GET /games`. Seats and tiles are numbered from 0.
 
-## Dead edges and previews
+## Dead edges, previews and lifts
 
 An open edge is dead when no piece of the design fits it in any color, whatever the trays hold. A move
 that leaves one is still legal. A board without dead edges may still be impossible to finish.
@@ -57,6 +58,17 @@ A preview takes a move's body, and ignores its `order`. During play, anyone who 
 ask for one, whatever the turn or the trays. It gets the refusal that the board would give the move,
 or else the move's `closed_rings`, the `dead_edges` that would be new, and the `picture` as it would
 then be.
+
+A lift, such as `{"tile": 5}`, throws a piece away, whoever laid it. No tray or score changes, the other
+tiles stay, and the count of passes starts afresh. The first of these that applies refuses it:
+1. `no_such_tile`: it was never laid, or is already lifted.
+2. `tile_set`: it's the design's first tile, a star whose ring has scored, or a tile that touches such
+   a star, even at a point.
+3. `no_dead_edge`: none of its own open edges is dead.
+
+A lifted tile keeps its number, and stays in the game's `tiles` with the seat in `lifted_by`. The
+outline's `tile_count` leaves it out. The outline's `version` counts the tiles ever laid and the lifts,
+and its pages belong together while that stays the same.
 
 ## Shapes and numbers
 

@@ -302,7 +302,7 @@ test "eight petals close the ring around the teacher's star" with scenarios {
   })
 }
 
-data Outline is json.Json { edges: List<Edge> }
+data Outline is json.Json { version: Int, tile_count: Int, edges: List<Edge> }
 data Edge { from: Point, to: Point, heading: Int, tile: Int?, dead: Bool, fits: List<Fit> }
 
 test "a first tile outside the frame is refused" with scenarios {
@@ -422,6 +422,17 @@ fn set_up_customer(name: Str) -> Customer {
   swap = `{"swap":{"give":{"piece":"star","color":"white"},"order":{"piece":"star","color":"red"}}}`
   _ = owner.post("{game}/passes", swap)
   _ = owner.post("/designs", rosettes_json.replace("Four", name))
+
+  // This game has had a lift, and is left with another to make.
+  var spoilable = Design { ..stars_and_bars(), name }
+  spoilable.pieces.push(Piece { ..spoilable.pieces[1], name: "{name}'s bar" })
+  spoiled = start_small_game([owner], spoilable)
+  for placement in [star(0, 0), bar(2, 0)] {
+    _ = owner.post("{spoiled}/moves", json.encode(placement))
+  }
+
+  _ = owner.post("{spoiled}/lifts", `{"tile":2}`)
+  _ = owner.post("{spoiled}/moves", json.encode(bar(2, 0)))
   Customer { people: [owner], leavers: [(spare, spare.new_request("POST", "/logout", ""))] }
 }
 
@@ -456,6 +467,7 @@ test "a stranger can't tell that a game exists" with scenarios {
         _ = outsider.post("{path}/join", own_invitation)
         _ = outsider.post("{path}/passes", `{}`)
         _ = outsider.post("{path}/previews", json.encode(white("star", 1, 0)))
+        _ = outsider.post("{path}/lifts", `{"tile":0}`)
         _ = outsider.post("{path}/leave", "")
       }
 
@@ -479,6 +491,7 @@ test "nothing that a player is sent has the invitation in it" with scenarios {
       lay_square(ann, game, 0, 0),
       lay_square(ann, game, 0, 0),
       ann.post("{game}/passes", `{}`),
+      ann.post("{game}/lifts", `{"tile":0}`),
       ann.get("/games"),
       ann.get(game),
       ann.get("{game}/design"),
@@ -491,7 +504,7 @@ test "nothing that a player is sent has the invitation in it" with scenarios {
     ]
 
     expect replies.map(reply => reply.status())
-      == [404, 200, 409, 201, 409, 200, 200, 200, 200, 200, 200, 200, 403, 403, 204]
+      == [404, 200, 409, 201, 409, 200, 409, 200, 200, 200, 200, 200, 200, 403, 403, 204]
     expect not replies.any(reply => reply.contains(code))
     expect teacher.get(game).text_at("invitation") == code
   })
@@ -643,5 +656,124 @@ test "a preview ignores the trays and any order, but needs a game in play" with 
     expect ann.post("{game}/previews", move.replace("order", "rotaton")).status() == 400
     _ = teacher.post("{game}/end", "")
     expect conflict(ann.post("{game}/previews", move)) == "game_over"
+  })
+}
+
+fn Bench.lift(self, player: TestClient, tile: Int) -> Reply {
+  player.post("{@game}/lifts", json.object().put("tile", tile).finish())
+}
+
+test "a lift takes a turn, and leaves the board as if the piece had never been laid"
+    with scenarios {
+  with_server(() => {
+    bench = start_bench()
+    _ = bench.lay([star(0, 0)])
+    unspoiled = bench.outline()
+    expect unspoiled.version == 2
+    _ = bench.lay([bar(2, 0)])
+    before = bench.shown()
+    expect bench.lift(sign_up("cy"), 2).status() == 404
+    expect conflict(bench.lift(bench.teacher, 2)) == "not_playing"
+    expect conflict(bench.lift(bench.bo, 2)) == "not_your_turn"
+    expect conflict(bench.lift(bench.ann, 0)) == "tile_set"
+    for tile in [9, -1] {
+      expect conflict(bench.lift(bench.ann, tile)) == "no_such_tile"
+    }
+
+    expect bench.shown().body == before.body
+
+    lifted = bench.lift(bench.ann, 2)
+    expect lifted.status() == 200 and lifted.int_at("turn") == 1
+    after = bench.shown()
+    expect after.int_at("tiles.2.laid_by") == 1 and after.int_at("tiles.2.lifted_by") == 0
+    expect after.json_at("tiles.1.lifted_by") == "null"
+    expect after.json_at("players") == before.json_at("players")
+    expect bench.outline() == Outline { version: 4, tile_count: 2, edges: unspoiled.edges }
+    expect conflict(bench.lift(bench.bo, 2)) == "no_such_tile"
+    expect conflict(bench.lift(bench.bo, 1)) == "no_dead_edge"
+  })
+}
+
+test "a mended ring scores, and a lifted tile's number isn't used again" with scenarios {
+  with_server(() => {
+    bench = start_bench()
+    _ = bench.lay([star(0, 0), bar(2, 0)])
+    expect bench.lift(bench.ann, 2).status() == 200
+    kill()
+    start([])
+    expect bench.lay([bar(1, 0)]).int_at("tile") == 3
+    expect bench.preview(bench.ann, bar(2, 0)).text_at("message")
+      == "the piece would overlap tile 3"
+    expect bench.outline().edges[0].tile == 3
+    svg = bench.picture()
+    expect svg.contains(">3</text>")
+      and svg.contains("<title>3: blue bar")
+      and not svg.contains(">2")
+
+    _ = bench.lay([bar(3, 1, 90), bar(2, 2, 90)])
+    expect bench.preview(bench.ann, bar(1, 1, 90)).json_at("closed_rings") == "[0]"
+    last = bench.lay([bar(1, 1, 90)])
+    expect last.int_at("tile") == 6 and last.json_at("closed_rings") == "[0]"
+    expect bench.shown().int_at("players.0.score") == 1
+  })
+}
+
+test "a scored ring is set, and a lift lets the frame be filled" with scenarios {
+  with_server(() => {
+    bench = start_bench()
+    closing = bench.lay([bar(0, 0), bar(3, 0, 90), bar(3, 3, 180), bar(0, 3, 270)])
+    expect closing.json_at("closed_rings") == "[0]"
+    expect bench.lay([star(3, 1)]).int_at("tile") == 5
+    expect bench.dead_edges().map(edge => edge.tile) == [some(5), some(2), none, none]
+    expect conflict(bench.lift(bench.bo, 2)) == "tile_set"
+    expect bench.lift(bench.bo, 5).status() == 200
+
+    _ = bench.lay([bar(4, 0, 90), bar(4, 2, 90), bar(0, 3), star(2, 3)])
+    shown = bench.shown()
+    expect shown.text_at("ending") == "frame_full" and shown.json_at("winners") == "[1]"
+    expect shown.int_at("tiles.size") == 10
+  })
+}
+
+test "a tile that touches a scored star only at a point is set" with scenarios {
+  with_server(() => {
+    bench = start_bench()
+    moves = [bar(2, 1), star(2, 0), star(2, 2), bar(0, 0), bar(1, 1, 90), bar(2, 2, 90)]
+    expect bench.lay(moves).json_at("closed_rings") == "[0]"
+    expect conflict(bench.lift(bench.ann, 2)) == "tile_set"
+  })
+}
+
+test "a lifted star never scores" with scenarios {
+  with_server(() => {
+    bench = start_bench()
+    _ = bench.lay([bar(2, 1), star(2, 2), bar(2, 3)])
+    expect bench.lift(bench.bo, 2).status() == 200
+    for move in [bar(2, 2), bar(2, 2, 90), bar(1, 1, 90), bar(0, 0)] {
+      expect bench.lay([move]).json_at("closed_rings") == "[]"
+    }
+
+    last = bench.lay([bar(2, 0)])
+    expect last.int_at("tile") == 8 and last.json_at("closed_rings") == "[0]"
+    expect bench.shown().int_at("tiles.0.ring_closed_by") == 0
+    expect bench.shown().json_at("tiles.2.ring_closed_by") == "null"
+  })
+}
+
+test "a lift starts the count of passes afresh" with scenarios {
+  with_server(() => {
+    bench = start_bench()
+    _ = bench.lay([star(0, 0), bar(2, 0)])
+    passes = "{bench.game}/passes"
+    for _ in 0..3 { expect bench.mover().post(passes, `{}`).status() == 200 }
+    expect bench.lift(bench.bo, 2).status() == 200
+    for _ in 0..3 {
+      expect bench.mover().post(passes, `{}`).text_at("status") == "playing"
+    }
+
+    expect bench.bo.post(passes, `{}`).status() == 200
+    expect bench.shown().text_at("ending") == "all_passed"
+    expect conflict(bench.lift(bench.ann, 1)) == "game_over"
+    expect conflict(bench.preview(bench.ann, bar(1, 0))) == "game_over"
   })
 }

@@ -16,11 +16,12 @@ import ./preview { Preview }
 import ./refusals
 import ./state { database, State }
 import ./tray { TrayRefusal }
-import ./trial { Trial }
+import ./trial { Trial, Turn }
 import ./views { GameSummary }
 
 pub fn add_routes(edit router: http.Router<Text>) {
   router.write("POST /games/:id/moves", lay)
+  router.write("POST /games/:id/lifts", lift)
   router.write("POST /games/:id/passes", pass)
   router.read("POST /games/:id/previews", show_preview)
   router.read("GET /games/:id/outline", show_outline)
@@ -32,27 +33,7 @@ data Move is Json { piece: Name, color: Name, rotation: Rotation = 0, at: Point,
 
 data Moved is Json { tile: Size, closed_rings: List<Size>, score: Int, game: GameSummary }
 
-// If the game changes while the move is being judged, it's judged again.
 fn lay(caller: SignedIn<Text>, request: Request, id: Str, move: Move) -> Response {
-  loop {
-    now = Clock.now()
-    verdict = database.read(request, state => {
-      Verdict.accepted(try_move(state, access.viewer_for(caller), id, move, now) catch refusal {
-        return Verdict.refused(refusal)
-      })
-    })
-
-    return save_move(caller, request, id, verdict) catch error.Error { code: "game_changed", .. } {
-      continue
-    }
-  }
-}
-
-// A refusal waits for the write too, since a retry of a move that was laid gets its first reply.
-type Verdict = accepted(Trial) | refused(error.Error)
-
-fn try_move(state: State, viewer: Viewer, id: Str, move: Move, now: Moment) -> Trial {
-  game = access.game(state, viewer, id)
   placement = Placement {
     piece: move.piece,
     color: move.color,
@@ -60,7 +41,39 @@ fn try_move(state: State, viewer: Viewer, id: Str, move: Move, now: Moment) -> T
     at: move.at,
   }
 
-  Trial(game, viewer.id(), placement, move.order else placement.cut(), now) catch e {
+  take_turn(caller, request, id, :lay(placement, move.order else placement.cut()))
+}
+
+data Lifting is Json { tile: Int }
+
+fn lift(caller: SignedIn<Text>, request: Request, id: Str, lifting: Lifting) -> Response {
+  take_turn(caller, request, id, :lift(lifting.tile))
+}
+
+// If the game changes while the turn is being judged, it's judged again.
+fn take_turn(caller: SignedIn<Text>, request: Request, id: Str, turn: Turn) -> Response {
+  loop {
+    now = Clock.now()
+    verdict = database.read(request, state => {
+      Verdict.accepted(try_turn(state, access.viewer_for(caller), id, turn, now) catch refusal {
+        return Verdict.refused(refusal)
+      })
+    })
+
+    return save_turn(
+      caller, request, id, turn, verdict,
+    ) catch error.Error { code: "game_changed", .. } {
+      continue
+    }
+  }
+}
+
+// A refusal waits for the write too, since a retry of a turn that was taken gets its first reply.
+type Verdict = accepted(Trial) | refused(error.Error)
+
+fn try_turn(state: State, viewer: Viewer, id: Str, turn: Turn, now: Moment) -> Trial {
+  game = access.game(state, viewer, id)
+  Trial(game, viewer.id(), turn, now) catch e {
     fail match e {
       Refusal(refusal) => refusals.of_game(refusal)
       TrayRefusal(refusal) => refusals.of_tray(refusal)
@@ -69,7 +82,13 @@ fn try_move(state: State, viewer: Viewer, id: Str, move: Move, now: Moment) -> T
   }
 }
 
-fn save_move(caller: SignedIn<Text>, request: Request, id: Str, verdict: Verdict) -> Response {
+fn save_turn(
+  caller: SignedIn<Text>,
+  request: Request,
+  id: Str,
+  turn: Turn,
+  verdict: Verdict,
+) -> Response {
   database.write(request, caller, (state, tx) => {
     trial = match verdict {
       :accepted(it) => it
@@ -83,6 +102,8 @@ fn save_move(caller: SignedIn<Text>, request: Request, id: Str, verdict: Verdict
 
     state.update_game(id, game)
     summary = views.summary(id, game, tx.user_id)
+    if turn is :lift(_) { return http.json_of(200, summary) }
+
     score = game.rings.score(summary.your_seat else panic("whoever moved has a seat"))
     Created(Moved {
       tile: game.laid.size - 1,
@@ -116,8 +137,15 @@ const fits_per_page = 500
 type PageSize = Int where 1 <= it <= 50
 data Wanted is http.Query { from: Size = 0, limit: PageSize = 50 }
 
-// Pages belong together only while `tile_count` stays the same.
-data OutlinePage { tile_count: Size, edge_count: Size, edges: List<EdgeView>, next: Size? }
+// Pages belong together only while `version` stays the same.
+data OutlinePage {
+  version: Size,
+  tile_count: Size,
+  edge_count: Size,
+  edges: List<EdgeView>,
+  next: Size?,
+}
+
 OutlinePage is Json { writes_null = true }
 
 data EdgePlace { from: Point, to: Point, heading: Rotation, tile: Size? }
@@ -127,7 +155,8 @@ data EdgeView { place: format.Flat<EdgePlace>, dead: Bool, fits: List<Fit> }
 
 fn show_outline(caller: SignedIn<Text>, request: Request, id: Str, wanted: Wanted) -> OutlinePage {
   database.read(request, state => {
-    shown = access.game(state, access.viewer_for(caller), id).board()
+    game = access.game(state, access.viewer_for(caller), id)
+    shown = game.board()
     all_edges = outline.open_edges(shown)
     var edges = List<EdgeView>(), fit_count = 0, next = wanted.from
     while next < all_edges.size and edges.size < wanted.limit and fit_count < fits_per_page {
@@ -138,6 +167,7 @@ fn show_outline(caller: SignedIn<Text>, request: Request, id: Str, wanted: Wante
     }
 
     OutlinePage {
+      version: game.version(),
       tile_count: shown.tiles.size,
       edge_count: all_edges.size,
       edges,

@@ -1,26 +1,27 @@
-// A move that's been made on a copy of a game, and isn't saved yet. Judging one can take seconds,
+// A turn that's been taken on a copy of a game, and isn't saved yet. Judging one can take seconds,
 // so that's done before the change that saves it.
 import ./design { Cut }
 import ./game { Game }
 import ./placement { Placement }
 
+// The turns that need the board, which a pass doesn't.
+pub type Turn = lay(placement: Placement, order: Cut) | lift(Int)
+
 pub type Trial { before: Game, after: Game, pub readonly closed_rings: List<Size> }
   claim @after.keeps_history_of(@before)
 
-// Fails just as `Game.lay` does.
-pub fn Trial.new(
-  take game: Game,
-  member: Str,
-  placement: Placement,
-  order: Cut,
-  now: Moment,
-) -> Trial {
-  var after = copy game
-  closed_rings = after.lay(member, placement, order, now)
+// Fails just as `Game.lay` or `Game.lift` does.
+pub fn Trial.new(take game: Game, member: Str, turn: Turn, now: Moment) -> Trial {
+  var after = copy game, closed_rings = List<Size>()
+  match turn {
+    :lay(placement, order) => closed_rings = after.lay(member, placement, order, now)
+    :lift(number) => after.lift(member, number)
+  }
+
   Trial { before: game, after, closed_rings }
 }
 
-// The game after the move. It's none if `current` isn't the game that the move was tried on, since
+// The game after the turn. It's none if `current` isn't the game that the turn was tried on, since
 // saving it would then undo what has happened in the meantime.
 pub fn Trial.outcome_for(self, current: Game) -> Game? {
   claim (result is none) == (current != @before)

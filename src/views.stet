@@ -43,7 +43,13 @@ pub PlayerView is Json { writes_null = true }
 
 pub data HeldView { piece: Name, color: Name, ready_at: Moment }
 
-pub data TileView { placement: format.Flat<Placement>, laid_by: Size?, ring_closed_by: Size? }
+pub data TileView {
+  placement: format.Flat<Placement>,
+  laid_by: Size?,
+  lifted_by: Size?,
+  ring_closed_by: Size?,
+}
+
 pub TileView is Json { writes_null = true }
 
 pub fn game(id: Str, shown: Game, member: Str, people: Members, invitation: Text?) -> GameView {
@@ -61,11 +67,12 @@ pub fn game(id: Str, shown: Game, member: Str, people: Members, invitation: Text
     })
   }
 
-  for position, laid in shown.laid {
+  for number, laid in shown.laid {
     tiles.push(TileView {
       placement: format.Flat(laid.placement),
       laid_by: laid.seat,
-      ring_closed_by: shown.rings.closers.get(position),
+      lifted_by: laid.lifted_by,
+      ring_closed_by: shown.rings.closers.get(number),
     })
   }
 
