@@ -52,12 +52,14 @@ pub spec fn Fit.is_true_of(self, board: Board) -> Bool {
 pub fn fits(board: Board, edge: Segment) -> List<Fit> {
   claim every fit in result { fit.is_true_of(board) }
 
-  board.design.pieces.flat_map(piece => fits_of(board, piece, edge))
+  beside = tiles_beside(board, edge)
+  board.design.pieces.flat_map(piece => fits_of(board, piece, edge, beside))
 }
 
 // Whether no piece of the design fits this edge, in any color.
 pub fn is_dead(board: Board, edge: Segment) -> Bool {
-  board.design.pieces.all(piece => fits_of(board, piece, edge).is_empty())
+  beside = tiles_beside(board, edge)
+  board.design.pieces.all(piece => fits_of(board, piece, edge, beside).is_empty())
 }
 
 // Whether one of a tile's own open edges is dead.
@@ -77,13 +79,22 @@ pub fn survey(board: Board) -> Survey {
   found
 }
 
-fn fits_of(board: Board, piece: Piece, edge: Segment) -> List<Fit> {
+// A few of the tiles that may touch an edge. If pieces are nested, every one of them may.
+fn tiles_beside(board: Board, edge: Segment) -> List<Size> {
+  near = board.tiles_near(Hull.around([edge.from, edge.to]))
+  near.last_items(4)
+}
+
+fn fits_of(board: Board, piece: Piece, edge: Segment, beside: [Size]) -> List<Fit> {
   claim every fit in result { fit.is_true_of(board) }
 
   var found = List<Fit>()
   for heading in 0..piece.shape.distinct_turns() {
     mold = board.mold(piece.name, heading)
     for at in flush_offsets(mold, edge) {
+      // Most tries run into a tile beside the edge, which saves searching the whole board.
+      if beside.any(position => mold.would_overlap(at, board.tiles[position].region)) { continue }
+
       colors = board.colors_that_fit(piece.name, heading * 45, at)
       if not colors.is_empty() {
         found.push(Fit { piece: piece.name, rotation: heading * 45, at, colors })

@@ -122,6 +122,14 @@ pub fn Region.overlaps(self, other: Region) -> Bool {
   })
 }
 
+// The same as `@moved(offset).overlaps(other)`, without making the moved region.
+pub fn Region.would_overlap(self, offset: Point, other: Region) -> Bool {
+  @cells.any(cell => {
+    ours = cell.moved(offset)
+    ours.overlaps(other.bounds) and other.cells.any(theirs => ours.overlaps(theirs))
+  })
+}
+
 // Whether the two share a stretch of a side, and not just a point.
 pub spec fn Region.lies_against(self, other: Region) -> Bool {
   any ours in @sides {
