@@ -1,4 +1,7 @@
+import random
 import ./geometry/shapes { rectangle }
+import ./model { Model }
+import ./random_play
 import ./samples { bar, plain_design, red, star, stars_and_bars, white }
 
 const white_star = Cut { piece: "star", color: "white" }
@@ -189,5 +192,63 @@ test "turns go round, and the game ends, as a plain queue says" (actions: Action
 
     expect game.stage == expected
     if game.is_over() { break }
+  }
+}
+
+// The test's own record of the board, in which a lifted piece is simply forgotten.
+data Ledger { design: Design, tiles: List<(Size, Placement)>, scored: List<Size> = [] }
+
+fn Ledger.model(self) -> Model { Model(@design, @tiles.map(((_, placement)) => placement)) }
+
+fn Ledger.ringed_stars(self) -> List<Size> {
+  @model().ringed_stars().map(position => @tiles[position].0)
+}
+
+fn Ledger.lift_refusal(self, number: Int) -> Refusal? {
+  position = @tiles.find_where(tile => tile.0 == number) else return :no_such_tile
+  model = @model()
+  is_in_ring = any other, tile in model.tiles {
+    @scored.has(@tiles[other].0) and tile.touches(model.tiles[position])
+  }
+
+  if is_in_ring or (number == 0 and @design.first_tile is not none) { return :tile_set }
+  if model.has_dead_edge(position) { none } else { :no_dead_edge }
+}
+
+fn try_lift(edit game: Game, number: Int) -> Refusal? {
+  game.lift("ann", number) catch refusal { return refusal }
+  none
+}
+
+test "in random games, lifts and rings are the model's, and no scored ring is broken" (seed: u32) {
+  set_time_limit(5m)
+  var rng = random.new(seed)
+  var game = Game(random_play.spoilable_design(edit rng), 1)
+  var ledger = Ledger {
+    design: game.design,
+    tiles: game.laid.map(first => (Size(0), first.placement)),
+  }
+
+  game.join("ann")
+  for turn in 0..20 {
+    if random_play.listed_move(edit rng, game.board()) is some(move) {
+      model = ledger.model()
+      expect model.misfit(model.tile_for(move)) is none
+      ledger.tiles.push((game.laid.size, move))
+      closed = game.lay("ann", move, move.cut(), day(turn))
+      expect closed == ledger.ringed_stars().filter(number => not ledger.scored.has(number))
+      ledger.scored += closed
+      if game.is_over() { break }
+    }
+
+    for _ in 0..2 {
+      number = rng.below(game.laid.size + 1)
+      refusal = ledger.lift_refusal(number)
+      expect try_lift(edit game, number) == refusal
+      if refusal is none { ledger.tiles.retain(tile => tile.0 != number) }
+    }
+
+    expect game.board().tiles.map(tile => (tile.number, tile.placement)) == ledger.tiles
+    expect ledger.ringed_stars() == ledger.scored.sorted()
   }
 }

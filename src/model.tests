@@ -141,6 +141,16 @@ fn Model.is_ringed(self, tile: Tile) -> Bool {
   }))
 }
 
+// Whether the two have any point in common.
+pub fn Tile.touches(self, other: Tile) -> Bool {
+  @polygon.corners().any(corner => other.polygon.has_on_side(corner))
+    or other.polygon.corners().any(corner => @polygon.has_on_side(corner))
+}
+
+pub fn Model.has_dead_edge(self, position: Size) -> Bool {
+  @outline.any(edge => edge.tile == position and @fits(edge.line).is_empty())
+}
+
 // Every tile that could be laid flush with this edge. It tries each corner of each piece on both of
 // the edge's ends, at all eight rotations.
 pub fn Model.fits(self, edge: Line) -> List<Tile> {

@@ -1,15 +1,15 @@
 // Random designs, and random moves on them.
 import random { Rng }
 import ./board { Board }
-import ./design { Design, Piece }
+import ./design { Cut, Design, Piece }
 import ./geometry/drawn { one_of }
 import ./geometry/plane { Point }
 import ./geometry/shape { Shape, Side }
-import ./geometry/shapes { at, rectangle, rhombus, triangle, walk }
+import ./geometry/shapes { at, cup, rectangle, rhombus, triangle, walk }
 import ./geometry/surd { Surd }
 import ./outline
 import ./placement { Placement }
-import ./samples { plain_design }
+import ./samples { plain_design, stars_and_bars }
 
 // It has some small, plain pieces beside the drawn ones, so that gaps get filled and rings close.
 pub fn drawn_design(edit rng: Rng) -> Design {
@@ -65,6 +65,22 @@ pub fn attempt_at(edit rng: Rng, design: Design, point: Point) -> Placement {
 // A few whole steps from a corner of the frame, on either side of it.
 pub fn point_near_frame(edit rng: Rng, board: Board) -> Point {
   one_of(edit rng, board.wall.corners()).plus(at(rng.below(13) - 6, rng.below(13) - 6))
+}
+
+// A small design in which rings close and edges die often. The tray has one of everything.
+pub fn spoilable_design(edit rng: Rng) -> Design {
+  var design = Design { ..stars_and_bars(), frame: rectangle(5, 4) }
+  extra = one_of(edit rng, [rectangle(3, 1), triangle(), cup()])
+  design.pieces.push(Piece {
+    name: "extra",
+    shape: extra,
+    colors: ["blue"],
+    is_star: rng.below(2) == 0,
+  })
+
+  design.tray = design.pieces.map(piece => Cut { piece: piece.name, color: piece.colors[0] })
+  if rng.below(3) == 0 { design.first_tile = none }
+  design
 }
 
 // One of the listed fits. It's mostly a plain piece beside the oldest tile, which closes rings.
