@@ -23,6 +23,14 @@ fn Canvas.pixel(self, point: Point) -> Text {
 
 fn Canvas.points(self, points: [Point]) -> Text { points.map(point => @pixel(point)).join(" ") }
 
+// The unit for the widths of lines. It's a pixel, unless they would then cover a small tile's
+// number.
+fn Canvas.pen_for(self, rooms: [Disc]) -> F64 {
+  var pen = 1.0
+  while rooms.any(room => room.radius * @scale < 12.0 * pen) { pen /= 2.0 }
+  pen
+}
+
 // Writes a tile's number in `room`, which is measured from the point that the tile was laid at.
 fn Canvas.label(self, number: Size, at: Point, room: Disc, glaze: Rgb) -> Html {
   x = (at.x.approximately() + room.x - @west) * @scale
@@ -72,23 +80,24 @@ pub fn of_board(board: Board, rings: Rings, edges: Survey) -> Text {
     labels.push(canvas.label(tile.number, tile.placement.at, room, color.rgb))
   }
 
+  pen = canvas.pen_for(rooms.values())
   var marks = List<Html>()
   for edge in edges.live {
     marks.push(
-      "<polyline points='{canvas.points([edge.segment.from, edge.segment.to])}' stroke='#6b5b45' stroke-dasharray='5 5'/>"
+      "<polyline points='{canvas.points([edge.segment.from, edge.segment.to])}' stroke='#6b5b45' stroke-dasharray='{5.0 * pen} {5.0 * pen}'/>"
     )
   }
 
   for star in board.tiles {
     if not rings.closers.has(star.number) { continue }
     marks.push(
-      "<polygon points='{canvas.points(star.region.corners())}' stroke='#b3261e' stroke-width='4'/>"
+      "<polygon points='{canvas.points(star.region.corners())}' stroke='#b3261e' stroke-width='{4.0 * pen}'/>"
     )
   }
 
   for edge in edges.dead {
     marks.push(
-      "<polyline points='{canvas.points([edge.segment.from, edge.segment.to])}' stroke='#9b1fff' stroke-width='5'/>"
+      "<polyline points='{canvas.points([edge.segment.from, edge.segment.to])}' stroke='#9b1fff' stroke-width='{5.0 * pen}'/>"
     )
   }
 
@@ -96,8 +105,8 @@ pub fn of_board(board: Board, rings: Rings, edges: Survey) -> Text {
     <svg xmlns="http://www.w3.org/2000/svg" viewBox="0 0 {canvas.pixel(Point { x: northeast.x, y: southwest.y })}">
     <title>{board.design.name}</title>
     <polygon points="{canvas.points(board.wall.corners())}" fill="#e4d8c2"/>
-    <g stroke="#faf6ec" stroke-width="2" stroke-linejoin="round">{tiles}</g>
-    <g fill="none" stroke-width="2" stroke-linejoin="round">{marks}</g>
+    <g stroke="#faf6ec" stroke-width="{2.0 * pen}" stroke-linejoin="round">{tiles}</g>
+    <g fill="none" stroke-width="{2.0 * pen}" stroke-linejoin="round">{marks}</g>
     <g font-family="sans-serif" text-anchor="middle" pointer-events="none">{labels}</g>
     </svg>
     """

@@ -1,4 +1,6 @@
 import ./samples { bar, star, stars_and_bars }
+import ./design { Design }
+import ./geometry/shapes { rectangle }
 import ./placement { Placement }
 
 // The picture once these are laid. A unit is 800/6 pixels, and the wall is a unit thick.
@@ -38,4 +40,10 @@ test "dead edges are drawn unlike open ones, and unlike a ring that has scored" 
   expect svg.count(dead) == 4 and svg.contains("points='533.33,666.67 666.67,666.67' {dead}")
   expect svg.count("stroke='#6b5b45' stroke-dasharray='5 5'/>") == 7
   expect svg.count("stroke='#b3261e' stroke-width='4'/>") == 1
+}
+
+test "lines are thinner where tiles are small, so that they don't cover the numbers" {
+  // A star is 8 pixels.
+  svg = draw(Game(Design { ..stars_and_bars(), frame: rectangle(98, 98) }, 1))
+  expect svg.count(`stroke-width="0.5"`) == 2 and svg.contains("stroke-dasharray='1.25 1.25'")
 }
