@@ -1,6 +1,7 @@
 import random
 import ./geometry/shapes { rectangle }
 import ./model { Model }
+import ./preview { Preview }
 import ./random_play
 import ./samples { bar, plain_design, red, star, stars_and_bars, white }
 
@@ -151,6 +152,22 @@ test "lifted pieces count toward the thousand" {
   game.laid = List.filled(999, Laid { placement: white("star", 0, 0), seat: 0, lifted_by: 0 })
   _ = game.lay("ann", white("star", 0, 0), white_star, day(0))
   expect game.stage == :over(:tile_limit) and game.version() == 1999
+}
+
+test "the thousandth piece can be previewed, or the one before it lifted" {
+  set_time_limit(120s)
+  var game =
+    played_alone([], Design { ..stars_and_bars(), frame: rectangle(82, 40), first_tile: none })
+  game.laid = List.filled_by(999, i => Laid { placement: bar(2 * (i % 40), i / 40), seat: 0 })
+  game.laid[997].placement = star(0, 39)
+  game.laid[998].placement = star(2, 39)
+  tried = Preview(game, bar(0, 38))
+  expect tried.dead_edges.map(edge => edge.tile) == [some(999), some(998), some(997), none]
+  expect tried.picture.count("</text>") == 1000
+
+  game.laid[996].placement = bar(0, 38)
+  game.lift("ann", 998)
+  expect game.stage == :turn_of(0) and game.board().tiles.size == 998
 }
 
 type Apprentice = ann | bo | cy

@@ -777,3 +777,39 @@ test "a lift starts the count of passes afresh" with scenarios {
     expect conflict(bench.preview(bench.ann, bar(1, 0))) == "game_over"
   })
 }
+
+test "of two lifts and a move sent at once on one turn, one is taken" with scenarios {
+  set_time_limit(120s)
+  with_server(() => {
+    bench = start_bench()
+    _ = bench.lay([star(0, 0), bar(2, 0)])
+    statuses = simulate(only: [], () => tasks.map_index(4, i => match i {
+      0 => bench.preview(bench.bo, bar(0, 3)).status()
+      1 | 2 => bench.lift(bench.ann, i).status()
+      else => bench.ann.post("{bench.game}/moves", json.encode(bar(2, 3))).status()
+    }))
+
+    expect statuses[0] == 200 and statuses.count(status => status == 409) == 2
+    expect bench.outline().version == 4 and bench.shown().int_at("turn") == 1
+    for tile in [1, 2] {
+      expect bench.shown().json_at("tiles.{tile}.lifted_by")
+        == if statuses[tile] == 200 { "0" } else { "null" }
+    }
+  })
+}
+
+test "whatever fails, an acknowledged lift is kept, and a retry gets its reply" with scenarios {
+  set_time_limit(5m)
+  with_server(() => {
+    bench = start_bench()
+    _ = bench.lay([star(0, 0), bar(2, 0)])
+    with_key = bench.ann.with_header("idempotency-key", "lift")
+    reply = simulate(() => bench.lift(with_key, 2))
+    if reply.end is :status(200) { expect bench.outline().version == 4 }
+
+    expect bench.lift(with_key, 2).int_at("turn") == 1
+    _ = bench.lay([bar(2, 0)])
+    expect bench.lift(with_key, 2).int_at("turn") == 1
+    expect bench.outline().version == 5 and bench.shown().int_at("turn") == 0
+  })
+}

@@ -1,5 +1,6 @@
 // Runs the built server with the largest design that it allows, and lays as many pieces as can be
-// laid without waiting a day. The program's path is in PROGRAM, and its address in URL.
+// laid without waiting a day. It then previews another, and lifts one. The program's path is in
+// PROGRAM, and its address in URL.
 import exec
 import json { Json }
 import settings
@@ -13,10 +14,12 @@ data NewGame is Json { design: Text, seats: Int }
 data Joining is Json { invitation: Text }
 data Point { x: Text, y: Text }
 data Fit { piece: Text, rotation: Int, at: Point }
-data Edge { fits: List<Fit> }
+data Edge { tile: Int?, dead: Bool, fits: List<Fit> }
 data Outline is Json { tile_count: Int, edges: List<Edge>, next: Int? }
 data Move is Json { piece: Text, color: Text, rotation: Int, at: Point }
 data Moved is Json { tile: Int }
+data Previewed is Json { picture: Text }
+data Lifting is Json { tile: Int }
 
 data Side { length: Text, angle: Int }
 data Shape { sides: List<Side>, repeat: Int = 1 }
@@ -78,18 +81,41 @@ fn sign_up(name: Str) -> web.Client {
   api
 }
 
-// Lays a piece from the tray at the first place that the outline offers.
-fn take_turn(player: web.Client, game: Str) {
+// The first place that the outline offers for a piece from the tray.
+fn first_move(player: web.Client, game: Str) -> Move {
   var from = 0
   loop {
     page = player.get_json<Outline>("/games/{game}/outline?limit=4&from={from}")
     if page.edges.flat_map(edge => edge.fits).first_where(it => it.piece == "comb 0") is some(fit) {
-      move = Move { piece: fit.piece, color: "color 0", rotation: fit.rotation, at: fit.at }
-      _ = player.post_json<Moved>("/games/{game}/moves", json.encode(move))
-      return
+      return Move { piece: fit.piece, color: "color 0", rotation: fit.rotation, at: fit.at }
     }
 
     from = page.next else panic("nothing fits")
+  }
+}
+
+fn take_turn(player: web.Client, game: Str) {
+  _ = player.post_json<Moved>("/games/{game}/moves", json.encode(first_move(player, game)))
+}
+
+fn preview_and_lift(player: web.Client, game: Str) {
+  previewed =
+    player.post_json<Previewed>("/games/{game}/previews", json.encode(first_move(player, game)))
+  if previewed.picture.count("</text>") != seats * tray_size + 1 { panic("a tile has no number") }
+
+  var from = 0
+  loop {
+    page = player.get_json<Outline>("/games/{game}/outline?from={from}")
+    if page.edges.first_where(edge => edge.dead)?.tile is some(tile) {
+      _ = player.post_json<Saved>("/games/{game}/lifts", json.encode(Lifting { tile }))
+      break
+    }
+
+    from = page.next else panic("no tile has a dead edge")
+  }
+
+  if player.get_json<Outline>("/games/{game}/outline").tile_count != seats * tray_size - 1 {
+    panic("the lifted tile is still on the board")
   }
 }
 
@@ -115,6 +141,8 @@ fn main() {
   if page.next != page.edges.size or page.edges.size >= 50 {
     panic("a page full of fits didn't end early")
   }
+
+  preview_and_lift(players[0], game.id)
 
   // On Windows, :term is a kill.
   stopped = exec.stop(server, :term, 10s)
