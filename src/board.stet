@@ -115,6 +115,10 @@ pub fn Board.accepts(self, placement: Placement) -> Bool {
 pub fn Board.lay_first(edit self, placement: Placement) {
   require @tiles.is_empty()
   claim if succeeds { @tiles.size == 1 and @tiles[0].placement == placement }
+  claim if succeeds {
+    @tiles[0].number == old @next_number and @next_number == @tiles[0].number + 1
+  }
+
   claim every tile in @tiles { (old self).keeps_corners_wide(tile.region) }
 
   tile = @tile_for(placement) else fail Misfit.not_offered

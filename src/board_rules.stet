@@ -76,6 +76,16 @@ pub spec fn Board.listing(self) -> [(Int, Placement)] {
   @tiles.map(tile => (Int(tile.number), tile.placement))
 }
 
+// On boards of one design, a tile's number and placement settle the rest of it.
+pub proof fn tiles_agree(one: Board, other: Board) {
+  require one.design == other.design
+  claim every ours in one.tiles {
+    every theirs in other.tiles {
+      if ours.number == theirs.number and ours.placement == theirs.placement { ours == theirs }
+    }
+  }
+}
+
 // So a board that's rebuilt from a saved game is the one that the moves were made on.
 pub proof fn placements_decide(one: Board, other: Board) {
   require one.design == other.design, one.tiles.size == other.tiles.size

@@ -4,7 +4,7 @@ import server/http { Created, Reply, Request, Response, SignedIn }
 import server/private_rows { Private }
 import server/verbs { Verbs }
 import ./access
-import ./board { Board }
+import ./board { Board, placements_decide }
 import ./design { Design }
 import ./game { Game }
 import ./outline
@@ -46,6 +46,11 @@ fn refuse_if_unplayable(design: Design) {
     var board = Board(design)
     board.lay_first(placement) catch misfit { fail refusals.of_first_tile(misfit) }
     if outline.is_full(board) { fail refusals.of_full_frame() }
+    prove every start: Board {
+      if Game(design, 1).is_played_on(start) { identical(start, board) }
+    } by {
+      placements_decide(start, board)
+    }
   }
 }
 

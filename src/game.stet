@@ -1,7 +1,7 @@
 // One game: who plays, whose turn it is, and what has been laid. The board isn't saved, since it
-// follows from the design and the placements.
+// follows from the design and the placements that haven't been lifted.
 import server/store
-import ./board { Board, placements_decide }
+import ./board { Board, Tile, placements_decide, tiles_agree }
 import ./design { Cut, Design }
 import ./outline
 import ./placement { Placement }
@@ -97,9 +97,12 @@ pub fn Game.new(take design: Design, seat_count: SeatCount) -> Game {
 
 pub fn Game.board(self) -> Board {
   claim @is_played_on(result)
+  claim has_what_remains(result, @laid)
 
   var board = Board(@design)
-  for laid in @laid {
+  for done, laid in @laid {
+    invariant board.next_number == done and board.listing() == remaining(@laid[..done])
+
     if laid.lifted_by is none { board.restore(laid.placement) } else { board.skip_number() }
   }
 
@@ -117,6 +120,18 @@ spec fn remaining(laid: [Laid]) -> [(Int, Placement)] {
   last = laid.last() else return []
   earlier = remaining(laid[..laid.size - 1])
   if last.lifted_by is none { earlier + [(laid.size - 1, last.placement)] } else { earlier }
+}
+
+// A lifted piece isn't on the board, and every other one is.
+spec fn has_what_remains(board: Board, record: [Laid]) -> Bool {
+  every tile in board.tiles {
+    record.get(tile.number) is some(laid)
+      and laid.lifted_by is none
+      and laid.placement == tile.placement
+  }
+    and every number, laid in record {
+      laid.lifted_by is not none or any tile in board.tiles { tile.number == number }
+    }
 }
 
 // It goes up by one whenever the board changes.
@@ -303,6 +318,35 @@ pub fn Game.pass(edit self, member: Str, swap: Swap?, now: Moment) {
 
 // Takes a tile that's in the way off the board, whoever laid it, and throws it away.
 pub fn Game.lift(edit self, member: Str, number: Int) {
+  claim if fails { identical(self, old self) }
+  claim if succeeds {
+    (old @stage) is :turn_of(seat)
+      and (old @players)[seat].member == member
+      and (old @laid).get(number) is some(laid)
+      and laid.seat is not none
+      and laid.lifted_by is none
+      and @laid == (old @laid).with_item_at(number, Laid { ..laid, lifted_by: seat })
+      and every player in @players { player.passes == 0 }
+  }
+
+  // A lift that keeps every rule is never refused.
+  claim if (old self).board() returns before {
+    succeeds
+      == ((old @stage) is :turn_of(seat)
+        and (old self).seat_of(member) == seat
+        and any tile in before.tiles {
+          tile.number == number
+            and (old @laid)[number].seat is not none
+            and not (old @rings).take_in(before, tile)
+            and outline.has_dead_edge(before, tile.region)
+        })
+  }
+
+  // It never breaks a ring that has scored.
+  claim if succeeds and (old self).board() returns before and @board() returns after {
+    @rings.stay_closed(before, after)
+  }
+
   seat = @seat_to_move(member)
   board = @board()
   tile = board.tiles.first_where(it => it.number == number) else fail Refusal.no_such_tile
@@ -312,6 +356,28 @@ pub fn Game.lift(edit self, member: Str, number: Int) {
   for edit player in @players { player.passes = 0 }
   @laid[number].lifted_by = seat
   @stage = @stage_after(seat)
+  prove every after: Board {
+    if after.design == @design and has_what_remains(after, @laid) {
+      @rings.stay_closed(board, after)
+    }
+  } by {
+    only_one_is_gone(old @laid, board, tile, seat, after)
+    rings.scored_rings_survive(@rings, board, tile, after)
+  }
+}
+
+proof fn only_one_is_gone(record: [Laid], before: Board, lifted: Tile, seat: Size, after: Board) {
+  require after.design == before.design, before.tiles.has(lifted), has_what_remains(before, record)
+  require has_what_remains(after, record.with_item_at(lifted.number, Laid {
+    ..record[lifted.number],
+    lifted_by: seat,
+  }))
+
+  claim every tile in after.tiles { before.tiles.has(tile) }
+  claim every tile in before.tiles { tile == lifted or after.tiles.has(tile) }
+
+  tiles_agree(before, after)
+  tiles_agree(before, before)
 }
 
 // Before play begins this frees the seat. Afterward the player's turns are skipped.

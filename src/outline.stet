@@ -51,6 +51,7 @@ pub spec fn Fit.is_true_of(self, board: Board) -> Bool {
 // symmetrical piece can't tell apart are given once.
 pub fn fits(board: Board, edge: Segment) -> List<Fit> {
   claim every fit in result { fit.is_true_of(board) }
+  claim if is_dead(board, edge) returns dead { dead == result.is_empty() }
 
   beside = tiles_beside(board, edge)
   board.design.pieces.flat_map(piece => fits_of(board, piece, edge, beside))

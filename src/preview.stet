@@ -1,19 +1,41 @@
 // What a move would do to the board, whoever made it.
+import ./board { Board, placements_decide }
+import ./design { Cut }
 import ./game { Game }
 import ./outline { OpenEdge }
 import ./picture
 import ./placement { Placement }
+import ./rings { has_ring }
 
 // `dead_edges` leaves out those that are dead already.
-pub data Preview { closed_rings: List<Size>, dead_edges: List<OpenEdge>, picture: Text }
+pub data Preview {
+  board: Board,
+  closed_rings: List<Size>,
+  dead_edges: List<OpenEdge>,
+  picture: Text,
+}
 
 // Fails with a Refusal outside play, or with the Misfit that the move would get.
 pub fn Preview.new(game: Game, placement: Placement) -> Preview {
+  claim succeeds == (game.stage is :turn_of(_) and game.board().accepts(placement))
+  claim if succeeds and game.board() returns now {
+    result.board.design == game.design
+      and result.board.next_number == game.laid.size + 1
+      and result.board.listing() == now.listing() + [(game.laid.size, placement)]
+  }
+
+  claim if succeeds {
+    every star: Size {
+      result.closed_rings.has(star)
+        == (has_ring(result.board, star) and not game.rings.closers.has(star))
+    }
+  }
+
   mover = game.mover()
   before = game.board()
-  var after = copy before, rings = copy game.rings
+  var after = copy before, scored = copy game.rings
   after.lay(placement)
-  closed_rings = rings.award(after, mover)
+  closed_rings = scored.award(after, mover)
 
   open_now = Set.of(outline.open_edges(before).map(edge => edge.segment))
   edges = outline.survey(after)
@@ -22,6 +44,29 @@ pub fn Preview.new(game: Game, placement: Placement) -> Preview {
     dead_edges: edges.dead.filter(
       edge => not (open_now.has(edge.segment) and outline.is_dead(before, edge.segment))
     ),
-    picture: picture.of_board(after, rings, edges),
+    picture: picture.of_board(after, scored, edges),
+    board: after,
   }
+}
+
+// A move that's accepted has a preview, with the board that it makes and the rings that it closes.
+// Nothing calls this.
+pub fn foretells_the_move(
+  edit game: Game,
+  member: Str,
+  placement: Placement,
+  order: Cut,
+  now: Moment,
+) -> ProofOnly<Bool> fails nothing {
+  claim result
+
+  before = copy game
+  closed = game.lay(member, placement, order, now) catch _ { return proof_only(true) }
+  preview = Preview(before, placement) catch _ { return proof_only(false) }
+  after = game.board()
+  proof placements_decide(preview.board, after)
+  proof_only(
+    identical(preview.board, after)
+      and every star: Size { preview.closed_rings.has(star) == closed.has(star) }
+  )
 }

@@ -54,14 +54,52 @@ pub fn Rings.score(self, seat: Size) -> Int { @closers.count((_, closer) => clos
 // Whether the tile is a star whose ring has scored, or touches one, even at a point. Two pieces
 // that touch always do so at a corner of one of them.
 pub fn Rings.include(self, board: Board, tile: Tile) -> Bool {
+  claim result == @take_in(board, tile)
+
   if @closers.has(tile.number) { return true }
 
   near = board.tiles_near(tile.region.bounds)
+
+  prove every other in board.tiles {
+    every point: Point {
+      if tile.region.comes_to(point) and other.region.comes_to(point) {
+        other.region.bounds.meets(tile.region.bounds)
+      }
+    }
+  } by {
+    corner_meets(tile.region, other.region, point)
+  }
+
   contacts = board.corners_of(near).filter(corner => tile.region.touches(corner))
+  prove every other in board.tiles {
+    every side in other.region.sides {
+      if tile.region.reaches(side.from) {
+        other.region.has_corner(side.from) and contacts.has(side.from)
+      }
+    }
+  }
+
+  prove every star in board.tiles {
+    if meet_at_a_corner(board, tile.region, star.region) {
+      star.region.bounds.meets(tile.region.bounds)
+    }
+  }
+
   near.any(position => {
     star = board.tiles[position]
-    @closers.has(star.number) and contacts.any(corner => star.region.touches(corner))
+    @closers.has(star.number) and touches_star(tile.region, contacts, star.region)
   })
+}
+
+// `contacts` are the corners, its own and its neighbors', that lie on the piece. The star's are
+// tried apart, since it isn't proved that a region's cells reach its own corners.
+fn touches_star(piece: Region, contacts: [Point], star: Region) -> Bool {
+  claim result
+    == (any side in star.sides { piece.reaches(side.from) }
+      or any corner in contacts { star.reaches(corner) })
+
+  star.corners().any(corner => piece.touches(corner))
+    or contacts.any(corner => star.touches(corner))
 }
 
 // Whether this tile is a star that other pieces shut in, along its sides and at its corners. Any
@@ -124,5 +162,38 @@ spec fn has_tiles_all_round(board: Board, point: Point) -> Bool {
   opaque
   every wedge in 0..8 {
     any tile in board.tiles { tile.region.fills(point, wedge) }
+  }
+}
+
+// What `include` returns. Unlike the code, this looks at every tile on the board.
+pub spec fn Rings.take_in(self, board: Board, tile: Tile) -> Bool {
+  @closers.has(tile.number) or any star in board.tiles {
+    @closers.has(star.number) and meet_at_a_corner(board, tile.region, star.region)
+  }
+}
+
+spec fn meet_at_a_corner(board: Board, piece: Region, star: Region) -> Bool {
+  any side in star.sides { piece.reaches(side.from) } or any tile in board.tiles {
+    any side in tile.region.sides { piece.reaches(side.from) and star.reaches(side.from) }
+  }
+}
+
+pub spec fn Rings.stay_closed(self, before: Board, after: Board) -> Bool {
+  every star, _ in @closers {
+    if has_ring(before, star) { has_ring(after, star) }
+  }
+}
+
+// Taking off a tile that's in no scored ring leaves them all closed.
+pub proof fn scored_rings_survive(rings: Rings, before: Board, lifted: Tile, after: Board) {
+  require not rings.take_in(before, lifted), after.design == before.design
+  require every tile in after.tiles { before.tiles.has(tile) }
+  require every tile in before.tiles { tile == lifted or after.tiles.has(tile) }
+  claim rings.stay_closed(before, after)
+
+  prove every point: Point {
+    if has_tiles_all_round(before, point) and not lifted.region.reaches(point) {
+      has_tiles_all_round(after, point)
+    }
   }
 }
