@@ -377,7 +377,6 @@ proof fn only_one_is_gone(record: [Laid], before: Board, lifted: Tile, seat: Siz
   claim every tile in before.tiles { tile == lifted or after.tiles.has(tile) }
 
   tiles_agree(before, after)
-  tiles_agree(before, before)
 }
 
 // Before play begins this frees the seat. Afterward the player's turns are skipped.

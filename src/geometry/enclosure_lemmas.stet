@@ -38,7 +38,6 @@ pub proof fn outside_is_in_wall(
   }
 
   counts_agree(sides, point, reversed, point)
-  prove is_clear(reversed, point) and is_clear([bottom, top], point)
 }
 
 proof fn counts_agree(sides: [Segment], point: Place, others: [Segment], other_point: Place) {
@@ -58,10 +57,7 @@ pub proof fn some_pair_is_split(sides: [Segment], pairs: Int, point: Place) {
     any i in 0..pairs { is_split(sides, i, point) }
   }
 
-  if pairs > 0 {
-    some_pair_is_split(sides, pairs - 1, point)
-    unfold is_split(sides, pairs - 1, point)
-  }
+  if pairs > 0 { some_pair_is_split(sides, pairs - 1, point) }
 }
 
 pub spec fn is_split(sides: [Segment], pair: Int, point: Place) -> Bool {

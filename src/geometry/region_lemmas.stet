@@ -169,7 +169,6 @@ proof fn margin_is_clear(inner: Hull, point: Point, axis: Int) {
     and low.is_below(high)
 
   surd.chain(low, inner.low(axis), point.reach(axis))
-  surd.chain(point.reach(axis), inner.high(axis), high)
   surd.chain(low, point.reach(axis), high)
 }
 
