@@ -45,6 +45,7 @@ None.
 - A game ends when the frame is full, when every player has passed twice since the last piece was
   laid or lifted, when all have left, or at 1,000 pieces, counting lifted ones.
 - A lift of any whole number that isn't a tile's, even a negative one, gets `no_such_tile`.
+- The picture's numbers and lines shrink with its tiles, so a large board may need zooming.
 - A preview's `order` may be any JSON at all.
 - The most rings wins, and ties are shared. It takes a ring to win, and a player who left can't.
 - A player who leaves is skipped, and can still watch. Leaving before the start frees the seat.

@@ -8,8 +8,12 @@ replacement that takes a day to cut. Whoever closes the ring around a star score
 
     stet build && tmp/main
 
-It listens on 127.0.0.1:8080 and keeps its data in data/. HOST, PORT and DATA change those. In
-another shell, this sets up the sample design and lays a petal against its first star:
+It listens on 127.0.0.1:8080 and keeps its data in data/. HOST, PORT and DATA change those.
+
+**Whoever can reach the service can sign up,** and fill its memory with games. Keep it on the
+workshop's own network.
+
+In another shell, this sets up the sample design and lays a petal against its first star:
 
 ```sh
 field() { python3 -c "import json, sys; print(json.load(sys.stdin)['$1'])"; }
@@ -57,7 +61,8 @@ that leaves one is still legal. A board without dead edges may still be impossib
 A preview takes a move's body, and ignores its `order`. During play, anyone who can see the game may
 ask for one, whatever the turn or the trays. It gets the refusal that the board would give the move,
 or else the move's `closed_rings`, the `dead_edges` that would be new, and the `picture` as it would
-then be.
+then be. A preview or a picture tries the pieces at every open edge. With 1,000 of the sample's pieces
+that takes a fraction of a second, but with 16 pieces of 32 corners it takes several seconds.
 
 A lift, such as `{"tile": 5}`, throws a piece away, whoever laid it. No tray or score changes, the other
 tiles stay, and the count of passes starts afresh. The first of these that applies refuses it:
@@ -111,6 +116,17 @@ Proved of a game:
 - A move is awarded just the rings that are now closed and hadn't scored. Each is a point for the
   mover alone, who keeps it, and the scores add up to the rings. Closed means that tiles' cells fill
   in all round every corner on the star. That this leaves no gap along a side is only tested.
+- The board has just the pieces that haven't been lifted, each under its own number, so all that's
+  proved of the board goes by those that remain. That replies and messages give the right numbers is
+  only tested.
+- A lift is accepted just when it's the player's turn, and the tile is on the board, isn't set and has
+  a dead edge. It marks that tile alone, starts the passes afresh, and changes no tray or score. A
+  refused lift changes nothing. Finding a tile's dead edges is only tested, and so is that touching a
+  star, which is judged on cells at the tiles' corners, means having any point in common.
+- A lift leaves every scored ring closed, and a ring that has scored is never awarded again.
+- In play, a preview is given just when the board accepts the piece. If the move is then made, it
+  gives the board that the preview worked on, and closes the rings that it named. A preview's
+  `dead_edges` and `picture`, and which refusal it gives, are only tested.
 - A move ends the game with `frame_full` just when it leaves no open edge, and a design is refused if
   its first tile leaves none. Finding the open edges is only tested. No game goes on past the limit
   on pieces.
@@ -120,9 +136,9 @@ Proved of a game:
 Proved of every route:
 - Only its teacher changes a design, and only its teacher and players change a game, counting one who
   joins. That joining takes the invitation is only tested. A game's design stays the same, and no
-  piece or ring is taken back. These are also checked on every change.
+  piece, lift or ring is dropped from its record. These are also checked on every change.
 - A board is built and searched for overlaps only in a read or a side computation, so that a slow move
-  isn't judged in the change that saves it. That a move is saved only if its game hasn't changed in
+  or lift isn't judged in the change that saves it. That it's saved only if its game hasn't changed in
   the meantime is proved of src/trial.stet, and only tested of the route.
 - Handlers can open rows only through src/access.stet. No answer or refusal from there depends on a
   game's invitation, except for its teacher or someone who sends it. Nor does one depend on another
@@ -138,8 +154,9 @@ Also only tested:
 - Which walks are sound shapes, their symmetries, and the open outline. These and the board's tested
   parts above are compared with a plain model in floats, on drawn shapes of up to 128 corners and in
   random games of up to 60 pieces.
+- The picture, and that each tile's number is inside it.
 - Whose turn is next, and that a game ends when all have passed or left.
 - That a game goes the same way at any size, that every place that it could reach can be sent, and
   that a design at every limit is saved.
 - That each route passes on what was sent and replies with what the game says, such as `closed_rings`,
-  and that moves survive crashes and retries.
+  and that moves and lifts survive crashes and retries.
