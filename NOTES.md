@@ -6,17 +6,20 @@ None.
 ## Rules that must always hold
 1. Pieces never overlap, and never cross the frame.
 2. Edges meet exactly or not at all. Rounding never opens or hides a gap.
-3. No move leaves a corner sharper than every piece in the set, or puts forbidden colors side by side.
-4. Each completed ring scores once, for the player who closed it. A ring that has scored is never
-   broken.
-5. I lay or lift a piece only on my turn. I lay only from my tray, and a replacement takes a full day
-   to cut.
+3. No move or exchange leaves a corner sharper than every piece in the set, or puts forbidden colors
+   side by side.
+4. Each completed ring scores once, for the player who closed it, even if its star is exchanged. A ring
+   that has scored is never broken.
+5. I lay, lift or exchange a piece only on my turn, and exchange only one that I laid. A new piece
+   comes only from my tray, and a replacement takes a full day to cut.
 6. The pieces that I'm told fit are just the ones that the board would accept.
 7. A move that was accepted stays in the game's record while the game is kept, even if its piece is
-   lifted, and nobody outside my game can see or change it.
+   lifted or exchanged, and nobody outside my game can see or change it.
 8. A lifted piece counts for nothing on the board: fits, refusals and rings go by the pieces that
    remain. A tile's number is never changed or used again.
 9. A preview tells me just what the move would do to the board, and changes nothing.
+10. After an exchange, the same shapes lie in the same places, and only that one has changed color.
+11. An exchange happens whole or not at all. One that's refused changes nothing.
 
 ## Other rules
 - A ring is closed when pieces shut in every side and every corner of the star. The frame isn't part
@@ -43,8 +46,11 @@ None.
   whatever the trays hold, and a page ends at 50 edges or once it has 500 fits.
 - A turn has no deadline, so a player may wait for a piece. The teacher can end a stalled game.
 - A game ends when the frame is full, when every player has passed twice since the last piece was
-  laid or lifted, when all have left, or at 1,000 pieces, counting lifted ones.
-- A lift of any whole number that isn't a tile's, even a negative one, gets `no_such_tile`.
+  laid, lifted or exchanged, when all have left, or at 1,000 pieces, counting those thrown away.
+- A lift or an exchange of any whole number that isn't a tile's, even a negative one, gets
+  `no_such_tile`.
+- A tile in a scored ring can be exchanged, and so can its star. The ring's `ring_closed_by` then moves
+  from the old star to the new one, and still names whoever closed it.
 - The picture's numbers and lines shrink with its tiles, so a large board may need zooming.
 - A preview's `order` may be any JSON at all.
 - The most rings wins, and ties are shared. It takes a ring to win, and a player who left can't.
