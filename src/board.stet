@@ -175,6 +175,14 @@ pub fn Board.colors_that_fit(self, name: Name, rotation: Rotation, at: Point) ->
   piece.colors.filter(color => @color_clash(color, bordering) is none)
 }
 
+// The number of a neighbor that this tile couldn't border if it had that color.
+pub fn Board.clashing_neighbor(self, tile: Tile, color: Str) -> Size? {
+  neighbors =
+    @tiles_bordering(tile.region).filter(position => @tiles[position].number != tile.number)
+  position = try @color_clash(color, neighbors)
+  @tiles[position].number
+}
+
 fn Board.misfit(self, tile: Tile) -> Misfit? {
   if @shape_misfit(tile.region) is some(misfit) { return misfit }
   position = try @color_clash(tile.placement.color, @tiles_bordering(tile.region))

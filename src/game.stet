@@ -1,8 +1,8 @@
 // One game: who plays, whose turn it is, and what has been laid. The board isn't saved, since it
 // follows from the design and the placements that haven't been lifted.
 import server/store
-import ./board { Board, Tile, placements_decide, tiles_agree }
-import ./design { Cut, Design }
+import ./board { Board, Misfit, Tile, placements_decide, tiles_agree }
+import ./design { Cut, Design, Name }
 import ./outline
 import ./placement { Placement }
 import ./rings { Rings }
@@ -19,11 +19,12 @@ pub type SeatCount = Int where 1 <= it <= 8
 pub data Player {
   member: Text,
   tray: List<Held>,
-  passes: Size = 0,  // Since anyone last laid or lifted a piece.
+  passes: Size = 0,  // Since anyone last laid, lifted or exchanged a piece.
   has_left: Bool = false,
 }
 
-// The teacher's first tile has no seat.
+// The teacher's first tile has no seat. An exchange is recorded as one piece lifted and another
+// laid.
 pub data Laid { placement: Placement, seat: Size?, lifted_by: Size? = none }
 
 // Whether it's the same piece, which may have been lifted since.
@@ -51,16 +52,16 @@ pub type Game {
 
   claim every method { @keeps_history_of(old self) }
 
-  // Only `lay` adds a piece or a ring, and only `lift` takes a piece off, so their claims cover
-  // all.
-  claim every method except [lay] {
+  // Only `lay` and `exchange` add a piece or change the rings, and only `lift` and `exchange` take
+  // a piece off, so their claims cover all.
+  claim every method except [lay, exchange] {
     @laid.size == (old @laid).size and identical(@rings, old @rings)
   }
-  claim every method except [lay, lift] { @laid == old @laid }
+  claim every method except [lay, lift, exchange] { @laid == old @laid }
 
   // Once play begins, a seat and so its rings stay with one member, and only a turn changes a tray.
   claim every method { @keeps_seats_of(old self) }
-  claim every method except [lay, pass] {
+  claim every method except [lay, pass, exchange] {
     if (old @stage) is not :waiting {
       every seat, player in old @players { @players[seat].tray == player.tray }
     }
@@ -84,6 +85,8 @@ pub type Refusal =
   | no_such_tile
   | tile_set
   | no_dead_edge
+  | not_your_tile
+  | same_color
 
 pub fn Game.new(take design: Design, seat_count: SeatCount) -> Game {
   laid: List<Laid> = if design.first_tile is some(placement) {
@@ -377,6 +380,28 @@ proof fn only_one_is_gone(record: [Laid], before: Board, lifted: Tile, seat: Siz
   claim every tile in before.tiles { tile == lifted or after.tiles.has(tile) }
 
   tiles_agree(before, after)
+}
+
+// Throws away one of the player's own tiles, and puts the same piece in another color in its place.
+// Without an `order`, the replacement is the same as the new piece.
+pub fn Game.exchange(edit self, member: Str, number: Int, color: Name, order: Cut?, now: Moment) {
+  claim if fails { identical(self, old self) }
+
+  seat = @seat_to_move(member)
+  board = @board()
+  tile = board.tiles.first_where(it => it.number == number) else fail Refusal.no_such_tile
+  if @laid[number].seat != seat { fail Refusal.not_your_tile }
+  if tile.placement.color == color { fail Refusal.same_color }
+
+  placement = Placement { ..tile.placement, color }
+  restocked = @restocked_tray(seat, placement.cut(), order else placement.cut(), now)
+  if board.clashing_neighbor(tile, color) is some(neighbor) { fail Misfit.colors_clash(neighbor) }
+
+  @players[seat].tray = restocked
+  for edit player in @players { player.passes = 0 }
+  @laid[number].lifted_by = seat
+  @laid.push(Laid { placement, seat })
+  @stage = @stage_after(seat)
 }
 
 // Before play begins this frees the seat. Afterward the player's turns are skipped.

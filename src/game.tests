@@ -3,7 +3,7 @@ import ./geometry/shapes { rectangle }
 import ./model { Model }
 import ./preview { Preview }
 import ./random_play
-import ./samples { bar, plain_design, red, star, stars_and_bars, white }
+import ./samples { bar, blue_and_green, green_bar, plain_design, red, star, stars_and_bars, white }
 
 const white_star = Cut { piece: "star", color: "white" }
 const red_star = Cut { piece: "star", color: "red" }
@@ -168,6 +168,62 @@ test "the thousandth piece can be previewed, or the one before it lifted" {
   game.laid[996].placement = bar(0, 38)
   game.lift("ann", 998)
   expect game.stage == :turn_of(0) and game.board().tiles.size == 998
+}
+
+test "an exchange lifts a tile and lays its like, from the tray" {
+  var game = played_alone([bar(3, 0, 90)], blue_and_green())
+  game.exchange("ann", 1, "green", none, day(5))
+  expect game.laid[1..] == [
+    Laid { placement: bar(3, 0, 90), seat: 0, lifted_by: 0 },
+    Laid { placement: green_bar(3, 0, 90), seat: 0 },
+  ]
+
+  expect game.players[0].tray[2] == Held { cut: green_bar(0, 0).cut(), ready_at: day(6) }
+  expect game.exchange(
+    "ann",
+    each(1, 3, -1, Int.max_value()),
+    "blue",
+    none,
+    day(5),
+  ) fails :no_such_tile
+}
+
+test "an exchange needs a seat, and a game in play" {
+  var game = Game(blue_and_green(), 2)
+  game.join("ann")
+  expect game.exchange("bo", 9, "green", none, day(0)) fails :not_playing
+  expect game.exchange("ann", 9, "green", none, day(0)) fails :not_started
+}
+
+test "an exchange that breaks several rules is refused for the first" {
+  var game = played_alone([bar(0, 0), green_bar(3, 0, 90), bar(3, 3, 180)], blue_and_green())
+  vase = Cut { piece: "vase", color: "gold" }
+  expect game.exchange("ann", 0, "honey", vase, day(0)) fails :not_your_tile
+  expect game.exchange("ann", 1, "blue", vase, day(0)) fails :same_color
+  expect game.exchange("ann", 2, "gold", vase, day(0)) fails :not_in_tray
+  expect game.exchange("ann", 2, "blue", vase, day(1) - 1ms) fails :being_cut(_)
+  expect game.exchange("ann", 2, "blue", vase, day(1)) fails :order_not_offered
+  expect game.exchange("ann", 2, "blue", none, day(1)) fails :colors_clash(1)
+}
+
+test "the new color may be kept apart from the old one, or from a tile that it meets at a point" {
+  design = Design { ..blue_and_green(), keep_apart: [("blue", "green")] }
+  var game = played_alone([bar(0, 0), bar(2, 1)], design)
+  expect game.exchange("ann", 1, "green", none, day(0)) succeeds
+}
+
+test "tile 0 can be exchanged if the player laid it" {
+  var game = played_alone([bar(0, 0)], Design { ..blue_and_green(), first_tile: none })
+  expect game.exchange("ann", 0, "green", none, day(0)) succeeds
+}
+
+test "an exchange that brings the thousandth piece ends the game" {
+  var game = played_alone([], Design { ..plain_design(rectangle(40, 40)), tray: [red_star] })
+  game.laid = List.filled_by(998, i => Laid { placement: white("star", i % 40, i / 40), seat: 0 })
+  game.exchange("ann", 0, "red", none, day(0))
+  expect game.stage == :turn_of(0)
+  game.exchange("ann", 500, "red", none, day(1))
+  expect game.stage == :over(:tile_limit) and game.board().tiles.size == 998
 }
 
 type Apprentice = ann | bo | cy

@@ -41,6 +41,8 @@ pub fn of_game(refusal: Refusal) -> Error {
     :no_such_tile => "that tile was never laid, or is already lifted"
     :tile_set => "that's the design's first tile, or part of a ring that has scored"
     :no_dead_edge => "none of that tile's open edges is dead"
+    :not_your_tile => "you didn't lay that tile"
+    :same_color => "that tile has that color already"
   }
 
   error.conflict(reason, code: "{refusal}")

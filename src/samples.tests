@@ -71,3 +71,17 @@ pub fn star(x: Int, y: Int) -> Placement {
 pub fn bar(x: Int, y: Int, rotation: Int = 0) -> Placement {
   Placement { piece: "bar", color: "blue", rotation, at: at(x, y) }
 }
+
+pub fn green_bar(x: Int, y: Int, rotation: Int = 0) -> Placement {
+  Placement { ..bar(x, y, rotation), color: "green" }
+}
+
+// The same panel with bars in two colors, neither of which may border itself.
+pub fn blue_and_green() -> Design {
+  var design = stars_and_bars()
+  design.colors.push(Color { name: "green", rgb: "#1f7a5a" })
+  design.pieces[1].colors.push("green")
+  design.keep_apart = [("blue", "blue"), ("green", "green")]
+  design.tray = List.filled(2, bar(0, 0).cut()) + List.filled(2, green_bar(0, 0).cut())
+  design
+}
