@@ -34,6 +34,12 @@ fn Laid.continues(self, earlier: Laid) -> Bool {
     and (earlier.lifted_by is none or @lifted_by == earlier.lifted_by)
 }
 
+// Whether it's the same piece in the same place as one that's been lifted, in whatever color.
+fn Laid.replaces(self, other: Laid) -> Bool {
+  other.lifted_by is not none
+    and Placement { ..@placement, color: other.placement.color } == other.placement
+}
+
 pub type Ending = frame_full | all_passed | all_left | tile_limit | ended_by_teacher
 pub type Stage = waiting | turn_of(Size) | over(Ending)
 
@@ -140,7 +146,8 @@ spec fn has_what_remains(board: Board, record: [Laid]) -> Bool {
 // It goes up by one whenever the board changes.
 pub fn Game.version(self) -> Size { @laid.size + @laid.count(laid => laid.lifted_by is not none) }
 
-// Whether it has the earlier game's design, and its record of pieces, lifts and rings.
+// Whether it has the earlier game's design, and its record of pieces, lifts and rings. If the
+// next piece was exchanged for a star, it has that star's ring.
 pub spec fn Game.keeps_history_of(self, earlier: Game) -> Bool {
   opaque
   @design == earlier.design
@@ -148,7 +155,12 @@ pub spec fn Game.keeps_history_of(self, earlier: Game) -> Bool {
     and every number, laid in earlier.laid {
       @laid[number] == laid or Laid { ..@laid[number], lifted_by: none } == laid
     }
-    and every star, seat in earlier.rings.closers { @rings.closers.get(star) == seat }
+    and every star, seat in earlier.rings.closers {
+      @rings.closers.get(star) == seat
+        or (@rings.closers.get(earlier.laid.size) == seat
+          and @laid[star].lifted_by is not none
+          and @laid[star].placement.is_in_place_of(@laid[earlier.laid.size].placement))
+    }
 }
 
 spec fn Game.keeps_seats_of(self, earlier: Game) -> Bool {
@@ -164,7 +176,11 @@ pub fn Game.continues(self, earlier: Game) -> Bool {
   @design == earlier.design
     and earlier.laid.size <= @laid.size
     and every number, laid in earlier.laid { @laid[number].continues(laid) }
-    and earlier.rings.closers.all((star, seat) => @rings.closers.get(star) == seat)
+    and earlier.rings.closers.all((star, seat) => {
+      next = earlier.laid.size
+      @rings.closers.get(star) == seat
+        or (@rings.closers.get(next) == seat and @laid[next].replaces(@laid[star]))
+    })
 }
 
 pub fn Game.seat_of(self, member: Str) -> Size? { @players.find_where(it => it.member == member) }
@@ -400,6 +416,7 @@ pub fn Game.exchange(edit self, member: Str, number: Int, color: Name, order: Cu
   @players[seat].tray = restocked
   for edit player in @players { player.passes = 0 }
   @laid[number].lifted_by = seat
+  @rings.renumber(tile.number, @laid.size)
   @laid.push(Laid { placement, seat })
   @stage = @stage_after(seat)
 }

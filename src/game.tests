@@ -3,7 +3,10 @@ import ./geometry/shapes { rectangle }
 import ./model { Model }
 import ./preview { Preview }
 import ./random_play
-import ./samples { bar, blue_and_green, green_bar, plain_design, red, star, stars_and_bars, white }
+import ./samples {
+  bar, blue_and_green, green_bar, plain_design, red, star, stars_and_bars, stars_in_two_colors,
+  white,
+}
 
 const white_star = Cut { piece: "star", color: "white" }
 const red_star = Cut { piece: "star", color: "red" }
@@ -224,6 +227,46 @@ test "an exchange that brings the thousandth piece ends the game" {
   expect game.stage == :turn_of(0)
   game.exchange("ann", 500, "red", none, day(1))
   expect game.stage == :over(:tile_limit) and game.board().tiles.size == 998
+}
+
+// Bo has laid tile 1, a star that also comes in green, and Ann has closed its ring.
+fn with_scored_star() -> Game {
+  var game = Game(stars_in_two_colors(), 2)
+  for member in ["ann", "bo"] { game.join(member) }
+  for turn, move in [bar(0, 0), star(1, 1), bar(3, 0, 90), bar(3, 3, 180), bar(0, 3, 270)] {
+    _ = game.lay(["ann", "bo"][turn % 2], move, move.cut(), day(0))
+  }
+
+  game
+}
+
+test "a ring follows its star through exchanges, and neither scores again nor can be broken" {
+  var game = with_scored_star()
+  game.exchange("bo", 1, "green", none, day(0))
+  game.exchange("ann", 0, "honey", none, day(0))
+  game.exchange("bo", 5, "honey", none, day(0))
+  expect game.lay("ann", star(3, 1), star(0, 0).cut(), day(0)).is_empty()
+  expect game.rings.closers.keys() == [7] and game.rings.score(0) == 1
+  expect game.lift("bo", each(2, 6, 7)) fails :tile_set
+}
+
+test "in a game's history, a ring moves only to the tile that took its star's place" {
+  before = with_scored_star()
+  var after = copy before
+  after.exchange("bo", 1, "green", none, day(0))
+  expect after.continues(before) and not before.continues(after)
+
+  match each(0..4) {
+    0 => after.laid[1].lifted_by = none
+    1 => after.laid[5].placement = star(3, 3)
+    2 => after.rings = Rings()
+    else => {
+      after.rings = Rings()
+      expect after.rings.award(after.board(), seat: 1) == [5]
+    }
+  }
+
+  expect not after.continues(before)
 }
 
 type Apprentice = ann | bo | cy

@@ -15,3 +15,8 @@ pub Placement is Json
 pub fn Placement.cut(self) -> Cut { Cut { piece: @piece, color: @color } }
 
 pub fn Placement.heading(self) -> Heading { @rotation / 45 }
+
+// Whether the two differ in nothing but color.
+pub spec fn Placement.is_in_place_of(self, other: Placement) -> Bool {
+  @piece == other.piece and @rotation == other.rotation and @at == other.at
+}

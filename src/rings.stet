@@ -48,6 +48,11 @@ pub fn Rings.award(edit self, board: Board, seat: Size) -> List<Size> {
   closed
 }
 
+// If this star's ring has scored, it becomes the ring of the tile that takes the star's place.
+pub fn Rings.renumber(edit self, star: Size, successor: Size) {
+  if @closers.swap_remove(star) is some(closer) { @closers[successor] = closer }
+}
+
 // A point for each ring.
 pub fn Rings.score(self, seat: Size) -> Int { @closers.count((_, closer) => closer == seat) }
 

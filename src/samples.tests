@@ -85,3 +85,14 @@ pub fn blue_and_green() -> Design {
   design.tray = List.filled(2, bar(0, 0).cut()) + List.filled(2, green_bar(0, 0).cut())
   design
 }
+
+// The same panel, empty and with no color rule, where stars also come in green and bars in honey.
+pub fn stars_in_two_colors() -> Design {
+  var design = Design { ..blue_and_green(), keep_apart: [], first_tile: none }
+  design.pieces[0].colors.push("green")
+  design.pieces[1].colors.push("honey")
+  design.tray = List.filled(4, star(0, 0).cut())
+    + List.filled(4, bar(0, 0).cut())
+    + [Cut { piece: "star", color: "green" }, Cut { piece: "bar", color: "honey" }]
+  design
+}
