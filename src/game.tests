@@ -4,8 +4,8 @@ import ./model { Model }
 import ./preview { Preview }
 import ./random_play
 import ./samples {
-  bar, blue_and_green, green_bar, plain_design, red, star, stars_and_bars, stars_in_two_colors,
-  white,
+  bar, blue_and_green, green_bar, plain_design, red, ring_around_tile_1, star, stars_and_bars,
+  stars_in_two_colors, white,
 }
 
 const white_star = Cut { piece: "star", color: "white" }
@@ -137,8 +137,7 @@ test "tile 0 can be lifted if a player laid it, and a tile that's left touching 
 }
 
 test "a player's star is set once its ring has scored, and so is all that touches it" {
-  ring = [bar(0, 0), star(1, 1), bar(3, 0, 90), bar(3, 3, 180), bar(0, 3, 270)]
-  var game = played_alone(ring, Design { ..stars_and_bars(), first_tile: none })
+  var game = played_alone(ring_around_tile_1(), Design { ..stars_and_bars(), first_tile: none })
   expect game.rings.closers.has(1)
   expect game.lift("ann", each(0..5)) fails :tile_set
 }
@@ -233,7 +232,7 @@ test "an exchange that brings the thousandth piece ends the game" {
 fn with_scored_star() -> Game {
   var game = Game(stars_in_two_colors(), 2)
   for member in ["ann", "bo"] { game.join(member) }
-  for turn, move in [bar(0, 0), star(1, 1), bar(3, 0, 90), bar(3, 3, 180), bar(0, 3, 270)] {
+  for turn, move in ring_around_tile_1() {
     _ = game.lay(["ann", "bo"][turn % 2], move, move.cut(), day(0))
   }
 

@@ -5,11 +5,14 @@ import server/access_test { Customer }
 import server/request_search
 import server/scenarios { Reply, TestClient, anonymous, as_user, day, kill, start, wait }
 import server/two_worlds
-import ./design { Color, Design, Name, Piece }
+import ./design { Color, Cut, Design, Name, Piece }
 import ./geometry/plane { Point }
 import ./outline { Fit }
 import ./placement { Placement }
-import ./samples { bar, plain_design, rosettes_json, star, stars_and_bars, white }
+import ./samples {
+  bar, blue_and_green, green_bar, plain_design, ring_around_tile_1, rosettes_json, star,
+  stars_and_bars, stars_in_two_colors, white,
+}
 import ./geometry/shape { Shape, Side }
 import ./geometry/shapes { at, rectangle, stairs, written_out }
 import ./geometry/surd { Surd }
@@ -433,6 +436,17 @@ fn set_up_customer(name: Str) -> Customer {
 
   _ = owner.post("{spoiled}/lifts", `{"tile":2}`)
   _ = owner.post("{spoiled}/moves", json.encode(bar(2, 0)))
+
+  // This one has had an exchange, and its scored star is left to be exchanged.
+  var patchy = Design { ..stars_in_two_colors(), name }
+  patchy.pieces.push(Piece { ..patchy.pieces[1], name: "{name}'s bar" })
+  ringed = start_small_game([owner], patchy)
+  for placement in ring_around_tile_1() { _ = owner.post("{ringed}/moves", json.encode(placement)) }
+
+  _ = owner.post(
+    "{ringed}/exchanges",
+    `{"tile":1,"color":"green","order":{"piece":"star","color":"honey"}}`,
+  )
   Customer { people: [owner], leavers: [(spare, spare.new_request("POST", "/logout", ""))] }
 }
 
@@ -468,6 +482,7 @@ test "a stranger can't tell that a game exists" with scenarios {
         _ = outsider.post("{path}/passes", `{}`)
         _ = outsider.post("{path}/previews", json.encode(white("star", 1, 0)))
         _ = outsider.post("{path}/lifts", `{"tile":0}`)
+        _ = outsider.post("{path}/exchanges", `{"tile":0,"color":"red"}`)
         _ = outsider.post("{path}/leave", "")
       }
 
@@ -492,6 +507,7 @@ test "nothing that a player is sent has the invitation in it" with scenarios {
       lay_square(ann, game, 0, 0),
       ann.post("{game}/passes", `{}`),
       ann.post("{game}/lifts", `{"tile":0}`),
+      ann.post("{game}/exchanges", `{"tile":0,"color":"red"}`),
       ann.get("/games"),
       ann.get(game),
       ann.get("{game}/design"),
@@ -504,7 +520,7 @@ test "nothing that a player is sent has the invitation in it" with scenarios {
     ]
 
     expect replies.map(reply => reply.status())
-      == [404, 200, 409, 201, 409, 200, 409, 200, 200, 200, 200, 200, 200, 403, 403, 204]
+      == [404, 200, 409, 201, 409, 200, 409, 409, 200, 200, 200, 200, 200, 200, 403, 403, 204]
     expect not replies.any(reply => reply.contains(code))
     expect teacher.get(game).text_at("invitation") == code
   })
@@ -544,10 +560,11 @@ test "an old session needs the password to delete the account" with scenarios {
 // A game that Ann, in seat 0, and Bo are playing. Its teacher has no seat.
 data Bench { game: Text, teacher: TestClient, ann: TestClient, bo: TestClient }
 
-fn start_bench(design: Design = stars_and_bars()) -> Bench {
+// With one seat, Ann plays alone.
+fn start_bench(design: Design = stars_and_bars(), seats: Size = 2) -> Bench {
   (teacher, ann, bo) = (sign_up("teacher"), sign_up("ann"), sign_up("bo"))
-  (game, invitation) = open_game(teacher, json.encode(design), seats: 2)
-  for player in [ann, bo] { _ = player.post("{game}/join", invitation) }
+  (game, invitation) = open_game(teacher, json.encode(design), seats)
+  for player in [ann, bo].first_items(seats) { _ = player.post("{game}/join", invitation) }
   Bench { game, teacher, ann, bo }
 }
 
@@ -811,5 +828,173 @@ test "whatever fails, an acknowledged lift is kept, and a retry gets its reply" 
     _ = bench.lay([bar(2, 0)])
     expect bench.lift(with_key, 2).int_at("turn") == 1
     expect bench.outline().version == 5 and bench.shown().int_at("turn") == 0
+  })
+}
+
+data Exchange is json.Json { tile: Int, color: Text, order: Cut? }
+
+fn Bench.exchange(self, player: TestClient, tile: Int, color: Str, order: Cut? = none) -> Reply {
+  player.post("{@game}/exchanges", json.encode(Exchange { tile, color, order }))
+}
+
+data Held is json.Json { piece: Text, color: Text, ready_at: Moment }
+
+// The names of Ann's pieces that are ready, or of those being cut, in alphabetical order.
+fn Bench.anns_pieces(self, are_ready: Bool) -> List<Text> {
+  now = Clock.now()
+  json.decode<List<Held>>(@shown().json_at("players.0.tray"))
+    .filter(held => (held.ready_at <= now) == are_ready)
+    .map(held => "{held.color} {held.piece}")
+    .sorted()
+}
+
+// Neither color of bar now fits at (3, 0) 90, and it's Ann's turn.
+fn start_patchy_bench() -> Bench {
+  bench = start_bench(blue_and_green())
+  _ = bench.lay([bar(0, 0), green_bar(3, 3, 180)])
+  bench
+}
+
+test "an exchange takes a turn and a piece, and changes only a tile's color and number"
+    with scenarios {
+  with_server(() => {
+    bench = start_patchy_bench()
+    for move in [bar(3, 0, 90), green_bar(3, 0, 90)] {
+      expect conflict(bench.ann.post("{bench.game}/moves", json.encode(move))) == "colors_clash"
+    }
+
+    expect conflict(bench.lift(bench.ann, 1)) == "no_dead_edge"
+    before = bench.outline()
+
+    reply = bench.exchange(bench.ann, 1, "green")
+    expect reply.status() == 201 and reply.int_at("tile") == 3 and reply.int_at("game.turn") == 1
+    expect reply.json_at("closed_rings") == "[]" and reply.int_at("score") == 0
+    shown = bench.shown()
+    expect json.decode<Placement>(shown.json_at("tiles.1")) == bar(0, 0)
+    expect json.decode<Placement>(shown.json_at("tiles.3")) == green_bar(0, 0)
+    expect shown.int_at("tiles.1.lifted_by") == 0 and shown.int_at("tiles.3.laid_by") == 0
+    for are_ready in [true, false] {
+      expect bench.anns_pieces(are_ready) == ["blue bar", "green bar"]
+    }
+
+    after = bench.outline()
+    expect after.tile_count == 3 and after.version == 5
+    expect before.edges.size == 12 and after.edges.size == 12
+    for edge in before.edges {
+      tile = if edge.tile == 1 { some(3) } else { edge.tile }
+      expect after.edges.any(it => it.from == edge.from and it.to == edge.to and it.tile == tile)
+    }
+
+    svg = bench.picture()
+    expect [0, 1, 2, 3].filter(number => svg.contains(">{number}</text>")) == [0, 2, 3]
+    expect svg.contains("<title>3: green bar")
+  })
+}
+
+test "a refused exchange says why, and changes nothing" with scenarios {
+  with_server(() => {
+    bench = start_patchy_bench()
+    expect bench.exchange(bench.ann, 1, "green").status() == 201
+    before = (bench.shown().body, bench.outline())
+    expect conflict(bench.exchange(bench.ann, 3, "blue")) == "not_your_turn"
+    expect bench.exchange(sign_up("cy"), 3, "blue").status() == 404
+    expect conflict(bench.exchange(bench.teacher, 3, "blue")) == "not_playing"
+    for tile in [1, 9, -1] {
+      expect conflict(bench.exchange(bench.bo, tile, "blue")) == "no_such_tile"
+    }
+
+    for tile in [0, 3] {
+      expect conflict(bench.exchange(bench.bo, tile, "blue")) == "not_your_tile"
+    }
+
+    expect conflict(bench.exchange(bench.bo, 2, "green")) == "same_color"
+    expect conflict(bench.exchange(bench.bo, 2, "honey")) == "not_in_tray"
+    blue_star = Cut { piece: "star", color: "blue" }
+    expect conflict(bench.exchange(bench.bo, 2, "blue", blue_star)) == "order_not_offered"
+    expect (bench.shown().body, bench.outline()) == before
+  })
+}
+
+test "after a restart, an exchange isn't repeated, and its new color counts" with scenarios {
+  with_server(() => {
+    bench = start_patchy_bench()
+    with_key = bench.ann.with_header("idempotency-key", "exchange")
+    first = bench.exchange(with_key, 1, "green")
+    kill()
+    start([])
+    again = bench.exchange(with_key, 1, "green")
+    expect again.status() == 201 and again.body == first.body
+    expect bench.shown().int_at("tiles.size") == 4
+
+    expect bench.lay([bar(3, 0, 90)]).int_at("tile") == 4
+    before = bench.shown().body
+    clash = bench.exchange(bench.ann, 3, "blue")
+    expect conflict(clash) == "colors_clash" and bench.shown().body == before
+    expect clash.text_at("message") == "that color may not border tile 4's"
+    closing = bench.lay([bar(0, 3, 270)])
+    expect closing.int_at("tile") == 5 and bench.shown().int_at("players.0.score") == 1
+  })
+}
+
+test "each exchange takes a piece from the tray" with scenarios {
+  with_server(() => {
+    bench = start_bench(blue_and_green(), seats: 1)
+    _ = bench.lay([bar(0, 0)])
+    expect bench.exchange(bench.ann, 1, "green").status() == 201
+    expect bench.exchange(bench.ann, 2, "blue").status() == 201
+    expect bench.exchange(bench.ann, 3, "green", star(0, 0).cut()).status() == 201
+    expect conflict(bench.exchange(bench.ann, 4, "blue")) == "being_cut"
+    expect bench.anns_pieces(are_ready: false)
+      == ["blue bar", "blue bar", "green bar", "honey star"]
+    expect bench.outline().tile_count == 2 and bench.outline().version == 8
+  })
+}
+
+test "an exchange starts the count of passes afresh" with scenarios {
+  with_server(() => {
+    bench = start_bench(blue_and_green())
+    _ = bench.lay([bar(0, 0)])
+    passes = "{bench.game}/passes"
+    for _ in 0..3 { expect bench.mover().post(passes, `{}`).status() == 200 }
+    expect bench.exchange(bench.ann, 1, "green").status() == 201
+    for _ in 0..3 {
+      expect bench.mover().post(passes, `{}`).text_at("status") == "playing"
+    }
+
+    expect bench.ann.post(passes, `{}`).status() == 200
+    expect bench.shown().text_at("ending") == "all_passed"
+    expect conflict(bench.exchange(bench.ann, 2, "blue")) == "game_over"
+  })
+}
+
+test "a tile that touches nothing can be exchanged" with scenarios {
+  with_server(() => {
+    var design = Design { ..blue_and_green(), frame: rectangle(6, 6) }
+    design.keep_apart.push(("honey", "blue"))
+    bench = start_bench(design, seats: 1)
+    _ = bench.lay([green_bar(2, 1), bar(4, 2, 90)])
+    expect bench.lift(bench.ann, 1).status() == 200
+    reply = bench.exchange(bench.ann, 2, "green")
+    expect reply.status() == 201 and reply.int_at("tile") == 3
+  })
+}
+
+test "an exchanged star's ring stays with whoever closed it, and is shown on the new star"
+    with scenarios {
+  with_server(() => {
+    bench = start_bench(stars_in_two_colors())
+    expect bench.lay(ring_around_tile_1()).json_at("closed_rings") == "[1]"
+    reply = bench.exchange(bench.bo, 1, "green")
+    expect reply.json_at("closed_rings") == "[]" and reply.int_at("score") == 0
+    kill()
+    start([])
+    expect bench.picture().count("stroke='#b3261e'") == 1
+    expect bench.preview(bench.ann, star(3, 1)).json_at("closed_rings") == "[]"
+    expect bench.lay([star(3, 1)]).json_at("closed_rings") == "[]"
+
+    shown = bench.shown()
+    expect shown.int_at("players.0.score") == 1 and shown.int_at("players.1.score") == 0
+    expect shown.int_at("tiles.5.ring_closed_by") == 0
+    expect shown.json_at("tiles.1.ring_closed_by") == "null"
   })
 }

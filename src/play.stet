@@ -22,6 +22,7 @@ import ./views { GameSummary }
 pub fn add_routes(edit router: http.Router<Text>) {
   router.write("POST /games/:id/moves", lay)
   router.write("POST /games/:id/lifts", lift)
+  router.write("POST /games/:id/exchanges", exchange)
   router.write("POST /games/:id/passes", pass)
   router.read("POST /games/:id/previews", show_preview)
   router.read("GET /games/:id/outline", show_outline)
@@ -48,6 +49,12 @@ data Lifting is Json { tile: Int }
 
 fn lift(caller: SignedIn<Text>, request: Request, id: Str, lifting: Lifting) -> Response {
   take_turn(caller, request, id, :lift(lifting.tile))
+}
+
+data Exchange is Json { tile: Int, color: Name, order: Cut? }
+
+fn exchange(caller: SignedIn<Text>, request: Request, id: Str, asked: Exchange) -> Response {
+  take_turn(caller, request, id, :exchange(asked.tile, asked.color, asked.order))
 }
 
 // If the game changes while the turn is being judged, it's judged again.

@@ -96,3 +96,8 @@ pub fn stars_in_two_colors() -> Design {
     + [Cut { piece: "star", color: "green" }, Cut { piece: "bar", color: "honey" }]
   design
 }
+
+// In an empty panel, the second of these is a star, and the last closes its ring.
+pub fn ring_around_tile_1() -> List<Placement> {
+  [bar(0, 0), star(1, 1), bar(3, 0, 90), bar(3, 3, 180), bar(0, 3, 270)]
+}

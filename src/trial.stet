@@ -1,21 +1,25 @@
 // A turn that's been taken on a copy of a game, and isn't saved yet. Judging one can take seconds,
 // so that's done before the change that saves it.
-import ./design { Cut }
+import ./design { Cut, Name }
 import ./game { Game }
 import ./placement { Placement }
 
 // The turns that need the board, which a pass doesn't.
-pub type Turn = lay(placement: Placement, order: Cut) | lift(Int)
+pub type Turn =
+  | lay(placement: Placement, order: Cut)
+  | lift(Int)
+  | exchange(number: Int, color: Name, order: Cut?)
 
 pub type Trial { before: Game, after: Game, pub readonly closed_rings: List<Size> }
   claim @after.keeps_history_of(@before)
 
-// Fails just as `Game.lay` or `Game.lift` does.
+// Fails just as `Game.lay`, `Game.lift` or `Game.exchange` does.
 pub fn Trial.new(take game: Game, member: Str, turn: Turn, now: Moment) -> Trial {
   var after = copy game, closed_rings = List<Size>()
   match turn {
     :lay(placement, order) => closed_rings = after.lay(member, placement, order, now)
     :lift(number) => after.lift(member, number)
+    :exchange(number, color, order) => after.exchange(member, number, color, order, now)
   }
 
   Trial { before: game, after, closed_rings }
