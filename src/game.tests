@@ -1,4 +1,5 @@
 import random
+import ./geometry/drawn { one_of }
 import ./geometry/shapes { rectangle }
 import ./model { Model }
 import ./preview { Preview }
@@ -335,10 +336,45 @@ fn try_lift(edit game: Game, number: Int) -> Refusal? {
   none
 }
 
-test "in random games, lifts and rings are the model's, and no scored ring is broken" (seed: u32) {
+// The first tile is the likeliest to be ringed, so it counts as Ann's, and she can exchange it.
+fn begun_by_ann(design: Design) -> Game {
+  var game = Game(Design { ..design, first_tile: none }, 1)
+  if design.first_tile is some(placement) { game.laid.push(Laid { placement, seat: 0 }) }
+  game
+}
+
+// Tries to exchange one of Ann's tiles, while all of her tray is ready.
+fn Ledger.check_exchange(edit self, edit game: Game, position: Size, color: Name, now: Moment) {
+  (number, placement) = @tiles[position]
+  (successor, recolored) = (game.laid.size, Placement { ..placement, color })
+  others = @tiles.filter(tile => tile.0 != number)
+  model = Model(@design, others.map(tile => tile.1))
+  clash = model.tiles.find_where(other => model.clash(model.tile_for(recolored), other))
+  if number == 0 and @design.first_tile is not none {
+    expect game.exchange("ann", number, color, none, now) fails :not_your_tile
+  } else if placement.color == color {
+    expect game.exchange("ann", number, color, none, now) fails :same_color
+  } else if clash is some(other) {
+    game.exchange("ann", number, color, none, now) catch :colors_clash(neighbor) {
+      expect neighbor == others[other].0
+      return
+    }
+
+    panic("colors that clash were accepted")
+  } else {
+    game.exchange("ann", number, color, none, now)
+    @tiles = others + [(successor, recolored)]
+    @scored = @scored.map(scored => if scored == number { successor } else { scored })
+  }
+}
+
+test "in random games, lifts, exchanges and rings are the model's, and no scored ring is broken" (
+  seed: u32,
+) {
   set_time_limit(5m)
   var rng = random.new(seed)
-  var game = Game(random_play.spoilable_design(edit rng), 1)
+  design = random_play.spoilable_design(edit rng)
+  var game = each(Game(design, 1), begun_by_ann(random_play.with_green(edit rng, design)))
   var ledger = Ledger {
     design: game.design,
     tiles: game.laid.map(first => (Size(0), first.placement)),
@@ -350,10 +386,23 @@ test "in random games, lifts and rings are the model's, and no scored ring is br
       model = ledger.model()
       expect model.misfit(model.tile_for(move)) is none
       ledger.tiles.push((game.laid.size, move))
-      closed = game.lay("ann", move, move.cut(), day(turn))
+      closed = game.lay("ann", move, move.cut(), day(2 * turn))
       expect closed == ledger.ringed_stars().filter(number => not ledger.scored.has(number))
       ledger.scored += closed
       if game.is_over() { break }
+    }
+
+    if not ledger.tiles.is_empty() {
+      // Scored stars are few, so the latest is tried half the time.
+      latest = ledger.tiles.find_where(tile => ledger.scored.last() == tile.0)
+      position = if latest is some(it) and rng.below(2) == 0 {
+        it
+      } else {
+        rng.below(ledger.tiles.size)
+      }
+
+      piece = game.design.piece(ledger.tiles[position].1.piece) else panic("it's in the design")
+      ledger.check_exchange(edit game, position, one_of(edit rng, piece.colors), day(2 * turn + 1))
     }
 
     for _ in 0..2 {

@@ -116,7 +116,7 @@ pub fn Model.leaves_sharp_corner(self, polygon: Polygon) -> Bool {
   })
 }
 
-fn Model.clash(self, one: Tile, other: Tile) -> Bool {
+pub fn Model.clash(self, one: Tile, other: Tile) -> Bool {
   apart = @design.keep_apart
   if not apart.has((one.color, other.color)) and not apart.has((other.color, one.color)) {
     return false

@@ -1,7 +1,7 @@
 // Random designs, and random moves on them.
 import random { Rng }
 import ./board { Board }
-import ./design { Cut, Design, Piece }
+import ./design { Color, Cut, Design, Piece }
 import ./geometry/drawn { one_of }
 import ./geometry/plane { Point }
 import ./geometry/shape { Shape, Side }
@@ -80,6 +80,15 @@ pub fn spoilable_design(edit rng: Rng) -> Design {
 
   design.tray = design.pieces.map(piece => Cut { piece: piece.name, color: piece.colors[0] })
   if rng.below(3) == 0 { design.first_tile = none }
+  design
+}
+
+// Every piece also comes in green, which is kept apart from one of the colors.
+pub fn with_green(edit rng: Rng, take design: Design) -> Design {
+  design.colors.push(Color { name: "green", rgb: "#1f7a5a" })
+  design.keep_apart.push(("green", one_of(edit rng, design.colors).name))
+  for edit piece in design.pieces { piece.colors.push("green") }
+  design.tray += design.pieces.map(piece => Cut { piece: piece.name, color: "green" })
   design
 }
 
