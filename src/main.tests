@@ -998,3 +998,39 @@ test "an exchanged star's ring stays with whoever closed it, and is shown on the
     expect shown.json_at("tiles.1.ring_closed_by") == "null"
   })
 }
+
+test "of two exchanges and a lift of one tile that are sent at once, one is taken" with scenarios {
+  set_time_limit(120s)
+  with_server(() => {
+    var design = blue_and_green()
+    design.keep_apart.push(("honey", "honey"))
+    bench = start_bench(design, seats: 1)  // So it's always Ann's turn.
+    _ = bench.lay([bar(1, 0, 90), bar(2, 0)])
+    replies = simulate(only: [], () => tasks.map_index(3, i => {
+      if i == 0 { bench.lift(bench.ann, 2) } else { bench.exchange(bench.ann, 2, "green") }
+    }))
+
+    refused = replies.filter(reply => reply.status() >= 300)
+    expect refused.map(conflict) == ["no_such_tile", "no_such_tile"]
+    exchanges = if replies[0].status() == 200 { 0 } else { 1 }
+    expect bench.outline().version == 4 + exchanges
+    expect bench.anns_pieces(are_ready: false).size == 2 + exchanges
+  })
+}
+
+test "whatever fails, an exchange is saved whole or not at all, and a retry makes it once"
+    with scenarios {
+  set_time_limit(5m)
+  with_server(() => {
+    bench = start_patchy_bench()
+    before = bench.shown().body
+    with_key = bench.ann.with_header("idempotency-key", "exchange")
+    reply = simulate(() => bench.exchange(with_key, 1, "green"))
+    between = bench.shown().body
+
+    expect bench.exchange(with_key, 1, "green").int_at("tile") == 3
+    expect bench.outline().version == 5
+    expect bench.anns_pieces(are_ready: true) == ["blue bar", "green bar"]
+    expect between == bench.shown().body or (between == before and reply.end is not :status(201))
+  })
+}

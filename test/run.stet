@@ -1,6 +1,7 @@
 // Runs the built server with the largest design that it allows, and lays as many pieces as can be
-// laid without waiting a day. It then previews another, and lifts one. The program's path is in
-// PROGRAM, and its address in URL.
+// laid without waiting a day. It then previews another, and lifts one. In a second game, each
+// player's last piece goes on an exchange. The program's path is in PROGRAM, and its address in
+// URL.
 import exec
 import json { Json }
 import settings
@@ -20,6 +21,7 @@ data Move is Json { piece: Text, color: Text, rotation: Int, at: Point }
 data Moved is Json { tile: Int }
 data Previewed is Json { picture: Text }
 data Lifting is Json { tile: Int }
+data Exchange is Json { tile: Int, color: Text }
 
 data Side { length: Text, angle: Int }
 data Shape { sides: List<Side>, repeat: Int = 1 }
@@ -94,8 +96,21 @@ fn first_move(player: web.Client, game: Str) -> Move {
   }
 }
 
-fn take_turn(player: web.Client, game: Str) {
-  _ = player.post_json<Moved>("/games/{game}/moves", json.encode(first_move(player, game)))
+// Returns the id of a game in which all the players have seats.
+fn start_game(players: [web.Client], design: Design) -> Text {
+  saved = players[0].post_json<Saved>("/designs", json.encode(design))
+  game = players[0].post_json<Saved>("/games", json.encode(NewGame { design: saved.id, seats }))
+  for player in players {
+    _ = player.post_json<Saved>("/games/{game.id}/join", json.encode(Joining {
+      invitation: game.invitation,
+    }))
+  }
+
+  game.id
+}
+
+fn lay(player: web.Client, game: Str, move: Move) {
+  _ = player.post_json<Moved>("/games/{game}/moves", json.encode(move))
 }
 
 fn preview_and_lift(player: web.Client, game: Str) {
@@ -119,30 +134,47 @@ fn preview_and_lift(player: web.Client, game: Str) {
   }
 }
 
+// Plays these moves again, but spends the last round on exchanging the first round's tiles.
+fn replay_and_exchange(players: [web.Client], moves: [Move]) {
+  var design = largest_design()
+  design.tray[0].color = "color 1"
+  game = start_game(players, design)
+  laid = moves.size - seats
+  for turn, move in moves[..laid] { lay(players[turn % seats], game, move) }
+  for seat, player in players {
+    body = json.encode(Exchange { tile: seat, color: "color 1" })
+    if player.post_json<Moved>("/games/{game}/exchanges", body).tile != laid + seat {
+      panic("an exchanged tile didn't get the next number")
+    }
+  }
+
+  if players[0].get_json<Outline>("/games/{game}/outline").tile_count != laid {
+    panic("an exchange changed the count of tiles")
+  }
+}
+
 fn main() {
   var server = start()
   players = List.filled_by(seats, seat => sign_up("player{seat}"))
   _ = players[0].post_json<Saved>("/designs", rosettes)
-  design = players[0].post_json<Saved>("/designs", json.encode(largest_design())).id
-  game = players[0].post_json<Saved>("/games", json.encode(NewGame { design, seats }))
-  for player in players {
-    _ = player.post_json<Saved>("/games/{game.id}/join", json.encode(Joining {
-      invitation: game.invitation,
-    }))
+  game = start_game(players, largest_design())
+  var moves = List<Move>()
+  for turn in 0..seats * tray_size {
+    moves.push(first_move(players[turn % seats], game))
+    lay(players[turn % seats], game, moves[turn])
   }
-
-  for turn in 0..seats * tray_size { take_turn(players[turn % seats], game.id) }
 
   // The moves are really on the disk.
   _ = exec.stop(server, :kill, 0s)
   server = start()
-  page = players[0].get_json<Outline>("/games/{game.id}/outline")
+  page = players[0].get_json<Outline>("/games/{game}/outline")
   if page.tile_count != seats * tray_size { panic("a move is lost") }
   if page.next != page.edges.size or page.edges.size >= 50 {
     panic("a page full of fits didn't end early")
   }
 
-  preview_and_lift(players[0], game.id)
+  preview_and_lift(players[0], game)
+  replay_and_exchange(players, moves)
 
   // On Windows, :term is a kill.
   stopped = exec.stop(server, :term, 10s)
