@@ -176,7 +176,9 @@ pub fn Board.colors_that_fit(self, name: Name, rotation: Rotation, at: Point) ->
 }
 
 // The number of a neighbor that this tile couldn't border if it had that color.
-pub fn Board.clashing_neighbor(self, tile: Tile, color: Str) -> Size? {
+pub fn Board.clashing_neighbor(self, tile: Tile, color: Name) -> Size? {
+  claim (result is none) == @may_recolor(tile, color)
+
   neighbors =
     @tiles_bordering(tile.region).filter(position => @tiles[position].number != tile.number)
   position = try @color_clash(color, neighbors)

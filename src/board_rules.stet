@@ -66,6 +66,32 @@ spec fn Board.keeps_colors_apart(self, tile: Tile) -> Bool {
   }
 }
 
+// No other tile that it lies against is kept apart from this color.
+pub spec fn Board.may_recolor(self, tile: Tile, color: Name) -> Bool {
+  every other in @tiles {
+    if other.number != tile.number and tile.region.lies_against(other.region) {
+      not @design.keeps_apart(color, other.placement.color)
+    }
+  }
+}
+
+// Whether the two boards have the same tiles, but for this one's color and number.
+pub spec fn Board.has_recolored(self, before: Board, was: Tile, color: Name) -> Bool {
+  successor = Tile {
+    number: before.next_number,
+    placement: Placement { ..was.placement, color },
+    region: was.region,
+  }
+
+  @design == before.design
+    and before.tiles.has(was)
+    and @tiles.has(successor)
+    and every tile in before.tiles { tile == was or @tiles.has(tile) }
+    and every tile in @tiles {
+      tile == successor or (before.tiles.has(tile) and tile.number != was.number)
+    }
+}
+
 pub spec fn Board.includes_all_near(self, positions: [Size], bounds: Hull) -> Bool {
   every position in positions { position < @tiles.size } and every position, tile in @tiles {
     if tile.region.bounds.meets(bounds) { positions.has(position) }
@@ -82,6 +108,16 @@ pub proof fn tiles_agree(one: Board, other: Board) {
   claim every ours in one.tiles {
     every theirs in other.tiles {
       if ours.number == theirs.number and ours.placement == theirs.placement { ours == theirs }
+    }
+  }
+}
+
+// A tile's color has no bearing on the area that it covers.
+pub proof fn regions_agree(one: Board, other: Board) {
+  require one.design == other.design
+  claim every ours in one.tiles {
+    every theirs in other.tiles {
+      if ours.placement.is_in_place_of(theirs.placement) { ours.region == theirs.region }
     }
   }
 }

@@ -1,7 +1,7 @@
 // One game: who plays, whose turn it is, and what has been laid. The board isn't saved, since it
 // follows from the design and the placements that haven't been lifted.
 import server/store
-import ./board { Board, Misfit, Tile, placements_decide, tiles_agree }
+import ./board { Board, Misfit, Tile, placements_decide, regions_agree, tiles_agree }
 import ./design { Cut, Design, Name }
 import ./outline
 import ./placement { Placement }
@@ -402,6 +402,51 @@ proof fn only_one_is_gone(record: [Laid], before: Board, lifted: Tile, seat: Siz
 // Without an `order`, the replacement is the same as the new piece.
 pub fn Game.exchange(edit self, member: Str, number: Int, color: Name, order: Cut?, now: Moment) {
   claim if fails { identical(self, old self) }
+  claim if succeeds {
+    (old @stage) is :turn_of(seat) and (old @laid).get(number) is some(laid) and {
+      cut = Cut { piece: laid.placement.piece, color }
+      (old @players)[seat].member == member
+        and laid.seat == seat
+        and @laid
+          == (old @laid).with_item_at(number, Laid { ..laid, lifted_by: seat })
+            + [Laid { placement: Placement { ..laid.placement, color }, seat }]
+        and @has_restocked(old self, seat, Swap { give: cut, order: order else cut }, now)
+        and every player in @players { player.passes == 0 }
+    }
+  }
+
+  // An exchange that keeps every rule is never refused.
+  claim if (old self).board() returns before {
+    succeeds == any tile in before.tiles {
+      cut = Cut { piece: tile.placement.piece, color }
+      tile.number == number
+        and (old @laid)[number].seat == (old self).seat_of(member)
+        and tile.placement.color != color
+        and (old self).may_use(member, cut, now)
+        and @design.offers(order else cut)
+        and before.may_recolor(tile, color)
+    }
+  }
+
+  // The same shapes lie in the same places, so no ring is closed or broken.
+  claim if succeeds and (old self).board() returns before and @board() returns after {
+    any tile in before.tiles {
+      tile.number == number
+        and after.has_recolored(before, tile, color)
+        and rings.has_same_rings(before, tile.number, after)
+    }
+  }
+
+  // Nobody gains or loses a point, and the new tile's ring has scored just if the old one's had.
+  claim every player: Size { @rings.score(player) == (old @rings).score(player) }
+  claim if succeeds {
+    every star in 0..(old @laid).size {
+      @rings.closers.get(if star == number { (old @laid).size } else { star })
+        == (old @rings).closers.get(star)
+    }
+  }
+
+  claim if succeeds and @laid.size >= max_tiles { @is_over() }
 
   seat = @seat_to_move(member)
   board = @board()
@@ -419,6 +464,36 @@ pub fn Game.exchange(edit self, member: Str, number: Int, color: Name, order: Cu
   @rings.renumber(tile.number, @laid.size)
   @laid.push(Laid { placement, seat })
   @stage = @stage_after(seat)
+  prove every after: Board {
+    if after.design == @design and has_what_remains(after, @laid) {
+      after.has_recolored(board, tile, color) and rings.has_same_rings(board, tile.number, after)
+    }
+  } by {
+    only_one_is_recolored(old @laid, board, tile, color, seat, after)
+    rings.rings_ignore_color(board, tile, color, after)
+  }
+}
+
+proof fn only_one_is_recolored(
+  record: [Laid],
+  before: Board,
+  was: Tile,
+  color: Name,
+  seat: Size,
+  after: Board,
+) {
+  require after.design == before.design, before.tiles.has(was), has_what_remains(before, record)
+  require before.next_number == record.size
+  require has_what_remains(
+    after,
+    record.with_item_at(was.number, Laid { ..record[was.number], lifted_by: seat })
+      + [Laid { placement: Placement { ..was.placement, color }, seat }],
+  )
+
+  claim after.has_recolored(before, was, color)
+
+  tiles_agree(before, after)
+  regions_agree(before, after)
 }
 
 // Before play begins this frees the seat. Afterward the player's turns are skipped.

@@ -1,6 +1,7 @@
 // Closed rings around stars, and who closed each.
 import server/store
 import ./board { Board, Tile }
+import ./design { Name }
 import ./geometry/hull { all_wedges, has_wedge }
 import ./geometry/plane { Point }
 import ./geometry/region { Region, corner_meets }
@@ -50,6 +51,14 @@ pub fn Rings.award(edit self, board: Board, seat: Size) -> List<Size> {
 
 // If this star's ring has scored, it becomes the ring of the tile that takes the star's place.
 pub fn Rings.renumber(edit self, star: Size, successor: Size) {
+  proved require not @closers.has(successor)
+  claim @closers.get(successor) == (old @closers).get(star) and not @closers.has(star)
+  claim every other: Size {
+    other == star or other == successor or @closers.get(other) == (old @closers).get(other)
+  }
+
+  claim every player: Size { @score(player) == (old self).score(player) }
+
   if @closers.swap_remove(star) is some(closer) { @closers[successor] = closer }
 }
 
@@ -189,6 +198,15 @@ pub spec fn Rings.stay_closed(self, before: Board, after: Board) -> Bool {
   }
 }
 
+// Whether the same rings are closed on both boards, given that this tile has taken the next number.
+pub spec fn has_same_rings(before: Board, exchanged: Size, after: Board) -> Bool {
+  has_ring(after, before.next_number) == has_ring(before, exchanged) and every star: Size {
+    star == exchanged
+      or star == before.next_number
+      or has_ring(after, star) == has_ring(before, star)
+  }
+}
+
 // Taking off a tile that's in no scored ring leaves them all closed.
 pub proof fn scored_rings_survive(rings: Rings, before: Board, lifted: Tile, after: Board) {
   require not rings.take_in(before, lifted), after.design == before.design
@@ -201,4 +219,17 @@ pub proof fn scored_rings_survive(rings: Rings, before: Board, lifted: Tile, aft
       has_tiles_all_round(after, point)
     }
   }
+}
+
+// A change of color neither opens a ring nor closes one.
+pub proof fn rings_ignore_color(before: Board, was: Tile, color: Name, after: Board) {
+  require after.has_recolored(before, was, color)
+  require every tile in before.tiles { tile.number < before.next_number }
+  claim has_same_rings(before, was.number, after)
+
+  prove every point: Point {
+    has_tiles_all_round(before, point) == has_tiles_all_round(after, point)
+  }
+
+  prove every star: Region { is_shut_in(before, star) == is_shut_in(after, star) }
 }
