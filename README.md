@@ -44,6 +44,7 @@ api /games/$game/picture > board.svg
 | `POST /games/:id/moves` | Lays a `piece` in a `color`, with a `rotation`, `at` a point, and returns the `closed_rings`. An `order` of `{piece, color}` chooses the replacement, which is otherwise the same again |
 | `POST /games/:id/previews` | Says what a move would do, without making it |
 | `POST /games/:id/lifts` | Spends your turn on taking a `tile` off the board, and replies as a pass does |
+| `POST /games/:id/exchanges` | Spends your turn on replacing a `tile` of yours with the same piece in another `color`, and replies as a move does |
 | `POST /games/:id/passes` | Passes, with `{}` or a `swap` of `{give, order}` |
 | `POST /games/:id/leave` | Leaves a game |
 | `POST /games/:id/end`, `DELETE /games/:id` | The teacher ends or deletes it |
@@ -74,6 +75,22 @@ tiles stay, and the count of passes starts afresh. The first of these that appli
 A lifted tile keeps its number, and stays in the game's `tiles` with the seat in `lifted_by`. The
 outline's `tile_count` leaves it out. The outline's `version` counts the tiles ever laid and the lifts,
 and its pages belong together while that stays the same.
+
+## Exchanges
+
+An exchange, such as `{"tile": 5, "color": "green"}`, throws away a tile that you laid. The same piece
+in the new color comes from your tray and takes exactly its place, even if it touches nothing. An
+`order` is as in a move, and without one you order the new piece again. The count of passes starts
+afresh. There's no preview of an exchange. The first of these that applies refuses it:
+1. `no_such_tile`, as for a lift.
+2. `not_your_tile`: you didn't lay it. Nobody laid the design's first tile.
+3. `same_color`: it has that color already.
+4. `not_in_tray`, `being_cut` or `order_not_offered`, as for a move.
+5. `colors_clash`: the new color is kept apart from a neighbor's.
+
+The old tile counts as lifted by you. The new one gets the next number, and counts toward the limit of
+1,000. So `version` goes up by two, and `tile_count` stays the same. No score changes: if the tile is a
+star whose ring has scored, its `ring_closed_by` moves to the new star, and the ring stays set.
 
 ## Shapes and numbers
 
@@ -110,9 +127,9 @@ Proved of a game:
 - A move is accepted just when it's the player's turn, such a piece is ready in their tray, the design
   offers what they order, and the board accepts the piece. That piece is the one that's added.
 - A player starts with the design's tray, all ready. Once play begins, each seat stays with its
-  member, and only a move or a pass changes a tray.
-- A move or a swap uses up one piece, whose replacement is ready 24 hours later, and changes nothing
-  else in any tray. A refused move or pass changes nothing in the game.
+  member, and only a move, an exchange or a pass changes a tray.
+- A move, an exchange or a swap uses up one piece, whose replacement is ready 24 hours later, and
+  changes nothing else in any tray. A refused move, exchange or pass changes nothing in the game.
 - A move is awarded just the rings that are now closed and hadn't scored. Each is a point for the
   mover alone, who keeps it, and the scores add up to the rings. Closed means that tiles' cells fill
   in all round every corner on the star. That this leaves no gap along a side is only tested.
@@ -124,6 +141,12 @@ Proved of a game:
   refused lift changes nothing. Finding a tile's dead edges is only tested, and so is that touching a
   star, which is judged on cells at the tiles' corners, means having any point in common.
 - A lift leaves every scored ring closed, and a ring that has scored is never awarded again.
+- An exchange is accepted just when it's the player's turn, they laid the tile and it's on the board,
+  the color is new, such a piece is ready in their tray, the design offers what they order, and no tile
+  along its sides is kept apart from that color. Which refusal it gives is only tested.
+- After an exchange, the same shapes lie in the same places, and only that tile has a new color and
+  number. The same rings are closed, each scored ring stays with its star and its closer, no score
+  changes, and the passes start afresh.
 - In play, a preview is given just when the board accepts the piece. If the move is then made, it
   gives the board that the preview worked on, and closes the rings that it named. A preview's
   `dead_edges` and `picture`, and which refusal it gives, are only tested.
@@ -136,10 +159,11 @@ Proved of a game:
 Proved of every route:
 - Only its teacher changes a design, and only its teacher and players change a game, counting one who
   joins. That joining takes the invitation is only tested. A game's design stays the same, and no
-  piece, lift or ring is dropped from its record. These are also checked on every change.
-- A board is built and searched for overlaps only in a read or a side computation, so that a slow move
-  or lift isn't judged in the change that saves it. That it's saved only if its game hasn't changed in
-  the meantime is proved of src/trial.stet, and only tested of the route.
+  piece, lift or ring is dropped from its record. A ring moves only to the tile that takes its star's
+  place. These are also checked on every change.
+- A board is built and searched for overlaps only in a read or a side computation, so that a slow turn
+  isn't judged in the change that saves it. That it's saved only if its game hasn't changed in the
+  meantime is proved of src/trial.stet, and only tested of the route.
 - Handlers can open rows only through src/access.stet. No answer or refusal from there depends on a
   game's invitation, except for its teacher or someone who sends it. Nor does one depend on another
   teacher's design, or on a game that the caller isn't in and has no invitation to. That each handler
@@ -159,4 +183,4 @@ Also only tested:
 - That a game goes the same way at any size, that every place that it could reach can be sent, and
   that a design at every limit is saved.
 - That each route passes on what was sent and replies with what the game says, such as `closed_rings`,
-  and that moves and lifts survive crashes and retries.
+  and that moves, lifts and exchanges survive crashes and retries.
