@@ -143,7 +143,7 @@ spec fn has_what_remains(board: Board, record: [Laid]) -> Bool {
     }
 }
 
-// It goes up by one whenever the board changes.
+// It goes up whenever the board changes: by one for a move or a lift, and by two for an exchange.
 pub fn Game.version(self) -> Size { @laid.size + @laid.count(laid => laid.lifted_by is not none) }
 
 // Whether it has the earlier game's design, and its record of pieces, lifts and rings. If the
