@@ -107,80 +107,91 @@ share an edge, `tray` is what each player starts with, and `first_tile` is optio
 
 ## What's proved, and what isn't
 
+These gaps apply to all the rules below:
+- The proofs are about the outlines that the program draws for pieces. That an outline is the
+  teacher's shape, put where the player asked, is only tested.
+- To measure a gap, close a ring or tell that tiles touch, the program cuts shapes into simple parts.
+  It's proved that the parts cover the whole shape, and only tested that they cover no more.
+- Finding the open edges, and which of them are dead, is only tested. An edge's fits are just those
+  flush with one of its own ends, so it can be called dead although a longer piece could be laid
+  along it. REVIEWS.md has an example.
+- The rules of the board and of a game are proved of the code that judges a turn. That a route gives
+  it the real caller, request and time, and saves and reports its answer, is only tested. So are the
+  tile numbers in replies, and which refusal comes first.
+- The proofs say nothing of a request that panics or runs out of time.
+
 Proved of the board:
-- Comparing exact numbers never takes two different ones for equal, however close they are.
-- No area is inside two pieces, or inside a piece and outside the frame. This is about the polygons
-  that their sides draw. That those sides are the teacher's walk, put where the player asked, is only
-  tested. Saved pieces are checked for both again whenever the board is rebuilt.
+- Two different numbers are never taken for equal, however close they are.
+- Pieces never overlap or cross the frame. For saved pieces, this is checked each time that they're
+  put back on the board.
 - An accepted piece shares no stretch of a side with a color that's kept apart from its own.
-- It leaves no gap sharper than every piece, at any corner that it touches. Gaps are measured on the
-  convex cells that pieces and the wall are cut into. Those are proved to leave no area out, but that
-  they take in no more is only tested.
-- A move is refused for a color or a corner only if it breaks that rule. That one refused for an
-  overlap, the frame or the edge rule really breaks it is only tested.
+- An accepted piece leaves no gap sharper than every piece, at any corner that it touches.
 - An accepted piece has a side against the frame or a tile, which ends at a corner that was already
   there. That this is the end of an open edge is only tested.
-- Each listed fit has just the colors that the board would accept there. That no fit is left out is
+- A move is refused for a color or a corner only if it breaks that rule. The same is only tested of
+  refusals for an overlap, the frame or the edge rule.
+- Each listed fit has just the colors that the board would accept there. That the list is complete is
   only tested.
+- The board has just the pieces that haven't been lifted, each under its own number.
 
-Proved of a game:
-- A move is accepted just when it's the player's turn, such a piece is ready in their tray, the design
+Proved of turns and trays:
+- A move is accepted just when it's the player's turn, the piece is ready in their tray, the design
   offers what they order, and the board accepts the piece. That piece is the one that's added.
-- A player starts with the design's tray, all ready. Once play begins, each seat stays with its
-  member, and only a move, an exchange or a pass changes a tray.
-- A move, an exchange or a swap uses up one piece, whose replacement is ready 24 hours later, and
-  changes nothing else in any tray. A refused move, exchange or pass changes nothing in the game.
-- A move is awarded just the rings that are now closed and hadn't scored. Each is a point for the
-  mover alone, who keeps it, and the scores add up to the rings. Closed means that tiles' cells fill
-  in all round every corner on the star. That this leaves no gap along a side is only tested.
-- The board has just the pieces that haven't been lifted, each under its own number, so all that's
-  proved of the board goes by those that remain. That replies and messages give the right numbers is
-  only tested.
-- A lift is accepted just when it's the player's turn, and the tile is on the board, isn't set and has
-  a dead edge. It marks that tile alone, starts the passes afresh, and changes no tray or score. A
-  refused lift changes nothing. Finding a tile's dead edges is only tested, and so is that touching a
-  star, which is judged on cells at the tiles' corners, means having any point in common.
-- A lift leaves every scored ring closed, and a ring that has scored is never awarded again.
-- An exchange is accepted just when it's the player's turn, they laid the tile and it's on the board,
-  the color is new, such a piece is ready in their tray, the design offers what they order, and no tile
-  along its sides is kept apart from that color. Which refusal it gives is only tested.
-- After an exchange, the same shapes lie in the same places, and only that tile has a new color and
-  number. The same rings are closed, each scored ring stays with its star and its closer, no score
-  changes, and the passes start afresh.
-- In play, a preview is given just when the board accepts the piece. If the move is then made, it
-  gives the board that the preview worked on, and closes the rings that it named. A preview's
-  `dead_edges` and `picture`, and which refusal it gives, are only tested.
+- A player who joins gets every piece of the design's tray, ready to use. That they begin play with
+  just those is only tested.
+- Once play begins, each seat stays with its player, and only a move, an exchange or a swap changes a
+  tray. Each of those uses up one piece, orders one that's ready 24 hours later, and changes nothing
+  else in any tray.
+- A refused move, lift, exchange or pass changes nothing.
+
+Proved of rings and endings:
+- A move wins just the rings that are now closed and hadn't scored. A ring counts as closed when tiles
+  surround every corner on the star's outline, its own or a neighbor's. That this leaves no gap along
+  a side is only tested.
+- Each ring scores once, as a point for the mover alone, who keeps it. The scores add up to the rings.
 - A move ends the game with `frame_full` just when it leaves no open edge, and a design is refused if
-  its first tile leaves none. Finding the open edges is only tested. No game goes on past the limit
-  on pieces.
-- The winners are those who stayed and have the most rings, if they have any. A game that's over
-  never changes, until it's deleted.
+  its first tile leaves none.
+- No game goes on past the limit on pieces.
+- The winners are those who stayed and have the most rings, if they have any.
+- A game that's over never changes, until it's deleted.
+
+Proved of lifts, exchanges and previews:
+- A lift is accepted just when it's the player's turn, and the tile is on the board, isn't set and has
+  a dead edge. Touching a scored star is judged at corners, and that this finds every contact is only
+  tested.
+- A lift removes that tile alone, leaves every scored ring closed, and changes no tray or score.
+- An exchange is accepted just when it's the player's turn, they laid the tile, it's still on the
+  board, and the color is new and may border its neighbors. The tray and the order are as for a move.
+- After an exchange, the same shapes lie in the same places, and only that tile has a new color and
+  number. The same rings are closed, each stays with whoever closed it, and no score changes.
+- A lift or an exchange starts the count of passes afresh.
+- In play, a preview is given just when the board accepts the piece. If that move is made next, it
+  gives the same board and closes the rings that the preview named. The preview's `dead_edges` and
+  `picture` are only tested.
 
 Proved of every route:
-- Only its teacher changes a design, and only its teacher and players change a game, counting one who
-  joins. That joining takes the invitation is only tested. A game's design stays the same, and no
-  piece, lift or ring is dropped from its record. A ring moves only to the tile that takes its star's
-  place. These are also checked on every change.
-- A board is built and searched for overlaps only in a read or a side computation, so that a slow turn
-  isn't judged in the change that saves it. That it's saved only if its game hasn't changed in the
-  meantime is proved of src/trial.stet, and only tested of the route.
-- Handlers can open rows only through src/access.stet. No answer or refusal from there depends on a
-  game's invitation, except for its teacher or someone who sends it. Nor does one depend on another
-  teacher's design, or on a game that the caller isn't in and has no invitation to. That each handler
-  passes the real caller, and doesn't count or look for rows that it can't open, is only tested. Timing
-  isn't covered.
-
-The proofs say nothing of a request that panics, which fails and saves nothing.
+- Only its teacher changes a design or deletes a game. Only its teacher and players change a game,
+  counting one who joins. That joining takes the invitation, and that only the teacher can end a game
+  early, are only tested.
+- While a game is kept, its design stays the same, and no piece, lift or ring is dropped from its
+  record. A ring moves only to the tile that takes its star's place.
+- Routes can read designs and games only through src/access.stet. It gives away nothing of another
+  teacher's design, or of a game that you aren't in and have no invitation to. It shows an invitation
+  only to the teacher. That no route gives a game away by counting or searching is only tested, and
+  timing isn't covered.
+- A board, which can be slow to build, is never built while other writes have to wait. So a turn is
+  judged first, and saved only if its game hasn't changed meanwhile. That check is proved, and the
+  routes' use of it is only tested.
 
 Checked on every change, and not proved: the quotas of designs and games.
 
 Also only tested:
-- Which walks are sound shapes, their symmetries, and the open outline. These and the board's tested
-  parts above are compared with a plain model in floats, on drawn shapes of up to 128 corners and in
-  random games of up to 60 pieces.
+- Which walks are sound shapes, and their symmetries. These and the board's tested parts above are
+  compared with a plain model in floats, on drawn shapes of up to 128 corners and in random games of up
+  to 60 pieces.
 - The picture, and that each tile's number is inside it.
-- Whose turn is next, and that a game ends when all have passed or left.
+- Whose turn is next, when a pass is accepted, that a game ends when all have passed or left, and that
+  it doesn't end too soon.
 - That a game goes the same way at any size, that every place that it could reach can be sent, and
   that a design at every limit is saved.
-- That each route passes on what was sent and replies with what the game says, such as `closed_rings`,
-  and that moves, lifts and exchanges survive crashes and retries.
+- That moves, lifts and exchanges survive crashes and retries.
