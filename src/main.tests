@@ -10,7 +10,7 @@ import ./geometry/plane { Point }
 import ./outline { Fit }
 import ./placement { Placement }
 import ./samples {
-  bar, blue_and_green, green_bar, plain_design, ring_around_tile_1, rosettes_json, star,
+  all_blue, bar, blue_and_green, green_bar, plain_design, ring_around_tile_1, rosettes_json, star,
   stars_and_bars, stars_in_two_colors, white,
 }
 import ./geometry/shape { Shape, Side }
@@ -1032,5 +1032,94 @@ test "whatever fails, an exchange is saved whole or not at all, and a retry make
     expect bench.outline().version == 5
     expect bench.anns_pieces(are_ready: true) == ["blue bar", "green bar"]
     expect between == bench.shown().body or (between == before and reply.end is not :status(201))
+  })
+}
+
+fn Outline.edge(self, from: Point, to: Point) -> Edge {
+  @edges.first_where(it => it.from == from and it.to == to) else panic("there's no such edge")
+}
+
+fn blue_fit(piece: Str, x: Int, y: Int) -> Fit {
+  Fit { piece, rotation: 0, at: at(x, y), colors: ["blue"] }
+}
+
+test "an edge isn't dead if a piece would cover it, and be flush with another" with scenarios {
+  with_server(() => {
+    bench = start_bench(all_blue(rectangle(3, 4), [("bar", rectangle(3, 1))]))
+    _ = bench.lay([bar(1, 0, 90)])
+    expect bench.preview(bench.bo, bar(2, 0, 90)).json_at("dead_edges") == "[]"
+    _ = bench.lay([bar(2, 0, 90), bar(3, 0, 90)])
+    shown = bench.outline()
+    expect shown.edges.size == 6 and shown.edge(at(1, 3), at(2, 3)).tile == 1
+    for edge in shown.edges {
+      expect not edge.dead and edge.fits == [blue_fit("bar", 0, 3)]
+    }
+
+    expect not bench.picture().contains("#9b1fff")
+    expect conflict(bench.lift(bench.bo, 1)) == "no_dead_edge"
+    _ = bench.lay([bar(0, 3)])
+    expect bench.shown().text_at("ending") == "frame_full"
+  })
+}
+
+fn point(x: Str, y: Str) -> Point {
+  Point { x: Surd.read(x) else panic("x is exact"), y: Surd.read(y) else panic("y is exact") }
+}
+
+test "on the sample, only a petal with an edge that no move covers can be lifted" with scenarios {
+  with_server(() => {
+    bench = start_bench(samples.rosettes())
+    first = Placement { piece: "petal", color: "black", at: point("1+2√2", "2+√2") }
+    second = Placement { ..first, rotation: 225, at: point("4+3.5√2", "1+0.5√2") }
+    third = Placement { ..first, color: "green", rotation: 270, at: point("1+2.5√2", "4+1.5√2") }
+    corner = point("1+2.5√2", "3+1.5√2")
+    dead: List<DeadEdge> = [DeadEdge { from: corner, to: third.at, heading: 90, tile: 3 }]
+
+    _ = bench.lay([first, second])
+    expect bench.preview(bench.ann, third).json_at("dead_edges") == json.encode(dead)
+    _ = bench.lay([third])
+    expect bench.outline().edges.size == 47 and bench.dead_edges() == dead
+
+    spanned = bench.outline().edge(point("1+1.5√2", "3+1.5√2"), corner)
+    colors: List<Name> = ["green", "blue", "black"]
+    expect spanned.tile == 1
+    expect spanned.fits
+      == [Fit { piece: "petal", rotation: 180, at: point("2√2", "4+2√2"), colors }]
+    expect conflict(bench.lift(bench.bo, 1)) == "no_dead_edge"
+    expect bench.lift(bench.bo, 3).status() == 200
+  })
+}
+
+test "an edge lists each move that covers part of it, and none that only touches an end"
+    with scenarios {
+  with_server(() => {
+    bench = start_bench(all_blue(rectangle(3, 4), [
+      ("bar", rectangle(3, 1)),
+      ("square", rectangle(1, 1)),
+    ]))
+    _ = bench.lay([bar(1, 0, 90), bar(2, 0, 90), bar(3, 0, 90)])
+    expect bench.outline().edge(at(1, 3), at(2, 3)).fits.sorted_by(fit => fit.piece[..])
+      == [blue_fit("bar", 0, 3), blue_fit("square", 1, 3)]
+
+    top = bench.outline().edge(at(3, 4), at(0, 4)).fits
+    expect top.size == 4 and top.has(blue_fit("bar", 0, 3))
+    for x in 0..3 { expect top.has(blue_fit("square", x, 3)) }
+  })
+}
+
+test "an edge that no move would cover is still dead" with scenarios {
+  with_server(() => {
+    bench = start_bench(all_blue(rectangle(4, 3), [("bar", rectangle(3, 1))]))
+    _ = bench.lay([bar(0, 0), bar(1, 2)])
+    shown = bench.outline()
+    expect shown.edges.size == 8
+    expect bench.dead_edges().map(edge => (edge.from, edge.to))
+      == [(at(1, 2), at(1, 3)), (at(3, 1), at(3, 0)), (at(3, 0), at(4, 0)), (at(1, 3), at(0, 3))]
+    for edge in [shown.edge(at(0, 1), at(3, 1)), shown.edge(at(4, 2), at(1, 2))] {
+      expect edge.fits.sorted_by(fit => fit.at.x.halves)
+        == [blue_fit("bar", 0, 1), blue_fit("bar", 1, 1)]
+    }
+
+    expect bench.lift(bench.ann, 1).status() == 200
   })
 }

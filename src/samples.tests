@@ -101,3 +101,18 @@ pub fn stars_in_two_colors() -> Design {
 pub fn ring_around_tile_1() -> List<Placement> {
   [bar(0, 0), star(1, 1), bar(3, 0, 90), bar(3, 3, 180), bar(0, 3, 270)]
 }
+
+// Every piece is a star, and comes only in blue. The tray is full of the first.
+pub fn all_blue(frame: Shape, shapes: [(Str, Shape)]) -> Design {
+  Design {
+    name: "All blue",
+    colors: [Color { name: "blue", rgb: "#23509e" }],
+    pieces: shapes.map(((name, shape)) => Piece { name, shape, colors: ["blue"], is_star: true }),
+    frame,
+    tray: List.filled(16, Cut { piece: shapes[0].0, color: "blue" }),
+  }
+}
+
+pub fn blue(piece: Str, x: Int, y: Int) -> Placement {
+  Placement { piece, color: "blue", at: at(x, y) }
+}
