@@ -151,23 +151,29 @@ pub fn Model.has_dead_edge(self, position: Size) -> Bool {
   @outline.any(edge => edge.tile == position and @fits(edge.line).is_empty())
 }
 
-// Every tile that could be laid flush with this edge. It tries each corner of each piece on both of
-// the edge's ends, at all eight rotations.
+// Every tile that could be laid, and would cover some of this edge. It tries each corner of each
+// piece on every corner of the outline, at all eight rotations.
 pub fn Model.fits(self, edge: Line) -> List<Tile> {
-  var flush = List<Tile>()
+  var covering = List<Tile>()
   for piece in @design.pieces {
     for rotation in 0..360 by 45 {
-      for corner in Polygon(piece.shape, rotation: rotation).corners() {
-        for end in [edge.from, edge.to] {
-          tile = Tile(piece, piece.colors[0], rotation, end.minus(corner))
-          is_flush = tile.polygon.sides.any(side => side.is_flush_with(edge))
-          if is_flush and not flush.any(it => it.is_same(tile)) {
-            flush += piece.colors.map(color => Tile { ..tile, color })
-          }
+      for at in @places_along(edge, Polygon(piece.shape, rotation: rotation)) {
+        tile = Tile(piece, piece.colors[0], rotation, at)
+        if not covering.any(it => it.is_same(tile)) {
+          covering += piece.colors.map(color => Tile { ..tile, color })
         }
       }
     }
   }
 
-  flush.filter(tile => @misfit(tile) is none)
+  covering.filter(tile => @misfit(tile) is none)
+}
+
+fn Model.places_along(self, edge: Line, polygon: Polygon) -> List<Spot> {
+  parallel = polygon.sides.filter(side => side.runs_like(edge))
+  if parallel.is_empty() { return [] }
+
+  @outline
+    .flat_map(other => polygon.sides.map(side => other.line.from.minus(side.from)))
+    .filter(at => parallel.any(side => side.shares_a_stretch(edge.minus(at))))
 }

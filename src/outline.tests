@@ -169,6 +169,36 @@ test "in long games on drawn designs, the outline, fits and refusals are the mod
   }
 }
 
+// The open edges that this move would shorten, split or do away with.
+fn edges_closed_by(board: Board, move: Placement) -> List<OpenEdge> {
+  var after = copy board
+  after.lay(move) catch e { panic("a listed fit was refused: {e}") }
+  still_open = Set.of(open_edges(after))
+  open_edges(board).filter(edge => not still_open.has(edge))
+}
+
+test "a move is listed at just the edges that it would close, and only the others are dead" (
+  sample: Sample,
+  choices: Choices,
+  seed: u32,
+) {
+  set_time_limit(120s)
+  board = random_board(sample, choices)
+  listed = Map.of(open_edges(board), edge => (edge, fits(board, edge.segment)))
+  var rng = random.new(seed), moves = listed.values().flat_map(it => it)
+  rng.shuffle(edit moves)
+  for fit in moves.first_items(10) {
+    expect listed.keys().filter(edge => listed[edge].has(fit))
+      == edges_closed_by(board, fit.placements()[0])
+  }
+
+  dead = listed.keys().filter(edge => listed[edge].is_empty())
+  expect survey(board).dead == dead
+  for tile in board.tiles {
+    expect has_dead_edge(board, tile.region) == dead.any(edge => edge.tile == tile.number)
+  }
+}
+
 // Multiplies by a number whose terms are whole.
 fn times(x: Surd, factor: Surd) -> Surd {
   (whole, roots) = (factor.halves / 2, factor.root_halves / 2)

@@ -51,6 +51,25 @@ pub fn Line.is_flush_with(self, other: Line) -> Bool {
     or (@to.is_at(other.to) and (@has(other.from) or other.has(@from)))
 }
 
+pub fn Line.minus(self, offset: Spot) -> Line {
+  Line { from: @from.minus(offset), to: @to.minus(offset) }
+}
+
+// Whether they point the same way.
+pub fn Line.runs_like(self, other: Line) -> Bool {
+  @progress(other.to) - @progress(other.from) > other.length() - noise
+}
+
+// Whether they have more than a point in common. They have to point the same way.
+pub fn Line.shares_a_stretch(self, other: Line) -> Bool {
+  @side_of(other.from) == 0 and @progress(other.to) > noise and other.progress(@to) > noise
+}
+
+// How far the spot is ahead of the line's start.
+fn Line.progress(self, spot: Spot) -> F64 {
+  ((@to.x - @from.x) * (spot.x - @from.x) + (@to.y - @from.y) * (spot.y - @from.y)) / @length()
+}
+
 // A spot just to the left of its middle.
 pub fn Line.left(self) -> Spot {
   scale = hair / @length()
