@@ -56,8 +56,10 @@ reply has a secret, so look for the game in `GET /games`. Seats and tiles are nu
 
 ## Dead edges, previews and lifts
 
-An open edge is dead when no piece of the design fits it in any color, whatever the trays hold. A move
-that leaves one is still legal. A board without dead edges may still be impossible to finish.
+An open edge's `fits` are all the moves that the board would accept and that would cover some stretch
+of it, whichever edge they're flush with and whatever the trays hold. Touching at a point doesn't
+count. An edge is dead when it has no fits. A move that leaves one is still legal. A board without dead
+edges may still be impossible to finish.
 
 A preview takes a move's body, and ignores its `order`. During play, anyone who can see the game may
 ask for one, whatever the turn or the trays. It gets the refusal that the board would give the move,
@@ -112,9 +114,7 @@ These gaps apply to all the rules below:
   teacher's shape, put where the player asked, is only tested.
 - To measure a gap, close a ring or tell that tiles touch, the program cuts shapes into simple parts.
   It's proved that the parts cover the whole shape, and only tested that they cover no more.
-- Finding the open edges, and which of them are dead, is only tested. An edge's fits are just those
-  flush with one of its own ends, so it can be called dead although a longer piece could be laid
-  along it. REVIEWS.md has an example.
+- Finding the open edges, and which of them are dead, is only tested.
 - The rules of the board and of a game are proved of the code that judges a turn. That a route gives
   it the real caller, request and time, and saves and reports its answer, is only tested. So are the
   tile numbers in replies, and which refusal comes first.

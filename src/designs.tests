@@ -2,8 +2,8 @@ import ./game { max_tiles }
 import ./geometry/plane { Point }
 import ./geometry/shapes { rectangle }
 import ./geometry/surd { Surd }
-import ./outline
 import ./placement { Placement }
+import ./random_play
 import ./samples { plain_design, white }
 
 // Whether a teacher could send this design and have it saved.
@@ -34,7 +34,7 @@ test "wherever a first tile may be, a player can send any place that its game co
 
   var board = Board(design)
   board.lay_first(design.first_tile else panic("it has one"))
-  fits = outline.open_edges(board).flat_map(edge => outline.fits(board, edge.segment))
+  fits = random_play.whole_outline(board).values().flat_map(it => it)
   expect accepted > 0 and not fits.is_empty()
 
   // Each piece begins at a corner of an earlier one, and has up to 32 sides with terms up to 1000.

@@ -1,10 +1,11 @@
 // The outline that's still open, and the pieces that fit along it.
 import ./board { Board }
-import ./design { Name, Piece }
+import ./design { Name }
 import ./geometry/hull { Hull }
 import ./geometry/plane { Point, Segment }
 import ./geometry/region { Region }
 import ./placement { Placement, Rotation }
+import ./poses { Cover, Obstacles, Pose, Search }
 
 // The empty space is on the segment's left. `tile` is a number, or none for a stretch of the frame.
 pub data OpenEdge { segment: Segment, tile: Size? }
@@ -47,73 +48,85 @@ pub spec fn Fit.is_true_of(self, board: Board) -> Bool {
   }
 }
 
-// Every way to lay a piece of the design flush with an end of this edge. Rotations that a
-// symmetrical piece can't tell apart are given once.
-pub fn fits(board: Board, edge: Segment) -> List<Fit> {
-  claim every fit in result { fit.is_true_of(board) }
-  claim if is_dead(board, edge) returns dead { dead == result.is_empty() }
-
-  beside = tiles_beside(board, edge)
-  board.design.pieces.flat_map(piece => fits_of(board, piece, edge, beside))
-}
-
-// Whether no piece of the design fits this edge, in any color.
-pub fn is_dead(board: Board, edge: Segment) -> Bool {
-  beside = tiles_beside(board, edge)
-  board.design.pieces.all(piece => fits_of(board, piece, edge, beside).is_empty())
-}
-
-// Whether one of a tile's own open edges is dead.
-pub fn has_dead_edge(board: Board, tile: Region) -> Bool {
-  open_around(board, tile).any(edge => is_dead(board, edge))
-}
-
-// Every open edge. Each list is in the outline's order.
-pub data Survey { live: List<OpenEdge> = [], dead: List<OpenEdge> = [] }
-
-pub fn survey(board: Board) -> Survey {
-  var found = Survey {}
-  for edge in open_edges(board) {
-    if is_dead(board, edge.segment) { found.dead.push(edge) } else { found.live.push(edge) }
+// For each of these open edges, every way to lay a piece that would cover some stretch of it. The
+// list ends early with the edge that brings it to `enough` fits.
+pub fn fits_along(board: Board, edges: [Segment], enough: Size) -> List<List<Fit>> {
+  claim every fits in result {
+    every fit in fits { fit.is_true_of(board) }
   }
 
-  found
+  search = Search(board, edges)
+  var covers = Set<Cover>()
+  for anchor in open_edges(board) { covers.extend(search.covers_from(board, anchor.segment)) }
+
+  var lists = List<List<Fit>>()
+  for edge in edges {
+    lists.push(fits_among(board, covers, edge))
+    if lists.sum(fits => fits.size) >= enough { break }
+  }
+
+  lists
 }
 
-// A few of the tiles that may touch an edge. If pieces are nested, every one of them may.
-fn tiles_beside(board: Board, edge: Segment) -> List<Size> {
-  near = board.tiles_near(Hull.around([edge.from, edge.to]))
-  near.last_items(4)
-}
-
-fn fits_of(board: Board, piece: Piece, edge: Segment, beside: [Size]) -> List<Fit> {
+// Those that are flush with the edge itself come first.
+fn fits_among(board: Board, covers: Set<Cover>, edge: Segment) -> List<Fit> {
   claim every fit in result { fit.is_true_of(board) }
 
-  var found = List<Fit>()
-  for heading in 0..piece.shape.distinct_turns() {
-    mold = board.mold(piece.name, heading)
-    for at in flush_offsets(mold, edge) {
-      // Most tries run into a tile beside the edge, which saves searching the whole board.
-      if beside.any(position => mold.would_overlap(at, board.tiles[position].region)) { continue }
+  var covering =
+    Set.of(poses.flush_with(board, edge).filter(pose => covers.has(Cover { pose, edge })))
+  for cover in covers {
+    if cover.edge == edge { covering.add(cover.pose) }
+  }
 
-      colors = board.colors_that_fit(piece.name, heading * 45, at)
-      if not colors.is_empty() {
-        found.push(Fit { piece: piece.name, rotation: heading * 45, at, colors })
+  covering.filter_map(pose => fit_for(board, pose))
+}
+
+fn fit_for(board: Board, pose: Pose) -> Fit? {
+  claim if result is some(fit) { fit.is_true_of(board) }
+
+  (piece, rotation) = (board.design.pieces[pose.piece].name, pose.heading * 45)
+  colors = board.colors_that_fit(piece, rotation, pose.at)
+  if colors.is_empty() { none } else { Fit { piece, rotation, at: pose.at, colors } }
+}
+
+// Those of these open edges that have no fits.
+pub fn dead_among(board: Board, edges: [Segment]) -> Set<Segment> {
+  doubtful = edges.filter(edge => not has_flush_fit(board, edge))
+  if doubtful.is_empty() { return Set() }
+
+  (search, tried) = (Search(board, doubtful), Set.of(doubtful))
+  var dead = copy tried
+  for anchor in open_edges(board) {
+    if tried.has(anchor.segment) { continue }
+    for cover in search.covers_from(board, anchor.segment) {
+      if dead.has(cover.edge) and fit_for(board, cover.pose) is not none {
+        dead.swap_remove(cover.edge)
       }
     }
   }
 
-  found
+  dead
 }
 
-// The ways to move `mold` so that one of its sides begins or ends where `edge` does.
-fn flush_offsets(mold: Region, edge: Segment) -> List<Point> {
-  var offsets = List<Point>()
-  for side in mold.sides {
-    if side.heading != edge.heading { continue }
-    offsets.push_unique(edge.from.minus(side.from))
-    offsets.push_unique(edge.to.minus(side.to))
-  }
+fn has_flush_fit(board: Board, edge: Segment) -> Bool {
+  obstacles = Obstacles(board, edge)
+  poses.flush_with(board, edge)
+    .any(pose => not obstacles.block(board, pose) and fit_for(board, pose) is not none)
+}
 
-  offsets
+// Whether one of a tile's own open edges is dead.
+pub fn has_dead_edge(board: Board, tile: Region) -> Bool {
+  not dead_among(board, open_around(board, tile)).is_empty()
+}
+
+// Every open edge. Each list is in the outline's order.
+pub data Survey { live: List<OpenEdge>, dead: List<OpenEdge> }
+
+pub fn survey(board: Board) -> Survey {
+  edges = open_edges(board)
+  dead = dead_among(board, edges.map(edge => edge.segment))
+  Survey {
+    live: edges.filter(edge => not dead.has(edge.segment)),
+    dead: edges.filter(edge => dead.has(edge.segment)),
+  }
 }

@@ -1,6 +1,6 @@
 import random
 import ./board { Misfit }
-import ./design { Design }
+import ./design { Design, Piece }
 import ./geometry/drawn { one_of }
 import ./geometry/shape { Shape, Side }
 import ./geometry/shapes { at, rectangle }
@@ -8,7 +8,7 @@ import ./geometry/polygon { Line, spot_of }
 import ./geometry/surd { Surd }
 import ./model { Model }
 import ./placement { Placement }
-import ./random_play
+import ./random_play { fits_at, whole_outline }
 import ./rings
 import ./samples { Sample, plain_design, red, white }
 
@@ -27,7 +27,7 @@ test "a hole lists just what fills it, and then the outline is empty" {
   var board = Board(plain_design(rectangle(2, 1), [("bar", rectangle(2, 1))]))
   board.lay(red("star", 0, 0))
   for edge in open_edges(board) {
-    expect fits(board, edge.segment)
+    expect fits_at(board, edge.segment)
       == [Fit { piece: "star", rotation: 0, at: at(1, 0), colors: ["white"] }]
   }
 
@@ -41,7 +41,7 @@ fn Fit.placements(self) -> List<Placement> {
 }
 
 fn listed_moves(board: Board) -> List<Placement> {
-  open_edges(board).flat_map(edge => fits(board, edge.segment)).flat_map(fit => fit.placements())
+  whole_outline(board).values().flat_map(fits => fits).flat_map(fit => fit.placements())
 }
 
 fn placements(board: Board) -> List<Placement> { board.tiles.map(tile => tile.placement) }
@@ -54,7 +54,7 @@ fn random_board(sample: Sample, choices: Choices) -> Board {
   if board.design.first_tile is some(first) { board.restore(first) }
   for choice in choices {
     edges = open_edges(board).first_items(6)
-    moves = edges.flat_map(edge => fits(board, edge.segment)).flat_map(fit => fit.placements())
+    moves = edges.flat_map(edge => fits_at(board, edge.segment)).flat_map(fit => fit.placements())
     if moves.is_empty() { break }
     board.lay(moves[choice % moves.size]) catch e { panic("a listed fit was refused: {e}") }
   }
@@ -78,7 +78,7 @@ fn expect_same_outline(board: Board, model: Model) {
 
 // Each fit has to be listed, and only once.
 fn expect_same_fits(board: Board, model: Model, edge: Segment) {
-  listed = fits(board, edge).flat_map(fit => fit.placements()).map(move => model.tile_for(move))
+  listed = fits_at(board, edge).flat_map(fit => fit.placements()).map(move => model.tile_for(move))
   expected = model.fits(line_of(edge))
   expect listed.size == expected.size
   for tile in expected { expect listed.any(it => it.is_same(tile)) }
@@ -184,7 +184,7 @@ test "a move is listed at just the edges that it would close, and only the other
 ) {
   set_time_limit(120s)
   board = random_board(sample, choices)
-  listed = Map.of(open_edges(board), edge => (edge, fits(board, edge.segment)))
+  listed = whole_outline(board)
   var rng = random.new(seed), moves = listed.values().flat_map(it => it)
   rng.shuffle(edit moves)
   for fit in moves.first_items(10) {

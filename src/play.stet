@@ -5,7 +5,7 @@ import json { Json }
 import server/http { Created, Reply, Request, Response, SignedIn }
 import server/verbs { Verbs }
 import ./access { Viewer }
-import ./board { Board, Misfit }
+import ./board { Misfit }
 import ./design { Cut, Name }
 import ./game { Refusal, Swap }
 import ./geometry/plane { Point }
@@ -165,13 +165,10 @@ fn show_outline(caller: SignedIn<Text>, request: Request, id: Str, wanted: Wante
     game = access.game(state, access.viewer_for(caller), id)
     shown = game.board()
     all_edges = outline.open_edges(shown)
-    var edges = List<EdgeView>(), fit_count = 0, next = wanted.from
-    while next < all_edges.size and edges.size < wanted.limit and fit_count < fits_per_page {
-      view = edge_view(shown, all_edges[next])
-      fit_count += view.fits.size
-      edges.push(view)
-      next += 1
-    }
+    asked = all_edges[min(wanted.from, all_edges.size)..].first_items(wanted.limit)
+    fits = outline.fits_along(shown, asked.map(edge => edge.segment), fits_per_page)
+    edges = List.filled_by(fits.size, i => edge_view(asked[i], fits[i]))
+    next = wanted.from + edges.size
 
     OutlinePage {
       version: game.version(),
@@ -183,8 +180,7 @@ fn show_outline(caller: SignedIn<Text>, request: Request, id: Str, wanted: Wante
   })
 }
 
-fn edge_view(shown: Board, edge: OpenEdge) -> EdgeView {
-  fits = outline.fits(shown, edge.segment)
+fn edge_view(edge: OpenEdge, take fits: List<Fit>) -> EdgeView {
   EdgeView { place: format.Flat(place_of(edge)), dead: fits.is_empty(), fits }
 }
 

@@ -39,11 +39,11 @@ pub fn Preview.new(game: Game, placement: Placement) -> Preview {
 
   open_now = Set.of(outline.open_edges(before).map(edge => edge.segment))
   edges = outline.survey(after)
+  unchanged = edges.dead.map(edge => edge.segment).filter(segment => open_now.has(segment))
+  dead_now = outline.dead_among(before, unchanged)
   Preview {
     closed_rings,
-    dead_edges: edges.dead.filter(
-      edge => not (open_now.has(edge.segment) and outline.is_dead(before, edge.segment))
-    ),
+    dead_edges: edges.dead.filter(edge => not dead_now.has(edge.segment)),
     picture: picture.of_board(after, scored, edges),
     board: after,
   }

@@ -3,8 +3,7 @@ import ./random_play
 
 // The edges that the outline would list with no fits.
 fn without_fits(game: Game) -> List<OpenEdge> {
-  board = game.board()
-  outline.open_edges(board).filter(edge => outline.fits(board, edge.segment).is_empty())
+  random_play.whole_outline(game.board()).filter((_, fits) => fits.is_empty()).keys()
 }
 
 test "in random games with lifts, a preview says just what the move then does" (seed: u32) {

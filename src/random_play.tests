@@ -3,11 +3,11 @@ import random { Rng }
 import ./board { Board }
 import ./design { Color, Cut, Design, Piece }
 import ./geometry/drawn { one_of }
-import ./geometry/plane { Point }
+import ./geometry/plane { Point, Segment }
 import ./geometry/shape { Shape, Side }
 import ./geometry/shapes { at, cup, rectangle, rhombus, triangle, walk }
 import ./geometry/surd { Surd }
-import ./outline
+import ./outline { Fit, OpenEdge }
 import ./placement { Placement }
 import ./samples { plain_design, stars_and_bars }
 
@@ -92,13 +92,25 @@ pub fn with_green(edit rng: Rng, take design: Design) -> Design {
   design
 }
 
+// What a page of just this edge would list.
+pub fn fits_at(board: Board, edge: Segment) -> List<Fit> {
+  outline.fits_along(board, [edge], enough: 1)[0]
+}
+
+// Every open edge in order, with its fits.
+pub fn whole_outline(board: Board) -> Map<OpenEdge, List<Fit>> {
+  edges = outline.open_edges(board)
+  fits = outline.fits_along(board, edges.map(edge => edge.segment), enough: 1 << 48)
+  Map.of_pairs(List.filled_by(edges.size, i => (edges[i], fits[i])))
+}
+
 // One of the listed fits. It's mostly a plain piece beside the oldest tile, which closes rings.
 pub fn listed_move(edit rng: Rng, board: Board) -> Placement? {
   var edges = outline.open_edges(board)
   rng.shuffle(edit edges)
   if rng.below(8) > 0 { edges.sort_by(edge => edge.tile else board.tiles.size) }
   for edge in edges.first_items(12) {
-    var fits = outline.fits(board, edge.segment)
+    var fits = fits_at(board, edge.segment)
     if fits.is_empty() { continue }
     plainest = copy fits[0].piece
     if rng.below(3) > 0 { fits.retain(fit => fit.piece == plainest) }
