@@ -1,12 +1,13 @@
 import random
+import tasks
 import ./geometry/drawn { one_of }
 import ./geometry/shapes { rectangle }
 import ./model { Model }
 import ./preview { Preview }
 import ./random_play
 import ./samples {
-  bar, blue_and_green, green_bar, plain_design, red, ring_around_tile_1, star, stars_and_bars,
-  stars_in_two_colors, white,
+  bar, blue, blue_and_green, chevrons, green_bar, plain_design, red, ring_around_tile_1, star,
+  stars_and_bars, stars_in_two_colors, white,
 }
 
 const white_star = Cut { piece: "star", color: "white" }
@@ -171,6 +172,27 @@ test "the thousandth piece can be previewed, or the one before it lifted" {
   game.laid[996].placement = bar(0, 38)
   game.lift("ann", 998)
   expect game.stage == :turn_of(0) and game.board().tiles.size == 998
+}
+
+fn stacked_chevrons(rise: Int, count: Size) -> Game {
+  var game = played_alone([], chevrons(rise))
+  game.laid = List.filled_by(count, i => Laid { placement: blue("V", 0, 2 * i), seat: 0 })
+  game
+}
+
+// A test counts CPU time in steps, so the limit means the same on any machine. The built program
+// takes about a tenth of what's counted.
+fn preview_within(cpu: Duration, game: Game, move: Placement) -> Preview {
+  tasks.isolated(limits: tasks.Limits { cpu: :total(cpu) }, () => Preview(game, move))
+}
+
+test "a stack of 990 chevrons has a preview in time, with its picture and dead edges" {
+  set_time_limit(10m)
+  tried = preview_within(2m, stacked_chevrons(rise: 50, count: 990), blue("V", 0, 1980))
+  expect tried.picture.count("</text>") == 991
+
+  // Two chevrons shut in five square holes, and a channel with eight sides.
+  expect tried.dead_edges.size == 28
 }
 
 test "an exchange lifts a tile and lays its like, from the tray" {

@@ -2,7 +2,8 @@
 import json
 import ./design { Color, Cut, Design, Piece }
 import ./geometry/shape { Shape }
-import ./geometry/shapes { at, cup, khatam, rectangle, rhombus, triangle, walk }
+import ./geometry/shapes { at, chevron, comb, cup, khatam, rectangle, rhombus, triangle, walk }
+import ./geometry/surd { Surd }
 import ./placement { Placement }
 
 pub const rosettes_json: Str = embed "../designs/four-rosettes.json"
@@ -103,7 +104,7 @@ pub fn ring_around_tile_1() -> List<Placement> {
 }
 
 // Every piece is a star, and comes only in blue. The tray is full of the first.
-pub fn all_blue(frame: Shape, shapes: [(Str, Shape)]) -> Design {
+pub fn all_blue(frame: Shape, shapes: [(Text, Shape)]) -> Design {
   Design {
     name: "All blue",
     colors: [Color { name: "blue", rgb: "#23509e" }],
@@ -115,4 +116,12 @@ pub fn all_blue(frame: Shape, shapes: [(Str, Shape)]) -> Design {
 
 pub fn blue(piece: Str, x: Int, y: Int) -> Placement {
   Placement { piece, color: "blue", at: at(x, y) }
+}
+
+// A tall frame for a stack of chevrons, named "V", in a set with fifteen combs.
+pub fn chevrons(rise: Int) -> Design {
+  var frame = rectangle(12 + 2 * rise, 1), shapes: List<(Text, Shape)> = [("V", chevron(rise))]
+  frame.sides[1].length = Surd(1000, 1000)
+  for height in 2..=16 { shapes.push(("comb {height}", comb(height))) }
+  all_blue(frame, shapes)
 }

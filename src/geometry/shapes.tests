@@ -38,6 +38,22 @@ pub fn stairs(thickness: Int) -> Shape {
   }
 }
 
+// It's fifteen wide, with eight teeth on top.
+pub fn comb(height: Int) -> Shape {
+  gaps = List.filled(7, [(1, 90), (1, 270), (1, 270), (1, 90)]).flat_map(sides => copy sides[..])
+  walk([(15, 90), (height, 90)] + gaps + [(1, 90), (height, 90)])
+}
+
+// A stub with six teeth, and then two thin arms that rise and fall by `rise`. Copies of it stack by
+// (0, 2), and leave gaps that no comb fits.
+pub fn chevron(rise: Int) -> Shape {
+  teeth = List.filled(5, [(1, 270), (1, 90), (1, 90), (1, 270)]).flat_map(sides => copy sides[..])
+  arms: List<(Int, Int)> = [(12, 135), (1, 270), (1, 45), (1, 135), (1, 90), (1, 225)]
+  var drawn = walk(arms + teeth + [(1, 270), (1, 90), (1, 90), (2, 90)])
+  for arm in [1, 2, 4, 5] { drawn.sides[arm].length = Surd(0, rise) }
+  drawn
+}
+
 // The same shape, with every side listed.
 pub fn written_out(shape: Shape) -> Shape {
   Shape { sides: List.filled(shape.repeat, shape.sides).flat_map(sides => sides) }
