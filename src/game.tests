@@ -195,6 +195,23 @@ test "a stack of 990 chevrons has a preview in time, with its picture and dead e
   expect tried.dead_edges.size == 28
 }
 
+test "however deeply tiles are nested, a preview takes a fixed time for each, and is right" (
+  seed: u32,
+) {
+  set_time_limit(5m)
+  var rng = random.new(seed)
+  (rise, count) = (1 + rng.below(400), 1 + rng.below(8))
+  var game = stacked_chevrons(rise, count)
+  rng.shuffle(edit game.laid)
+  rng.shuffle(edit game.design.pieces)
+  tried = preview_within(120ms * (count + 2), game, blue("V", 0, 2 * count))
+
+  (before, after) =
+    (random_play.whole_outline(game.board()), random_play.whole_outline(tried.board))
+  expect tried.dead_edges
+    == after.filter((edge, fits) => fits.is_empty() and before.get(edge)?.size != 0).keys()
+}
+
 test "an exchange lifts a tile and lays its like, from the tray" {
   var game = played_alone([bar(3, 0, 90)], blue_and_green())
   game.exchange("ann", 1, "green", none, day(5))
