@@ -91,7 +91,8 @@ fn fit_for(board: Board, pose: Pose) -> Fit? {
 
 // Those of these open edges that have no fits.
 pub fn dead_among(board: Board, edges: [Segment]) -> Set<Segment> {
-  doubtful = edges.filter(edge => not has_flush_fit(board, edge))
+  reach = poses.reach_of(board)
+  doubtful = edges.filter(edge => not has_flush_fit(board, edge, reach))
   if doubtful.is_empty() { return Set() }
 
   (search, tried) = (Search(board, doubtful), Set.of(doubtful))
@@ -108,8 +109,8 @@ pub fn dead_among(board: Board, edges: [Segment]) -> Set<Segment> {
   dead
 }
 
-fn has_flush_fit(board: Board, edge: Segment) -> Bool {
-  obstacles = Obstacles(board, edge)
+fn has_flush_fit(board: Board, edge: Segment, reach: Hull) -> Bool {
+  var obstacles = Obstacles(board, edge, reach)
   poses.flush_with(board, edge)
     .any(pose => not obstacles.block(board, pose) and fit_for(board, pose) is not none)
 }

@@ -38,15 +38,49 @@ pub fn flush_with(board: Board, anchor: Segment) -> List<Pose> {
   poses
 }
 
-// Most poses run into a tile beside their anchor, which saves searching the whole board.
-pub type Obstacles { beside: List<Size> }
+// What's in the way around one anchor. Most of its poses run into the same few cells, so those are
+// remembered and tried first, the latest first of all.
+pub type Obstacles { near: List<Obstacle>, hits: List<Hit> = [] }
 
-pub fn Obstacles.new(board: Board, anchor: Segment) -> Obstacles {
-  Obstacles { beside: board.tiles_near(Hull.around([anchor.from, anchor.to])).last_items(4) }
+type Obstacle = wall | tile(position: Size)
+
+data Hit { obstacle: Obstacle, cell: Size }
+
+fn Obstacle.region(self, board: Board) -> read Region {
+  match self {
+    :wall => board.wall
+    :tile(position) => board.tiles[position].region
+  }
 }
 
-pub fn Obstacles.block(self, board: Board, pose: Pose) -> Bool {
-  @beside.any(position => pose.mold(board).would_overlap(pose.at, board.tiles[position].region))
+pub fn Obstacles.new(board: Board, anchor: Segment, reach: Hull) -> Obstacles {
+  var near = board.tiles_near(reach.moved(anchor.from)) + board.tiles_near(reach.moved(anchor.to))
+
+  // Bounds can't tell nested tiles apart, but neighbors were usually laid at about the same time.
+  owner = near.first_where(it => board.tiles[it].region.sides.any(side => side.faces(anchor)))
+    else board.tiles.size
+  near.sort_by(position => ((position - owner).abs(), position))
+  near.dedup()
+  Obstacles { near: [Obstacle.wall] + near.map(position => Obstacle.tile(position)) }
+}
+
+// Whether the pose overlaps one of them.
+pub fn Obstacles.block(edit self, board: Board, pose: Pose) -> Bool {
+  mold = pose.mold(board)
+  known =
+    @hits.find_last_where(hit => mold.would_hit(pose.at, hit.obstacle.region(board), hit.cell))
+  if known is some(position) {
+    @hits.push(@hits.remove(position))
+    return true
+  }
+
+  for obstacle in @near {
+    cell = mold.cell_hit(pose.at, obstacle.region(board)) else continue
+    @hits.push(Hit { obstacle, cell })
+    return true
+  }
+
+  false
 }
 
 data Target { edge: Segment, bounds: Hull }
@@ -60,7 +94,7 @@ pub fn Search.new(board: Board, edges: [Segment]) -> Search {
 }
 
 // Any piece that has a corner at the origin lies within this.
-fn reach_of(board: Board) -> Hull {
+pub fn reach_of(board: Board) -> Hull {
   var corners = List<Point>()
   for piece in board.design.pieces {
     for heading in 0..8 {
@@ -80,7 +114,7 @@ pub fn Search.covers_from(self, board: Board, anchor: Segment) -> List<Cover> {
   in_reach = @targets.filter(it => it.bounds.touches(around_start) or it.bounds.touches(around_end))
   if in_reach.is_empty() { return [] }
 
-  obstacles = Obstacles(board, anchor)
+  var obstacles = Obstacles(board, anchor, @reach)
   var covers = List<Cover>()
   for pose in flush_with(board, anchor) {
     if obstacles.block(board, pose) { continue }

@@ -122,12 +122,24 @@ pub fn Region.overlaps(self, other: Region) -> Bool {
   })
 }
 
-// The same as `@moved(offset).overlaps(other)`, without making the moved region.
-pub fn Region.would_overlap(self, offset: Point, other: Region) -> Bool {
-  @cells.any(cell => {
-    ours = cell.moved(offset)
-    ours.overlaps(other.bounds) and other.cells.any(theirs => ours.overlaps(theirs))
-  })
+// The position of a cell of `other` that this region would overlap if it were moved.
+pub fn Region.cell_hit(self, offset: Point, other: Region) -> Size? {
+  bounds = @bounds.moved(offset)
+  if not bounds.overlaps(other.bounds) { return none }
+  for cell, theirs in other.cells {
+    if theirs.overlaps(bounds) and @would_hit(offset, other, cell) { return cell }
+  }
+
+  none
+}
+
+// Whether `@moved(offset)` overlaps that cell of `other`, without making the moved region.
+pub fn Region.would_hit(self, offset: Point, other: Region, cell: Size) -> Bool {
+  back = Point {}.minus(offset)
+  theirs = other.cells[cell].moved(back)
+  theirs.overlaps(@bounds)
+    and @cells.any(ours => ours.overlaps(theirs))
+    and @bounds.overlaps(other.bounds.moved(back))
 }
 
 // Whether the two share a stretch of a side, and not just a point.

@@ -65,6 +65,7 @@ test "drawn pieces that meet at a corner overlap just when plain polygons do" (s
     expected = Polygon(loose, spot_of(offset), 45 * heading).overlaps(Polygon(fixed))
     expect region.overlaps(mold.moved(offset)) == expected
     expect mold.moved(offset).overlaps(region) == expected
+    expect (mold.cell_hit(offset, region) is not none) == expected
   }
 }
 
