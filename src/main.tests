@@ -10,11 +10,11 @@ import ./geometry/plane { Point }
 import ./outline { Fit }
 import ./placement { Placement }
 import ./samples {
-  all_blue, bar, blue_and_green, green_bar, plain_design, ring_around_tile_1, rosettes_json, star,
-  stars_and_bars, stars_in_two_colors, white,
+  all_blue, bar, blue, blue_and_green, green_bar, plain_design, ring_around_tile_1, rosettes_json,
+  star, stars_and_bars, stars_in_two_colors, white,
 }
 import ./geometry/shape { Shape, Side }
-import ./geometry/shapes { at, rectangle, stairs, written_out }
+import ./geometry/shapes { at, notched, rectangle, stairs, triangle, written_out }
 import ./geometry/surd { Surd }
 
 fn with_server(scenario: fn()) { scenarios.run(main, scenario) }
@@ -1121,5 +1121,30 @@ test "an edge that no move would cover is still dead" with scenarios {
     }
 
     expect bench.lift(bench.ann, 1).status() == 200
+  })
+}
+
+test "a design is refused if a piece has a notch that nothing fills, star or not" with scenarios {
+  with_server(() => {
+    teacher = sign_up("teacher")
+    alone = all_blue(rectangle(12, 12), [("notch", notched())])
+    var second = all_blue(rectangle(12, 12), [("square", rectangle(1, 1)), ("notch", notched())])
+    second.pieces[1].is_star = false
+    for position, design in [alone, second] {
+      reply = teacher.post("/designs", json.encode(design))
+      expect reply.status() == 400 and reply.text_at("error") == "bad_design"
+      expect reply.text_at("message").starts_with("pieces[{position}] (notch): ")
+    }
+  })
+}
+
+test "a sharp notch is accepted if a piece or the frame can fill it" with scenarios {
+  with_server(() => {
+    bench = start_bench(all_blue(notched(), [("notch", notched())]))
+    _ = bench.lay([blue("notch", 0, 0)])
+    expect bench.shown().text_at("ending") == "frame_full"
+
+    with_triangle = all_blue(rectangle(12, 12), [("notch", notched()), ("half", triangle())])
+    expect bench.teacher.post("/designs", json.encode(with_triangle)).status() == 201
   })
 }

@@ -27,6 +27,13 @@ pub fn cup() -> Shape {
   walk([(3, 90), (2, 90), (1, 90), (1, 270), (1, 270), (1, 90), (1, 90), (2, 90)])
 }
 
+// Four wide and two high, with a notch of 45° in its top.
+pub fn notched() -> Shape {
+  var drawn = walk([(4, 90), (2, 90), (1, 90), (1, 315), (1, 135), (2, 90), (2, 90)])
+  drawn.sides[4].length = Surd(0, 1)
+  drawn
+}
+
 // A flight of long steps, with 32 corners. Copies of it stack by (√2/2, √2/2) for each unit of
 // `thickness`, and no simple bound tells one of them from another.
 pub fn stairs(thickness: Int) -> Shape {
