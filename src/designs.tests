@@ -1,10 +1,13 @@
+import random
 import ./game { max_tiles }
+import ./geometry/drawn { one_of }
 import ./geometry/plane { Point }
+import ./geometry/shape { Shape }
 import ./geometry/shapes { rectangle }
 import ./geometry/surd { Surd }
 import ./placement { Placement }
 import ./random_play
-import ./samples { plain_design, white }
+import ./samples { all_blue, blue, plain_design, white }
 
 // Whether a teacher could send this design and have it saved.
 fn is_accepted(design: Design) -> Bool {
@@ -44,4 +47,26 @@ test "wherever a first tile may be, a player can send any place that its game co
     place = fit.at.plus(Point { x: drift, y: drift })
     expect json.try_decode<Point>(json.encode(place)) == place
   }
+}
+
+fn can_lie_alone(design: Design, placement: Placement) -> Bool {
+  var board = Board(design)
+  board.lay_first(placement) catch _ { return false }
+  true
+}
+
+test "a roomy design is accepted just when the board would take each of its pieces" (seed: u32) {
+  set_time_limit(120s)
+  var rng = random.new(seed)
+  shapes: List<(Text, Shape)> = List.filled_by(1 + rng.below(3), i => {
+    ("piece {i}", drawn.shape(edit rng, 16, min_angle: one_of(edit rng, [45, 90, 90, 90])))
+  })
+
+  design = all_blue(rectangle(400, 400), shapes + [("square", rectangle(1, 1))])
+  expect is_accepted(design)
+    == design.pieces.all(it => can_lie_alone(design, blue(it.name, 200, 200)))
+
+  // A frame of a piece's own shape fills all of its notches.
+  snug = all_blue(shapes[0].1, shapes[..1])
+  expect is_accepted(snug) and can_lie_alone(snug, blue("piece 0", 0, 0))
 }
