@@ -107,6 +107,11 @@ from east. An open edge has the empty space on its left.
 designs/four-rosettes.json shows every field of a design. `keep_apart` lists the colors that may not
 share an edge, `tray` is what each player starts with, and `first_tile` is optional.
 
+A piece's corner of angle A has a notch of 360 − A. If that's sharper than every corner in the set, and
+the frame has no corner of angle A to fill it, the piece could never be laid. A new design then gets
+400 `bad_design`, with the piece's name. One that's already saved can still start games. **An accepted
+design may still be impossible to fill.**
+
 ## What's proved, and what isn't
 
 These gaps apply to all the rules below:

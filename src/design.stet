@@ -70,7 +70,7 @@ pub fn Design.sharpest_angle(self) -> Angle {
   @pieces.map(piece => piece.shape.sharpest_angle()).min() else panic("a design has a piece")
 }
 
-// Why no game could be played with a design. A number is a position in the list of pieces.
+// Why a new design is refused. A number is a position in the list of pieces.
 pub type DesignFault =
   | bad_piece(Int, ShapeFault)
   | bad_frame(ShapeFault)
@@ -80,6 +80,7 @@ pub type DesignFault =
   | frame_too_sharp
   | tray_not_offered
   | first_tile_terms_too_large
+  | notch_too_sharp(Int, Name)
 
 // Terms that nearly cancel can be huge inside a small frame. This leaves room to write the places
 // of the pieces that follow the first.
@@ -107,7 +108,14 @@ pub fn Design.fault(self) -> DesignFault? {
     return :first_tile_terms_too_large
   }
 
-  none
+  position =
+    try @pieces.find_where(it => it.shape.sides.any(side => not @can_fill_notch(side.angle)))
+  :notch_too_sharp(position, @pieces[position].name)
+}
+
+// A corner's notch is the rest of the turn around it, which only pieces or the frame can fill.
+fn Design.can_fill_notch(self, corner: Angle) -> Bool {
+  360 - corner >= @sharpest_angle() or @frame.sides.any(side => side.angle == corner)
 }
 
 fn repeats(names: [Name]) -> Bool { Set.of(names).size != names.size }

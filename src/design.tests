@@ -1,4 +1,4 @@
-import ./geometry/shapes { triangle, walk }
+import ./geometry/shapes { notched, triangle, walk }
 import ./samples { rosettes, rosettes_json, white }
 
 fn fault_after(change: fn(edit Design)) -> DesignFault? {
@@ -25,6 +25,7 @@ test "each fault of a design is named" {
   expect fault_after(it => it.tray[0].color = "honey") == :tray_not_offered
   expect fault_after(it => it.first_tile = white("khatam", 0, -1_000_000_001))
     == :first_tile_terms_too_large
+  expect fault_after(it => it.pieces[1].shape = notched()) == :notch_too_sharp(1, "petal")
 }
 
 test "angles, lengths and colors are checked as they're read" {

@@ -38,7 +38,9 @@ pub fn drawn_design(edit rng: Rng) -> Design {
 
   design.tray[0].piece = "piece 0"
   design.keep_apart = [one_of(edit rng, [("red", "red"), ("red", "white"), ("white", "red")])]
-  expect design.fault() is none
+
+  // Such a notch is only refused in a new design, so a saved one may have it.
+  expect design.fault() is none | some(:notch_too_sharp(_, _))
   design
 }
 

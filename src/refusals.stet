@@ -16,9 +16,15 @@ pub fn of_design(fault: DesignFault) -> Error {
     :frame_too_sharp => "the frame has a corner sharper than any piece"
     :tray_not_offered => "the tray has a piece or a color that the design doesn't offer"
     :first_tile_terms_too_large => "first_tile's place may have terms of at most a billion"
+    :notch_too_sharp(_, _) =>
+      "has a notch that's sharper than any piece, and that the frame can't fill"
   }
 
-  error.bad_request(reason, code: "bad_design")
+  refusal = error.bad_request(reason, code: "bad_design")
+  :notch_too_sharp(position, name) = fault else return refusal
+
+  // This begins the message with the teacher's name for the piece, and keeps that out of the log.
+  error.with_field(refusal, "pieces[{position}] ({name})", logged_as: "pieces[{position}]")
 }
 
 fn describe(fault: ShapeFault) -> error.Sentence {
