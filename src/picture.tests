@@ -1,6 +1,8 @@
-import ./samples { bar, star, stars_and_bars }
+import ./samples { all_blue, bar, blue, star, stars_and_bars }
 import ./design { Design }
+import ./geometry/shape { Shape, Side }
 import ./geometry/shapes { rectangle }
+import ./geometry/surd { Surd }
 import ./placement { Placement }
 
 // The picture once these are laid. A unit is 800/6 pixels, and the wall is a unit thick.
@@ -46,4 +48,31 @@ test "lines are thinner where tiles are small, so that they don't cover the numb
   // A star is 8 pixels.
   svg = draw(Game(Design { ..stars_and_bars(), frame: rectangle(98, 98) }, 1))
   expect svg.count(`stroke-width="0.5"`) == 2 and svg.contains("stroke-dasharray='1.25 1.25'")
+}
+
+// The numbers in the value of the first attribute that begins this way.
+fn numbers_after(svg: Str, start: Str) -> List<F64> {
+  rest = svg.cut_text(start).1 else panic("the picture has that attribute")
+  value = rest.replace(`"`, "'").replace(",", " ")
+  value.cut('\'').0.words().map(word => word.to_float() else panic("it's a number"))
+}
+
+// The frame's least and greatest pixel. Axis 0 is x, and 1 is y.
+fn frame_span(svg: Str, axis: Int) -> (F64, F64) {
+  pixels =
+    numbers_after(svg, `<polygon points="`).chunks(2).map(pair => pair[axis]).sorted_by(it => it)
+  (pixels[0], pixels[pixels.size - 1])
+}
+
+test "a small frame takes half of its picture, and its tile's number can be read" {
+  square = Shape { sides: [Side { length: each(Surd(99, -70), Surd(1)), angle: 90 }], repeat: 4 }
+  var game = Game(all_blue(square, [("square", square)]), 1)
+  game.join("ann")
+  move = blue("square", 0, 0)
+  _ = game.lay("ann", move, move.cut(), Moment.epoch())
+
+  svg = draw(game)
+  expect numbers_after(svg, `viewBox="`) == [0.0, 0.0, 800.0, 800.0]
+  expect frame_span(svg, 0) == (200.0, 600.0)
+  expect svg.contains("<text x='400.00' y='400.00' dy='0.35em' font-size='28.00'")
 }
