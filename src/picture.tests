@@ -76,3 +76,35 @@ test "a small frame takes half of its picture, and its tile's number can be read
   expect frame_span(svg, 0) == (200.0, 600.0)
   expect svg.contains("<text x='400.00' y='400.00' dy='0.35em' font-size='28.00'")
 }
+
+// From the least length to the greatest, with several near the thickness of the wall.
+const lengths: List<Surd> = [
+  Surd(577, -408),
+  Surd(3, -2),
+  Surd(1),
+  Surd(0, 1),
+  Surd(-97, 70),
+  Surd(2),
+  Surd(3),
+  Surd(1000, 1000),
+]
+
+test "a frame of any size is centered, and takes at least half of its picture's longer side" {
+  (angle, repeat) = each((90, 2), (45, 2), (135, 4))
+  frame = Shape {
+    sides: [
+      Side { length: each(lengths), angle },
+      Side { length: each(lengths), angle: 360 - 360 / repeat - angle },
+    ],
+    repeat,
+  }
+
+  svg = draw(Game(all_blue(frame, [("whole", frame)]), 1))
+  size = numbers_after(svg, `viewBox="0 0 `)
+  expect max(size[0], size[1]) == 800.0
+  for axis, pixels in size {
+    (low, high) = frame_span(svg, axis)
+    expect low > 0.0 and (low + high - pixels).abs() < 0.02
+    if pixels == 800.0 { expect high - low >= 400.0 }
+  }
+}
