@@ -54,6 +54,9 @@ Games and outlines come in pages: send a reply's `next` as `?from=`. A refused m
 safely with an `idempotency-key` header. A repeated `POST /games` gets 409 `already_done`, since its
 reply has a secret, so look for the game in `GET /games`. Seats and tiles are numbered from 0.
 
+The picture's longer side is 800 pixels, and the frame takes at least half of that. A tiny piece in a
+huge frame may still not show, and nor may its number.
+
 ## Dead edges, previews and lifts
 
 An open edge's `fits` are all the moves that the board would accept and that would cover some stretch

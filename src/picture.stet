@@ -5,6 +5,7 @@ import ./board { Board }
 import ./design { Name, Rgb }
 import ./game { Game }
 import ./geometry/disc { Disc }
+import ./geometry/hull { Hull }
 import ./geometry/plane { Heading, Point }
 import ./outline { Survey }
 import ./rings { Rings }
@@ -12,8 +13,23 @@ import ./rings { Rings }
 const longer_side_pixels = 800.0
 const largest_font_pixels = 28.0
 
-// Maps the board to pixels, with north at the top.
-data Canvas { west: F64, north: F64, scale: F64 }
+// Maps the board to pixels, with north at the top. Its width and height are in pixels.
+data Canvas { west: F64, north: F64, scale: F64, width: F64, height: F64 }
+
+// The margin is a unit, unless the frame would then take less than half of the longer side.
+fn Canvas.around(frame: Hull) -> Canvas {
+  size = frame.northeast().minus(frame.southwest())
+  (width, height) = (size.x.approximately(), size.y.approximately())
+  margin = min(1.0, max(width, height) / 2.0)
+  scale = longer_side_pixels / (max(width, height) + 2.0 * margin)
+  Canvas {
+    west: frame.southwest().x.approximately() - margin,
+    north: frame.northeast().y.approximately() + margin,
+    scale,
+    width: (width + 2.0 * margin) * scale,
+    height: (height + 2.0 * margin) * scale,
+  }
+}
 
 fn Canvas.pixel(self, point: Point) -> Text {
   x = (point.x.approximately() - @west) * @scale
@@ -60,10 +76,7 @@ pub fn draw(game: Game) -> Text {
 // Open edges are dashed, dead ones are thick and violet, and a star whose ring has scored is
 // outlined in red.
 pub fn of_board(board: Board, rings: Rings, edges: Survey) -> Text {
-  (southwest, northeast) = (board.wall.bounds.southwest(), board.wall.bounds.northeast())
-  size = northeast.minus(southwest)
-  scale = longer_side_pixels / max(size.x.approximately(), size.y.approximately())
-  canvas = Canvas { west: southwest.x.approximately(), north: northeast.y.approximately(), scale }
+  canvas = Canvas.around(Hull.around(board.wall.corners()))
 
   var tiles = List<Html>(), labels = List<Html>(), rooms = Map<(Name, Heading), Disc>()
   for tile in board.tiles {
@@ -102,7 +115,7 @@ pub fn of_board(board: Board, rings: Rings, edges: Survey) -> Text {
   }
 
   svg: Html = """
-    <svg xmlns="http://www.w3.org/2000/svg" viewBox="0 0 {canvas.pixel(Point { x: northeast.x, y: southwest.y })}">
+    <svg xmlns="http://www.w3.org/2000/svg" viewBox="0 0 {canvas.width.to_fixed(2)},{canvas.height.to_fixed(2)}">
     <title>{board.design.name}</title>
     <polygon points="{canvas.points(board.wall.corners())}" fill="#e4d8c2"/>
     <g stroke="#faf6ec" stroke-width="{2.0 * pen}" stroke-linejoin="round">{tiles}</g>
