@@ -29,6 +29,36 @@ api /games/$game/moves -d '{"piece": "petal", "color": "green", "rotation": 180,
 api /games/$game/picture > board.svg
 ```
 
+## Backups
+
+**Keep a backup, since damaged data can lose moves that were accepted.** If a data file is cut short
+after a kill or a crash, the server still starts, with the games as they were at some earlier time.
+Players aren't told, and what's lost can't be recovered. The only sign is a line like this in the log,
+on standard error:
+
+    journal: state has 8577 valid bytes. The 215 bytes after them weren't complete lines, so they're being removed. They were saved in state.torn
+
+A crash in the middle of a write can leave that line with no accepted move lost, and a file that's cut
+just at the end of a line leaves no sign at all.
+
+To take a backup, stop the server with Ctrl-C or SIGTERM, and wait for it to exit. Run this in the
+folder that you start it from, with the same DATA if you set one, and then start it again:
+
+```sh
+(umask 077 && tar -czf backup.new -C "${DATA:-data}" . && mv backup.new backup.tgz)
+```
+
+Copy backup.tgz to another machine under a dated name, since the next backup replaces it. Keep it
+private, as it has every account and game.
+
+To restore one, stop the server, put backup.tgz in that folder, run this, and start the server. It
+sets aside any data that's there. Accounts and games go back to how they were at the backup.
+
+```sh
+[ ! -e "${DATA:-data}" ] || mv "${DATA:-data}" "old-data-$(date +%s)"
+mkdir -m 700 "${DATA:-data}" && tar -xzf backup.tgz -C "${DATA:-data}"
+```
+
 ## Routes
 
 | Route | What it does |
