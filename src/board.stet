@@ -108,6 +108,10 @@ pub fn Board.lay(edit self, placement: Placement) {
 
 // Whether `lay` would succeed.
 pub fn Board.accepts(self, placement: Placement) -> Bool {
+  claim if result {
+    not @obstructs(@mold_of(placement.piece, placement.rotation / 45), placement.at)
+  }
+
   @tile_for(placement) is some(tile) and @misfit(tile) is none
 }
 
@@ -157,12 +161,15 @@ fn Board.tile_for(self, placement: Placement) -> Tile? {
 
 // A piece of the design, with its first side leaving the origin toward `heading`.
 pub fn Board.mold(self, piece: Str, heading: Heading) -> read Region {
+  claim result == @mold_of(piece, heading)
+
   molds = @molds.get(piece) else panic("each of the design's pieces has molds")
   molds[heading]
 }
 
 // The colors in which `lay` would accept the piece there.
 pub fn Board.colors_that_fit(self, name: Name, rotation: Rotation, at: Point) -> List<Name> {
+  claim result.is_empty() or not @obstructs(@mold_of(name, rotation / 45), at)
   claim every color: Name {
     result.has(color) == @accepts(Placement { piece: name, color, rotation, at })
   }
@@ -200,6 +207,7 @@ fn Board.shape_misfit(self, region: Region) -> Misfit? {
 }
 
 fn Board.collision(self, region: Region) -> Misfit? {
+  claim if result is none { not @obstructs(region, Point {}) }
   claim if result is none {
     region.is_apart_from(@wall) and every tile in @tiles { region.is_apart_from(tile.region) }
   }

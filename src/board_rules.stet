@@ -12,6 +12,15 @@ pub proof fn nothing_overlaps(board: Board, point: Place) {
   }
 }
 
+// What `mold` returns. A spec needs a value even for a piece that isn't in the design.
+pub spec fn Board.mold_of(self, piece: Str, heading: Int) -> Region {
+  @molds.get(piece)?.get(heading) else @wall
+}
+
+pub spec fn Board.obstructs(self, mold: Region, at: Point) -> Bool {
+  mold.runs_into(at, @wall) or any tile in @tiles { mold.runs_into(at, tile.region) }
+}
+
 pub spec fn Board.keeps_the_rules(self, tile: Tile) -> Bool {
   @rests_on_an_edge(tile.region) and @keeps_corners_wide(tile.region) and @keeps_colors_apart(tile)
 }

@@ -1,4 +1,6 @@
 // The outline that's still open, and the pieces that fit along it.
+part outline_rules
+
 import ./board { Board }
 import ./design { Name }
 import ./geometry/hull { Hull }
@@ -40,14 +42,6 @@ fn open_around(board: Board, region: Region) -> List<Segment> {
 // A way to lay a piece, in any of these colors.
 pub data Fit { piece: Name, rotation: Rotation, at: Point, colors: List<Name> }
 
-// Whether it has some colors, and they're just those that the board would accept.
-pub spec fn Fit.is_true_of(self, board: Board) -> Bool {
-  not @colors.is_empty() and every color: Name {
-    @colors.has(color)
-      == board.accepts(Placement { piece: @piece, color, rotation: @rotation, at: @at })
-  }
-}
-
 // For each of these open edges, every way to lay a piece that would cover some stretch of it. The
 // list ends early with the edge that brings it to `enough` fits.
 pub fn fits_along(board: Board, edges: [Segment], enough: Size) -> List<List<Fit>> {
@@ -55,69 +49,192 @@ pub fn fits_along(board: Board, edges: [Segment], enough: Size) -> List<List<Fit
     every fit in fits { fit.is_true_of(board) }
   }
 
-  search = Search(board, edges)
-  var covers = Set<Cover>()
-  for anchor in open_edges(board) { covers.extend(search.covers_from(board, anchor.segment)) }
+  claim if open_edges(board) returns outline and are_straight(edges) {
+    result.size <= edges.size
+      and every i, fits in result { are_fits_of(board, outline, edges[i], fits) }
+  }
 
+  anchors = open_edges(board)
+  covers = covers_of(board, anchors, edges)
   var lists = List<List<Fit>>()
-  for edge in edges {
-    lists.push(fits_among(board, covers, edge))
+  for done, edge in edges {
+    invariant lists.size == done
+    invariant if are_straight(edges) {
+      every i, fits in lists { are_fits_of(board, anchors, edges[i], fits) }
+    }
+
+    found = fits_among(board, covers, edge)
+    prove found.is_empty() or any pose: Pose {
+      found[0].has_pose(board, pose)
+        and is_legal(board, pose)
+        and goes_along(board, anchors, pose, edge)
+    }
+
+    prove every pose: Pose {
+      if are_straight(edges) and is_legal(board, pose) and goes_along(board, anchors, pose, edge) {
+        covers.has(Cover { pose, edge }) and not found.is_empty()
+      }
+    }
+
+    prove if are_straight(edges) { are_fits_of(board, anchors, edge, found) }
+    lists.push(found)
     if lists.sum(fits => fits.size) >= enough { break }
   }
 
   lists
 }
 
+fn covers_of(board: Board, anchors: [OpenEdge], edges: [Segment]) -> Set<Cover> {
+  claim every it in result { goes_along(board, anchors, it.pose, it.edge) }
+  claim every it: Cover {
+    if are_straight(edges)
+        and edges.has(it.edge)
+        and is_legal(board, it.pose)
+        and goes_along(board, anchors, it.pose, it.edge) {
+      result.has(it)
+    }
+  }
+
+  search = Search(board, edges)
+  var covers = Set<Cover>()
+  for anchor in anchors { covers.extend(search.covers_from(board, anchor.segment)) }
+  covers
+}
+
 // Those that are flush with the edge itself come first.
 fn fits_among(board: Board, covers: Set<Cover>, edge: Segment) -> List<Fit> {
   claim every fit in result { fit.is_true_of(board) }
+  claim every fit in result {
+    any pose: Pose {
+      fit.has_pose(board, pose) and is_legal(board, pose) and covers.has(Cover { pose, edge })
+    }
+  }
+
+  claim every pose: Pose {
+    if is_legal(board, pose) and covers.has(Cover { pose, edge }) {
+      any fit in result { fit.has_pose(board, pose) }
+    }
+  }
 
   var covering =
     Set.of(poses.flush_with(board, edge).filter(pose => covers.has(Cover { pose, edge })))
-  for cover in covers {
-    if cover.edge == edge { covering.add(cover.pose) }
+  covering.extend(covers.filter_map(it => if it.edge == edge { it.pose } else { none }))
+  prove every pose: Pose { covering.has(pose) == covers.has(Cover { pose, edge }) }
+  fits_for(board, covering.keys())
+}
+
+fn fits_for(board: Board, tried: [Pose]) -> List<Fit> {
+  claim every fit in result {
+    fit.is_true_of(board)
+      and any pose in tried { is_legal(board, pose) and fit.has_pose(board, pose) }
   }
 
-  covering.filter_map(pose => fit_for(board, pose))
+  claim every pose in tried {
+    if is_legal(board, pose) {
+      any fit in result { fit.has_pose(board, pose) }
+    }
+  }
+
+  var fits = List<Fit>()
+  for pose in tried {
+    if fit_for(board, pose) is some(fit) { fits.push(fit) }
+  }
+
+  fits
 }
 
 fn fit_for(board: Board, pose: Pose) -> Fit? {
-  claim if result is some(fit) { fit.is_true_of(board) }
+  claim (result is not none) == is_legal(board, pose)
+  claim if result is some(fit) { fit.is_true_of(board) and fit.has_pose(board, pose) }
 
   (piece, rotation) = (board.design.pieces[pose.piece].name, pose.heading * 45)
   colors = board.colors_that_fit(piece, rotation, pose.at)
+  prove colors.is_empty() or colors.has(colors[0])
   if colors.is_empty() { none } else { Fit { piece, rotation, at: pose.at, colors } }
 }
 
 // Those of these open edges that have no fits.
 pub fn dead_among(board: Board, edges: [Segment]) -> Set<Segment> {
+  claim if open_edges(board) returns outline and are_straight(edges) {
+    every edge: Segment {
+      result.has(edge)
+        == (edges.has(edge)
+          and not has_flush_move(board, edge)
+          and not is_live(board, outline, edge))
+    }
+  }
+
+  // Most edges are settled by a piece that's flush with them, so only the rest need a search.
   reach = poses.reach_of(board)
   doubtful = edges.filter(edge => not has_flush_fit(board, edge, reach))
   if doubtful.is_empty() { return Set() }
 
   (search, tried) = (Search(board, doubtful), Set.of(doubtful))
   var dead = copy tried
-  for anchor in open_edges(board) {
-    if tried.has(anchor.segment) { continue }
-    for cover in search.covers_from(board, anchor.segment) {
-      if dead.has(cover.edge) and fit_for(board, cover.pose) is not none {
-        dead.swap_remove(cover.edge)
+  anchors = open_edges(board)
+  for done, anchor in anchors {
+    invariant if are_straight(edges) {
+      every edge: Segment {
+        dead.has(edge)
+          == (tried.has(edge)
+            and every i in 0..done { not has_move_from(board, anchors[i].segment, edge) })
       }
     }
+
+    if not tried.has(anchor.segment) { remove_covered(edit dead, board, search, anchor.segment) }
   }
 
   dead
 }
 
+// Removes the edges that a move which is flush with `anchor` would cover.
+fn remove_covered(edit edges: Set<Segment>, board: Board, search: Search, anchor: Segment) {
+  claim every edge in edges { (old edges).has(edge) }
+  claim every edge in old edges {
+    if search.seeks(board, edge) { edges.has(edge) == not has_move_from(board, anchor, edge) }
+  }
+
+  covers = search.covers_from(board, anchor)
+  for done, cover in covers {
+    invariant every edge: Segment {
+      edges.has(edge)
+        == ((old edges).has(edge) and every i in 0..done {
+          covers[i].edge != edge or not is_legal(board, covers[i].pose)
+        })
+    }
+
+    if edges.has(cover.edge) and fit_for(board, cover.pose) is not none {
+      edges.swap_remove(cover.edge)
+    }
+  }
+}
+
 fn has_flush_fit(board: Board, edge: Segment, reach: Hull) -> Bool {
+  claim result == has_flush_move(board, edge)
+
   var obstacles = Obstacles(board, edge, reach)
-  poses.flush_with(board, edge)
-    .any(pose => not obstacles.block(board, pose) and fit_for(board, pose) is not none)
+  flush = poses.flush_with(board, edge)
+  for done, pose in flush {
+    invariant every i in 0..done { not is_legal(board, flush[i]) }
+
+    if not obstacles.block(board, pose) and fit_for(board, pose) is not none { return true }
+  }
+
+  false
 }
 
 // Whether one of a tile's own open edges is dead.
 pub fn has_dead_edge(board: Board, tile: Region) -> Bool {
-  not dead_among(board, open_around(board, tile)).is_empty()
+  // A tile is sound if some move goes along each of its open edges.
+  claim if open_edges(board) returns outline
+      and open_around(board, tile) returns edges
+      and are_straight(edges) {
+    if every edge in edges { is_live(board, outline, edge) } { not result }
+  }
+
+  edges = open_around(board, tile)
+  dead = dead_among(board, edges)
+  edges.any(edge => dead.has(edge))
 }
 
 // Every open edge. Each list is in the outline's order.

@@ -2,20 +2,27 @@
 //
 // A move has to be flush with an end of an open edge, its anchor, but it may cover other edges too.
 // So the search for an edge's moves starts from every anchor within a piece's reach.
+part poses_lemmas
+
 import ./board { Board }
 import ./geometry/hull { Hull }
 import ./geometry/plane { Heading, Point, Segment }
 import ./geometry/region { Region }
+import ./geometry/surd
 
 // A placement without a color. `piece` is a position in the design's list.
 pub data Pose { piece: Size, heading: Heading, at: Point }
 
 fn Pose.mold(self, board: Board) -> read Region {
+  claim result == @mold_on(board)
+
   board.mold(board.design.pieces[@piece].name, @heading)
 }
 
 // Whether a side would lie along some stretch of the edge.
-fn Pose.covers(self, board: Board, edge: Segment) -> Bool {
+pub fn Pose.covers(self, board: Board, edge: Segment) -> Bool {
+  claim result == @lies_along(board, edge)
+
   facing = edge.reversed().moved(Point {}.minus(@at))
   @mold(board).sides.any(side => side.faces(facing))
 }
@@ -23,19 +30,42 @@ fn Pose.covers(self, board: Board, edge: Segment) -> Bool {
 // Every pose in which a side begins or ends where `anchor` does. Rotations that a symmetrical piece
 // can't tell apart are given once.
 pub fn flush_with(board: Board, anchor: Segment) -> List<Pose> {
+  claim every pose: Pose { result.has(pose) == pose.is_flush_with(board, anchor) }
+
   var poses = List<Pose>()
   for piece, it in board.design.pieces {
+    invariant every pose: Pose {
+      poses.has(pose) == (pose.piece < piece and pose.is_flush_with(board, anchor))
+    }
+
     for heading in 0..it.shape.distinct_turns() {
-      for side in board.mold(it.name, heading).sides {
-        if side.heading != anchor.heading { continue }
-        (at_start, at_end) = (anchor.from.minus(side.from), anchor.to.minus(side.to))
-        poses.push(Pose { piece, heading, at: at_start })
-        if at_end != at_start { poses.push(Pose { piece, heading, at: at_end }) }
+      invariant every pose: Pose {
+        poses.has(pose)
+          == ((pose.piece < piece or (pose.piece == piece and pose.heading < heading))
+            and pose.is_flush_with(board, anchor))
       }
+
+      poses += flush_offsets(board.mold(it.name, heading), anchor)
+        .map(at => Pose { piece, heading, at })
     }
   }
 
   poses
+}
+
+fn flush_offsets(mold: Region, anchor: Segment) -> List<Point> {
+  claim every at: Point {
+    result.has(at) == any side in mold.sides { is_flush(side, at, anchor) }
+  }
+
+  var offsets = List<Point>()
+  for side in mold.sides {
+    if side.heading != anchor.heading { continue }
+    offsets.push_unique(anchor.from.minus(side.from))
+    offsets.push_unique(anchor.to.minus(side.to))
+  }
+
+  offsets
 }
 
 // What's in the way around one anchor. Most of its poses run into the same few cells, so those are
@@ -66,6 +96,8 @@ pub fn Obstacles.new(board: Board, anchor: Segment, reach: Hull) -> Obstacles {
 
 // Whether the pose overlaps one of them.
 pub fn Obstacles.block(edit self, board: Board, pose: Pose) -> Bool {
+  claim if result { pose.is_blocked(board) }
+
   mold = pose.mold(board)
   known =
     @hits.find_last_where(hit => mold.would_hit(pose.at, hit.obstacle.region(board), hit.cell))
@@ -87,44 +119,115 @@ data Target { edge: Segment, bounds: Hull }
 
 // A search for the poses that cover some edges.
 pub type Search { targets: List<Target>, reach: Hull }
+  claim every it in @targets {
+    it.bounds.covers(it.edge.from) and it.bounds.covers(it.edge.to)
+  }
 
 pub fn Search.new(board: Board, edges: [Segment]) -> Search {
+  claim every edge in edges { result.seeks(board, edge) == edge.is_in_line_with(edge.to) }
+
   targets = edges.map(edge => Target { edge, bounds: Hull.around([edge.from, edge.to]) })
   Search { targets, reach: reach_of(board) }
 }
 
 // Any piece that has a corner at the origin lies within this.
 pub fn reach_of(board: Board) -> Hull {
-  var corners = List<Point>()
+  claim reaches_across_molds(result, board)
+
+  var reach = Hull.around([Point {}])
   for piece in board.design.pieces {
     for heading in 0..8 {
-      sides = board.mold(piece.name, heading).sides
-      corners += sides.flat_map(pinned => sides.map(side => side.from.minus(pinned.from)))
+      reach = reach.reaching_across(board.mold(piece.name, heading).bounds)
     }
   }
 
-  Hull.around(corners)
+  reach
 }
 
 pub data Cover { pose: Pose, edge: Segment }
 
 // The poses that are flush with `anchor`, each with every edge of the search that it covers.
 pub fn Search.covers_from(self, board: Board, anchor: Segment) -> List<Cover> {
-  (around_start, around_end) = (@reach.moved(anchor.from), @reach.moved(anchor.to))
-  in_reach = @targets.filter(it => it.bounds.touches(around_start) or it.bounds.touches(around_end))
-  if in_reach.is_empty() { return [] }
+  claim every it in result {
+    it.pose.is_flush_with(board, anchor) and it.pose.lies_along(board, it.edge)
+  }
 
-  var obstacles = Obstacles(board, anchor, @reach)
-  var covers = List<Cover>()
-  for pose in flush_with(board, anchor) {
-    if obstacles.block(board, pose) { continue }
-    bounds = pose.mold(board).bounds.moved(pose.at)
-    for target in in_reach {
-      if target.bounds.touches(bounds) and pose.covers(board, target.edge) {
-        covers.push(Cover { pose, edge: target.edge })
-      }
+  claim every it: Cover {
+    if @seeks(board, it.edge)
+        and it.pose.is_flush_with(board, anchor)
+        and it.pose.lies_along(board, it.edge) {
+      it.pose.is_blocked(board) or result.has(it)
     }
   }
 
+  prove every pose: Pose {
+    every target in @targets {
+      if @seeks(board, target.edge)
+          and pose.is_flush_with(board, anchor)
+          and pose.lies_along(board, target.edge) {
+        pose.mold_on(board).bounds.comes_to(pose.at, target.bounds)
+          and (@reach.comes_to(anchor.from, target.bounds)
+            or @reach.comes_to(anchor.to, target.bounds))
+      }
+    }
+  } by {
+    target_is_in_reach(board, pose, anchor, target, @reach)
+  }
+
+  in_reach = @in_reach_of(anchor)
+  if in_reach.is_empty() { return [] }
+
+  var obstacles = Obstacles(board, anchor, @reach), covers = List<Cover>()
+  flush = flush_with(board, anchor)
+  for done, pose in flush {
+    invariant every it: Cover {
+      if @seeks(board, it.edge)
+          and flush[..done].has(it.pose)
+          and it.pose.lies_along(board, it.edge) {
+        it.pose.is_blocked(board) or covers.has(it)
+      }
+    }
+
+    prove every edge: Segment {
+      if @seeks(board, edge) and pose.lies_along(board, edge) {
+        any it in in_reach {
+          it.edge == edge and pose.mold_on(board).bounds.comes_to(pose.at, it.bounds)
+        }
+      }
+    }
+
+    if not obstacles.block(board, pose) { covers += covers_by(board, pose, in_reach) }
+  }
+
   covers
+}
+
+fn Search.in_reach_of(self, anchor: Segment) -> List<Target> {
+  claim every it in @targets {
+    if @reach.comes_to(anchor.from, it.bounds) or @reach.comes_to(anchor.to, it.bounds) {
+      result.has(it)
+    }
+  }
+
+  (around_start, around_end) = (@reach.moved(anchor.from), @reach.moved(anchor.to))
+  var in_reach = List<Target>()
+  for it in @targets {
+    if it.bounds.touches(around_start) or it.bounds.touches(around_end) { in_reach.push(it) }
+  }
+
+  in_reach
+}
+
+fn covers_by(board: Board, pose: Pose, targets: [Target]) -> List<Cover> {
+  claim every it in result { it.pose == pose and pose.lies_along(board, it.edge) }
+  claim every it in targets {
+    if pose.mold_on(board).bounds.comes_to(pose.at, it.bounds) and pose.lies_along(board, it.edge) {
+      result.has(Cover { pose, edge: it.edge })
+    }
+  }
+
+  bounds = pose.mold(board).bounds.moved(pose.at)
+  targets
+    .filter(it => it.bounds.touches(bounds) and pose.covers(board, it.edge))
+    .map(it => Cover { pose, edge: it.edge })
 }

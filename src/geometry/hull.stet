@@ -55,6 +55,11 @@ pub fn Hull.moved(self, offset: Point) -> Hull {
   }
 
   claim every point: Place { result.holds(point) == @holds(point.minus(offset)) }
+  claim every other: Hull {
+    result.runs_into(Point {}, other) == @runs_into(offset, other)
+  }
+
+  claim every other: Hull { other.meets(result) == @comes_to(offset, other) }
 
   Hull {
     x: @x.moved(offset.x),
@@ -66,6 +71,33 @@ pub fn Hull.moved(self, offset: Point) -> Hull {
 
 fn Span.moved(self, offset: Surd) -> Span {
   Span { low: @low.plus(offset), high: @high.plus(offset) }
+}
+
+// This one, widened until it reaches across `other`.
+pub fn Hull.reaching_across(self, other: Hull) -> Hull {
+  claim result.reaches_across(other)
+  claim every earlier: Hull {
+    if @reaches_across(earlier) { result.reaches_across(earlier) }
+  }
+
+  Hull {
+    x: @x.reaching_across(other.x),
+    y: @y.reaching_across(other.y),
+    sum: @sum.reaching_across(other.sum),
+    difference: @difference.reaching_across(other.difference),
+  }
+}
+
+fn Span.reaching_across(self, other: Span) -> Span {
+  @including(other.high.minus(other.low)).including(other.low.minus(other.high))
+}
+
+// Whether it would cover all of `other`, whichever point of that was moved to the origin.
+pub spec fn Hull.reaches_across(self, other: Hull) -> Bool {
+  every axis in 0..4 {
+    @span(axis).covers(other.high(axis).minus(other.low(axis)))
+      and @span(axis).covers(other.low(axis).minus(other.high(axis)))
+  }
 }
 
 pub fn Hull.southwest(self) -> Point { Point { x: @x.low, y: @y.low } }
@@ -109,8 +141,27 @@ pub spec fn Hull.meets(self, other: Hull) -> Bool {
   }
 }
 
+// Whether it would meet the other, if it were moved.
+pub spec fn Hull.comes_to(self, offset: Point, other: Hull) -> Bool {
+  opaque
+  every axis in 0..4 {
+    @low(axis).plus(offset.reach(axis)).is_at_most(other.high(axis))
+      and other.low(axis).is_at_most(@high(axis).plus(offset.reach(axis)))
+  }
+}
+
+// Whether this one would share some area with the other, if it were moved.
+pub spec fn Hull.runs_into(self, offset: Point, other: Hull) -> Bool {
+  opaque
+  every axis in 0..4 {
+    @low(axis).plus(offset.reach(axis)).is_below(other.high(axis))
+      and other.low(axis).is_below(@high(axis).plus(offset.reach(axis)))
+  }
+}
+
 // Whether the two share some area. A common side or corner doesn't count.
 pub fn Hull.overlaps(self, other: Hull) -> Bool {
+  claim result == @runs_into(Point {}, other) and result == other.runs_into(Point {}, self)
   claim every point: Place {
     if @holds(point) and other.holds(point) { result }
   } by {

@@ -105,6 +105,16 @@ pub spec fn Segment.lies_against(self, other: Segment) -> Bool {
     and other.to.reach(@heading).is_below(@to.reach(@heading))
 }
 
+// Whether this one, if it were moved, would run the same way as `edge` over some stretch of it.
+pub spec fn Segment.runs_along(self, offset: Point, edge: Segment) -> Bool {
+  opaque
+  (start, end) = (edge.from.place().minus(offset), edge.to.place().minus(offset))
+  edge.heading == @heading
+    and end.reach(@heading + 2) == @from.reach(@heading + 2)
+    and @from.reach(@heading).is_below(end.reach(@heading))
+    and start.reach(@heading).is_below(@to.reach(@heading))
+}
+
 pub fn Segment.reversed(self) -> Segment {
   claim result.is_in_line_with(result.to) == @is_in_line_with(@to)
 

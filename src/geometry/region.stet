@@ -59,6 +59,10 @@ fn bounds_of(sides: [Segment]) -> Hull {
 }
 
 pub fn Region.moved(self, offset: Point) -> Region {
+  claim every other: Region {
+    if @runs_into(offset, other) { result.runs_into(Point {}, other) }
+  }
+
   claim if @holds_its_inside() { result.holds_its_inside() } by {
     prove every point: Place {
       if is_inside(result.sides, point) { result.holds(point) }
@@ -113,9 +117,18 @@ pub spec fn Region.is_walled_in_by(self, wall: Region) -> Bool {
   }
 }
 
+// Whether this one would share some area with the other, if it were moved.
+pub spec fn Region.runs_into(self, offset: Point, other: Region) -> Bool {
+  opaque
+  @bounds.runs_into(offset, other.bounds) and any theirs in other.cells {
+    @bounds.runs_into(offset, theirs) and any ours in @cells { ours.runs_into(offset, theirs) }
+  }
+}
+
 // Whether the two share some area. A common side or corner doesn't count.
 pub fn Region.overlaps(self, other: Region) -> Bool {
   claim result or @is_apart_from(other)
+  claim if @runs_into(Point {}, other) { result }
 
   @bounds.overlaps(other.bounds) and other.cells.any(theirs => {
     theirs.overlaps(@bounds) and @cells.any(ours => ours.overlaps(theirs))
@@ -124,6 +137,8 @@ pub fn Region.overlaps(self, other: Region) -> Bool {
 
 // The position of a cell of `other` that this region would overlap if it were moved.
 pub fn Region.cell_hit(self, offset: Point, other: Region) -> Size? {
+  claim if result is not none { @runs_into(offset, other) }
+
   bounds = @bounds.moved(offset)
   if not bounds.overlaps(other.bounds) { return none }
   for cell, theirs in other.cells {
@@ -135,8 +150,14 @@ pub fn Region.cell_hit(self, offset: Point, other: Region) -> Size? {
 
 // Whether `@moved(offset)` overlaps that cell of `other`, without making the moved region.
 pub fn Region.would_hit(self, offset: Point, other: Region, cell: Size) -> Bool {
+  claim if result { @runs_into(offset, other) }
+
   back = Point {}.minus(offset)
   theirs = other.cells[cell].moved(back)
+  prove every ours: Hull {
+    every fixed: Hull { fixed.runs_into(back, ours) == ours.runs_into(offset, fixed) }
+  }
+
   theirs.overlaps(@bounds)
     and @cells.any(ours => ours.overlaps(theirs))
     and @bounds.overlaps(other.bounds.moved(back))

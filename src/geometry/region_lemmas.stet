@@ -22,8 +22,8 @@ proof fn sides_meet(one: Hull, ours: Segment, other: Hull, theirs: Segment) {
   prove every axis in 0..4 {
     one.low(axis).is_at_most(other.high(axis)) and other.low(axis).is_at_most(one.high(axis))
   } by {
-    line_keeps_order(ours.heading, ours.from, theirs.from, axis)
-    line_keeps_order(ours.heading, theirs.to, ours.to, axis)
+    line_keeps_order(ours.heading, ours.from.place(), theirs.from.place(), axis)
+    line_keeps_order(ours.heading, theirs.to.place(), ours.to.place(), axis)
     spans_meet(one, ours.from, other, theirs.from, axis)
     spans_meet(one, ours.to, other, theirs.to, axis)
     spans_meet(other, theirs.from, one, ours.from, axis)
@@ -32,7 +32,7 @@ proof fn sides_meet(one: Hull, ours: Segment, other: Hull, theirs: Segment) {
 }
 
 // Going along a line, a point's reach on an axis never falls, or else it never rises.
-proof fn line_keeps_order(heading: plane.Heading, first: Point, second: Point, axis: Int) {
+pub proof fn line_keeps_order(heading: plane.Heading, first: Place, second: Place, axis: Int) {
   require 0 <= axis < 4, first.reach(heading + 2) == second.reach(heading + 2)
   require first.reach(heading).is_below(second.reach(heading))
   claim if 2 < (heading - axis).abs() < 6 {

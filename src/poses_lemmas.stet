@@ -1,0 +1,145 @@
+// The terms of the search's claims, and why it can skip whatever is out of reach.
+part of poses
+
+spec fn Pose.mold_on(self, board: Board) -> Region {
+  board.mold_of(board.design.pieces.get(@piece)?.name else "", @heading)
+}
+
+pub spec fn Pose.is_blocked(self, board: Board) -> Bool {
+  opaque
+  board.obstructs(@mold_on(board), @at)
+}
+
+pub spec fn Pose.lies_along(self, board: Board, edge: Segment) -> Bool {
+  opaque
+  any side in @mold_on(board).sides { side.runs_along(@at, edge) }
+}
+
+pub spec fn Pose.is_flush_with(self, board: Board, anchor: Segment) -> Bool {
+  opaque
+  board.design.pieces.get(@piece) is some(piece)
+    and @heading < piece.shape.distinct_turns()
+    and any side in @mold_on(board).sides { is_flush(side, @at, anchor) }
+}
+
+spec fn is_flush(side: Segment, at: Point, anchor: Segment) -> Bool {
+  side.heading == anchor.heading
+    and (anchor.from.place().minus(at) == side.from.place()
+      or anchor.to.place().minus(at) == side.to.place())
+}
+
+spec fn reaches_across_molds(reach: Hull, board: Board) -> Bool {
+  every piece in board.design.pieces {
+    every heading in 0..8 {
+      reach.reaches_across(board.mold_of(piece.name, heading).bounds)
+    }
+  }
+}
+
+// Whether this is a search of that board for the edge, whose heading has to agree with its ends.
+pub spec fn Search.seeks(self, board: Board, edge: Segment) -> Bool {
+  opaque
+  reaches_across_molds(@reach, board)
+    and edge.is_in_line_with(edge.to)
+    and any target in @targets { target.edge == edge }
+}
+
+proof fn target_is_in_reach(
+  board: Board,
+  pose: Pose,
+  anchor: Segment,
+  target: Target,
+  reach: Hull,
+) {
+  spec mold = pose.mold_on(board)
+
+  require reaches_across_molds(reach, board), target.edge.is_in_line_with(target.edge.to)
+  require target.bounds.covers(target.edge.from), target.bounds.covers(target.edge.to)
+  require pose.is_flush_with(board, anchor), pose.lies_along(board, target.edge)
+
+  claim mold.bounds.comes_to(pose.at, target.bounds)
+  claim reach.comes_to(anchor.from, target.bounds) or reach.comes_to(anchor.to, target.bounds)
+
+  prove every side in mold.sides {
+    if side.runs_along(pose.at, target.edge) { mold.bounds.comes_to(pose.at, target.bounds) }
+  } by {
+    side_comes_to_edge(mold.bounds, side, pose.at, target.bounds, target.edge)
+  }
+
+  prove every side in mold.sides {
+    if is_flush(side, pose.at, anchor) {
+      reach.comes_to(anchor.from, target.bounds) or reach.comes_to(anchor.to, target.bounds)
+    }
+  } by {
+    reach_goes_as_far(reach, mold.bounds, side.from, pose.at, anchor.from, target.bounds)
+    reach_goes_as_far(reach, mold.bounds, side.to, pose.at, anchor.to, target.bounds)
+  }
+}
+
+proof fn side_comes_to_edge(mold: Hull, side: Segment, at: Point, target: Hull, edge: Segment) {
+  require side.is_in_line_with(side.to), mold.covers(side.from), mold.covers(side.to)
+  require edge.is_in_line_with(edge.to), target.covers(edge.from), target.covers(edge.to)
+  require side.runs_along(at, edge)
+  claim mold.comes_to(at, target)
+
+  prove every axis in 0..4 {
+    mold.low(axis).plus(at.reach(axis)).is_at_most(target.high(axis))
+      and target.low(axis).is_at_most(mold.high(axis).plus(at.reach(axis)))
+  } by {
+    region.line_keeps_order(side.heading, side.from.place(), edge.to.place().minus(at), axis)
+    region.line_keeps_order(side.heading, edge.from.place().minus(at), side.to.place(), axis)
+    bounds_keep_order(mold, side.from, at, target, edge.to, axis)
+    bounds_keep_order(mold, side.to, at, target, edge.from, axis)
+  }
+}
+
+proof fn bounds_keep_order(
+  mold: Hull,
+  corner: Point,
+  at: Point,
+  target: Hull,
+  end: Point,
+  axis: Int,
+) {
+  spec low = mold.low(axis).plus(at.reach(axis))
+  spec high = mold.high(axis).plus(at.reach(axis))
+  spec moved_back = end.place().minus(at).reach(axis)
+
+  require 0 <= axis < 4, mold.covers(corner), target.covers(end)
+
+  claim if corner.reach(axis).is_at_most(moved_back) { low.is_at_most(target.high(axis)) }
+  claim if moved_back.is_at_most(corner.reach(axis)) { target.low(axis).is_at_most(high) }
+
+  moved = corner.reach(axis).plus(at.reach(axis))
+  prove moved_back == end.reach(axis).minus(at.reach(axis))
+  surd.chain(low, moved, end.reach(axis))
+  surd.chain(low, end.reach(axis), target.high(axis))
+  surd.chain(end.reach(axis), moved, high)
+  surd.chain(target.low(axis), end.reach(axis), high)
+}
+
+// If moving a mold puts its corner on `pin`, then it's all within reach of that.
+proof fn reach_goes_as_far(
+  reach: Hull,
+  mold: Hull,
+  corner: Point,
+  at: Point,
+  pin: Point,
+  target: Hull,
+) {
+  require reach.reaches_across(mold), mold.covers(corner), mold.comes_to(at, target)
+  claim if pin.place().minus(at) == corner.place() { reach.comes_to(pin, target) }
+
+  if pin.place().minus(at) != corner.place() { return }
+  prove every axis in 0..4 {
+    reach.low(axis).plus(pin.reach(axis)).is_at_most(target.high(axis))
+      and target.low(axis).is_at_most(reach.high(axis).plus(pin.reach(axis)))
+  } by {
+    (low, high, pinned) = (mold.low(axis), mold.high(axis), corner.reach(axis))
+    prove pin.reach(axis) == pinned.plus(at.reach(axis))
+    surd.chain(reach.low(axis), low.minus(high), low.minus(pinned))
+    surd.chain(reach.low(axis), low.minus(pinned), target.high(axis).minus(pin.reach(axis)))
+    surd.chain(high.minus(pinned), high.minus(low), reach.high(axis))
+    surd.chain(target.low(axis).minus(pin.reach(axis)), high.minus(pinned), reach.high(axis))
+  }
+}
