@@ -111,7 +111,6 @@ proof fn bounds_keep_order(
   claim if moved_back.is_at_most(corner.reach(axis)) { target.low(axis).is_at_most(high) }
 
   moved = corner.reach(axis).plus(at.reach(axis))
-  prove moved_back == end.reach(axis).minus(at.reach(axis))
   surd.chain(low, moved, end.reach(axis))
   surd.chain(low, end.reach(axis), target.high(axis))
   surd.chain(end.reach(axis), moved, high)

@@ -39,8 +39,6 @@ pub proof fn line_keeps_order(heading: plane.Heading, first: Place, second: Plac
     second.reach(axis).is_at_most(first.reach(axis))
   } else {
     first.reach(axis).is_at_most(second.reach(axis))
-  } by {
-    cases heading, axis
   }
 
   surd.doubling_keeps_order(first.reach(0), second.reach(0))
