@@ -37,6 +37,7 @@ None.
 - A piece is never flipped, since one face is glazed. A teacher defines its mirror image separately.
 - The teacher says which pieces are stars. A design needs one, and its frame may have no corner
   sharper than any piece. Its first tile may not fill the frame.
+- If several pieces have a notch that nothing fills, the refusal names the first, as `pieces[1] (name)`.
 - A length is a + b√2 with whole a and b, each within 1000 of zero. The terms of the first
   tile's place are within a billion, and a move's within two billion.
 - Colors that are kept apart may still meet at a point. The frame has no color.
@@ -46,7 +47,8 @@ None.
   replacement's day goes by the server's clock, from when the move is judged.
 - A swap gives up a piece that's ready, and the new one takes a day.
 - The outline has its own route, and isn't in a move's reply. It lists fits for the whole design,
-  whatever the trays hold, and a page ends at 50 edges or once it has 500 fits.
+  whatever the trays hold, and a page ends at 50 edges or once it has 500 fits. A move that covers
+  several edges is listed, and counted, at each.
 - A turn has no deadline, so a player may wait for a piece. The teacher can end a stalled game.
 - A game ends when the frame is full, when every player has passed twice since the last piece was
   laid, lifted or exchanged, when all have left, or at 1,000 pieces, counting those thrown away.

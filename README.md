@@ -97,8 +97,7 @@ edges may still be impossible to finish.
 A preview takes a move's body, and ignores its `order`. During play, anyone who can see the game may
 ask for one, whatever the turn or the trays. It gets the refusal that the board would give the move,
 or else the move's `closed_rings`, the `dead_edges` that would be new, and the `picture` as it would
-then be. A preview or a picture tries the pieces at every open edge. With 1,000 of the sample's pieces
-that takes a fraction of a second, but with 16 pieces of 32 corners it takes several seconds.
+then be.
 
 A lift, such as `{"tile": 5}`, throws a piece away, whoever laid it. No tray or score changes, the other
 tiles stay, and the count of passes starts afresh. The first of these that applies refuses it:
@@ -127,6 +126,26 @@ The old tile counts as lifted by you. The new one gets the next number, and coun
 1,000. So `version` goes up by two, and `tile_count` stays the same. No score changes: if the tile is a
 star whose ring has scored, its `ring_closed_by` moves to the new star, and the ring stays set.
 
+## Times on large boards
+
+A picture tries the pieces at every open edge, and a preview does so twice. These times, in seconds,
+were measured with 990 tiles on an idle server with four cores. All but the sample have a set of 16
+pieces, nearly all with 32 corners.
+
+| Board | Move | Lift | Outline page | Picture | Preview |
+|-|-|-|-|-|-|
+| The sample's pieces, in a larger frame | 0.01 | 0.01 | 0.03 | 0.14 | 0.25 |
+| Combs, stacked | 0.01 | 0.2 | 0.1 | 1.9 | 3.9 |
+| Combs, in rows with room between them | 0.01 | 0.05 | 0.1 | 5.8 | 11 |
+| Combs, stacked, from a set with one huge piece | 0.01 | 3.1 | 3.2 | 6.9 | 14 |
+| Nested chevrons, 112 wide | 0.02 | 0.4 | 0.2 | 2.3 | 4.4 |
+| Nested chevrons, 612 wide | 0.05 | 2.5 | 1.2 | 3.1 | 6.3 |
+
+**A picture, a preview or an outline page gets 504 if it isn't done in 30 seconds.** That can still
+happen when many slow ones are asked for at once, on a slower machine, or on a board that's harder than
+these. Eight previews at once of the stacked combs each took 11 seconds, and of 24 at once, 15 got 504.
+Such a 504 changes nothing, so ask again when the server is quieter.
+
 ## Shapes and numbers
 
 Numbers are exact, and are sent as text: `"3"`, `"2√2"` or `"-1+0.5√2"`. `r2` may stand for `√2`.
@@ -152,7 +171,7 @@ These gaps apply to all the rules below:
   teacher's shape, put where the player asked, is only tested.
 - To measure a gap, close a ring or tell that tiles touch, the program cuts shapes into simple parts.
   It's proved that the parts cover the whole shape, and only tested that they cover no more.
-- Finding the open edges, and which of them are dead, is only tested.
+- Finding the open edges is only tested.
 - The rules of the board and of a game are proved of the code that judges a turn. That a route gives
   it the real caller, request and time, and saves and reports its answer, is only tested. So are the
   tile numbers in replies, and which refusal comes first.
@@ -168,8 +187,11 @@ Proved of the board:
   there. That this is the end of an open edge is only tested.
 - A move is refused for a color or a corner only if it breaks that rule. The same is only tested of
   refusals for an overlap, the frame or the edge rule.
-- Each listed fit has just the colors that the board would accept there. That the list is complete is
-  only tested.
+- Each listed fit has just the colors that the board would accept there, and covers some of its edge.
+- An edge lists every accepted move that covers some of it and is flush with any open edge, and if
+  there's one, it isn't dead. An edge is dead if no accepted move covers it or is flush with it. It's
+  only tested that every accepted move is flush with an open edge and covers it, that each is listed
+  once, and that the rotations which are left out for a symmetrical piece add nothing.
 - The board has just the pieces that haven't been lifted, each under its own number.
 
 Proved of turns and trays:
@@ -227,7 +249,9 @@ Also only tested:
 - Which walks are sound shapes, and their symmetries. These and the board's tested parts above are
   compared with a plain model in floats, on drawn shapes of up to 128 corners and in random games of up
   to 60 pieces.
-- The picture, and that each tile's number is inside it.
+- The picture, its scale, and that each tile's number is inside it.
+- Which notches a design is refused for.
+- That a preview of nested pieces is done in time, and that the steps for a backup work.
 - Whose turn is next, when a pass is accepted, that a game ends when all have passed or left, and that
   it doesn't end too soon.
 - That a game goes the same way at any size, that every place that it could reach can be sent, and
