@@ -13,16 +13,16 @@ None.
 5. I lay, lift or exchange a piece only on my turn, and exchange only one that I laid. A new piece
    comes only from my tray, and a replacement takes a full day to cut.
 6. The pieces that I'm told fit are just the ones that the board would accept. If it would accept a
-   piece along an edge, that edge lists it and isn't dead.
+   piece along an edge, that edge lists it and isn't dead, and my tile can't be lifted unless one of
+   its open edges is dead.
 7. A move that was accepted stays in the game's record while the game is kept, even if its piece is
-   lifted or exchanged, and nobody outside my game can see or change it.
-8. A lifted piece counts for nothing on the board: fits, refusals and rings go by the pieces that
+   lifted or exchanged. Every saved game opens with its tiles and scores, whichever version saved it.
+8. Nobody outside my game can see or change it.
+9. A lifted piece counts for nothing on the board: fits, refusals and rings go by the pieces that
    remain. A tile's number is never changed or used again.
-9. A preview tells me just what the move would do to the board, and changes nothing.
-10. After an exchange, the same shapes lie in the same places, and only that one has changed color.
-11. An exchange happens whole or not at all. One that's refused changes nothing.
-12. My tile can't be lifted while some piece fits along each of its open edges.
-13. Every saved game still opens, with the same tiles and scores.
+10. A preview tells me just what the move would do to the board, and changes nothing.
+11. An exchange happens whole or not at all. Afterward the same shapes lie in the same places, and only
+    that one has changed color. One that's refused changes nothing.
 
 ## Other rules
 - A ring is closed when pieces shut in every side and every corner of the star. The frame isn't part
