@@ -1148,3 +1148,179 @@ test "a sharp notch is accepted if a piece or the frame can fill it" with scenar
     expect bench.teacher.post("/designs", json.encode(with_triangle)).status() == 201
   })
 }
+
+test "an edge lists the fits that are flush with it first, whatever the size of the page"
+    with scenarios {
+  with_server(() => {
+    bench = start_bench(all_blue(rectangle(3, 4), [
+      ("bar", rectangle(3, 1)),
+      ("square", rectangle(1, 1)),
+    ]))
+    _ = bench.lay([bar(1, 0, 90), bar(2, 0, 90), bar(3, 0, 90)])
+    whole = bench.outline()
+    expect whole.edge(at(1, 3), at(2, 3)).fits == [blue_fit("square", 1, 3), blue_fit("bar", 0, 3)]
+    expect whole.edge(at(3, 4), at(0, 4)).fits == [
+      blue_fit("bar", 0, 3),
+      blue_fit("square", 2, 3),
+      blue_fit("square", 0, 3),
+      blue_fit("square", 1, 3),
+    ]
+
+    pages = List.filled_by(6, i => bench.ann.get("{bench.game}/outline?limit=1&from={i}"))
+    expect pages.map(page => page.json_at("next")) == ["1", "2", "3", "4", "5", "null"]
+    expect pages.flat_map(page => json.decode<Outline>(page.body).edges) == whole.edges
+  })
+}
+
+test "a fit leaves out a color that would clash farther along the piece" with scenarios {
+  with_server(() => {
+    bars = all_blue(rectangle(3, 4), [("bar", rectangle(3, 1))])
+    bench = start_bench(samples.also_in_green(bars, keep_apart: [("green", "green")]))
+    _ = bench.lay([bar(1, 0, 90), bar(2, 0, 90), green_bar(3, 0, 90)])
+    expect bench.outline().edge(at(1, 3), at(2, 3)).fits == [blue_fit("bar", 0, 3)]
+    expect conflict(bench.preview(bench.bo, green_bar(0, 3))) == "colors_clash"
+
+    tried = bench.preview(bench.bo, bar(0, 3))
+    expect tried.json_at("closed_rings") == "[]" and tried.json_at("dead_edges") == "[]"
+    expect bench.shown().text_at("status") == "playing"
+    expect bench.lay([bar(0, 3)]).int_at("game.your_seat") == 1
+    expect bench.shown().text_at("ending") == "frame_full"
+    expect bench.picture() == tried.text_at("picture")
+  })
+}
+
+test "an exchange can leave a rival's tile with a dead edge, and so let it be lifted"
+    with scenarios {
+  with_server(() => {
+    row = all_blue(rectangle(3, 1), [("square", rectangle(1, 1))])
+    bench =
+      start_bench(samples.also_in_green(row, keep_apart: [("blue", "blue"), ("green", "green")]))
+    _ = bench.lay([blue("square", 0, 0), blue("square", 2, 0)])
+    expect conflict(bench.lift(bench.ann, 1)) == "no_dead_edge"
+    expect bench.exchange(bench.ann, 0, "green").int_at("tile") == 2
+    expect bench.outline().edges.size == 4 and bench.dead_edges().size == 4
+    expect bench.bo.post("{bench.game}/passes", `{}`).status() == 200
+    expect bench.lift(bench.ann, 1).status() == 200
+  })
+}
+
+fn Bench.swap(self, player: TestClient, give: Cut, order: Cut) -> Reply {
+  player.post("{@game}/passes", json.encode(Passing { swap: Swap { give, order } }))
+}
+
+data Swap { give: Cut, order: Cut }
+data Passing is json.Json { swap: Swap }
+
+test "a swap that's refused doesn't count as a pass" with scenarios {
+  with_server(() => {
+    bench = start_bench(samples.one_blue_square(), seats: 1)
+    offered = Cut { piece: "square", color: "blue" }
+    unknown = Cut { piece: "square", color: "green" }
+    before = bench.shown().body
+    expect conflict(bench.swap(bench.ann, give: unknown, order: offered)) == "not_in_tray"
+    expect conflict(bench.swap(bench.ann, give: offered, order: unknown)) == "order_not_offered"
+    expect bench.shown().body == before
+
+    expect bench.swap(bench.ann, give: offered, order: offered).status() == 200
+    expect conflict(bench.swap(bench.ann, give: offered, order: offered)) == "being_cut"
+    expect bench.shown().text_at("status") == "playing"
+    expect bench.ann.post("{bench.game}/passes", `{}`).status() == 200
+    expect bench.shown().text_at("ending") == "all_passed"
+  })
+}
+
+test "a teacher who plays can end the game while ahead, and wins it" with scenarios {
+  with_server(() => {
+    (ann, bo) = (sign_up("ann"), sign_up("bo"))
+    design = all_blue(rectangle(4, 4), [("square", rectangle(1, 1))])
+    bench = Bench { game: start_small_game([ann, bo], design), teacher: ann, ann, bo }
+    ninth = bench.lay(List.filled_by(9, i => blue("square", i % 3, i / 3)))
+    expect ninth.int_at("game.your_seat") == 0 and ninth.json_at("closed_rings") == "[4]"
+    expect bench.shown().json_at("winners") == "[]"
+
+    expect ann.post("{bench.game}/end", "").status() == 204
+    shown = bench.shown()
+    expect shown.text_at("ending") == "ended_by_teacher" and shown.json_at("winners") == "[0]"
+    expect conflict(ann.post("{bench.game}/end", "")) == "game_over"
+  })
+}
+
+test "a teacher's games are each opened once, come in pages, and outlast their design"
+    with scenarios {
+  with_server(() => {
+    teacher = sign_up("teacher")
+    design = teacher.post("/designs", json.encode(samples.one_blue_square())).text_at("id")
+    body = json.object().put("design", design).put("seats", 1).finish()
+    keyed = List.filled_by(3, i => teacher.with_header("idempotency-key", "game-{i}"))
+    opened = keyed.map(client => client.post("/games", body))
+    ids = opened.map(reply => reply.text_at("id"))
+    expect conflict(keyed[2].post("/games", body)) == "already_done"
+
+    newest = teacher.get("/games?limit=2")
+    expect newest.int_at("games.size") == 2
+    expect newest.text_at("games.0.id") == ids[2] and newest.text_at("games.1.id") == ids[1]
+    rest = teacher.get("/games?limit=2&from={newest.text_at("next")}")
+    expect rest.int_at("games.size") == 1 and rest.text_at("games.0.id") == ids[0]
+    expect rest.json_at("next") == "null"
+
+    expect teacher.delete("/designs/{design}").status() == 204
+    expect teacher.post("/games", body).status() == 404
+    invitation = json.object().put("invitation", opened[0].text_at("invitation")).finish()
+    expect teacher.post("/games/{ids[0]}/join", invitation).status() == 200
+    expect teacher.post("/games/{ids[0]}/moves", json.encode(blue("square", 0, 0))).status() == 201
+  })
+}
+
+test "a move and a preview read one body alike, but for the tray and the order" with scenarios {
+  with_server(() => {
+    bench = start_bench(samples.one_blue_square(), seats: 1)
+    (moves, previews) = ("{bench.game}/moves", "{bench.game}/previews")
+    body = `{"piece":"square","color":"blue","rotation":0,"at":{"x":"0","y":"0"}}`
+    for (good, bad, code, field) in [
+      (`"rotation":0`, `"rotation":30`, "bad_request", "rotation"),
+      (`"x":"0"`, `"x":"0.707"`, "bad_request", "at.x"),
+      (`"rotation":0`, `"extra":0`, "unknown_name", "extra"),
+    ] {
+      for route in [moves, previews] {
+        reply = bench.ann.post(route, body.replace(good, bad))
+        expect reply.status() == 400
+        expect reply.text_at("error") == code and reply.text_at("field") == field
+      }
+    }
+
+    vase = body.replace("square", "vase")
+    expect conflict(bench.ann.post(moves, vase)) == "not_in_tray"
+    expect conflict(bench.ann.post(previews, vase)) == "not_offered"
+
+    odd_order = body.replace(`"rotation":0`, `"order":7`)
+    expect bench.ann.post(moves, odd_order).status() == 400
+    expect bench.ann.post(previews, odd_order).status() == 200
+  })
+}
+
+test "the first piece with a notch is named, before a bad first tile and after a bad tray"
+    with scenarios {
+  with_server(() => {
+    teacher = sign_up("teacher")
+    var design = all_blue(rectangle(12, 12), [
+      ("square", rectangle(1, 1)),
+      ("one", notched()),
+      ("two", notched()),
+    ])
+
+    notch = teacher.post("/designs", json.encode(design))
+    expect notch.status() == 400 and notch.text_at("error") == "bad_design"
+    expect notch.text_at("field") == "pieces[1] (one)"
+
+    stray = Design { ..design, first_tile: blue("square", 50, 50) }
+    same = teacher.post("/designs", json.encode(stray))
+    expect same.status() == 400 and same.body == notch.body
+
+    design.tray[0].color = "green"
+    tray = teacher.post("/designs", json.encode(design))
+    expect tray.status() == 400 and tray.text_at("error") == "bad_design"
+    expect tray.text_at("message")
+      == "the tray has a piece or a color that the design doesn't offer"
+    expect not tray.body.contains(`"field"`)
+  })
+}

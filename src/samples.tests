@@ -1,6 +1,6 @@
 // Designs for the tests to share.
 import json
-import ./design { Color, Cut, Design, Piece }
+import ./design { Color, ColorPairs, Cut, Design, Piece }
 import ./geometry/shape { Shape }
 import ./geometry/shapes { at, chevron, comb, cup, khatam, rectangle, rhombus, triangle, walk }
 import ./geometry/surd { Surd }
@@ -112,6 +112,20 @@ pub fn all_blue(frame: Shape, shapes: [(Text, Shape)]) -> Design {
     frame,
     tray: List.filled(16, Cut { piece: shapes[0].0, color: "blue" }),
   }
+}
+
+// A frame of three by three, and a tray with just one piece, a blue "square".
+pub fn one_blue_square() -> Design {
+  design = all_blue(rectangle(3, 3), [("square", rectangle(1, 1))])
+  Design { ..design, tray: [design.tray[0]] }
+}
+
+// Has the first piece of an `all_blue` design come in green too, which takes half of the tray.
+pub fn also_in_green(take design: Design, keep_apart: ColorPairs) -> Design {
+  design.colors.push(Color { name: "green", rgb: "#1f7a5a" })
+  design.pieces[0].colors.push("green")
+  for slot in 0..design.tray.size / 2 { design.tray[slot].color = "green" }
+  Design { ..design, keep_apart }
 }
 
 pub fn blue(piece: Str, x: Int, y: Int) -> Placement {
