@@ -73,7 +73,7 @@ fn molds_of(design: Design) -> Molds {
   })
 }
 
-// The area that a piece of the design covers when it's laid.
+// The area that a piece of the design takes up when it's laid.
 fn cast(molds: Molds, placement: Placement) -> Region {
   molds[placement.piece][placement.heading()].moved(placement.at)
 }
@@ -281,9 +281,9 @@ fn cut_away(edit stretches: List<Segment>, side: Segment, region: Region) {
       and (region.has_corner(stretch.to) or any whole in old stretches { whole.to == stretch.to })
   }
 
-  for cover in region.sides {
-    if side.faces(cover) {
-      stretches = stretches.flat_map(stretch => stretch.without(cover))
+  for other in region.sides {
+    if side.faces(other) {
+      stretches = stretches.flat_map(stretch => stretch.without(other))
     }
   }
 }
@@ -313,9 +313,9 @@ fn Board.leaves_sharp_gap(self, point: Point, region: Region, near: [Size]) -> B
   if own == 0 { return false }
 
   filled = hull.either(own, hull.either(@wall.wedges_at(point), @wedges_at(point, near)))
-  prove region.reaches(point)
+  prove region.contains(point)
   prove every tile in @tiles {
-    if tile.region.reaches(point) { tile.region.bounds.meets(region.bounds) }
+    if tile.region.contains(point) { tile.region.bounds.meets(region.bounds) }
   } by {
     corner_meets(region, tile.region, point)
   }

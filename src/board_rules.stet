@@ -51,7 +51,7 @@ spec fn Board.keeps_corners_wide(self, region: Region) -> Bool {
 // Whether `region` touches the point, and would leave a gap there that's sharper than any piece.
 spec fn Board.is_sharp_at(self, point: Point, region: Region) -> Bool {
   opaque
-  region.reaches(point) and any edge in 0..8 {
+  region.contains(point) and any edge in 0..8 {
     @is_filled(point, edge, region)
       and not @is_filled(point, (edge + 1) % 8, region)
       and any width in 1..8 {
@@ -121,7 +121,7 @@ pub proof fn tiles_agree(one: Board, other: Board) {
   }
 }
 
-// A tile's color has no bearing on the area that it covers.
+// A tile's color has no bearing on the area that it takes up.
 pub proof fn regions_agree(one: Board, other: Board) {
   require one.design == other.design
   claim every ours in one.tiles {

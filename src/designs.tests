@@ -41,8 +41,8 @@ test "wherever a first tile may be, a player can send any place that its game co
   expect accepted > 0 and not fits.is_empty()
 
   // Each piece begins at a corner of an earlier one, and has up to 32 sides with terms up to 1000.
-  reach = max_tiles * 32 * 1000
-  drift = Surd(each(-reach, reach), each(-reach, reach))
+  farthest = max_tiles * 32 * 1000
+  drift = Surd(each(-farthest, farthest), each(-farthest, farthest))
   for fit in fits {
     place = fit.at.plus(Point { x: drift, y: drift })
     expect json.try_decode<Point>(json.encode(place)) == place

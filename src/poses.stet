@@ -120,7 +120,7 @@ data Target { edge: Segment, bounds: Hull }
 // A search for the poses that cover some edges.
 pub type Search { targets: List<Target>, reach: Hull }
   claim every it in @targets {
-    it.bounds.covers(it.edge.from) and it.bounds.covers(it.edge.to)
+    it.bounds.contains(it.edge.from) and it.bounds.contains(it.edge.to)
   }
 
 pub fn Search.new(board: Board, edges: [Segment]) -> Search {
@@ -165,9 +165,9 @@ pub fn Search.covers_from(self, board: Board, anchor: Segment) -> List<Cover> {
       if @seeks(board, target.edge)
           and pose.is_flush_with(board, anchor)
           and pose.lies_along(board, target.edge) {
-        pose.mold_on(board).bounds.comes_to(pose.at, target.bounds)
-          and (@reach.comes_to(anchor.from, target.bounds)
-            or @reach.comes_to(anchor.to, target.bounds))
+        pose.mold_on(board).bounds.would_meet(pose.at, target.bounds)
+          and (@reach.would_meet(anchor.from, target.bounds)
+            or @reach.would_meet(anchor.to, target.bounds))
       }
     }
   } by {
@@ -191,7 +191,7 @@ pub fn Search.covers_from(self, board: Board, anchor: Segment) -> List<Cover> {
     prove every edge: Segment {
       if @seeks(board, edge) and pose.lies_along(board, edge) {
         any it in in_reach {
-          it.edge == edge and pose.mold_on(board).bounds.comes_to(pose.at, it.bounds)
+          it.edge == edge and pose.mold_on(board).bounds.would_meet(pose.at, it.bounds)
         }
       }
     }
@@ -204,7 +204,7 @@ pub fn Search.covers_from(self, board: Board, anchor: Segment) -> List<Cover> {
 
 fn Search.in_reach_of(self, anchor: Segment) -> List<Target> {
   claim every it in @targets {
-    if @reach.comes_to(anchor.from, it.bounds) or @reach.comes_to(anchor.to, it.bounds) {
+    if @reach.would_meet(anchor.from, it.bounds) or @reach.would_meet(anchor.to, it.bounds) {
       result.has(it)
     }
   }
@@ -221,7 +221,8 @@ fn Search.in_reach_of(self, anchor: Segment) -> List<Target> {
 fn covers_by(board: Board, pose: Pose, targets: [Target]) -> List<Cover> {
   claim every it in result { it.pose == pose and pose.lies_along(board, it.edge) }
   claim every it in targets {
-    if pose.mold_on(board).bounds.comes_to(pose.at, it.bounds) and pose.lies_along(board, it.edge) {
+    if pose.mold_on(board).bounds.would_meet(pose.at, it.bounds)
+        and pose.lies_along(board, it.edge) {
       result.has(Cover { pose, edge: it.edge })
     }
   }

@@ -54,21 +54,21 @@ proof fn target_is_in_reach(
   spec mold = pose.mold_on(board)
 
   require reaches_across_molds(reach, board), target.edge.is_in_line_with(target.edge.to)
-  require target.bounds.covers(target.edge.from), target.bounds.covers(target.edge.to)
+  require target.bounds.contains(target.edge.from), target.bounds.contains(target.edge.to)
   require pose.is_flush_with(board, anchor), pose.lies_along(board, target.edge)
 
-  claim mold.bounds.comes_to(pose.at, target.bounds)
-  claim reach.comes_to(anchor.from, target.bounds) or reach.comes_to(anchor.to, target.bounds)
+  claim mold.bounds.would_meet(pose.at, target.bounds)
+  claim reach.would_meet(anchor.from, target.bounds) or reach.would_meet(anchor.to, target.bounds)
 
   prove every side in mold.sides {
-    if side.runs_along(pose.at, target.edge) { mold.bounds.comes_to(pose.at, target.bounds) }
+    if side.runs_along(pose.at, target.edge) { mold.bounds.would_meet(pose.at, target.bounds) }
   } by {
     side_comes_to_edge(mold.bounds, side, pose.at, target.bounds, target.edge)
   }
 
   prove every side in mold.sides {
     if is_flush(side, pose.at, anchor) {
-      reach.comes_to(anchor.from, target.bounds) or reach.comes_to(anchor.to, target.bounds)
+      reach.would_meet(anchor.from, target.bounds) or reach.would_meet(anchor.to, target.bounds)
     }
   } by {
     reach_goes_as_far(reach, mold.bounds, side.from, pose.at, anchor.from, target.bounds)
@@ -77,14 +77,14 @@ proof fn target_is_in_reach(
 }
 
 proof fn side_comes_to_edge(mold: Hull, side: Segment, at: Point, target: Hull, edge: Segment) {
-  require side.is_in_line_with(side.to), mold.covers(side.from), mold.covers(side.to)
-  require edge.is_in_line_with(edge.to), target.covers(edge.from), target.covers(edge.to)
+  require side.is_in_line_with(side.to), mold.contains(side.from), mold.contains(side.to)
+  require edge.is_in_line_with(edge.to), target.contains(edge.from), target.contains(edge.to)
   require side.runs_along(at, edge)
-  claim mold.comes_to(at, target)
+  claim mold.would_meet(at, target)
 
   prove every axis in 0..4 {
-    mold.low(axis).plus(at.reach(axis)).is_at_most(target.high(axis))
-      and target.low(axis).is_at_most(mold.high(axis).plus(at.reach(axis)))
+    mold.low(axis).plus(at.projection(axis)).is_at_most(target.high(axis))
+      and target.low(axis).is_at_most(mold.high(axis).plus(at.projection(axis)))
   } by {
     region.line_keeps_order(side.heading, side.from.place(), edge.to.place().minus(at), axis)
     region.line_keeps_order(side.heading, edge.from.place().minus(at), side.to.place(), axis)
@@ -101,20 +101,20 @@ proof fn bounds_keep_order(
   end: Point,
   axis: Int,
 ) {
-  spec low = mold.low(axis).plus(at.reach(axis))
-  spec high = mold.high(axis).plus(at.reach(axis))
-  spec moved_back = end.place().minus(at).reach(axis)
+  spec low = mold.low(axis).plus(at.projection(axis))
+  spec high = mold.high(axis).plus(at.projection(axis))
+  spec moved_back = end.place().minus(at).projection(axis)
 
-  require 0 <= axis < 4, mold.covers(corner), target.covers(end)
+  require 0 <= axis < 4, mold.contains(corner), target.contains(end)
 
-  claim if corner.reach(axis).is_at_most(moved_back) { low.is_at_most(target.high(axis)) }
-  claim if moved_back.is_at_most(corner.reach(axis)) { target.low(axis).is_at_most(high) }
+  claim if corner.projection(axis).is_at_most(moved_back) { low.is_at_most(target.high(axis)) }
+  claim if moved_back.is_at_most(corner.projection(axis)) { target.low(axis).is_at_most(high) }
 
-  moved = corner.reach(axis).plus(at.reach(axis))
-  surd.chain(low, moved, end.reach(axis))
-  surd.chain(low, end.reach(axis), target.high(axis))
-  surd.chain(end.reach(axis), moved, high)
-  surd.chain(target.low(axis), end.reach(axis), high)
+  moved = corner.projection(axis).plus(at.projection(axis))
+  surd.chain(low, moved, end.projection(axis))
+  surd.chain(low, end.projection(axis), target.high(axis))
+  surd.chain(end.projection(axis), moved, high)
+  surd.chain(target.low(axis), end.projection(axis), high)
 }
 
 // If moving a mold puts its corner on `pin`, then it's all within reach of that.
@@ -126,19 +126,19 @@ proof fn reach_goes_as_far(
   pin: Point,
   target: Hull,
 ) {
-  require reach.reaches_across(mold), mold.covers(corner), mold.comes_to(at, target)
-  claim if pin.place().minus(at) == corner.place() { reach.comes_to(pin, target) }
+  require reach.reaches_across(mold), mold.contains(corner), mold.would_meet(at, target)
+  claim if pin.place().minus(at) == corner.place() { reach.would_meet(pin, target) }
 
   if pin.place().minus(at) != corner.place() { return }
   prove every axis in 0..4 {
-    reach.low(axis).plus(pin.reach(axis)).is_at_most(target.high(axis))
-      and target.low(axis).is_at_most(reach.high(axis).plus(pin.reach(axis)))
+    reach.low(axis).plus(pin.projection(axis)).is_at_most(target.high(axis))
+      and target.low(axis).is_at_most(reach.high(axis).plus(pin.projection(axis)))
   } by {
-    (low, high, pinned) = (mold.low(axis), mold.high(axis), corner.reach(axis))
-    prove pin.reach(axis) == pinned.plus(at.reach(axis))
+    (low, high, pinned) = (mold.low(axis), mold.high(axis), corner.projection(axis))
+    prove pin.projection(axis) == pinned.plus(at.projection(axis))
     surd.chain(reach.low(axis), low.minus(high), low.minus(pinned))
-    surd.chain(reach.low(axis), low.minus(pinned), target.high(axis).minus(pin.reach(axis)))
+    surd.chain(reach.low(axis), low.minus(pinned), target.high(axis).minus(pin.projection(axis)))
     surd.chain(high.minus(pinned), high.minus(low), reach.high(axis))
-    surd.chain(target.low(axis).minus(pin.reach(axis)), high.minus(pinned), reach.high(axis))
+    surd.chain(target.low(axis).minus(pin.projection(axis)), high.minus(pinned), reach.high(axis))
   }
 }

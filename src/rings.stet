@@ -76,7 +76,7 @@ pub fn Rings.include(self, board: Board, tile: Tile) -> Bool {
 
   prove every other in board.tiles {
     every point: Point {
-      if tile.region.comes_to(point) and other.region.comes_to(point) {
+      if tile.region.contains_or_has_corner(point) and other.region.contains_or_has_corner(point) {
         other.region.bounds.meets(tile.region.bounds)
       }
     }
@@ -87,7 +87,7 @@ pub fn Rings.include(self, board: Board, tile: Tile) -> Bool {
   contacts = board.corners_of(near).filter(corner => tile.region.touches(corner))
   prove every other in board.tiles {
     every side in other.region.sides {
-      if tile.region.reaches(side.from) {
+      if tile.region.contains(side.from) {
         other.region.has_corner(side.from) and contacts.has(side.from)
       }
     }
@@ -106,11 +106,11 @@ pub fn Rings.include(self, board: Board, tile: Tile) -> Bool {
 }
 
 // `contacts` are the corners, its own and its neighbors', that lie on the piece. The star's are
-// tried apart, since it isn't proved that a region's cells reach its own corners.
+// tried apart, since it isn't proved that a region's cells contain its own corners.
 fn touches_star(piece: Region, contacts: [Point], star: Region) -> Bool {
   claim result
-    == (any side in star.sides { piece.reaches(side.from) }
-      or any corner in contacts { star.reaches(corner) })
+    == (any side in star.sides { piece.contains(side.from) }
+      or any corner in contacts { star.contains(corner) })
 
   star.corners().any(corner => piece.touches(corner))
     or contacts.any(corner => star.touches(corner))
@@ -127,7 +127,7 @@ pub fn is_ringed(board: Board, star: Tile) -> Bool {
 
   prove every other in board.tiles {
     every point: Point {
-      if star.region.comes_to(point) and other.region.comes_to(point) {
+      if star.region.contains_or_has_corner(point) and other.region.contains_or_has_corner(point) {
         other.region.bounds.meets(star.region.bounds)
       }
     }
@@ -144,7 +144,7 @@ pub fn is_ringed(board: Board, star: Tile) -> Bool {
 
 fn is_buried(board: Board, point: Point, near: [Size]) -> Bool {
   claim if every position, tile in board.tiles {
-    near.has(position) or not tile.region.reaches(point)
+    near.has(position) or not tile.region.contains(point)
   } {
     result == has_tiles_all_round(board, point)
   }
@@ -167,7 +167,7 @@ spec fn is_ringed_star(board: Board, tile: Tile) -> Bool {
 spec fn is_shut_in(board: Board, star: Region) -> Bool {
   every side in star.sides { has_tiles_all_round(board, side.from) } and every tile in board.tiles {
     every side in tile.region.sides {
-      if star.reaches(side.from) { has_tiles_all_round(board, side.from) }
+      if star.contains(side.from) { has_tiles_all_round(board, side.from) }
     }
   }
 }
@@ -187,8 +187,8 @@ pub spec fn Rings.take_in(self, board: Board, tile: Tile) -> Bool {
 }
 
 spec fn meet_at_a_corner(board: Board, piece: Region, star: Region) -> Bool {
-  any side in star.sides { piece.reaches(side.from) } or any tile in board.tiles {
-    any side in tile.region.sides { piece.reaches(side.from) and star.reaches(side.from) }
+  any side in star.sides { piece.contains(side.from) } or any tile in board.tiles {
+    any side in tile.region.sides { piece.contains(side.from) and star.contains(side.from) }
   }
 }
 
@@ -215,7 +215,7 @@ pub proof fn scored_rings_survive(rings: Rings, before: Board, lifted: Tile, aft
   claim rings.stay_closed(before, after)
 
   prove every point: Point {
-    if has_tiles_all_round(before, point) and not lifted.region.reaches(point) {
+    if has_tiles_all_round(before, point) and not lifted.region.contains(point) {
       has_tiles_all_round(after, point)
     }
   }

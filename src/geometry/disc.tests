@@ -17,10 +17,10 @@ test "a drawn piece has its disc all inside it" (seed: u32) {
 
   piece = Polygon(shape, rotation: 45 * heading)
   for degrees in 0..360 by 10 {
-    (angle, reach) = (F64(degrees).to_radians(), 0.999 * disc.radius)
+    (angle, distance) = (F64(degrees).to_radians(), 0.999 * disc.radius)
     expect piece.contains(polygon.Spot {
-      x: disc.x + reach * angle.cos(),
-      y: disc.y + reach * angle.sin(),
+      x: disc.x + distance * angle.cos(),
+      y: disc.y + distance * angle.sin(),
     })
   }
 }

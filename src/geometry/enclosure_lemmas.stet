@@ -66,26 +66,29 @@ pub spec fn is_split(sides: [Segment], pair: Int, point: Place) -> Bool {
     and passes_under(sides[2 * pair], point) != passes_under(sides[2 * pair + 1], point)
 }
 
-// A Hull is convex, so if it covers two sides, it holds what's between them.
+// A Hull is convex, so if it contains two sides, it holds what's between them.
 pub proof fn between_is_held(hull: Hull, floor: Segment, ceiling: Segment, point: Place) {
-  require floor.is_in_line_with(floor.to), hull.covers(floor.from), hull.covers(floor.to)
-  require ceiling.is_in_line_with(ceiling.to), hull.covers(ceiling.from), hull.covers(ceiling.to)
+  require floor.is_in_line_with(floor.to), hull.contains(floor.from), hull.contains(floor.to)
+  require ceiling.is_in_line_with(ceiling.to),
+    hull.contains(ceiling.from),
+    hull.contains(ceiling.to)
   claim if passes_under(floor, point) and passes_over(ceiling, point) { hull.holds(point) }
 
   if not passes_under(floor, point) or not passes_over(ceiling, point) { return }
   (under, over) = (on_side(floor, point), on_side(ceiling, point))
   prove every axis in 1..4 {
-    hull.low(axis).is_below(point.reach(axis)) and point.reach(axis).is_below(hull.high(axis))
+    hull.low(axis).is_below(point.projection(axis))
+      and point.projection(axis).is_below(hull.high(axis))
   } by {
-    side_is_covered(hull, floor, point, axis)
-    side_is_covered(hull, ceiling, point, axis)
-    surd.chain(hull.low(axis), under.reach(axis), point.reach(axis))
-    surd.chain(point.reach(axis), over.reach(axis), hull.high(axis))
+    side_is_contained(hull, floor, point, axis)
+    side_is_contained(hull, ceiling, point, axis)
+    surd.chain(hull.low(axis), under.projection(axis), point.projection(axis))
+    surd.chain(point.projection(axis), over.projection(axis), hull.high(axis))
   }
 
   (west, east) = ends(floor, point)
-  surd.chain(hull.low(0), west.reach(0), point.x)
-  surd.chain(point.x, east.reach(0), hull.high(0))
+  surd.chain(hull.low(0), west.projection(0), point.x)
+  surd.chain(point.x, east.projection(0), hull.high(0))
 }
 
 spec fn on_side(side: Segment, point: Place) -> Place {
@@ -101,21 +104,22 @@ spec fn ends(side: Segment, point: Place) -> (Point, Point) {
   }
 }
 
-proof fn side_is_covered(hull: Hull, side: Segment, point: Place, axis: Int) {
+proof fn side_is_contained(hull: Hull, side: Segment, point: Place, axis: Int) {
   require 1 <= axis < 4, spans(side, point)
-  require side.is_in_line_with(side.to), hull.covers(side.from), hull.covers(side.to)
+  require side.is_in_line_with(side.to), hull.contains(side.from), hull.contains(side.to)
 
-  spec reach = on_side(side, point).reach(axis)
-  claim hull.low(axis).is_at_most(reach) and reach.is_at_most(hull.high(axis))
+  spec projected = on_side(side, point).projection(axis)
+  claim hull.low(axis).is_at_most(projected) and projected.is_at_most(hull.high(axis))
 
   (west, east) = ends(side, point)
   is_falling = axis == 3 or side.heading % 4 == 3
   (lowest, highest) = if is_falling { (east, west) } else { (west, east) }
-  prove lowest.reach(axis).is_at_most(reach) and reach.is_at_most(highest.reach(axis)) by {
+  prove lowest.projection(axis).is_at_most(projected)
+      and projected.is_at_most(highest.projection(axis)) by {
     surd.doubling_keeps_order(west.x.value(), point.x)
     surd.doubling_keeps_order(point.x, east.x.value())
   }
 
-  surd.chain(hull.low(axis), lowest.reach(axis), reach)
-  surd.chain(reach, highest.reach(axis), hull.high(axis))
+  surd.chain(hull.low(axis), lowest.projection(axis), projected)
+  surd.chain(projected, highest.projection(axis), hull.high(axis))
 }

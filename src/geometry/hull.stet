@@ -10,10 +10,10 @@ pub type Hull { x: Span, y: Span, sum: Span, difference: Span }
 // The smallest Hull around some points.
 pub fn Hull.around(points: [Point]) -> Hull {
   require not points.is_empty()
-  claim every point in points { result.covers(point) }
+  claim every point in points { result.contains(point) }
   claim every axis in 0..4 {
-    points.any(point => point.reach(axis) == result.low(axis))
-      and points.any(point => point.reach(axis) == result.high(axis))
+    points.any(point => point.projection(axis) == result.low(axis))
+      and points.any(point => point.projection(axis) == result.high(axis))
   }
 
   Hull {
@@ -26,9 +26,9 @@ pub fn Hull.around(points: [Point]) -> Hull {
 
 fn span_of(points: [Point], heading: Heading) -> Span {
   require not points.is_empty()
-  claim every point in points { result.covers(point.reach(heading)) }
-  claim points.any(point => point.reach(heading) == result.low.value())
-  claim points.any(point => point.reach(heading) == result.high.value())
+  claim every point in points { result.contains(point.projection(heading)) }
+  claim points.any(point => point.projection(heading) == result.low.value())
+  claim points.any(point => point.projection(heading) == result.high.value())
 
   first = points[0].along(heading)
   var span = Span { low: first, high: first }
@@ -37,9 +37,9 @@ fn span_of(points: [Point], heading: Heading) -> Span {
 }
 
 fn Span.including(self, added: Surd) -> Span {
-  claim result.covers(added.value())
+  claim result.contains(added.value())
   claim every value: Value {
-    if @covers(value) { result.covers(value) }
+    if @contains(value) { result.contains(value) }
   } by {
     surd.chain(added.value(), @low.value(), value)
     surd.chain(value, @high.value(), added.value())
@@ -50,8 +50,8 @@ fn Span.including(self, added: Surd) -> Span {
 
 pub fn Hull.moved(self, offset: Point) -> Hull {
   claim every axis in 0..4 {
-    result.low(axis) == @low(axis).plus(offset.reach(axis))
-      and result.high(axis) == @high(axis).plus(offset.reach(axis))
+    result.low(axis) == @low(axis).plus(offset.projection(axis))
+      and result.high(axis) == @high(axis).plus(offset.projection(axis))
   }
 
   claim every point: Place { result.holds(point) == @holds(point.minus(offset)) }
@@ -59,7 +59,7 @@ pub fn Hull.moved(self, offset: Point) -> Hull {
     result.runs_into(Point {}, other) == @runs_into(offset, other)
   }
 
-  claim every other: Hull { other.meets(result) == @comes_to(offset, other) }
+  claim every other: Hull { other.meets(result) == @would_meet(offset, other) }
 
   Hull {
     x: @x.moved(offset.x),
@@ -92,11 +92,11 @@ fn Span.reaching_across(self, other: Span) -> Span {
   @including(other.high.minus(other.low)).including(other.low.minus(other.high))
 }
 
-// Whether it would cover all of `other`, whichever point of that was moved to the origin.
+// Whether it would contain all of `other`, whichever point of that was moved to the origin.
 pub spec fn Hull.reaches_across(self, other: Hull) -> Bool {
   every axis in 0..4 {
-    @span(axis).covers(other.high(axis).minus(other.low(axis)))
-      and @span(axis).covers(other.low(axis).minus(other.high(axis)))
+    @span(axis).contains(other.high(axis).minus(other.low(axis)))
+      and @span(axis).contains(other.low(axis).minus(other.high(axis)))
   }
 }
 
@@ -104,7 +104,7 @@ pub fn Hull.southwest(self) -> Point { Point { x: @x.low, y: @y.low } }
 
 pub fn Hull.northeast(self) -> Point { Point { x: @x.high, y: @y.high } }
 
-// Each span limits how far a point reaches toward one of the first four headings.
+// Each span limits a point's projection on one of the first four headings.
 spec fn Hull.span(self, axis: Int) -> Span {
   match axis {
     0 => @x
@@ -121,16 +121,16 @@ pub spec fn Hull.high(self, axis: Int) -> Value { @span(axis).high.value() }
 // Whether the point is inside, and not on the boundary.
 pub spec fn Hull.holds(self, point: Place) -> Bool {
   every axis in 0..4 {
-    @low(axis).is_below(point.reach(axis)) and point.reach(axis).is_below(@high(axis))
+    @low(axis).is_below(point.projection(axis)) and point.projection(axis).is_below(@high(axis))
   }
 }
 
 // Whether the point is inside, or on the boundary.
-pub spec fn Hull.covers(self, point: Point) -> Bool {
-  every axis in 0..4 { @span(axis).covers(point.reach(axis)) }
+pub spec fn Hull.contains(self, point: Point) -> Bool {
+  every axis in 0..4 { @span(axis).contains(point.projection(axis)) }
 }
 
-spec fn Span.covers(self, value: Value) -> Bool {
+spec fn Span.contains(self, value: Value) -> Bool {
   @low.value().is_at_most(value) and value.is_at_most(@high.value())
 }
 
@@ -142,11 +142,11 @@ pub spec fn Hull.meets(self, other: Hull) -> Bool {
 }
 
 // Whether it would meet the other, if it were moved.
-pub spec fn Hull.comes_to(self, offset: Point, other: Hull) -> Bool {
+pub spec fn Hull.would_meet(self, offset: Point, other: Hull) -> Bool {
   opaque
   every axis in 0..4 {
-    @low(axis).plus(offset.reach(axis)).is_at_most(other.high(axis))
-      and other.low(axis).is_at_most(@high(axis).plus(offset.reach(axis)))
+    @low(axis).plus(offset.projection(axis)).is_at_most(other.high(axis))
+      and other.low(axis).is_at_most(@high(axis).plus(offset.projection(axis)))
   }
 }
 
@@ -154,8 +154,8 @@ pub spec fn Hull.comes_to(self, offset: Point, other: Hull) -> Bool {
 pub spec fn Hull.runs_into(self, offset: Point, other: Hull) -> Bool {
   opaque
   every axis in 0..4 {
-    @low(axis).plus(offset.reach(axis)).is_below(other.high(axis))
-      and other.low(axis).is_below(@high(axis).plus(offset.reach(axis)))
+    @low(axis).plus(offset.projection(axis)).is_below(other.high(axis))
+      and other.low(axis).is_below(@high(axis).plus(offset.projection(axis)))
   }
 }
 
@@ -168,8 +168,8 @@ pub fn Hull.overlaps(self, other: Hull) -> Bool {
     prove every axis in 0..4 {
       @low(axis).is_below(other.high(axis)) and other.low(axis).is_below(@high(axis))
     } by {
-      surd.chain(@low(axis), point.reach(axis), other.high(axis))
-      surd.chain(other.low(axis), point.reach(axis), @high(axis))
+      surd.chain(@low(axis), point.projection(axis), other.high(axis))
+      surd.chain(other.low(axis), point.projection(axis), @high(axis))
     }
   }
 
@@ -189,10 +189,11 @@ pub fn Hull.is_within(self, other: Hull) -> Bool {
     if result and @holds(point) { other.holds(point) }
   } by {
     prove every axis in 0..4 {
-      other.low(axis).is_below(point.reach(axis)) and point.reach(axis).is_below(other.high(axis))
+      other.low(axis).is_below(point.projection(axis))
+        and point.projection(axis).is_below(other.high(axis))
     } by {
-      surd.chain(other.low(axis), @low(axis), point.reach(axis))
-      surd.chain(point.reach(axis), @high(axis), other.high(axis))
+      surd.chain(other.low(axis), @low(axis), point.projection(axis))
+      surd.chain(point.projection(axis), @high(axis), other.high(axis))
     }
   }
 
@@ -240,14 +241,14 @@ pub fn either(some_wedges: Wedges, others: Wedges) -> Wedges {
 pub spec fn Hull.fills(self, point: Point, wedge: Int) -> Bool {
   opaque
   every axis in 0..4 {
-    reach = point.reach(axis)
+    projected = point.projection(axis)
     is_rising = (wedge - axis).floor_mod(8) is 6 | 7 | 0 | 1  // It's within 90° of the axis.
-    if reach == @low(axis) {
+    if projected == @low(axis) {
       is_rising
-    } else if reach == @high(axis) {
+    } else if projected == @high(axis) {
       not is_rising
     } else {
-      @low(axis).is_below(reach) and reach.is_below(@high(axis))
+      @low(axis).is_below(projected) and projected.is_below(@high(axis))
     }
   }
 }

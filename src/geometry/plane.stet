@@ -51,7 +51,7 @@ pub fn Point.step(self, heading: Heading, length: Length) -> Point {
 // How far this point lies toward `heading`. Diagonals have their own scale, so only compare two
 // results for the same heading.
 pub fn Point.along(self, heading: Heading) -> Surd {
-  claim result.value() == @reach(heading)
+  claim result.value() == @projection(heading)
 
   distance = match heading % 4 {
     0 => @x
@@ -64,7 +64,7 @@ pub fn Point.along(self, heading: Heading) -> Surd {
 }
 
 // What `along` returns, for claims to use.
-pub spec fn Point.reach(self, heading: Int) -> Value { @place().reach(heading) }
+pub spec fn Point.projection(self, heading: Int) -> Value { @place().projection(heading) }
 
 // A point whose coordinates have no limit.
 pub spec data Place { x: Value, y: Value }
@@ -75,7 +75,7 @@ pub spec fn Place.minus(self, offset: Point) -> Place {
   Place { x: @x.minus(offset.x.value()), y: @y.minus(offset.y.value()) }
 }
 
-pub spec fn Place.reach(self, heading: Int) -> Value {
+pub spec fn Place.projection(self, heading: Int) -> Value {
   (x, y, zero) = (@x, @y, Surd {}.value())
   match heading.floor_mod(8) {
     0 => x
@@ -93,7 +93,7 @@ pub data Segment { from: Point, to: Point, heading: Heading }
 
 // Whether the point is on this segment's line, which goes on past its ends.
 pub spec fn Segment.is_in_line_with(self, point: Point) -> Bool {
-  point.reach(@heading + 2) == @from.reach(@heading + 2)
+  point.projection(@heading + 2) == @from.projection(@heading + 2)
 }
 
 // Whether the two run opposite ways on one line, and each begins before the other ends.
@@ -101,8 +101,8 @@ pub spec fn Segment.lies_against(self, other: Segment) -> Bool {
   opaque
   (other.heading - @heading).abs() == 4
     and @is_in_line_with(other.from)
-    and @from.reach(@heading).is_below(other.from.reach(@heading))
-    and other.to.reach(@heading).is_below(@to.reach(@heading))
+    and @from.projection(@heading).is_below(other.from.projection(@heading))
+    and other.to.projection(@heading).is_below(@to.projection(@heading))
 }
 
 // Whether this one, if it were moved, would run the same way as `edge` over some stretch of it.
@@ -110,9 +110,9 @@ pub spec fn Segment.runs_along(self, offset: Point, edge: Segment) -> Bool {
   opaque
   (start, end) = (edge.from.place().minus(offset), edge.to.place().minus(offset))
   edge.heading == @heading
-    and end.reach(@heading + 2) == @from.reach(@heading + 2)
-    and @from.reach(@heading).is_below(end.reach(@heading))
-    and start.reach(@heading).is_below(@to.reach(@heading))
+    and end.projection(@heading + 2) == @from.projection(@heading + 2)
+    and @from.projection(@heading).is_below(end.projection(@heading))
+    and start.projection(@heading).is_below(@to.projection(@heading))
 }
 
 pub fn Segment.reversed(self) -> Segment {
@@ -137,18 +137,18 @@ pub fn Segment.faces(self, other: Segment) -> Bool {
     and @precedes(other.to, @to)
 }
 
-// The stretches of this segment, in order, that `cover` doesn't face.
-pub fn Segment.without(self, cover: Segment) -> List<Segment> {
+// The stretches of this segment, in order, that `other` doesn't face.
+pub fn Segment.without(self, other: Segment) -> List<Segment> {
   claim every stretch in result {
-    (stretch.from == @from or stretch.from == cover.from)
-      and (stretch.to == @to or stretch.to == cover.to)
+    (stretch.from == @from or stretch.from == other.from)
+      and (stretch.to == @to or stretch.to == other.to)
   }
 
-  if not @faces(cover) { return [self] }
+  if not @faces(other) { return [self] }
 
   var stretches = List<Segment>()
-  if @precedes(@from, cover.to) { stretches.push(Segment { ..self, to: cover.to }) }
-  if @precedes(cover.from, @to) { stretches.push(Segment { ..self, from: cover.from }) }
+  if @precedes(@from, other.to) { stretches.push(Segment { ..self, to: other.to }) }
+  if @precedes(other.from, @to) { stretches.push(Segment { ..self, from: other.from }) }
   stretches
 }
 

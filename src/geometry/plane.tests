@@ -26,7 +26,7 @@ test "segments face each other only along a shared stretch" {
   expect not side.faces(eastward(0, 4, y: 1).reversed())
 }
 
-test "what a cover leaves of a segment" {
+test "what a facing side leaves of a segment" {
   side = eastward(0, 4)
   expect side.without(eastward(1, 2).reversed()) == [eastward(0, 1), eastward(2, 4)]
   expect side.without(eastward(-1, 2).reversed()) == [eastward(2, 4)]

@@ -15,7 +15,7 @@ pub type Region {
 }
   claim not @sides.is_empty()
   claim every side in @sides {
-    side.is_in_line_with(side.to) and @bounds.covers(side.from) and @bounds.covers(side.to)
+    side.is_in_line_with(side.to) and @bounds.contains(side.from) and @bounds.contains(side.to)
   }
 
 // The inside of a counterclockwise loop that doesn't touch itself.
@@ -53,7 +53,7 @@ pub fn Region.outside(loop_sides: [Segment]) -> Region {
 }
 
 fn bounds_of(sides: [Segment]) -> Hull {
-  claim every side in sides { result.covers(side.from) and result.covers(side.to) }
+  claim every side in sides { result.contains(side.from) and result.contains(side.to) }
 
   Hull.around(sides.flat_map(side => [side.from, side.to]))
 }
@@ -181,15 +181,19 @@ pub spec fn Region.fills(self, point: Point, wedge: Int) -> Bool {
   @bounds.fills(point, wedge) and any cell in @cells { cell.fills(point, wedge) }
 }
 
-pub spec fn Region.reaches(self, point: Point) -> Bool {
+// What `touches` returns, for claims to use.
+pub spec fn Region.contains(self, point: Point) -> Bool {
   any wedge in 0..8 { @fills(point, wedge) }
 }
 
-pub spec fn Region.comes_to(self, point: Point) -> Bool { @reaches(point) or @has_corner(point) }
+// A region does contain its own corners, but that isn't proved.
+pub spec fn Region.contains_or_has_corner(self, point: Point) -> Bool {
+  @contains(point) or @has_corner(point)
+}
 
 // Whether the point is inside, or on the boundary.
 pub fn Region.touches(self, point: Point) -> Bool {
-  claim result == @reaches(point)
+  claim result == @contains(point)
 
   @wedges_at(point) != 0
 }

@@ -1,4 +1,4 @@
-// A region's bounds take in all of it, so it's safe to skip one whose bounds are out of reach.
+// A region's bounds take in all of it, so it's safe to skip one whose bounds are far away.
 part of region
 
 pub proof fn neighbors_meet(one: Region, other: Region) {
@@ -14,8 +14,8 @@ pub proof fn neighbors_meet(one: Region, other: Region) {
 }
 
 proof fn sides_meet(one: Hull, ours: Segment, other: Hull, theirs: Segment) {
-  require ours.is_in_line_with(ours.to), one.covers(ours.from), one.covers(ours.to)
-  require theirs.is_in_line_with(theirs.to), other.covers(theirs.from), other.covers(theirs.to)
+  require ours.is_in_line_with(ours.to), one.contains(ours.from), one.contains(ours.to)
+  require theirs.is_in_line_with(theirs.to), other.contains(theirs.from), other.contains(theirs.to)
   require ours.lies_against(theirs)
   claim other.meets(one)
 
@@ -31,93 +31,93 @@ proof fn sides_meet(one: Hull, ours: Segment, other: Hull, theirs: Segment) {
   }
 }
 
-// Going along a line, a point's reach on an axis never falls, or else it never rises.
+// Going along a line, a point's projection on an axis never falls, or else it never rises.
 pub proof fn line_keeps_order(heading: plane.Heading, first: Place, second: Place, axis: Int) {
-  require 0 <= axis < 4, first.reach(heading + 2) == second.reach(heading + 2)
-  require first.reach(heading).is_below(second.reach(heading))
+  require 0 <= axis < 4, first.projection(heading + 2) == second.projection(heading + 2)
+  require first.projection(heading).is_below(second.projection(heading))
   claim if 2 < (heading - axis).abs() < 6 {
-    second.reach(axis).is_at_most(first.reach(axis))
+    second.projection(axis).is_at_most(first.projection(axis))
   } else {
-    first.reach(axis).is_at_most(second.reach(axis))
+    first.projection(axis).is_at_most(second.projection(axis))
   }
 
-  surd.doubling_keeps_order(first.reach(0), second.reach(0))
-  surd.doubling_keeps_order(first.reach(2), second.reach(2))
+  surd.doubling_keeps_order(first.projection(0), second.projection(0))
+  surd.doubling_keeps_order(first.projection(2), second.projection(2))
 }
 
 proof fn spans_meet(one: Hull, first: Point, other: Hull, second: Point, axis: Int) {
-  require 0 <= axis < 4, one.covers(first), other.covers(second)
-  claim if first.reach(axis).is_at_most(second.reach(axis)) {
+  require 0 <= axis < 4, one.contains(first), other.contains(second)
+  claim if first.projection(axis).is_at_most(second.projection(axis)) {
     one.low(axis).is_at_most(other.high(axis))
   }
 
-  surd.chain(one.low(axis), first.reach(axis), second.reach(axis))
-  surd.chain(one.low(axis), second.reach(axis), other.high(axis))
+  surd.chain(one.low(axis), first.projection(axis), second.projection(axis))
+  surd.chain(one.low(axis), second.projection(axis), other.high(axis))
 }
 
-// A Hull that covers the corners of a box covers all of it.
-proof fn box_is_covered(bounds: Hull, southwest: Point, northeast: Point, point: Point) {
+// A Hull that contains the corners of a box contains all of it.
+proof fn box_is_contained(bounds: Hull, southwest: Point, northeast: Point, point: Point) {
   spec southeast = Point { x: northeast.x, y: southwest.y }
   spec northwest = Point { x: southwest.x, y: northeast.y }
 
-  require bounds.covers(southwest),
-    bounds.covers(southeast),
-    bounds.covers(northeast),
-    bounds.covers(northwest)
-  require southwest.reach(0).is_at_most(point.reach(0)),
-    point.reach(0).is_at_most(northeast.reach(0))
-  require southwest.reach(2).is_at_most(point.reach(2)),
-    point.reach(2).is_at_most(northeast.reach(2))
+  require bounds.contains(southwest),
+    bounds.contains(southeast),
+    bounds.contains(northeast),
+    bounds.contains(northwest)
+  require southwest.projection(0).is_at_most(point.projection(0)),
+    point.projection(0).is_at_most(northeast.projection(0))
+  require southwest.projection(2).is_at_most(point.projection(2)),
+    point.projection(2).is_at_most(northeast.projection(2))
 
-  claim bounds.covers(point)
+  claim bounds.contains(point)
 
   (below, above) = (Point { ..point, y: southwest.y }, Point { ..point, y: northeast.y })
   prove every axis in 0..4 {
-    bounds.low(axis).is_at_most(point.reach(axis))
-      and point.reach(axis).is_at_most(bounds.high(axis))
+    bounds.low(axis).is_at_most(point.projection(axis))
+      and point.projection(axis).is_at_most(bounds.high(axis))
   } by {
     (lowest, highest) = if axis == 3 { (southeast, northwest) } else { (southwest, northeast) }
-    surd.chain(bounds.low(axis), lowest.reach(axis), below.reach(axis))
-    surd.chain(bounds.low(axis), below.reach(axis), point.reach(axis))
-    surd.chain(above.reach(axis), highest.reach(axis), bounds.high(axis))
-    surd.chain(point.reach(axis), above.reach(axis), bounds.high(axis))
+    surd.chain(bounds.low(axis), lowest.projection(axis), below.projection(axis))
+    surd.chain(bounds.low(axis), below.projection(axis), point.projection(axis))
+    surd.chain(above.projection(axis), highest.projection(axis), bounds.high(axis))
+    surd.chain(point.projection(axis), above.projection(axis), bounds.high(axis))
   }
 }
 
 pub proof fn corner_meets(one: Region, other: Region, point: Point) {
-  spec is_shared = one.comes_to(point) and other.comes_to(point)
+  spec is_shared = one.contains_or_has_corner(point) and other.contains_or_has_corner(point)
   claim if is_shared { other.bounds.meets(one.bounds) }
 
   if not is_shared { return }
-  reached_point_is_covered(one, point)
-  reached_point_is_covered(other, point)
+  bounds_contain_the_region(one, point)
+  bounds_contain_the_region(other, point)
   prove every axis in 0..4 {
     one.bounds.low(axis).is_at_most(other.bounds.high(axis))
       and other.bounds.low(axis).is_at_most(one.bounds.high(axis))
   } by {
-    surd.chain(one.bounds.low(axis), point.reach(axis), other.bounds.high(axis))
-    surd.chain(other.bounds.low(axis), point.reach(axis), one.bounds.high(axis))
+    surd.chain(one.bounds.low(axis), point.projection(axis), other.bounds.high(axis))
+    surd.chain(other.bounds.low(axis), point.projection(axis), one.bounds.high(axis))
   }
 }
 
-proof fn reached_point_is_covered(region: Region, point: Point) {
-  claim if region.reaches(point) { region.bounds.covers(point) }
+proof fn bounds_contain_the_region(region: Region, point: Point) {
+  claim if region.contains(point) { region.bounds.contains(point) }
 
-  if not region.reaches(point) { return }
+  if not region.contains(point) { return }
   (bounds, corner) = (region.bounds, region.sides[0].from)
   prove every axis in 0..4 {
-    bounds.low(axis).is_at_most(point.reach(axis))
-      and point.reach(axis).is_at_most(bounds.high(axis))
+    bounds.low(axis).is_at_most(point.projection(axis))
+      and point.projection(axis).is_at_most(bounds.high(axis))
   } by {
-    surd.chain(bounds.low(axis), corner.reach(axis), bounds.high(axis))
-    surd.chain(bounds.low(axis), point.reach(axis), bounds.high(axis))
+    surd.chain(bounds.low(axis), corner.projection(axis), bounds.high(axis))
+    surd.chain(bounds.low(axis), point.projection(axis), bounds.high(axis))
   }
 }
 
 // `bounds` is the Hull of a box that's one unit wider than `inner` all round.
 proof fn box_surrounds(
   inner: Hull,
-  covered: Point,
+  inner_point: Point,
   bounds: Hull,
   southwest: Point,
   northeast: Point,
@@ -130,44 +130,44 @@ proof fn box_surrounds(
   ]
   spec one = Surd(1).value()
 
-  require inner.covers(covered), every corner in corners { bounds.covers(corner) }
+  require inner.contains(inner_point), every corner in corners { bounds.contains(corner) }
   require every axis in 0..4 {
-    corners.any(it => it.reach(axis) == bounds.low(axis))
-      and corners.any(it => it.reach(axis) == bounds.high(axis))
+    corners.any(it => it.projection(axis) == bounds.low(axis))
+      and corners.any(it => it.projection(axis) == bounds.high(axis))
   }
 
-  require southwest.reach(0) == inner.low(0).minus(one),
-    northeast.reach(0) == inner.high(0).plus(one)
-  require southwest.reach(2) == inner.low(2).minus(one),
-    northeast.reach(2) == inner.high(2).plus(one)
+  require southwest.projection(0) == inner.low(0).minus(one),
+    northeast.projection(0) == inner.high(0).plus(one)
+  require southwest.projection(2) == inner.low(2).minus(one),
+    northeast.projection(2) == inner.high(2).plus(one)
 
   claim every point: Point {
-    if inner.covers(point) { bounds.covers(point) }
+    if inner.contains(point) { bounds.contains(point) }
   }
 
-  claim bounds.low(0) == southwest.reach(0) and bounds.high(0) == northeast.reach(0)
-  claim bounds.low(2) == southwest.reach(2) and bounds.high(2) == northeast.reach(2)
+  claim bounds.low(0) == southwest.projection(0) and bounds.high(0) == northeast.projection(0)
+  claim bounds.low(2) == southwest.projection(2) and bounds.high(2) == northeast.projection(2)
 
-  margin_is_clear(inner, covered, 0)
-  margin_is_clear(inner, covered, 2)
+  margin_is_clear(inner, inner_point, 0)
+  margin_is_clear(inner, inner_point, 2)
   prove every point: Point {
-    if inner.covers(point) { bounds.covers(point) }
+    if inner.contains(point) { bounds.contains(point) }
   } by {
-    box_is_covered(bounds, southwest, northeast, point)
+    box_is_contained(bounds, southwest, northeast, point)
   }
 }
 
 proof fn margin_is_clear(inner: Hull, point: Point, axis: Int) {
-  require 0 <= axis < 4, inner.covers(point)
+  require 0 <= axis < 4, inner.contains(point)
 
   spec low = inner.low(axis).minus(Surd(1).value())
   spec high = inner.high(axis).plus(Surd(1).value())
-  claim low.is_at_most(point.reach(axis))
-    and point.reach(axis).is_at_most(high)
+  claim low.is_at_most(point.projection(axis))
+    and point.projection(axis).is_at_most(high)
     and low.is_below(high)
 
-  surd.chain(low, inner.low(axis), point.reach(axis))
-  surd.chain(low, point.reach(axis), high)
+  surd.chain(low, inner.low(axis), point.projection(axis))
+  surd.chain(low, point.projection(axis), high)
 }
 
 proof fn bounds_hold_what_is_between(region: Region) {
