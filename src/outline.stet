@@ -7,7 +7,7 @@ import ./geometry/hull { Hull }
 import ./geometry/plane { Point, Segment }
 import ./geometry/region { Region }
 import ./placement { Placement, Rotation }
-import ./poses { Cover, Obstacles, Pose, Search }
+import ./poses { Candidate, Obstacles, Pose, Search }
 
 // The empty space is on the segment's left. `tile` is a number, or none for a stretch of the frame.
 pub data OpenEdge { segment: Segment, tile: Size? }
@@ -44,7 +44,7 @@ pub data Fit { piece: Name, rotation: Rotation, at: Point, colors: List<Name> }
 
 // For each of these open edges, every way to lay a piece that would cover some stretch of it. The
 // list ends early with the edge that brings it to `enough` fits.
-pub fn fits_along(board: Board, edges: [Segment], enough: Size) -> List<List<Fit>> {
+pub fn fits_by_edge(board: Board, edges: [Segment], enough: Size) -> List<List<Fit>> {
   claim every fits in result {
     every fit in fits { fit.is_true_of(board) }
   }
@@ -55,7 +55,7 @@ pub fn fits_along(board: Board, edges: [Segment], enough: Size) -> List<List<Fit
   }
 
   anchors = open_edges(board)
-  covers = covers_of(board, anchors, edges)
+  candidates = find_candidates(board, anchors, edges)
   var lists = List<List<Fit>>()
   for done, edge in edges {
     invariant lists.size == done
@@ -63,7 +63,7 @@ pub fn fits_along(board: Board, edges: [Segment], enough: Size) -> List<List<Fit
       every i, fits in lists { are_fits_of(board, anchors, edges[i], fits) }
     }
 
-    found = fits_among(board, covers, edge)
+    found = list_one_edge(board, candidates, edge)
     prove found.is_empty() or any pose: Pose {
       found[0].has_pose(board, pose)
         and is_legal(board, pose)
@@ -72,7 +72,7 @@ pub fn fits_along(board: Board, edges: [Segment], enough: Size) -> List<List<Fit
 
     prove every pose: Pose {
       if are_straight(edges) and is_legal(board, pose) and goes_along(board, anchors, pose, edge) {
-        covers.has(Cover { pose, edge }) and not found.is_empty()
+        candidates.has(Candidate { pose, edge }) and not found.is_empty()
       }
     }
 
@@ -84,9 +84,9 @@ pub fn fits_along(board: Board, edges: [Segment], enough: Size) -> List<List<Fit
   lists
 }
 
-fn covers_of(board: Board, anchors: [OpenEdge], edges: [Segment]) -> Set<Cover> {
+fn find_candidates(board: Board, anchors: [OpenEdge], edges: [Segment]) -> Set<Candidate> {
   claim every it in result { goes_along(board, anchors, it.pose, it.edge) }
-  claim every it: Cover {
+  claim every it: Candidate {
     if are_straight(edges)
         and edges.has(it.edge)
         and is_legal(board, it.pose)
@@ -96,34 +96,42 @@ fn covers_of(board: Board, anchors: [OpenEdge], edges: [Segment]) -> Set<Cover> 
   }
 
   search = Search(board, edges)
-  var covers = Set<Cover>()
-  for anchor in anchors { covers.extend(search.covers_from(board, anchor.segment)) }
-  covers
+  var candidates = Set<Candidate>()
+  for anchor in anchors {
+    candidates.extend(search.candidates_from(board, anchor.segment))
+  }
+
+  candidates
 }
 
-// Those that are flush with the edge itself come first.
-fn fits_among(board: Board, covers: Set<Cover>, edge: Segment) -> List<Fit> {
+// The fits among this edge's candidates. Those that are flush with the edge itself come first.
+fn list_one_edge(board: Board, candidates: Set<Candidate>, edge: Segment) -> List<Fit> {
   claim every fit in result { fit.is_true_of(board) }
   claim every fit in result {
     any pose: Pose {
-      fit.has_pose(board, pose) and is_legal(board, pose) and covers.has(Cover { pose, edge })
+      fit.has_pose(board, pose)
+        and is_legal(board, pose)
+        and candidates.has(Candidate { pose, edge })
     }
   }
 
   claim every pose: Pose {
-    if is_legal(board, pose) and covers.has(Cover { pose, edge }) {
+    if is_legal(board, pose) and candidates.has(Candidate { pose, edge }) {
       any fit in result { fit.has_pose(board, pose) }
     }
   }
 
   var covering =
-    Set.of(poses.flush_with(board, edge).filter(pose => covers.has(Cover { pose, edge })))
-  covering.extend(covers.filter_map(it => if it.edge == edge { it.pose } else { none }))
-  prove every pose: Pose { covering.has(pose) == covers.has(Cover { pose, edge }) }
-  fits_for(board, covering.keys())
+    Set.of(poses.flush_with(board, edge).filter(pose => candidates.has(Candidate { pose, edge })))
+  covering.extend(candidates.filter_map(it => if it.edge == edge { it.pose } else { none }))
+  prove every pose: Pose {
+    covering.has(pose) == candidates.has(Candidate { pose, edge })
+  }
+
+  keep_legal(board, covering.keys())
 }
 
-fn fits_for(board: Board, tried: [Pose]) -> List<Fit> {
+fn keep_legal(board: Board, tried: [Pose]) -> List<Fit> {
   claim every fit in result {
     fit.is_true_of(board)
       and any pose in tried { is_legal(board, pose) and fit.has_pose(board, pose) }
@@ -137,13 +145,14 @@ fn fits_for(board: Board, tried: [Pose]) -> List<Fit> {
 
   var fits = List<Fit>()
   for pose in tried {
-    if fit_for(board, pose) is some(fit) { fits.push(fit) }
+    if judge_pose(board, pose) is some(fit) { fits.push(fit) }
   }
 
   fits
 }
 
-fn fit_for(board: Board, pose: Pose) -> Fit? {
+// Returns none if the board would refuse the pose in every color.
+fn judge_pose(board: Board, pose: Pose) -> Fit? {
   claim (result is not none) == is_legal(board, pose)
   claim if result is some(fit) { fit.is_true_of(board) and fit.has_pose(board, pose) }
 
@@ -194,17 +203,17 @@ fn remove_covered(edit edges: Set<Segment>, board: Board, search: Search, anchor
     if search.seeks(board, edge) { edges.has(edge) == not has_move_from(board, anchor, edge) }
   }
 
-  covers = search.covers_from(board, anchor)
-  for done, cover in covers {
+  candidates = search.candidates_from(board, anchor)
+  for done, candidate in candidates {
     invariant every edge: Segment {
       edges.has(edge)
         == ((old edges).has(edge) and every i in 0..done {
-          covers[i].edge != edge or not is_legal(board, covers[i].pose)
+          candidates[i].edge != edge or not is_legal(board, candidates[i].pose)
         })
     }
 
-    if edges.has(cover.edge) and fit_for(board, cover.pose) is not none {
-      edges.swap_remove(cover.edge)
+    if edges.has(candidate.edge) and judge_pose(board, candidate.pose) is not none {
+      edges.swap_remove(candidate.edge)
     }
   }
 }
@@ -217,7 +226,7 @@ fn has_flush_fit(board: Board, edge: Segment, reach: Hull) -> Bool {
   for done, pose in flush {
     invariant every i in 0..done { not is_legal(board, flush[i]) }
 
-    if not obstacles.block(board, pose) and fit_for(board, pose) is not none { return true }
+    if not obstacles.block(board, pose) and judge_pose(board, pose) is not none { return true }
   }
 
   false

@@ -166,7 +166,7 @@ fn show_outline(caller: SignedIn<Text>, request: Request, id: Str, wanted: Wante
     shown = game.board()
     all_edges = outline.open_edges(shown)
     asked = all_edges[min(wanted.from, all_edges.size)..].first_items(wanted.limit)
-    fits = outline.fits_along(shown, asked.map(edge => edge.segment), fits_per_page)
+    fits = outline.fits_by_edge(shown, asked.map(edge => edge.segment), fits_per_page)
     edges = List.filled_by(fits.size, i => edge_view(asked[i], fits[i]))
     next = wanted.from + edges.size
 

@@ -2,7 +2,7 @@
 //
 // A move has to be flush with an end of an open edge, its anchor, but it may cover other edges too.
 // So the search for an edge's moves starts from every anchor within a piece's reach.
-part poses_lemmas
+part poses_lemmas, poses_rules
 
 import ./board { Board }
 import ./geometry/hull { Hull }
@@ -144,15 +144,16 @@ pub fn reach_of(board: Board) -> Hull {
   reach
 }
 
-pub data Cover { pose: Pose, edge: Segment }
+// A pose and an edge that it would cover. The board hasn't judged it yet.
+pub data Candidate { pose: Pose, edge: Segment }
 
 // The poses that are flush with `anchor`, each with every edge of the search that it covers.
-pub fn Search.covers_from(self, board: Board, anchor: Segment) -> List<Cover> {
+pub fn Search.candidates_from(self, board: Board, anchor: Segment) -> List<Candidate> {
   claim every it in result {
     it.pose.is_flush_with(board, anchor) and it.pose.lies_along(board, it.edge)
   }
 
-  claim every it: Cover {
+  claim every it: Candidate {
     if @seeks(board, it.edge)
         and it.pose.is_flush_with(board, anchor)
         and it.pose.lies_along(board, it.edge) {
@@ -177,14 +178,14 @@ pub fn Search.covers_from(self, board: Board, anchor: Segment) -> List<Cover> {
   in_reach = @in_reach_of(anchor)
   if in_reach.is_empty() { return [] }
 
-  var obstacles = Obstacles(board, anchor, @reach), covers = List<Cover>()
+  var obstacles = Obstacles(board, anchor, @reach), candidates = List<Candidate>()
   flush = flush_with(board, anchor)
   for done, pose in flush {
-    invariant every it: Cover {
+    invariant every it: Candidate {
       if @seeks(board, it.edge)
           and flush[..done].has(it.pose)
           and it.pose.lies_along(board, it.edge) {
-        it.pose.is_blocked(board) or covers.has(it)
+        it.pose.is_blocked(board) or candidates.has(it)
       }
     }
 
@@ -196,12 +197,13 @@ pub fn Search.covers_from(self, board: Board, anchor: Segment) -> List<Cover> {
       }
     }
 
-    if not obstacles.block(board, pose) { covers += covers_by(board, pose, in_reach) }
+    if not obstacles.block(board, pose) { candidates += pair_with_covered(board, pose, in_reach) }
   }
 
-  covers
+  candidates
 }
 
+// The targets that a piece could cover while it's flush with `anchor`.
 fn Search.in_reach_of(self, anchor: Segment) -> List<Target> {
   claim every it in @targets {
     if @reach.would_meet(anchor.from, it.bounds) or @reach.would_meet(anchor.to, it.bounds) {
@@ -210,6 +212,8 @@ fn Search.in_reach_of(self, anchor: Segment) -> List<Target> {
   }
 
   (around_start, around_end) = (@reach.moved(anchor.from), @reach.moved(anchor.to))
+
+  // With `filter` the claim isn't proved: the prover fails on `filter` itself for this use.
   var in_reach = List<Target>()
   for it in @targets {
     if it.bounds.touches(around_start) or it.bounds.touches(around_end) { in_reach.push(it) }
@@ -218,17 +222,17 @@ fn Search.in_reach_of(self, anchor: Segment) -> List<Target> {
   in_reach
 }
 
-fn covers_by(board: Board, pose: Pose, targets: [Target]) -> List<Cover> {
+fn pair_with_covered(board: Board, pose: Pose, targets: [Target]) -> List<Candidate> {
   claim every it in result { it.pose == pose and pose.lies_along(board, it.edge) }
   claim every it in targets {
     if pose.mold_on(board).bounds.would_meet(pose.at, it.bounds)
         and pose.lies_along(board, it.edge) {
-      result.has(Cover { pose, edge: it.edge })
+      result.has(Candidate { pose, edge: it.edge })
     }
   }
 
   bounds = pose.mold(board).bounds.moved(pose.at)
   targets
     .filter(it => it.bounds.touches(bounds) and pose.covers(board, it.edge))
-    .map(it => Cover { pose, edge: it.edge })
+    .map(it => Candidate { pose, edge: it.edge })
 }

@@ -1,48 +1,5 @@
-// The terms of the search's claims, and why it can skip whatever is out of reach.
+// Why the search can skip whatever is out of reach.
 part of poses
-
-spec fn Pose.mold_on(self, board: Board) -> Region {
-  board.mold_of(board.design.pieces.get(@piece)?.name else "", @heading)
-}
-
-pub spec fn Pose.is_blocked(self, board: Board) -> Bool {
-  opaque
-  board.obstructs(@mold_on(board), @at)
-}
-
-pub spec fn Pose.lies_along(self, board: Board, edge: Segment) -> Bool {
-  opaque
-  any side in @mold_on(board).sides { side.runs_along(@at, edge) }
-}
-
-pub spec fn Pose.is_flush_with(self, board: Board, anchor: Segment) -> Bool {
-  opaque
-  board.design.pieces.get(@piece) is some(piece)
-    and @heading < piece.shape.distinct_turns()
-    and any side in @mold_on(board).sides { is_flush(side, @at, anchor) }
-}
-
-spec fn is_flush(side: Segment, at: Point, anchor: Segment) -> Bool {
-  side.heading == anchor.heading
-    and (anchor.from.place().minus(at) == side.from.place()
-      or anchor.to.place().minus(at) == side.to.place())
-}
-
-spec fn reaches_across_molds(reach: Hull, board: Board) -> Bool {
-  every piece in board.design.pieces {
-    every heading in 0..8 {
-      reach.reaches_across(board.mold_of(piece.name, heading).bounds)
-    }
-  }
-}
-
-// Whether this is a search of that board for the edge, whose heading has to agree with its ends.
-pub spec fn Search.seeks(self, board: Board, edge: Segment) -> Bool {
-  opaque
-  reaches_across_molds(@reach, board)
-    and edge.is_in_line_with(edge.to)
-    and any target in @targets { target.edge == edge }
-}
 
 proof fn target_is_in_reach(
   board: Board,
@@ -63,7 +20,7 @@ proof fn target_is_in_reach(
   prove every side in mold.sides {
     if side.runs_along(pose.at, target.edge) { mold.bounds.would_meet(pose.at, target.bounds) }
   } by {
-    side_comes_to_edge(mold.bounds, side, pose.at, target.bounds, target.edge)
+    side_would_meet_edge(mold.bounds, side, pose.at, target.bounds, target.edge)
   }
 
   prove every side in mold.sides {
@@ -76,7 +33,7 @@ proof fn target_is_in_reach(
   }
 }
 
-proof fn side_comes_to_edge(mold: Hull, side: Segment, at: Point, target: Hull, edge: Segment) {
+proof fn side_would_meet_edge(mold: Hull, side: Segment, at: Point, target: Hull, edge: Segment) {
   require side.is_in_line_with(side.to), mold.contains(side.from), mold.contains(side.to)
   require edge.is_in_line_with(edge.to), target.contains(edge.from), target.contains(edge.to)
   require side.runs_along(at, edge)

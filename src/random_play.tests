@@ -96,13 +96,13 @@ pub fn with_green(edit rng: Rng, take design: Design) -> Design {
 
 // What a page of just this edge would list.
 pub fn fits_at(board: Board, edge: Segment) -> List<Fit> {
-  outline.fits_along(board, [edge], enough: 1)[0]
+  outline.fits_by_edge(board, [edge], enough: 1)[0]
 }
 
 // Every open edge in order, with its fits.
 pub fn whole_outline(board: Board) -> Map<OpenEdge, List<Fit>> {
   edges = outline.open_edges(board)
-  fits = outline.fits_along(board, edges.map(edge => edge.segment), enough: 1 << 48)
+  fits = outline.fits_by_edge(board, edges.map(edge => edge.segment), enough: 1 << 48)
   Map.of_pairs(List.filled_by(edges.size, i => (edges[i], fits[i])))
 }
 
