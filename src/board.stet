@@ -269,6 +269,10 @@ pub fn Board.open_stretches(self, side: Segment, near: [Size]) -> List<Segment> 
       and (stretch.to == side.to or @has_corner(stretch.to))
   }
 
+  claim if side.is_straight() {
+    every stretch in result { stretch.is_straight() }
+  }
+
   var stretches: List<Segment> = [side]
   cut_away(edit stretches, side, @wall)
   for position in near { cut_away(edit stretches, side, @tiles[position].region) }
@@ -279,6 +283,10 @@ fn cut_away(edit stretches: List<Segment>, side: Segment, region: Region) {
   claim every stretch in stretches {
     (region.has_corner(stretch.from) or any whole in old stretches { whole.from == stretch.from })
       and (region.has_corner(stretch.to) or any whole in old stretches { whole.to == stretch.to })
+  }
+
+  claim if every whole in old stretches { whole.is_straight() } {
+    every stretch in stretches { stretch.is_straight() }
   }
 
   for other in region.sides {

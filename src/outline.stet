@@ -14,6 +14,8 @@ pub data OpenEdge { segment: Segment, tile: Size? }
 
 // The newest tile's edges come first, and the frame's last.
 pub fn open_edges(board: Board) -> List<OpenEdge> {
+  claim every edge in result { edge.segment.is_straight() }
+
   var edges = List<OpenEdge>()
   for tile in reverse board.tiles {
     for segment in open_around(board, tile.region) {
@@ -31,6 +33,8 @@ pub fn is_full(board: Board) -> Bool {
 }
 
 fn open_around(board: Board, region: Region) -> List<Segment> {
+  claim every edge in result { edge.is_straight() }
+
   near = board.tiles_near(region.bounds)
   region.sides.flat_map(side => {
     bounds = Hull.around([side.from, side.to])

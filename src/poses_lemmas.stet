@@ -1,5 +1,23 @@
-// Why the search can skip whatever is out of reach.
+// Why the search's shortcuts are sound: a flush pose covers its anchor, and no pose covers what's
+// out of its reach.
 part of poses
+
+pub proof fn flush_pose_covers_its_anchor(board: Board, pose: Pose, anchor: Segment) {
+  claim if anchor.is_straight() and pose.is_flush_with(board, anchor) {
+    pose.lies_along(board, anchor)
+  }
+
+  prove every side in pose.mold_on(board).sides {
+    if anchor.is_straight() and is_flush(side, pose.at, anchor) { side.runs_along(pose.at, anchor) }
+  } by {
+    flush_side_runs_along(side, pose.at, anchor)
+  }
+}
+
+proof fn flush_side_runs_along(side: Segment, at: Point, anchor: Segment) {
+  require side.is_straight(), anchor.is_straight(), is_flush(side, at, anchor)
+  claim side.runs_along(at, anchor)
+}
 
 proof fn target_is_in_reach(
   board: Board,

@@ -26,6 +26,10 @@ pub fn Point.minus(self, other: Point) -> Point {
 }
 
 pub fn Point.step(self, heading: Heading, length: Length) -> Point {
+  claim Segment { from: self, to: result, heading }.runs_forward() by {
+    surd.times_root_two_is_positive(length.halves, length.root_halves)
+  }
+
   // (a + b√2) / √2 is b + (a / 2)√2.
   run = if heading % 2 == 0 {
     length
@@ -96,6 +100,15 @@ pub spec fn Segment.is_in_line_with(self, point: Point) -> Bool {
   point.projection(@heading + 2) == @from.projection(@heading + 2)
 }
 
+// Whether `to` lies ahead of `from`, in the direction of the heading. So it has some length.
+pub spec fn Segment.runs_forward(self) -> Bool {
+  opaque
+  @from.projection(@heading).is_below(@to.projection(@heading))
+}
+
+// Whether its heading agrees with its ends.
+pub spec fn Segment.is_straight(self) -> Bool { @is_in_line_with(@to) and @runs_forward() }
+
 // Whether the two run opposite ways on one line, and each begins before the other ends.
 pub spec fn Segment.lies_against(self, other: Segment) -> Bool {
   opaque
@@ -117,11 +130,14 @@ pub spec fn Segment.runs_along(self, offset: Point, edge: Segment) -> Bool {
 
 pub fn Segment.reversed(self) -> Segment {
   claim result.is_in_line_with(result.to) == @is_in_line_with(@to)
+  claim result.runs_forward() == @runs_forward()
 
   Segment { from: @to, to: @from, heading: turned(@heading, 4) }
 }
 
 pub fn Segment.moved(self, offset: Point) -> Segment {
+  claim result.runs_forward() == @runs_forward()
+
   Segment { from: @from.plus(offset), to: @to.plus(offset), heading: @heading }
 }
 
@@ -142,6 +158,10 @@ pub fn Segment.without(self, other: Segment) -> List<Segment> {
   claim every stretch in result {
     (stretch.from == @from or stretch.from == other.from)
       and (stretch.to == @to or stretch.to == other.to)
+  }
+
+  claim if @is_straight() and other.is_straight() {
+    every stretch in result { stretch.is_straight() }
   }
 
   if not @faces(other) { return [self] }

@@ -15,12 +15,12 @@ pub type Region {
 }
   claim not @sides.is_empty()
   claim every side in @sides {
-    side.is_in_line_with(side.to) and @bounds.contains(side.from) and @bounds.contains(side.to)
+    side.is_straight() and @bounds.contains(side.from) and @bounds.contains(side.to)
   }
 
 // The inside of a counterclockwise loop that doesn't touch itself.
 pub fn Region.inside(take sides: List<Segment>) -> Region {
-  proved require every side in sides { side.is_in_line_with(side.to) }
+  proved require every side in sides { side.is_straight() }
   claim result.sides == old sides and result.holds_its_inside()
 
   region = Region { bounds: bounds_of(sides), cells: cells_between(sides), sides }
@@ -30,7 +30,7 @@ pub fn Region.inside(take sides: List<Segment>) -> Region {
 
 // A wall all around such a loop. Its sides are just those that face the inside.
 pub fn Region.outside(loop_sides: [Segment]) -> Region {
-  proved require every side in loop_sides { side.is_in_line_with(side.to) }
+  proved require every side in loop_sides { side.is_straight() }
   claim result.holds_the_outside_of(loop_sides)
 
   inner = bounds_of(loop_sides)

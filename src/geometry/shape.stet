@@ -31,7 +31,7 @@ pub fn Shape.sharpest_angle(self) -> Angle {
 
 // The sides, when the first leaves the origin toward `first_heading`.
 pub fn Shape.trace(self, first_heading: Heading) -> List<Segment> {
-  claim every side in result { side.is_in_line_with(side.to) }
+  claim every side in result { side.is_straight() }
 
   var segments = List<Segment>(), from = Point {}, heading: Heading = first_heading
   for _ in 0..@repeat {

@@ -20,6 +20,12 @@ pub proof fn doubling_keeps_order(x: Value, y: Value) {
   claim x.is_at_most(x) and (x.is_at_most(y) or y.is_at_most(x))
 }
 
+// (a + b√2) · √2 is 2b + a√2.
+pub proof fn times_root_two_is_positive(a: Int, b: Int) {
+  require is_positive(a, b)
+  claim is_positive(2 * b, a)
+}
+
 pub proof fn one_is_lower(x: Value, y: Value) {
   claim if x == y { not x.is_below(y) } else { x.is_below(y) != y.is_below(x) }
 
