@@ -34,6 +34,12 @@ pub type Board {
   claim every tile in @tiles { tile.region.holds_its_inside() }
   claim @wall.holds_the_outside_of(@design.frame.trace(0))
 
+  // No two tiles have the same number.
+  claim every later, tile in @tiles {
+    tile.number < @next_number
+      and every earlier in 0..later { @tiles[earlier].number < tile.number }
+  }
+
   // All else follows from the design and the placements.
   claim @wall == Region.outside(@design.frame.trace(0))
   claim identical(@molds, molds_of(@design)) and @sharpest_angle == @design.sharpest_angle()

@@ -357,7 +357,7 @@ pub fn Game.lift(edit self, member: Str, number: Int) {
           tile.number == number
             and (old @laid)[number].seat is not none
             and not (old @rings).take_in(before, tile)
-            and outline.has_dead_edge(before, tile.region)
+            and outline.has_dead_edge(before, tile)
         })
   }
 
@@ -370,7 +370,7 @@ pub fn Game.lift(edit self, member: Str, number: Int) {
   board = @board()
   tile = board.tiles.first_where(it => it.number == number) else fail Refusal.no_such_tile
   if @laid[number].seat is none or @rings.include(board, tile) { fail Refusal.tile_set }
-  if not outline.has_dead_edge(board, tile.region) { fail Refusal.no_dead_edge }
+  if not outline.has_dead_edge(board, tile) { fail Refusal.no_dead_edge }
 
   for edit player in @players { player.passes = 0 }
   @laid[number].lifted_by = seat

@@ -1,7 +1,7 @@
 // The outline that's still open, and the pieces that fit along it.
 part outline_rules
 
-import ./board { Board }
+import ./board { Board, Tile }
 import ./design { Name }
 import ./geometry/hull { Hull }
 import ./geometry/plane { Point, Segment }
@@ -15,16 +15,19 @@ pub data OpenEdge { segment: Segment, tile: Size? }
 // The newest tile's edges come first, and the frame's last.
 pub fn open_edges(board: Board) -> List<OpenEdge> {
   claim every edge in result { edge.segment.is_straight() }
+  claim every tile in board.tiles { has_edges_of(board, tile, result) }
 
   var edges = List<OpenEdge>()
-  for tile in reverse board.tiles {
-    for segment in open_around(board, tile.region) {
-      edges.push(OpenEdge { segment, tile: tile.number })
+  for position, tile in reverse board.tiles {
+    invariant every i in position..board.tiles.size { has_edges_of(board, board.tiles[i], edges) }
+    invariant every edge in edges {
+      any i in position..board.tiles.size { edge.tile == board.tiles[i].number }
     }
+
+    edges += open_around(board, tile.region).map(segment => OpenEdge { segment, tile: tile.number })
   }
 
-  for segment in open_around(board, board.wall) { edges.push(OpenEdge { segment, tile: none }) }
-  edges
+  edges + open_around(board, board.wall).map(segment => OpenEdge { segment, tile: none })
 }
 
 pub fn is_full(board: Board) -> Bool {
@@ -53,7 +56,7 @@ pub fn fits_by_edge(board: Board, edges: [Segment], enough: Size) -> List<List<F
     every fit in fits { fit.is_true_of(board) }
   }
 
-  claim if open_edges(board) returns outline and are_straight(edges) {
+  claim if open_edges(board) returns outline and are_in_line(edges) {
     result.size <= edges.size
       and every i, fits in result { are_fits_of(board, outline, edges[i], fits) }
   }
@@ -63,7 +66,7 @@ pub fn fits_by_edge(board: Board, edges: [Segment], enough: Size) -> List<List<F
   var lists = List<List<Fit>>()
   for done, edge in edges {
     invariant lists.size == done
-    invariant if are_straight(edges) {
+    invariant if are_in_line(edges) {
       every i, fits in lists { are_fits_of(board, anchors, edges[i], fits) }
     }
 
@@ -75,12 +78,12 @@ pub fn fits_by_edge(board: Board, edges: [Segment], enough: Size) -> List<List<F
     }
 
     prove every pose: Pose {
-      if are_straight(edges) and is_legal(board, pose) and goes_along(board, anchors, pose, edge) {
+      if are_in_line(edges) and is_legal(board, pose) and goes_along(board, anchors, pose, edge) {
         candidates.has(Candidate { pose, edge }) and not found.is_empty()
       }
     }
 
-    prove if are_straight(edges) { are_fits_of(board, anchors, edge, found) }
+    prove if are_in_line(edges) { are_fits_of(board, anchors, edge, found) }
     lists.push(found)
     if lists.sum(fits => fits.size) >= enough { break }
   }
@@ -91,7 +94,7 @@ pub fn fits_by_edge(board: Board, edges: [Segment], enough: Size) -> List<List<F
 fn find_candidates(board: Board, anchors: [OpenEdge], edges: [Segment]) -> Set<Candidate> {
   claim every it in result { goes_along(board, anchors, it.pose, it.edge) }
   claim every it: Candidate {
-    if are_straight(edges)
+    if are_in_line(edges)
         and edges.has(it.edge)
         and is_legal(board, it.pose)
         and goes_along(board, anchors, it.pose, it.edge) {
@@ -166,15 +169,20 @@ fn judge_pose(board: Board, pose: Pose) -> Fit? {
   if colors.is_empty() { none } else { Fit { piece, rotation, at: pose.at, colors } }
 }
 
-// Those of these open edges that have no fits.
+// Those of these open edges that are dead. It's much quicker than listing their fits.
 pub fn dead_among(board: Board, edges: [Segment]) -> Set<Segment> {
-  claim if open_edges(board) returns outline and are_straight(edges) {
+  claim if open_edges(board) returns outline and every edge in edges { is_open(outline, edge) } {
     every edge: Segment {
-      result.has(edge)
-        == (edges.has(edge)
-          and not has_flush_move(board, edge)
-          and not is_live(board, outline, edge))
+      result.has(edge) == (edges.has(edge) and is_dead(board, outline, edge))
     }
+  }
+
+  prove every edge in edges {
+    every pose: Pose {
+      if edge.is_straight() and pose.is_flush_with(board, edge) { pose.lies_along(board, edge) }
+    }
+  } by {
+    poses.flush_pose_covers_its_anchor(board, pose, edge)
   }
 
   // Most edges are settled by a piece that's flush with them, so only the rest need a search.
@@ -186,7 +194,7 @@ pub fn dead_among(board: Board, edges: [Segment]) -> Set<Segment> {
   var dead = copy tried
   anchors = open_edges(board)
   for done, anchor in anchors {
-    invariant if are_straight(edges) {
+    invariant if are_in_line(edges) {
       every edge: Segment {
         dead.has(edge)
           == (tried.has(edge)
@@ -194,6 +202,7 @@ pub fn dead_among(board: Board, edges: [Segment]) -> Set<Segment> {
       }
     }
 
+    // No legal move is flush with a doubtful edge, so a search from there would find nothing.
     if not tried.has(anchor.segment) { remove_covered(edit dead, board, search, anchor.segment) }
   }
 
@@ -237,15 +246,14 @@ fn has_flush_fit(board: Board, edge: Segment, reach: Hull) -> Bool {
 }
 
 // Whether one of a tile's own open edges is dead.
-pub fn has_dead_edge(board: Board, tile: Region) -> Bool {
-  // A tile is sound if some move goes along each of its open edges.
-  claim if open_edges(board) returns outline
-      and open_around(board, tile) returns edges
-      and are_straight(edges) {
-    if every edge in edges { is_live(board, outline, edge) } { not result }
+pub fn has_dead_edge(board: Board, tile: Tile) -> Bool {
+  claim if board.tiles.has(tile) and open_edges(board) returns outline {
+    result == any edge in outline {
+      edge.tile == tile.number and is_dead(board, outline, edge.segment)
+    }
   }
 
-  edges = open_around(board, tile)
+  edges = open_around(board, tile.region)
   dead = dead_among(board, edges)
   edges.any(edge => dead.has(edge))
 }
@@ -254,6 +262,14 @@ pub fn has_dead_edge(board: Board, tile: Region) -> Bool {
 pub data Survey { live: List<OpenEdge>, dead: List<OpenEdge> }
 
 pub fn survey(board: Board) -> Survey {
+  claim if open_edges(board) returns outline {
+    every edge: OpenEdge {
+      result.dead.has(edge) == (outline.has(edge) and is_dead(board, outline, edge.segment))
+        and result.live.has(edge)
+          == (outline.has(edge) and not is_dead(board, outline, edge.segment))
+    }
+  }
+
   edges = open_edges(board)
   dead = dead_among(board, edges.map(edge => edge.segment))
   Survey {

@@ -195,7 +195,7 @@ test "a move is listed at just the edges that it would close, and only the other
   dead = listed.keys().filter(edge => listed[edge].is_empty())
   expect survey(board).dead == dead
   for tile in board.tiles {
-    expect has_dead_edge(board, tile.region) == dead.any(edge => edge.tile == tile.number)
+    expect has_dead_edge(board, tile) == dead.any(edge => edge.tile == tile.number)
   }
 }
 

@@ -38,8 +38,9 @@ spec fn goes_along(board: Board, outline: [OpenEdge], pose: Pose, edge: Segment)
     and any anchor in outline { pose.is_flush_with(board, anchor.segment) }
 }
 
-spec fn is_live(board: Board, outline: [OpenEdge], edge: Segment) -> Bool {
-  any pose: Pose {
+// No legal move goes along the edge. The outline, lifts, previews and pictures all go by this.
+pub spec fn is_dead(board: Board, outline: [OpenEdge], edge: Segment) -> Bool {
+  not any pose: Pose {
     is_legal(board, pose) and goes_along(board, outline, pose, edge)
   }
 }
@@ -47,7 +48,7 @@ spec fn is_live(board: Board, outline: [OpenEdge], edge: Segment) -> Bool {
 // Whether the fits are just the legal poses that go along the edge.
 spec fn are_fits_of(board: Board, outline: [OpenEdge], edge: Segment, fits: [Fit]) -> Bool {
   opaque
-  fits.is_empty() == not is_live(board, outline, edge)
+  fits.is_empty() == is_dead(board, outline, edge)
     and every fit in fits {
       any pose: Pose { fit.has_pose(board, pose) and pose.lies_along(board, edge) }
     }
@@ -68,7 +69,20 @@ spec fn has_flush_move(board: Board, edge: Segment) -> Bool {
   any pose: Pose { is_legal(board, pose) and pose.is_flush_with(board, edge) }
 }
 
-// Whether each one's heading agrees with its ends, as an open edge's does.
-spec fn are_straight(edges: [Segment]) -> Bool {
+// Whether each one's heading is in line with its ends, as an open edge's is.
+spec fn are_in_line(edges: [Segment]) -> Bool {
   every edge in edges { edge.is_in_line_with(edge.to) }
+}
+
+pub spec fn is_open(outline: [OpenEdge], edge: Segment) -> Bool {
+  any it in outline { it.segment == edge }
+}
+
+// Whether the edges that have this tile's number are just those around it.
+spec fn has_edges_of(board: Board, tile: Tile, outline: [OpenEdge]) -> Bool {
+  if open_around(board, tile.region) returns own {
+    every segment: Segment {
+      outline.has(OpenEdge { segment, tile: tile.number }) == own.has(segment)
+    }
+  }
 }

@@ -7,7 +7,7 @@ import server/verbs { Verbs }
 import ./access { Viewer }
 import ./board { Misfit }
 import ./design { Cut, Name }
-import ./game { Refusal, Swap }
+import ./game { Game, Refusal, Swap }
 import ./geometry/plane { Point }
 import ./outline { Fit, OpenEdge }
 import ./picture
@@ -162,22 +162,33 @@ data EdgeView { place: format.Flat<EdgePlace>, dead: Bool, fits: List<Fit> }
 
 fn show_outline(caller: SignedIn<Text>, request: Request, id: Str, wanted: Wanted) -> OutlinePage {
   database.read(request, state => {
-    game = access.game(state, access.viewer_for(caller), id)
-    shown = game.board()
-    all_edges = outline.open_edges(shown)
-    asked = all_edges[min(wanted.from, all_edges.size)..].first_items(wanted.limit)
-    fits = outline.fits_by_edge(shown, asked.map(edge => edge.segment), fits_per_page)
-    edges = List.filled_by(fits.size, i => edge_view(asked[i], fits[i]))
-    next = wanted.from + edges.size
-
-    OutlinePage {
-      version: game.version(),
-      tile_count: shown.tiles.size,
-      edge_count: all_edges.size,
-      edges,
-      next: if next < all_edges.size { next } else { none },
-    }
+    outline_page(access.game(state, access.viewer_for(caller), id), wanted.from, wanted.limit)
   })
+}
+
+fn outline_page(shown: Game, from: Size, limit: Size) -> OutlinePage {
+  claim if shown.board() returns board and outline.open_edges(board) returns all_edges {
+    every i, view in result.edges {
+      all_edges.get(from + i) is some(edge)
+        and view.place.value == place_of(edge)
+        and view.dead == outline.is_dead(board, all_edges, edge.segment)
+    }
+  }
+
+  board = shown.board()
+  all_edges = outline.open_edges(board)
+  asked = all_edges[min(from, all_edges.size)..].first_items(limit)
+  fits = outline.fits_by_edge(board, asked.map(edge => edge.segment), fits_per_page)
+  edges = List.filled_by(fits.size, i => edge_view(asked[i], fits[i]))
+  next = from + edges.size
+
+  OutlinePage {
+    version: shown.version(),
+    tile_count: board.tiles.size,
+    edge_count: all_edges.size,
+    edges,
+    next: if next < all_edges.size { next } else { none },
+  }
 }
 
 fn edge_view(edge: OpenEdge, take fits: List<Fit>) -> EdgeView {

@@ -2,7 +2,7 @@
 import ./board { Board, placements_decide }
 import ./design { Cut }
 import ./game { Game }
-import ./outline { OpenEdge }
+import ./outline { OpenEdge, is_dead, is_open }
 import ./picture
 import ./placement { Placement }
 import ./rings { has_ring }
@@ -28,6 +28,18 @@ pub fn Preview.new(game: Game, placement: Placement) -> Preview {
     every star: Size {
       result.closed_rings.has(star)
         == (has_ring(result.board, star) and not game.rings.closers.has(star))
+    }
+  }
+
+  claim if succeeds
+      and game.board() returns now
+      and outline.open_edges(now) returns earlier
+      and outline.open_edges(result.board) returns later {
+    every edge: OpenEdge {
+      result.dead_edges.has(edge)
+        == (later.has(edge)
+          and is_dead(result.board, later, edge.segment)
+          and not (is_open(earlier, edge.segment) and is_dead(now, earlier, edge.segment)))
     }
   }
 
