@@ -7,13 +7,13 @@ import ./random_play
 import ./samples { plain_design, red, white }
 
 test "a piece may not overlap another, or cross the frame" {
-  var board = Board(plain_design(cup(), [("bar", rectangle(2, 1))]))
-  board.lay(white("bar", 0, 0))
+  var board = Board(plain_design(cup(), [("domino", rectangle(2, 1))]))
+  board.lay(white("domino", 0, 0))
   expect board.lay(white("star", 1, 0)) fails :overlaps(0)
-  expect board.lay(white("bar", 2, 0)) fails :crosses_frame
+  expect board.lay(white("domino", 2, 0)) fails :crosses_frame
   expect board.lay(white("star", 1, 1)) fails :crosses_frame
   expect board.lay(white("vase", 2, 0)) fails :not_offered
-  board.lay(white("bar", 3, 0, rotation: 90))
+  board.lay(white("domino", 3, 0, rotation: 90))
   expect board.tiles.size == 2
 }
 
@@ -53,13 +53,13 @@ test "a 45° gap is refused, unless the set has a piece that sharp" {
 }
 
 test "a sharp corner is found where another piece's corner touches the middle of a side" {
-  // A square stands on its corner, with its top at (0, 3+√2). A bar is then hung across that
+  // A square stands on its corner, with its top at (0, 3+√2). A beam is then hung across that
   // corner.
-  var board = Board(plain_design(walk([(9, 135)], 8), [("bar", rectangle(4, 1))]))
+  var board = Board(plain_design(walk([(9, 135)], 8), [("beam", rectangle(4, 1))]))
   board.restore(Placement { ..white("star", 0, 3), rotation: 45 })
   board.restore(Placement { ..white("star", 0, 0), at: Point { x: Surd(2), y: Surd(3, 1) } })
-  bar = Placement { ..white("bar", 0, 0), at: Point { x: Surd(-2), y: Surd(3, 1) } }
-  expect board.lay(bar) fails :sharp_corner
+  beam = Placement { ..white("beam", 0, 0), at: Point { x: Surd(-2), y: Surd(3, 1) } }
+  expect board.lay(beam) fails :sharp_corner
 }
 
 test "a gap is measured between filled wedges, all the way round" {

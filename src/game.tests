@@ -6,8 +6,8 @@ import ./model { Model }
 import ./preview { Preview }
 import ./random_play
 import ./samples {
-  bar, blue, blue_and_green, chevrons, green_bar, plain_design, red, ring_around_tile_1, star,
-  stars_and_bars, stars_in_two_colors, white,
+  blue, blue_and_green, chevrons, green, honey, plain_design, red, ring_around_tile_1,
+  stars_and_dominoes, stars_in_two_colors, white,
 }
 
 const white_star = Cut { piece: "star", color: "white" }
@@ -119,7 +119,7 @@ test "a game ends at its thousandth piece" {
 }
 
 // Ann lays these in a game of her own.
-fn played_alone(placements: [Placement], design: Design = stars_and_bars()) -> Game {
+fn played_alone(placements: [Placement], design: Design = stars_and_dominoes()) -> Game {
   var game = Game(design, 1)
   game.join("ann")
   for placement in placements { _ = game.lay("ann", placement, placement.cut(), day(0)) }
@@ -127,10 +127,10 @@ fn played_alone(placements: [Placement], design: Design = stars_and_bars()) -> G
 }
 
 test "tile 0 can be lifted if a player laid it, and a tile that's left touching nothing stays" {
-  var game = played_alone([bar(1, 0, 90), star(1, 1), bar(2, 0)], Design {
-    ..stars_and_bars(),
-    first_tile: none,
-  })
+  var game = played_alone(
+    [blue("domino", 1, 0, 90), honey("star", 1, 1), blue("domino", 2, 0)],
+    Design { ..stars_and_dominoes(), first_tile: none },
+  )
 
   game.lift("ann", 0)
   expect game.board().tiles.map(tile => tile.number) == [1, 2] and game.version() == 4
@@ -139,13 +139,13 @@ test "tile 0 can be lifted if a player laid it, and a tile that's left touching 
 }
 
 test "a player's star is set once its ring has scored, and so is all that touches it" {
-  var game = played_alone(ring_around_tile_1(), Design { ..stars_and_bars(), first_tile: none })
+  var game = played_alone(ring_around_tile_1(), Design { ..stars_and_dominoes(), first_tile: none })
   expect game.rings.closers.has(1)
   expect game.lift("ann", each(0..5)) fails :tile_set
 }
 
 test "a lift needs a seat, and a game in play" {
-  var game = Game(stars_and_bars(), 2)
+  var game = Game(stars_and_dominoes(), 2)
   game.join("ann")
   expect game.lift("bo", 9) fails :not_playing
   expect game.lift("ann", 9) fails :not_started
@@ -161,15 +161,16 @@ test "lifted pieces count toward the thousand" {
 test "the thousandth piece can be previewed, or the one before it lifted" {
   set_time_limit(120s)
   var game =
-    played_alone([], Design { ..stars_and_bars(), frame: rectangle(82, 40), first_tile: none })
-  game.laid = List.filled_by(999, i => Laid { placement: bar(2 * (i % 40), i / 40), seat: 0 })
-  game.laid[997].placement = star(0, 39)
-  game.laid[998].placement = star(2, 39)
-  tried = Preview(game, bar(0, 38))
+    played_alone([], Design { ..stars_and_dominoes(), frame: rectangle(82, 40), first_tile: none })
+  game.laid =
+    List.filled_by(999, i => Laid { placement: blue("domino", 2 * (i % 40), i / 40), seat: 0 })
+  game.laid[997].placement = honey("star", 0, 39)
+  game.laid[998].placement = honey("star", 2, 39)
+  tried = Preview(game, blue("domino", 0, 38))
   expect tried.dead_edges.map(edge => edge.tile) == [some(999), some(998), some(997), none]
   expect tried.picture.count("</text>") == 1000
 
-  game.laid[996].placement = bar(0, 38)
+  game.laid[996].placement = blue("domino", 0, 38)
   game.lift("ann", 998)
   expect game.stage == :turn_of(0) and game.board().tiles.size == 998
 }
@@ -213,14 +214,14 @@ test "however deeply tiles are nested, a preview takes a fixed time for each, an
 }
 
 test "an exchange lifts a tile and lays its like, from the tray" {
-  var game = played_alone([bar(3, 0, 90)], blue_and_green())
+  var game = played_alone([blue("domino", 3, 0, 90)], blue_and_green())
   game.exchange("ann", 1, "green", none, day(5))
   expect game.laid[1..] == [
-    Laid { placement: bar(3, 0, 90), seat: 0, lifted_by: 0 },
-    Laid { placement: green_bar(3, 0, 90), seat: 0 },
+    Laid { placement: blue("domino", 3, 0, 90), seat: 0, lifted_by: 0 },
+    Laid { placement: green("domino", 3, 0, 90), seat: 0 },
   ]
 
-  expect game.players[0].tray[2] == Held { cut: green_bar(0, 0).cut(), ready_at: day(6) }
+  expect game.players[0].tray[2] == Held { cut: green("domino", 0, 0).cut(), ready_at: day(6) }
   expect game.exchange(
     "ann",
     each(1, 3, -1, Int.max_value()),
@@ -238,7 +239,10 @@ test "an exchange needs a seat, and a game in play" {
 }
 
 test "an exchange that breaks several rules is refused for the first" {
-  var game = played_alone([bar(0, 0), green_bar(3, 0, 90), bar(3, 3, 180)], blue_and_green())
+  var game = played_alone(
+    [blue("domino", 0, 0), green("domino", 3, 0, 90), blue("domino", 3, 3, 180)],
+    blue_and_green(),
+  )
   vase = Cut { piece: "vase", color: "gold" }
   expect game.exchange("ann", 0, "honey", vase, day(0)) fails :not_your_tile
   expect game.exchange("ann", 1, "blue", vase, day(0)) fails :same_color
@@ -250,12 +254,12 @@ test "an exchange that breaks several rules is refused for the first" {
 
 test "the new color may be kept apart from the old one, or from a tile that it meets at a point" {
   design = Design { ..blue_and_green(), keep_apart: [("blue", "green")] }
-  var game = played_alone([bar(0, 0), bar(2, 1)], design)
+  var game = played_alone([blue("domino", 0, 0), blue("domino", 2, 1)], design)
   expect game.exchange("ann", 1, "green", none, day(0)) succeeds
 }
 
 test "tile 0 can be exchanged if the player laid it" {
-  var game = played_alone([bar(0, 0)], Design { ..blue_and_green(), first_tile: none })
+  var game = played_alone([blue("domino", 0, 0)], Design { ..blue_and_green(), first_tile: none })
   expect game.exchange("ann", 0, "green", none, day(0)) succeeds
 }
 
@@ -284,7 +288,7 @@ test "a ring follows its star through exchanges, and neither scores again nor ca
   game.exchange("bo", 1, "green", none, day(0))
   game.exchange("ann", 0, "honey", none, day(0))
   game.exchange("bo", 5, "honey", none, day(0))
-  expect game.lay("ann", star(3, 1), star(0, 0).cut(), day(0)).is_empty()
+  expect game.lay("ann", honey("star", 3, 1), honey("star", 0, 0).cut(), day(0)).is_empty()
   expect game.rings.closers.keys() == [7] and game.rings.score(0) == 1
   expect game.lift("bo", each(2, 6, 7)) fails :tile_set
 }
@@ -297,7 +301,7 @@ test "in a game's history, a ring moves only to the tile that took its star's pl
 
   match each(0..4) {
     0 => after.laid[1].lifted_by = none
-    1 => after.laid[5].placement = star(3, 3)
+    1 => after.laid[5].placement = honey("star", 3, 3)
     2 => after.rings = Rings()
     else => {
       after.rings = Rings()

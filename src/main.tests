@@ -10,8 +10,8 @@ import ./geometry/plane { Point }
 import ./outline { Fit }
 import ./placement { Placement }
 import ./samples {
-  all_blue, bar, blue, blue_and_green, green_bar, plain_design, ring_around_tile_1, rosettes_json,
-  star, stars_and_bars, stars_in_two_colors, white,
+  all_blue, blue, blue_and_green, green, honey, plain_design, ring_around_tile_1, rosettes_json,
+  stars_and_dominoes, stars_in_two_colors, white,
 }
 import ./geometry/shape { Shape, Side }
 import ./geometry/shapes { at, notched, rectangle, stairs, triangle, written_out }
@@ -410,7 +410,7 @@ fn set_up_customer(name: Str) -> Customer {
   (owner, spare) = (sign_up(name), log_in(name))
 
   // The outline shows no text but the names of pieces, so one of those is the customer's.
-  var design = plain_design(rectangle(3, 3), [("{name}'s bar", rectangle(2, 1))])
+  var design = plain_design(rectangle(3, 3), [("{name}'s domino", rectangle(2, 1))])
   design = Design {
     ..design,
     name,
@@ -427,19 +427,19 @@ fn set_up_customer(name: Str) -> Customer {
   _ = owner.post("/designs", rosettes_json.replace("Four", name))
 
   // This game has had a lift, and is left with another to make.
-  var spoilable = Design { ..stars_and_bars(), name }
-  spoilable.pieces.push(Piece { ..spoilable.pieces[1], name: "{name}'s bar" })
+  var spoilable = Design { ..stars_and_dominoes(), name }
+  spoilable.pieces.push(Piece { ..spoilable.pieces[1], name: "{name}'s domino" })
   spoiled = start_small_game([owner], spoilable)
-  for placement in [star(0, 0), bar(2, 0)] {
+  for placement in [honey("star", 0, 0), blue("domino", 2, 0)] {
     _ = owner.post("{spoiled}/moves", json.encode(placement))
   }
 
   _ = owner.post("{spoiled}/lifts", `{"tile":2}`)
-  _ = owner.post("{spoiled}/moves", json.encode(bar(2, 0)))
+  _ = owner.post("{spoiled}/moves", json.encode(blue("domino", 2, 0)))
 
   // This one has had an exchange, and its scored star is left to be exchanged.
   var patchy = Design { ..stars_in_two_colors(), name }
-  patchy.pieces.push(Piece { ..patchy.pieces[1], name: "{name}'s bar" })
+  patchy.pieces.push(Piece { ..patchy.pieces[1], name: "{name}'s domino" })
   ringed = start_small_game([owner], patchy)
   for placement in ring_around_tile_1() { _ = owner.post("{ringed}/moves", json.encode(placement)) }
 
@@ -561,7 +561,7 @@ test "an old session needs the password to delete the account" with scenarios {
 data Bench { game: Text, teacher: TestClient, ann: TestClient, bo: TestClient }
 
 // With one seat, Ann plays alone.
-fn start_bench(design: Design = stars_and_bars(), seats: Size = 2) -> Bench {
+fn start_bench(design: Design = stars_and_dominoes(), seats: Size = 2) -> Bench {
   (teacher, ann, bo) = (sign_up("teacher"), sign_up("ann"), sign_up("bo"))
   (game, invitation) = open_game(teacher, json.encode(design), seats)
   for player in [ann, bo].first_items(seats) { _ = player.post("{game}/join", invitation) }
@@ -592,7 +592,7 @@ fn Bench.dead_edges(self) -> List<DeadEdge> {
     .map(edge => DeadEdge { from: edge.from, to: edge.to, heading: edge.heading, tile: edge.tile })
 }
 
-// What a star at (0, 0) and a bar at (2, 0) leave between them.
+// What a star at (0, 0) and a domino at (2, 0) leave between them.
 const dead_hole: List<DeadEdge> = [
   DeadEdge { from: at(2, 0), to: at(2, 1), heading: 90, tile: 2 },
   DeadEdge { from: at(1, 1), to: at(1, 0), heading: 270, tile: 1 },
@@ -602,10 +602,14 @@ const dead_hole: List<DeadEdge> = [
 
 test "an edge is dead if no piece of the design fits it, whatever the trays hold" with scenarios {
   with_server(() => {
-    bench = start_bench(Design { ..stars_and_bars(), tray: [star(0, 0).cut(), bar(0, 0).cut()] })
-    _ = bench.lay([star(0, 0)])
+    bench = start_bench(Design {
+      ..stars_and_dominoes(),
+      tray: [honey("star", 0, 0).cut(), blue("domino", 0, 0).cut()],
+    })
+
+    _ = bench.lay([honey("star", 0, 0)])
     expect bench.outline().edges.size == 10 and bench.dead_edges().is_empty()
-    _ = bench.lay([bar(2, 0)])
+    _ = bench.lay([blue("domino", 2, 0)])
     expect bench.outline().edges.size == 12 and bench.dead_edges() == dead_hole
   })
 }
@@ -625,20 +629,19 @@ fn conflict(reply: Reply) -> Text {
 test "a preview warns anyone in the game of dead edges, and changes nothing" with scenarios {
   with_server(() => {
     bench = start_bench()
-    _ = bench.lay([star(0, 0)])
+    _ = bench.lay([honey("star", 0, 0)])
     before = (bench.shown().body, bench.outline())
-    tried = bench.preview(bench.ann, bar(2, 0))
+    tried = bench.preview(bench.ann, blue("domino", 2, 0))
     expect tried.status() == 200 and tried.json_at("closed_rings") == "[]"
     expect tried.json_at("dead_edges") == json.encode(dead_hole)
-    expect bench.preview(bench.teacher, bar(2, 0)).body == tried.body
-    expect bench.preview(sign_up("cy"), bar(2, 0)).status() == 404
+    expect bench.preview(bench.teacher, blue("domino", 2, 0)).body == tried.body
+    expect bench.preview(sign_up("cy"), blue("domino", 2, 0)).status() == 404
 
-    expect conflict(bench.preview(bench.ann, star(2, 1))) == "colors_clash"
-    honey_bar = Placement { ..bar(2, 0), color: "honey" }
-    expect conflict(bench.preview(bench.ann, honey_bar)) == "not_offered"
+    expect conflict(bench.preview(bench.ann, honey("star", 2, 1))) == "colors_clash"
+    expect conflict(bench.preview(bench.ann, honey("domino", 2, 0))) == "not_offered"
     expect (bench.shown().body, bench.outline()) == before
 
-    _ = bench.lay([bar(2, 0)])
+    _ = bench.lay([blue("domino", 2, 0)])
     expect bench.picture() == tried.text_at("picture")
   })
 }
@@ -647,26 +650,26 @@ test "a preview leaves out edges that are dead already, and shows the ring that 
     with scenarios {
   with_server(() => {
     bench = start_bench()
-    _ = bench.lay([bar(2, 1), star(2, 0)])
+    _ = bench.lay([blue("domino", 2, 1), honey("star", 2, 0)])
     expect bench.dead_edges().size == 4 and bench.dead_edges().count(edge => edge.tile == 2) == 1
-    expect bench.preview(bench.ann, star(2, 2)).json_at("dead_edges") == "[]"
+    expect bench.preview(bench.ann, honey("star", 2, 2)).json_at("dead_edges") == "[]"
 
-    _ = bench.lay([star(2, 2), bar(0, 0), bar(1, 1, 90)])
-    tried = bench.preview(bench.ann, bar(2, 2, 90))
+    _ = bench.lay([honey("star", 2, 2), blue("domino", 0, 0), blue("domino", 1, 1, 90)])
+    tried = bench.preview(bench.ann, blue("domino", 2, 2, 90))
     expect tried.json_at("closed_rings") == "[0]"
-    expect bench.lay([bar(2, 2, 90)]).json_at("closed_rings") == "[0]"
+    expect bench.lay([blue("domino", 2, 2, 90)]).json_at("closed_rings") == "[0]"
     expect bench.picture() == tried.text_at("picture")
-    expect bench.preview(bench.ann, bar(2, 3)).json_at("closed_rings") == "[]"
+    expect bench.preview(bench.ann, blue("domino", 2, 3)).json_at("closed_rings") == "[]"
   })
 }
 
 test "a preview ignores the trays and any order, but needs a game in play" with scenarios {
   with_server(() => {
     (teacher, ann) = (sign_up("teacher"), sign_up("ann"))
-    design = Design { ..stars_and_bars(), tray: [star(0, 0).cut()] }
+    design = Design { ..stars_and_dominoes(), tray: [honey("star", 0, 0).cut()] }
     (game, invitation) = open_game(teacher, json.encode(design), seats: 1)
     order = each(`{"piece":"vase","color":"gold"}`, "null", "7")
-    move = `{"piece":"bar","color":"blue","at":{"x":"0","y":"0"},"order":` + order + "}"
+    move = `{"piece":"domino","color":"blue","at":{"x":"0","y":"0"},"order":` + order + "}"
     expect conflict(teacher.post("{game}/previews", move)) == "not_started"
     _ = ann.post("{game}/join", invitation)
     expect ann.post("{game}/previews", move).status() == 200
@@ -684,10 +687,10 @@ test "a lift takes a turn, and leaves the board as if the piece had never been l
     with scenarios {
   with_server(() => {
     bench = start_bench()
-    _ = bench.lay([star(0, 0)])
+    _ = bench.lay([honey("star", 0, 0)])
     unspoiled = bench.outline()
     expect unspoiled.version == 2
-    _ = bench.lay([bar(2, 0)])
+    _ = bench.lay([blue("domino", 2, 0)])
     before = bench.shown()
     expect bench.lift(sign_up("cy"), 2).status() == 404
     expect conflict(bench.lift(bench.teacher, 2)) == "not_playing"
@@ -714,22 +717,22 @@ test "a lift takes a turn, and leaves the board as if the piece had never been l
 test "a mended ring scores, and a lifted tile's number isn't used again" with scenarios {
   with_server(() => {
     bench = start_bench()
-    _ = bench.lay([star(0, 0), bar(2, 0)])
+    _ = bench.lay([honey("star", 0, 0), blue("domino", 2, 0)])
     expect bench.lift(bench.ann, 2).status() == 200
     kill()
     start([])
-    expect bench.lay([bar(1, 0)]).int_at("tile") == 3
-    expect bench.preview(bench.ann, bar(2, 0)).text_at("message")
+    expect bench.lay([blue("domino", 1, 0)]).int_at("tile") == 3
+    expect bench.preview(bench.ann, blue("domino", 2, 0)).text_at("message")
       == "the piece would overlap tile 3"
     expect bench.outline().edges[0].tile == 3
     svg = bench.picture()
     expect svg.contains(">3</text>")
-      and svg.contains("<title>3: blue bar")
+      and svg.contains("<title>3: blue domino")
       and not svg.contains(">2")
 
-    _ = bench.lay([bar(3, 1, 90), bar(2, 2, 90)])
-    expect bench.preview(bench.ann, bar(1, 1, 90)).json_at("closed_rings") == "[0]"
-    last = bench.lay([bar(1, 1, 90)])
+    _ = bench.lay([blue("domino", 3, 1, 90), blue("domino", 2, 2, 90)])
+    expect bench.preview(bench.ann, blue("domino", 1, 1, 90)).json_at("closed_rings") == "[0]"
+    last = bench.lay([blue("domino", 1, 1, 90)])
     expect last.int_at("tile") == 6 and last.json_at("closed_rings") == "[0]"
     expect bench.shown().int_at("players.0.score") == 1
   })
@@ -738,14 +741,24 @@ test "a mended ring scores, and a lifted tile's number isn't used again" with sc
 test "a scored ring is set, and a lift lets the frame be filled" with scenarios {
   with_server(() => {
     bench = start_bench()
-    closing = bench.lay([bar(0, 0), bar(3, 0, 90), bar(3, 3, 180), bar(0, 3, 270)])
+    closing = bench.lay([
+      blue("domino", 0, 0),
+      blue("domino", 3, 0, 90),
+      blue("domino", 3, 3, 180),
+      blue("domino", 0, 3, 270),
+    ])
     expect closing.json_at("closed_rings") == "[0]"
-    expect bench.lay([star(3, 1)]).int_at("tile") == 5
+    expect bench.lay([honey("star", 3, 1)]).int_at("tile") == 5
     expect bench.dead_edges().map(edge => edge.tile) == [some(5), some(2), none, none]
     expect conflict(bench.lift(bench.bo, 2)) == "tile_set"
     expect bench.lift(bench.bo, 5).status() == 200
 
-    _ = bench.lay([bar(4, 0, 90), bar(4, 2, 90), bar(0, 3), star(2, 3)])
+    _ = bench.lay([
+      blue("domino", 4, 0, 90),
+      blue("domino", 4, 2, 90),
+      blue("domino", 0, 3),
+      honey("star", 2, 3),
+    ])
     shown = bench.shown()
     expect shown.text_at("ending") == "frame_full" and shown.json_at("winners") == "[1]"
     expect shown.int_at("tiles.size") == 10
@@ -755,7 +768,14 @@ test "a scored ring is set, and a lift lets the frame be filled" with scenarios 
 test "a tile that touches a scored star only at a point is set" with scenarios {
   with_server(() => {
     bench = start_bench()
-    moves = [bar(2, 1), star(2, 0), star(2, 2), bar(0, 0), bar(1, 1, 90), bar(2, 2, 90)]
+    moves = [
+      blue("domino", 2, 1),
+      honey("star", 2, 0),
+      honey("star", 2, 2),
+      blue("domino", 0, 0),
+      blue("domino", 1, 1, 90),
+      blue("domino", 2, 2, 90),
+    ]
     expect bench.lay(moves).json_at("closed_rings") == "[0]"
     expect conflict(bench.lift(bench.ann, 2)) == "tile_set"
   })
@@ -764,13 +784,18 @@ test "a tile that touches a scored star only at a point is set" with scenarios {
 test "a lifted star never scores" with scenarios {
   with_server(() => {
     bench = start_bench()
-    _ = bench.lay([bar(2, 1), star(2, 2), bar(2, 3)])
+    _ = bench.lay([blue("domino", 2, 1), honey("star", 2, 2), blue("domino", 2, 3)])
     expect bench.lift(bench.bo, 2).status() == 200
-    for move in [bar(2, 2), bar(2, 2, 90), bar(1, 1, 90), bar(0, 0)] {
+    for move in [
+      blue("domino", 2, 2),
+      blue("domino", 2, 2, 90),
+      blue("domino", 1, 1, 90),
+      blue("domino", 0, 0),
+    ] {
       expect bench.lay([move]).json_at("closed_rings") == "[]"
     }
 
-    last = bench.lay([bar(2, 0)])
+    last = bench.lay([blue("domino", 2, 0)])
     expect last.int_at("tile") == 8 and last.json_at("closed_rings") == "[0]"
     expect bench.shown().int_at("tiles.0.ring_closed_by") == 0
     expect bench.shown().json_at("tiles.2.ring_closed_by") == "null"
@@ -780,7 +805,7 @@ test "a lifted star never scores" with scenarios {
 test "a lift starts the count of passes afresh" with scenarios {
   with_server(() => {
     bench = start_bench()
-    _ = bench.lay([star(0, 0), bar(2, 0)])
+    _ = bench.lay([honey("star", 0, 0), blue("domino", 2, 0)])
     passes = "{bench.game}/passes"
     for _ in 0..3 { expect bench.mover().post(passes, `{}`).status() == 200 }
     expect bench.lift(bench.bo, 2).status() == 200
@@ -791,7 +816,7 @@ test "a lift starts the count of passes afresh" with scenarios {
     expect bench.bo.post(passes, `{}`).status() == 200
     expect bench.shown().text_at("ending") == "all_passed"
     expect conflict(bench.lift(bench.ann, 1)) == "game_over"
-    expect conflict(bench.preview(bench.ann, bar(1, 0))) == "game_over"
+    expect conflict(bench.preview(bench.ann, blue("domino", 1, 0))) == "game_over"
   })
 }
 
@@ -799,11 +824,11 @@ test "of two lifts and a move sent at once on one turn, one is taken" with scena
   set_time_limit(120s)
   with_server(() => {
     bench = start_bench()
-    _ = bench.lay([star(0, 0), bar(2, 0)])
+    _ = bench.lay([honey("star", 0, 0), blue("domino", 2, 0)])
     statuses = simulate(only: [], () => tasks.map_index(4, i => match i {
-      0 => bench.preview(bench.bo, bar(0, 3)).status()
+      0 => bench.preview(bench.bo, blue("domino", 0, 3)).status()
       1 | 2 => bench.lift(bench.ann, i).status()
-      else => bench.ann.post("{bench.game}/moves", json.encode(bar(2, 3))).status()
+      else => bench.ann.post("{bench.game}/moves", json.encode(blue("domino", 2, 3))).status()
     }))
 
     expect statuses[0] == 200 and statuses.count(status => status == 409) == 2
@@ -819,13 +844,13 @@ test "whatever fails, an acknowledged lift is kept, and a retry gets its reply" 
   set_time_limit(5m)
   with_server(() => {
     bench = start_bench()
-    _ = bench.lay([star(0, 0), bar(2, 0)])
+    _ = bench.lay([honey("star", 0, 0), blue("domino", 2, 0)])
     with_key = bench.ann.with_header("idempotency-key", "lift")
     reply = simulate(() => bench.lift(with_key, 2))
     if reply.end is :status(200) { expect bench.outline().version == 4 }
 
     expect bench.lift(with_key, 2).int_at("turn") == 1
-    _ = bench.lay([bar(2, 0)])
+    _ = bench.lay([blue("domino", 2, 0)])
     expect bench.lift(with_key, 2).int_at("turn") == 1
     expect bench.outline().version == 5 and bench.shown().int_at("turn") == 0
   })
@@ -848,10 +873,10 @@ fn Bench.anns_pieces(self, are_ready: Bool) -> List<Text> {
     .sorted()
 }
 
-// Neither color of bar now fits at (3, 0) 90, and it's Ann's turn.
+// Neither color of domino now fits at (3, 0) 90, and it's Ann's turn.
 fn start_patchy_bench() -> Bench {
   bench = start_bench(blue_and_green())
-  _ = bench.lay([bar(0, 0), green_bar(3, 3, 180)])
+  _ = bench.lay([blue("domino", 0, 0), green("domino", 3, 3, 180)])
   bench
 }
 
@@ -859,7 +884,7 @@ test "an exchange takes a turn and a piece, and changes only a tile's color and 
     with scenarios {
   with_server(() => {
     bench = start_patchy_bench()
-    for move in [bar(3, 0, 90), green_bar(3, 0, 90)] {
+    for move in [blue("domino", 3, 0, 90), green("domino", 3, 0, 90)] {
       expect conflict(bench.ann.post("{bench.game}/moves", json.encode(move))) == "colors_clash"
     }
 
@@ -870,11 +895,11 @@ test "an exchange takes a turn and a piece, and changes only a tile's color and 
     expect reply.status() == 201 and reply.int_at("tile") == 3 and reply.int_at("game.turn") == 1
     expect reply.json_at("closed_rings") == "[]" and reply.int_at("score") == 0
     shown = bench.shown()
-    expect json.decode<Placement>(shown.json_at("tiles.1")) == bar(0, 0)
-    expect json.decode<Placement>(shown.json_at("tiles.3")) == green_bar(0, 0)
+    expect json.decode<Placement>(shown.json_at("tiles.1")) == blue("domino", 0, 0)
+    expect json.decode<Placement>(shown.json_at("tiles.3")) == green("domino", 0, 0)
     expect shown.int_at("tiles.1.lifted_by") == 0 and shown.int_at("tiles.3.laid_by") == 0
     for are_ready in [true, false] {
-      expect bench.anns_pieces(are_ready) == ["blue bar", "green bar"]
+      expect bench.anns_pieces(are_ready) == ["blue domino", "green domino"]
     }
 
     after = bench.outline()
@@ -887,7 +912,7 @@ test "an exchange takes a turn and a piece, and changes only a tile's color and 
 
     svg = bench.picture()
     expect [0, 1, 2, 3].filter(number => svg.contains(">{number}</text>")) == [0, 2, 3]
-    expect svg.contains("<title>3: green bar")
+    expect svg.contains("<title>3: green domino")
   })
 }
 
@@ -926,12 +951,12 @@ test "after a restart, an exchange isn't repeated, and its new color counts" wit
     expect again.status() == 201 and again.body == first.body
     expect bench.shown().int_at("tiles.size") == 4
 
-    expect bench.lay([bar(3, 0, 90)]).int_at("tile") == 4
+    expect bench.lay([blue("domino", 3, 0, 90)]).int_at("tile") == 4
     before = bench.shown().body
     clash = bench.exchange(bench.ann, 3, "blue")
     expect conflict(clash) == "colors_clash" and bench.shown().body == before
     expect clash.text_at("message") == "that color may not border tile 4's"
-    closing = bench.lay([bar(0, 3, 270)])
+    closing = bench.lay([blue("domino", 0, 3, 270)])
     expect closing.int_at("tile") == 5 and bench.shown().int_at("players.0.score") == 1
   })
 }
@@ -939,13 +964,13 @@ test "after a restart, an exchange isn't repeated, and its new color counts" wit
 test "each exchange takes a piece from the tray" with scenarios {
   with_server(() => {
     bench = start_bench(blue_and_green(), seats: 1)
-    _ = bench.lay([bar(0, 0)])
+    _ = bench.lay([blue("domino", 0, 0)])
     expect bench.exchange(bench.ann, 1, "green").status() == 201
     expect bench.exchange(bench.ann, 2, "blue").status() == 201
-    expect bench.exchange(bench.ann, 3, "green", star(0, 0).cut()).status() == 201
+    expect bench.exchange(bench.ann, 3, "green", honey("star", 0, 0).cut()).status() == 201
     expect conflict(bench.exchange(bench.ann, 4, "blue")) == "being_cut"
     expect bench.anns_pieces(are_ready: false)
-      == ["blue bar", "blue bar", "green bar", "honey star"]
+      == ["blue domino", "blue domino", "green domino", "honey star"]
     expect bench.outline().tile_count == 2 and bench.outline().version == 8
   })
 }
@@ -953,7 +978,7 @@ test "each exchange takes a piece from the tray" with scenarios {
 test "an exchange starts the count of passes afresh" with scenarios {
   with_server(() => {
     bench = start_bench(blue_and_green())
-    _ = bench.lay([bar(0, 0)])
+    _ = bench.lay([blue("domino", 0, 0)])
     passes = "{bench.game}/passes"
     for _ in 0..3 { expect bench.mover().post(passes, `{}`).status() == 200 }
     expect bench.exchange(bench.ann, 1, "green").status() == 201
@@ -972,7 +997,7 @@ test "a tile that touches nothing can be exchanged" with scenarios {
     var design = Design { ..blue_and_green(), frame: rectangle(6, 6) }
     design.keep_apart.push(("honey", "blue"))
     bench = start_bench(design, seats: 1)
-    _ = bench.lay([green_bar(2, 1), bar(4, 2, 90)])
+    _ = bench.lay([green("domino", 2, 1), blue("domino", 4, 2, 90)])
     expect bench.lift(bench.ann, 1).status() == 200
     reply = bench.exchange(bench.ann, 2, "green")
     expect reply.status() == 201 and reply.int_at("tile") == 3
@@ -989,8 +1014,8 @@ test "an exchanged star's ring stays with whoever closed it, and is shown on the
     kill()
     start([])
     expect bench.picture().count("stroke='#b3261e'") == 1
-    expect bench.preview(bench.ann, star(3, 1)).json_at("closed_rings") == "[]"
-    expect bench.lay([star(3, 1)]).json_at("closed_rings") == "[]"
+    expect bench.preview(bench.ann, honey("star", 3, 1)).json_at("closed_rings") == "[]"
+    expect bench.lay([honey("star", 3, 1)]).json_at("closed_rings") == "[]"
 
     shown = bench.shown()
     expect shown.int_at("players.0.score") == 1 and shown.int_at("players.1.score") == 0
@@ -1005,7 +1030,7 @@ test "of two exchanges and a lift of one tile that are sent at once, one is take
     var design = blue_and_green()
     design.keep_apart.push(("honey", "honey"))
     bench = start_bench(design, seats: 1)  // So it's always Ann's turn.
-    _ = bench.lay([bar(1, 0, 90), bar(2, 0)])
+    _ = bench.lay([blue("domino", 1, 0, 90), blue("domino", 2, 0)])
     replies = simulate(only: [], () => tasks.map_index(3, i => {
       if i == 0 { bench.lift(bench.ann, 2) } else { bench.exchange(bench.ann, 2, "green") }
     }))
@@ -1030,7 +1055,7 @@ test "whatever fails, an exchange is saved whole or not at all, and a retry make
 
     expect bench.exchange(with_key, 1, "green").int_at("tile") == 3
     expect bench.outline().version == 5
-    expect bench.anns_pieces(are_ready: true) == ["blue bar", "green bar"]
+    expect bench.anns_pieces(are_ready: true) == ["blue domino", "green domino"]
     expect between == bench.shown().body or (between == before and reply.end is not :status(201))
   })
 }
@@ -1046,9 +1071,9 @@ fn blue_fit(piece: Str, x: Int, y: Int) -> Fit {
 test "an edge isn't dead if a piece would cover it, and be flush with another" with scenarios {
   with_server(() => {
     bench = start_bench(all_blue(rectangle(3, 4), [("bar", rectangle(3, 1))]))
-    _ = bench.lay([bar(1, 0, 90)])
-    expect bench.preview(bench.bo, bar(2, 0, 90)).json_at("dead_edges") == "[]"
-    _ = bench.lay([bar(2, 0, 90), bar(3, 0, 90)])
+    _ = bench.lay([blue("bar", 1, 0, 90)])
+    expect bench.preview(bench.bo, blue("bar", 2, 0, 90)).json_at("dead_edges") == "[]"
+    _ = bench.lay([blue("bar", 2, 0, 90), blue("bar", 3, 0, 90)])
     shown = bench.outline()
     expect shown.edges.size == 6 and shown.edge(at(1, 3), at(2, 3)).tile == 1
     for edge in shown.edges {
@@ -1057,7 +1082,7 @@ test "an edge isn't dead if a piece would cover it, and be flush with another" w
 
     expect not bench.picture().contains("#9b1fff")
     expect conflict(bench.lift(bench.bo, 1)) == "no_dead_edge"
-    _ = bench.lay([bar(0, 3)])
+    _ = bench.lay([blue("bar", 0, 3)])
     expect bench.shown().text_at("ending") == "frame_full"
   })
 }
@@ -1097,7 +1122,7 @@ test "an edge lists each move that covers part of it, and none that only touches
       ("bar", rectangle(3, 1)),
       ("square", rectangle(1, 1)),
     ]))
-    _ = bench.lay([bar(1, 0, 90), bar(2, 0, 90), bar(3, 0, 90)])
+    _ = bench.lay([blue("bar", 1, 0, 90), blue("bar", 2, 0, 90), blue("bar", 3, 0, 90)])
     expect bench.outline().edge(at(1, 3), at(2, 3)).fits.sorted_by(fit => fit.piece[..])
       == [blue_fit("bar", 0, 3), blue_fit("square", 1, 3)]
 
@@ -1110,7 +1135,7 @@ test "an edge lists each move that covers part of it, and none that only touches
 test "an edge that no move would cover is still dead" with scenarios {
   with_server(() => {
     bench = start_bench(all_blue(rectangle(4, 3), [("bar", rectangle(3, 1))]))
-    _ = bench.lay([bar(0, 0), bar(1, 2)])
+    _ = bench.lay([blue("bar", 0, 0), blue("bar", 1, 2)])
     shown = bench.outline()
     expect shown.edges.size == 8
     expect bench.dead_edges().map(edge => (edge.from, edge.to))
@@ -1156,7 +1181,7 @@ test "an edge lists the fits that are flush with it first, whatever the size of 
       ("bar", rectangle(3, 1)),
       ("square", rectangle(1, 1)),
     ]))
-    _ = bench.lay([bar(1, 0, 90), bar(2, 0, 90), bar(3, 0, 90)])
+    _ = bench.lay([blue("bar", 1, 0, 90), blue("bar", 2, 0, 90), blue("bar", 3, 0, 90)])
     whole = bench.outline()
     expect whole.edge(at(1, 3), at(2, 3)).fits == [blue_fit("square", 1, 3), blue_fit("bar", 0, 3)]
     expect whole.edge(at(3, 4), at(0, 4)).fits == [
@@ -1176,14 +1201,14 @@ test "a fit leaves out a color that would clash farther along the piece" with sc
   with_server(() => {
     bars = all_blue(rectangle(3, 4), [("bar", rectangle(3, 1))])
     bench = start_bench(samples.also_in_green(bars, keep_apart: [("green", "green")]))
-    _ = bench.lay([bar(1, 0, 90), bar(2, 0, 90), green_bar(3, 0, 90)])
+    _ = bench.lay([blue("bar", 1, 0, 90), blue("bar", 2, 0, 90), green("bar", 3, 0, 90)])
     expect bench.outline().edge(at(1, 3), at(2, 3)).fits == [blue_fit("bar", 0, 3)]
-    expect conflict(bench.preview(bench.bo, green_bar(0, 3))) == "colors_clash"
+    expect conflict(bench.preview(bench.bo, green("bar", 0, 3))) == "colors_clash"
 
-    tried = bench.preview(bench.bo, bar(0, 3))
+    tried = bench.preview(bench.bo, blue("bar", 0, 3))
     expect tried.json_at("closed_rings") == "[]" and tried.json_at("dead_edges") == "[]"
     expect bench.shown().text_at("status") == "playing"
-    expect bench.lay([bar(0, 3)]).int_at("game.your_seat") == 1
+    expect bench.lay([blue("bar", 0, 3)]).int_at("game.your_seat") == 1
     expect bench.shown().text_at("ending") == "frame_full"
     expect bench.picture() == tried.text_at("picture")
   })

@@ -24,7 +24,7 @@ test "an edge that's partly covered stays open for the rest" {
 }
 
 test "a hole lists just what fills it, and then the outline is empty" {
-  var board = Board(plain_design(rectangle(2, 1), [("bar", rectangle(2, 1))]))
+  var board = Board(plain_design(rectangle(2, 1), [("domino", rectangle(2, 1))]))
   board.lay(red("star", 0, 0))
   for edge in open_edges(board) {
     expect fits_at(board, edge.segment)

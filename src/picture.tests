@@ -1,4 +1,4 @@
-import ./samples { all_blue, bar, blue, star, stars_and_bars }
+import ./samples { all_blue, blue, honey, stars_and_dominoes }
 import ./design { Design }
 import ./geometry/shape { Shape, Side }
 import ./geometry/shapes { rectangle }
@@ -7,7 +7,7 @@ import ./placement { Placement }
 
 // The picture once these are laid. A unit is 800/6 pixels, and the wall is a unit thick.
 fn drawn_after(placements: [Placement]) -> Text {
-  var game = Game(stars_and_bars(), 1)
+  var game = Game(stars_and_dominoes(), 1)
   game.join("ann")
   for placement in placements {
     _ = game.lay("ann", placement, placement.cut(), Moment.epoch())
@@ -17,7 +17,7 @@ fn drawn_after(placements: [Placement]) -> Text {
 }
 
 test "each tile has its number in its middle, dark on honey and light on blue" {
-  svg = drawn_after([bar(3, 1, 90)])
+  svg = drawn_after([blue("domino", 3, 1, 90)])
   expect svg.contains(
     `<text x='333.33' y='466.67' dy='0.35em' font-size='28.00' fill='#000000'>0</text>`
   )
@@ -37,7 +37,13 @@ test "a longer number is set smaller, to stay inside a small tile" {
 }
 
 test "dead edges are drawn unlike open ones, and unlike a ring that has scored" {
-  svg = drawn_after([bar(0, 0), bar(3, 0, 90), bar(3, 3, 180), bar(0, 3, 270), star(3, 1)])
+  svg = drawn_after([
+    blue("domino", 0, 0),
+    blue("domino", 3, 0, 90),
+    blue("domino", 3, 3, 180),
+    blue("domino", 0, 3, 270),
+    honey("star", 3, 1),
+  ])
   dead = "stroke='#9b1fff' stroke-width='5'/>"
   expect svg.count(dead) == 4 and svg.contains("points='533.33,666.67 666.67,666.67' {dead}")
   expect svg.count("stroke='#6b5b45' stroke-dasharray='5 5'/>") == 7
@@ -46,7 +52,7 @@ test "dead edges are drawn unlike open ones, and unlike a ring that has scored" 
 
 test "lines are thinner where tiles are small, so that they don't cover the numbers" {
   // A star is 8 pixels.
-  svg = draw(Game(Design { ..stars_and_bars(), frame: rectangle(98, 98) }, 1))
+  svg = draw(Game(Design { ..stars_and_dominoes(), frame: rectangle(98, 98) }, 1))
   expect svg.count(`stroke-width="0.5"`) == 2 and svg.contains("stroke-dasharray='1.25 1.25'")
 }
 

@@ -9,7 +9,7 @@ import ./geometry/shapes { at, cup, rectangle, rhombus, triangle, walk }
 import ./geometry/surd { Surd }
 import ./outline { Fit, OpenEdge }
 import ./placement { Placement }
-import ./samples { plain_design, stars_and_bars }
+import ./samples { plain_design, stars_and_dominoes }
 
 // It has some small, plain pieces beside the drawn ones, so that gaps get filled and rings close.
 pub fn drawn_design(edit rng: Rng) -> Design {
@@ -71,7 +71,7 @@ pub fn point_near_frame(edit rng: Rng, board: Board) -> Point {
 
 // A small design in which rings close and edges die often. The tray has one of everything.
 pub fn spoilable_design(edit rng: Rng) -> Design {
-  var design = Design { ..stars_and_bars(), frame: rectangle(5, 4) }
+  var design = Design { ..stars_and_dominoes(), frame: rectangle(5, 4) }
   extra = one_of(edit rng, [rectangle(3, 1), triangle(), cup()])
   design.pieces.push(Piece {
     name: "extra",

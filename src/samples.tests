@@ -1,10 +1,31 @@
-// Designs for the tests to share.
+// Designs and placements for the tests to share. In every test, a "domino" is two long and a "bar"
+// is three.
 import json
 import ./design { Color, ColorPairs, Cut, Design, Piece }
 import ./geometry/shape { Shape }
 import ./geometry/shapes { at, chevron, comb, cup, khatam, rectangle, rhombus, triangle, walk }
 import ./geometry/surd { Surd }
 import ./placement { Placement }
+
+pub fn white(piece: Str, x: Int, y: Int, rotation: Int = 0) -> Placement {
+  Placement { piece, color: "white", rotation, at: at(x, y) }
+}
+
+pub fn red(piece: Str, x: Int, y: Int, rotation: Int = 0) -> Placement {
+  Placement { piece, color: "red", rotation, at: at(x, y) }
+}
+
+pub fn honey(piece: Str, x: Int, y: Int, rotation: Int = 0) -> Placement {
+  Placement { piece, color: "honey", rotation, at: at(x, y) }
+}
+
+pub fn blue(piece: Str, x: Int, y: Int, rotation: Int = 0) -> Placement {
+  Placement { piece, color: "blue", rotation, at: at(x, y) }
+}
+
+pub fn green(piece: Str, x: Int, y: Int, rotation: Int = 0) -> Placement {
+  Placement { piece, color: "green", rotation, at: at(x, y) }
+}
 
 pub const rosettes_json: Str = embed "../designs/four-rosettes.json"
 
@@ -36,71 +57,59 @@ pub fn Sample.design(self) -> Design {
       ("half", triangle()),
       ("cup", cup()),
     ])
-    :blunt => plain_design(walk([(3, 135)], 8), [("khatam", khatam()), ("bar", rectangle(2, 1))])
+    :blunt => plain_design(walk([(3, 135)], 8), [("khatam", khatam()), ("domino", rectangle(2, 1))])
     :rosettes => rosettes()
   }
 }
 
-pub fn white(piece: Str, x: Int, y: Int, rotation: Int = 0) -> Placement {
-  Placement { piece, color: "white", rotation, at: at(x, y) }
-}
-
-pub fn red(piece: Str, x: Int, y: Int) -> Placement {
-  Placement { ..white(piece, x, y), color: "red" }
-}
-
 // A panel of four by four that's easy to spoil, since a star may not lie against a star.
-pub fn stars_and_bars() -> Design {
+pub fn stars_and_dominoes() -> Design {
   Design {
-    name: "Stars and bars",
+    name: "Stars and dominoes",
     colors: [Color { name: "honey", rgb: "#e0a030" }, Color { name: "blue", rgb: "#23509e" }],
     keep_apart: [("honey", "honey")],
     pieces: [
       Piece { name: "star", shape: rectangle(1, 1), colors: ["honey"], is_star: true },
-      Piece { name: "bar", shape: rectangle(2, 1), colors: ["blue"] },
+      Piece { name: "domino", shape: rectangle(2, 1), colors: ["blue"] },
     ],
     frame: rectangle(4, 4),
-    tray: List.filled(8, star(0, 0).cut()) + List.filled(8, bar(0, 0).cut()),
-    first_tile: star(1, 1),
+    tray: List.filled(8, honey("star", 0, 0).cut()) + List.filled(8, blue("domino", 0, 0).cut()),
+    first_tile: honey("star", 1, 1),
   }
 }
 
-pub fn star(x: Int, y: Int) -> Placement {
-  Placement { piece: "star", color: "honey", at: at(x, y) }
-}
-
-pub fn bar(x: Int, y: Int, rotation: Int = 0) -> Placement {
-  Placement { piece: "bar", color: "blue", rotation, at: at(x, y) }
-}
-
-pub fn green_bar(x: Int, y: Int, rotation: Int = 0) -> Placement {
-  Placement { ..bar(x, y, rotation), color: "green" }
-}
-
-// The same panel with bars in two colors, neither of which may border itself.
+// The same panel with dominoes in two colors, neither of which may border itself.
 pub fn blue_and_green() -> Design {
-  var design = stars_and_bars()
+  var design = stars_and_dominoes()
   design.colors.push(Color { name: "green", rgb: "#1f7a5a" })
   design.pieces[1].colors.push("green")
   design.keep_apart = [("blue", "blue"), ("green", "green")]
-  design.tray = List.filled(2, bar(0, 0).cut()) + List.filled(2, green_bar(0, 0).cut())
+  design.tray =
+    List.filled(2, blue("domino", 0, 0).cut()) + List.filled(2, green("domino", 0, 0).cut())
   design
 }
 
-// The same panel, empty and with no color rule, where stars also come in green and bars in honey.
+// The same panel, empty and with no color rule, where stars also come in green and dominoes in
+// honey.
 pub fn stars_in_two_colors() -> Design {
   var design = Design { ..blue_and_green(), keep_apart: [], first_tile: none }
   design.pieces[0].colors.push("green")
   design.pieces[1].colors.push("honey")
-  design.tray = List.filled(4, star(0, 0).cut())
-    + List.filled(4, bar(0, 0).cut())
-    + [Cut { piece: "star", color: "green" }, Cut { piece: "bar", color: "honey" }]
+  design.tray = List.filled(4, honey("star", 0, 0).cut())
+    + List.filled(4, blue("domino", 0, 0).cut())
+    + [Cut { piece: "star", color: "green" }, Cut { piece: "domino", color: "honey" }]
   design
 }
 
 // In an empty panel, the second of these is a star, and the last closes its ring.
 pub fn ring_around_tile_1() -> List<Placement> {
-  [bar(0, 0), star(1, 1), bar(3, 0, 90), bar(3, 3, 180), bar(0, 3, 270)]
+  [
+    blue("domino", 0, 0),
+    honey("star", 1, 1),
+    blue("domino", 3, 0, 90),
+    blue("domino", 3, 3, 180),
+    blue("domino", 0, 3, 270),
+  ]
 }
 
 // Every piece is a star, and comes only in blue. The tray is full of the first.
@@ -126,10 +135,6 @@ pub fn also_in_green(take design: Design, keep_apart: ColorPairs) -> Design {
   design.pieces[0].colors.push("green")
   for slot in 0..design.tray.size / 2 { design.tray[slot].color = "green" }
   Design { ..design, keep_apart }
-}
-
-pub fn blue(piece: Str, x: Int, y: Int) -> Placement {
-  Placement { piece, color: "blue", at: at(x, y) }
 }
 
 // A tall frame for a stack of chevrons, named "V", in a set with fifteen combs.

@@ -1,6 +1,6 @@
 // These tests break each rule in `State.rules` on purpose. The routes never do, so nothing else
 // would notice if a rule were weakened or removed.
-import ./samples { bar, rosettes, plain_design, star, stars_and_bars, white }
+import ./samples { blue, honey, plain_design, rosettes, stars_and_dominoes, white }
 import ./geometry/shapes { rectangle }
 
 // Returns whether the rules let `user_id` make this edit, starting from a State in which Ann has
@@ -53,9 +53,9 @@ test "a piece is never taken back" {
 }
 
 test "a piece may be lifted, but a lift is never taken back" {
-  var spoiled = SavedGame { ..played(0), game: Game(stars_and_bars(), 1) }
+  var spoiled = SavedGame { ..played(0), game: Game(stars_and_dominoes(), 1) }
   spoiled.game.join("bo")
-  for move in [star(0, 0), bar(2, 0)] {
+  for move in [honey("star", 0, 0), blue("domino", 2, 0)] {
     _ = spoiled.game.lay("bo", move, move.cut(), Moment.epoch())
   }
 

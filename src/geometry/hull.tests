@@ -1,4 +1,4 @@
-fn at(x: Int, y: Int) -> Point { Point { x: Surd(x), y: Surd(y) } }
+import ./shapes { at }
 
 fn triangle() -> Hull { Hull.around([at(0, 0), at(4, 0), at(0, 4)]) }
 
