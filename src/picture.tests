@@ -1,23 +1,13 @@
 import ./samples { all_blue, blue, honey, stars_and_dominoes }
 import ./design { Design }
+import ./game { played_alone }
 import ./geometry/shape { Shape, Side }
 import ./geometry/shapes { rectangle }
 import ./geometry/surd { Surd }
-import ./placement { Placement }
 
-// The picture once these are laid. A unit is 800/6 pixels, and the wall is a unit thick.
-fn drawn_after(placements: [Placement]) -> Text {
-  var game = Game(stars_and_dominoes(), 1)
-  game.join("ann")
-  for placement in placements {
-    _ = game.lay("ann", placement, placement.cut(), Moment.epoch())
-  }
-
-  draw(game)
-}
-
+// A unit is 800/6 pixels here, and the wall is a unit thick.
 test "each tile has its number in its middle, dark on honey and light on blue" {
-  svg = drawn_after([blue("domino", 3, 1, 90)])
+  svg = draw(played_alone(stars_and_dominoes(), [blue("domino", 3, 1, 90)]))
   expect svg.contains(
     `<text x='333.33' y='466.67' dy='0.35em' font-size='28.00' fill='#000000'>0</text>`
   )
@@ -37,13 +27,13 @@ test "a longer number is set smaller, to stay inside a small tile" {
 }
 
 test "dead edges are drawn unlike open ones, and unlike a ring that has scored" {
-  svg = drawn_after([
+  svg = draw(played_alone(stars_and_dominoes(), [
     blue("domino", 0, 0),
     blue("domino", 3, 0, 90),
     blue("domino", 3, 3, 180),
     blue("domino", 0, 3, 270),
     honey("star", 3, 1),
-  ])
+  ]))
   dead = "stroke='#9b1fff' stroke-width='5'/>"
   expect svg.count(dead) == 4 and svg.contains("points='533.33,666.67 666.67,666.67' {dead}")
   expect svg.count("stroke='#6b5b45' stroke-dasharray='5 5'/>") == 7
@@ -72,12 +62,7 @@ fn frame_span(svg: Str, axis: Int) -> (F64, F64) {
 
 test "a small frame takes half of its picture, and its tile's number can be read" {
   square = Shape { sides: [Side { length: each(Surd(99, -70), Surd(1)), angle: 90 }], repeat: 4 }
-  var game = Game(all_blue(square, [("square", square)]), 1)
-  game.join("ann")
-  move = blue("square", 0, 0)
-  _ = game.lay("ann", move, move.cut(), Moment.epoch())
-
-  svg = draw(game)
+  svg = draw(played_alone(all_blue(square, [("square", square)]), [blue("square", 0, 0)]))
   expect numbers_after(svg, `viewBox="`) == [0.0, 0.0, 800.0, 800.0]
   expect frame_span(svg, 0) == (200.0, 600.0)
   expect svg.contains("<text x='400.00' y='400.00' dy='0.35em' font-size='28.00'")

@@ -47,6 +47,15 @@ pub fn plain_design(frame: Shape, others: [(Str, Shape)] = []) -> Design {
   }
 }
 
+// A plain frame of three by three, where each player starts with this many white stars.
+pub fn three_by_three(tray: Size = 1) -> Design {
+  design = plain_design(rectangle(3, 3))
+  Design { ..design, tray: List.filled(tray, design.tray[0]) }
+}
+
+// The moves that fill it row by row, from 0 to 8. The last closes the ring of tile 4.
+pub fn nth_square(move: Int) -> Placement { white("star", move % 3, move / 3) }
+
 // Small designs for random games: with sharp pieces, without, and with the sample's own.
 pub type Sample = sharp | blunt | rosettes
 
@@ -78,7 +87,15 @@ pub fn stars_and_dominoes() -> Design {
   }
 }
 
-// The same panel with dominoes in two colors, neither of which may border itself.
+// A much larger panel, and 999 tiles for it. The last two are stars, and a domino at (0, 38) would
+// shut in a dead hole between them.
+pub fn nearly_at_the_limit() -> (Design, List<Placement>) {
+  design = Design { ..stars_and_dominoes(), frame: rectangle(82, 40), first_tile: none }
+  rows = List.filled_by(997, i => blue("domino", 2 * (i % 40), i / 40))
+  (design, rows + [honey("star", 0, 39), honey("star", 2, 39)])
+}
+
+// The panel of four by four with dominoes in two colors, neither of which may border itself.
 pub fn blue_and_green() -> Design {
   var design = stars_and_dominoes()
   design.colors.push(Color { name: "green", rgb: "#1f7a5a" })
