@@ -9,24 +9,18 @@ import ./design { Color, Cut, Design, Name, Piece }
 import ./geometry/plane { Point }
 import ./outline { Fit }
 import ./placement { Placement }
+import ./scenes/bench {
+  Bench, EdgePlace, Outline, Swap, conflict, dead_hole, log_in, sign_up, start_bench,
+}
 import ./samples {
-  all_blue, blue, blue_and_green, green, honey, plain_design, ring_around_tile_1, rosettes_json,
-  stars_and_dominoes, stars_in_two_colors, white,
+  nth_square, rosettes, three_by_three, all_blue, blue, blue_and_green, green, honey, plain_design,
+  ring_around_tile_1, rosettes_json, stars_and_dominoes, stars_in_two_colors, white,
 }
 import ./geometry/shape { Shape, Side }
 import ./geometry/shapes { at, notched, rectangle, stairs, triangle, written_out }
 import ./geometry/surd { Surd }
 
 fn with_server(scenario: fn()) { scenarios.run(main, scenario) }
-
-fn sign_up(name: Str) -> TestClient {
-  as_user(name).with_login(anonymous().post("/join", "name={name}&password={name}+password", :form))
-}
-
-fn log_in(name: Str) -> TestClient {
-  as_user(name)
-    .with_login(anonymous().post("/login", "name={name}&password={name}+password", :form))
-}
 
 test "a design is saved once for each idempotency key, even across a crash" with scenarios {
   with_server(() => {
@@ -106,81 +100,58 @@ test "a design at every limit is saved whole, however its JSON is written" with 
   })
 }
 
-// Returns the path of a new game, and the body that joins it.
-fn open_game(teacher: TestClient, design_json: Str, seats: Int) -> (Text, Text) {
-  design = teacher.post("/designs", design_json).text_at("id")
-  opened = teacher.post("/games", json.object().put("design", design).put("seats", seats).finish())
-  (
-    "/games/{opened.text_at("id")}",
-    json.object().put("invitation", opened.text_at("invitation")).finish(),
-  )
-}
-
 test "apprentices join by invitation, and only the teacher ends or deletes the game"
     with scenarios {
   with_server(() => {
     (teacher, ann, bo) = (sign_up("teacher"), sign_up("ann"), sign_up("bo"))
-    (game, invitation) = open_game(teacher, rosettes_json, seats: 2)
+    bench = Bench.open(teacher, rosettes(), seats: 2)
     for part in ["", "/design", "/outline", "/picture"] {
-      expect ann.get("{game}{part}").status() == 404
+      expect ann.get("{bench.game}{part}").status() == 404
     }
 
-    expect ann.post("{game}/join", `{"invitation":""}`).status() == 404
-    expect ann.post("{game}/join", invitation).text_at("status") == "waiting"
-    expect bo.post("{game}/join", invitation).text_at("status") == "playing"
-    expect ann.get(game).json_at("invitation") == "null"
-    expect ann.get(game).text_at("players.1.name") == "bo"
+    expect ann.post("{bench.game}/join", `{"invitation":""}`).status() == 404
+    expect bench.join(ann).text_at("status") == "waiting"
+    expect bench.join(bo).text_at("status") == "playing"
+    expect ann.get(bench.game).json_at("invitation") == "null"
+    expect ann.get(bench.game).text_at("players.1.name") == "bo"
     expect bo.get("/games").int_at("games.0.your_seat") == 1
-    expect bo.get("{game}/design").text_at("name") == "Four rosettes"
+    expect bo.get("{bench.game}/design").text_at("name") == "Four rosettes"
 
-    expect ann.post("{game}/end", "").status() == 403 and ann.delete(game).status() == 403
-    expect ann.post("{game}/leave", "").status() == 204 and bo.get(game).int_at("turn") == 1
-    expect teacher.post("{game}/end", "").status() == 204
-    expect bo.get(game).text_at("ending") == "ended_by_teacher"
-    expect teacher.delete(game).status() == 204 and bo.get("/games").int_at("games.size") == 0
+    expect bench.end(ann).status() == 403 and ann.delete(bench.game).status() == 403
+    expect bench.leave(ann).status() == 204 and bo.get(bench.game).int_at("turn") == 1
+    expect bench.end(teacher).status() == 204
+    expect bo.get(bench.game).text_at("ending") == "ended_by_teacher"
+    expect teacher.delete(bench.game).status() == 204 and bo.get("/games").int_at("games.size") == 0
   })
 }
 
 test "when two apprentices want the last seat, one gets it" with scenarios {
   with_server(() => {
-    (game, invitation) = open_game(sign_up("teacher"), rosettes_json, seats: 1)
+    bench = Bench.open(sign_up("teacher"), rosettes(), seats: 1)
     rivals = [sign_up("ann"), sign_up("bo")]
-    statuses = simulate(
-      only: [],
-      () => tasks.map_index(2, i => rivals[i].post("{game}/join", invitation).status()),
-    )
+    statuses = simulate(only: [], () => tasks.map_index(2, i => bench.join(rivals[i]).status()))
     expect statuses.sorted() == [200, 409]
   })
 }
 
 test "the game goes on when a player deletes their account" with scenarios {
   with_server(() => {
-    (game, invitation) = open_game(sign_up("teacher"), rosettes_json, seats: 2)
+    bench = Bench.open(sign_up("teacher"), rosettes(), seats: 2)
     (ann, bo) = (sign_up("ann"), sign_up("bo"))
-    for player in [ann, bo] { _ = player.post("{game}/join", invitation) }
+    for player in [ann, bo] { _ = bench.join(player) }
     expect ann.delete("/me").status() == 204
     wait(5m)
-    expect bo.get(game).int_at("turn") == 1 and bo.get(game).json_at("players.0.name") == "null"
+    expect bo.get(bench.game).int_at("turn") == 1
+      and bo.get(bench.game).json_at("players.0.name") == "null"
   })
-}
-
-// Starts a game in a frame of three squares by three, and returns its path.
-fn start_small_game(players: [TestClient], design: Design = plain_design(rectangle(3, 3))) -> Text {
-  (game, invitation) = open_game(players[0], json.encode(design), players.size)
-  for player in players { _ = player.post("{game}/join", invitation) }
-  game
-}
-
-fn lay_square(player: TestClient, game: Str, x: Int, y: Int) -> Reply {
-  player.post("{game}/moves", json.encode(white("star", x, y)))
 }
 
 test "two apprentices play a game to its end, across a crash" with scenarios {
   with_server(() => {
     players = [sign_up("ann"), sign_up("bo")]
-    game = start_small_game(players)
+    bench = Bench.start(players[0], three_by_three(), players)
     for move in 0..9 {
-      reply = lay_square(players[move % 2], game, move % 3, move / 3)
+      reply = bench.move(players[move % 2], nth_square(move))
       expect reply.json_at("closed_rings") == if move == 8 { "[4]" } else { "[]" }
       if move == 4 {
         kill()
@@ -190,10 +161,10 @@ test "two apprentices play a game to its end, across a crash" with scenarios {
       wait(12h)
     }
 
-    shown = players[1].get(game)
+    shown = players[1].get(bench.game)
     expect shown.text_at("ending") == "frame_full" and shown.json_at("winners") == "[0]"
     expect shown.int_at("players.0.score") == 1 and shown.int_at("tiles.4.ring_closed_by") == 0
-    expect players[1].get("{game}/outline").int_at("edge_count") == 0
+    expect players[1].get("{bench.game}/outline").int_at("edge_count") == 0
   })
 }
 
@@ -202,111 +173,107 @@ test "two apprentices play a game to its end, across a crash" with scenarios {
 test "a frame can be filled with pieces that are slow to tell apart" with scenarios {
   set_time_limit(5m)
   with_server(() => {
-    (ann, count) = (sign_up("ann"), 200)
+    count = 200
     first = white("stairs", 0, 0)
     design = plain_design(stairs(count), [("stairs", stairs(1))])
-    game = start_small_game([ann], Design { ..design, tray: List.filled(16, first.cut()) })
+    bench = start_bench(Design { ..design, tray: List.filled(16, first.cut()) }, seats: 1)
     for move in 0..count {
       offset = Surd { root_halves: move }
       placement = Placement { ..first, at: Point { x: offset, y: offset } }
-      expect ann.post("{game}/moves", json.encode(placement)).status() == 201
+      expect bench.move(bench.ann(), placement).status() == 201
       if move % 16 == 15 { wait(day) }
     }
 
-    expect ann.get(game).text_at("ending") == "frame_full"
+    expect bench.shown().text_at("ending") == "frame_full"
   })
 }
 
 test "a refused move says why, and costs neither the turn nor the piece" with scenarios {
   with_server(() => {
-    (ann, bo) = (sign_up("ann"), sign_up("bo"))
-    game = start_small_game([ann, bo])
-    expect lay_square(bo, game, 0, 0).text_at("error") == "not_your_turn"
-    expect lay_square(ann, game, 1, 1).text_at("error") == "not_against_edge"
-    expect lay_square(ann, game, 3, 0).text_at("error") == "crosses_frame"
-    expect lay_square(ann, game, 0, 0).status() == 201
-    expect lay_square(bo, game, 0, 0).text_at("message") == "the piece would overlap tile 0"
-    expect bo.post("{game}/passes", `{}`).int_at("turn") == 0
+    bench = start_bench(three_by_three())
+    expect bench.move(bench.bo(), white("star", 0, 0)).text_at("error") == "not_your_turn"
+    expect bench.move(bench.ann(), white("star", 1, 1)).text_at("error") == "not_against_edge"
+    expect bench.move(bench.ann(), white("star", 3, 0)).text_at("error") == "crosses_frame"
+    expect bench.move(bench.ann(), white("star", 0, 0)).status() == 201
+    expect bench.move(bench.bo(), white("star", 0, 0)).text_at("message")
+      == "the piece would overlap tile 0"
+    expect bench.pass(bench.bo()).int_at("turn") == 0
 
     wait(day - 1m)
-    expect lay_square(ann, game, 1, 0).text_at("error") == "being_cut"
+    expect bench.move(bench.ann(), white("star", 1, 0)).text_at("error") == "being_cut"
     wait(1m)
-    expect lay_square(ann, game, 1, 0).status() == 201
+    expect bench.move(bench.ann(), white("star", 1, 0)).status() == 201
   })
 }
 
 test "a starting piece can be laid after the clock is set back" with scenarios {
   with_server(() => {
-    ann = sign_up("ann")
-    game = start_small_game([ann])
+    bench = start_bench(three_by_three(), seats: 1)
     scenarios.move_clock(each(-1h, -1s))
-    expect lay_square(ann, game, 0, 0).status() == 201
+    expect bench.move(bench.ann(), white("star", 0, 0)).status() == 201
   })
 }
 
 test "a move can order another piece, and a pass can swap one" with scenarios {
   with_server(() => {
-    ann = sign_up("ann")
-    game = start_small_game([ann])
+    bench = start_bench(three_by_three(), seats: 1)
     move = `{"piece":"star","color":"white","at":{"x":"0","y":"0"},"order":{"piece":"star","color":"red"}}`
-    expect ann.post("{game}/moves", move).status() == 201
-    expect ann.get(game).text_at("players.0.tray.0.color") == "red"
+    expect bench.ann().post("{bench.game}/moves", move).status() == 201
+    expect bench.shown().text_at("players.0.tray.0.color") == "red"
 
     wait(day)
     swap =
       `{"swap":{"give":{"piece":"star","color":"red"},"order":{"piece":"star","color":"white"}}}`
-    expect ann.post("{game}/passes", swap).status() == 200
-    expect ann.get(game).text_at("players.0.tray.0.color") == "white"
+    expect bench.ann().post("{bench.game}/passes", swap).status() == 200
+    expect bench.shown().text_at("players.0.tray.0.color") == "white"
   })
 }
 
 test "the outline comes in pages, with the pieces that fit each edge" with scenarios {
   with_server(() => {
-    ann = sign_up("ann")
-    game = start_small_game([ann])
-    _ = lay_square(ann, game, 0, 0)
-    first = ann.get("{game}/outline?limit=4")
+    bench = start_bench(three_by_three(), seats: 1)
+    _ = bench.move(bench.ann(), white("star", 0, 0))
+    first = bench.ann().get("{bench.game}/outline?limit=4")
     expect first.int_at("edge_count") == 6 and first.int_at("next") == 4
     expect first.json_at("edges.0.fits")
       == `[{"piece":"star","rotation":0,"at":{"x":"1","y":"0"},"colors":["white","red"]}]`
 
-    second = ann.get("{game}/outline?from=4")
+    second = bench.ann().get("{bench.game}/outline?from=4")
     expect second.int_at("edges.size") == 2 and second.json_at("next") == "null"
-    expect ann.get("{game}/outline?from=99").int_at("edges.size") == 0
+    expect bench.ann().get("{bench.game}/outline?from=99").int_at("edges.size") == 0
   })
+}
+
+// Of the petals that fit against tile 0, one whose first corner is in a notch of that star.
+fn petal_in_a_notch(page: Outline) -> Fit? {
+  star_edges = page.edges.filter(edge => edge.place.value.tile == 0)
+  for edge in star_edges {
+    EdgePlace { from, heading, .. } = edge.place.value
+    leaves_notch = star_edges.any(
+      it => it.place.value.to == from and it.place.value.heading == (heading + 315) % 360
+    )
+    for fit in edge.fits {
+      if leaves_notch and fit.piece == "petal" and fit.at == from and fit.rotation == heading {
+        return fit
+      }
+    }
+  }
+
+  none
 }
 
 test "eight petals close the ring around the teacher's star" with scenarios {
   with_server(() => {
-    ann = sign_up("ann")
-    (game, invitation) = open_game(ann, rosettes_json, seats: 1)
-    _ = ann.post("{game}/join", invitation)
+    bench = start_bench(rosettes(), seats: 1)
     for petal in 0..8 {
-      // Of the petals that fit against the star, take one whose first corner is in its notch.
-      page = json.decode<Outline>(ann.get("{game}/outline").body)
-      star_edges = page.edges.filter(edge => edge.tile == 0)
-      fit = star_edges
-          .flat_map(
-            edge => edge.fits.filter(
-              fit => fit.piece == "petal" and fit.at == edge.from and edge.heading == fit.rotation
-            )
-          )
-          .first_where(
-            fit => star_edges.any(
-              edge => edge.to == fit.at and edge.heading == (fit.rotation + 315) % 360
-            )
-          )
-        else panic("a petal fits")
+      fit = petal_in_a_notch(bench.outline()) else panic("a petal fits")
       move = Placement { piece: "petal", color: "black", rotation: fit.rotation, at: fit.at }
-      expect ann.post("{game}/moves", json.encode(move)).json_at("closed_rings")
+      expect bench.move(bench.ann(), move).json_at("closed_rings")
         == if petal == 7 { "[0]" } else { "[]" }
       wait(day)
     }
   })
 }
-
-data Outline is json.Json { version: Int, tile_count: Int, edges: List<Edge> }
-data Edge { from: Point, to: Point, heading: Int, tile: Int?, dead: Bool, fits: List<Fit> }
 
 test "a first tile outside the frame is refused" with scenarios {
   with_server(() => {
@@ -326,27 +293,25 @@ test "a first tile that fills the frame is refused" with scenarios {
 
 test "a listed fit can be laid, however large the terms of the first tile's place" with scenarios {
   with_server(() => {
-    ann = sign_up("ann")
     place = Point { x: Surd(1_000_000_000, -707_106_780), y: Surd(3) }  // That x is about 1.7.
     design = Design {
       ..plain_design(rectangle(9, 9)),
       first_tile: Placement { ..white("star", 0, 0), at: place },
     }
 
-    game = start_small_game([ann], design)
-    east = ann.get("{game}/outline").json_at("edges.1.fits.0.at")
+    bench = start_bench(design, seats: 1)
+    east = bench.ann().get("{bench.game}/outline").json_at("edges.1.fits.0.at")
     expect east.contains("1000000001")
     move = "\{\"piece\":\"star\",\"color\":\"white\",\"at\":{east}}"
-    expect ann.post("{game}/moves", move).status() == 201
+    expect bench.ann().post("{bench.game}/moves", move).status() == 201
   })
 }
 
 test "the picture shows each tile, and escapes the teacher's words" with scenarios {
   with_server(() => {
-    ann = sign_up("ann")
-    game = start_small_game([ann], Design { ..two_squares_each(), name: "<script>" })
-    _ = lay_square(ann, game, 0, 0)
-    svg = ann.get("{game}/picture").body
+    bench = start_bench(Design { ..three_by_three(tray: 2), name: "<script>" }, seats: 1)
+    _ = bench.move(bench.ann(), white("star", 0, 0))
+    svg = bench.picture()
     expect svg.contains("160.00,640.00 320.00,640.00 320.00,480.00 160.00,480.00")
     expect svg.contains("&lt;script&gt;") and not svg.contains("<script>")
   })
@@ -354,36 +319,33 @@ test "the picture shows each tile, and escapes the teacher's words" with scenari
 
 test "of two moves sent at once on one turn, one is laid" with scenarios {
   with_server(() => {
-    (ann, bo) = (sign_up("ann"), sign_up("bo"))
-    game = start_small_game([ann, bo], two_squares_each())
-    statuses =
-      simulate(only: [], () => tasks.map_index(2, i => lay_square(ann, game, 2 * i, 0).status()))
-    expect statuses.sorted() == [201, 409] and ann.get(game).int_at("tiles.size") == 1
+    bench = start_bench(three_by_three(tray: 2))
+    statuses = simulate(
+      only: [],
+      () => tasks.map_index(2, i => bench.move(bench.ann(), white("star", 2 * i, 0)).status()),
+    )
+    expect statuses.sorted() == [201, 409] and bench.shown().int_at("tiles.size") == 1
   })
 }
 
 test "moves and a leave that are sent at once all take effect" with scenarios {
   set_time_limit(120s)
   with_server(() => {
-    (ann, bo, cy) = (sign_up("ann"), sign_up("bo"), sign_up("cy"))
-    game = start_small_game([ann, bo], two_squares_each())
-    alone = start_small_game([cy], two_squares_each())
+    cy = sign_up("cy")
+    bench = start_bench(three_by_three(tray: 2))
+    alone = Bench.start(cy, three_by_three(tray: 2), [cy])
     statuses = simulate(only: [], () => tasks.map_index(4, i => match i {
-      0 => lay_square(ann, game, 0, 0).status()
-      1 => bo.post("{game}/leave", "").status()
-      else => lay_square(cy.with_header("idempotency-key", "{i}"), alone, 2 * (i - 2), 0).status()
+      0 => bench.move(bench.ann(), white("star", 0, 0)).status()
+      1 => bench.leave(bench.bo()).status()
+      else =>
+        alone.move(cy.with_header("idempotency-key", "{i}"), white("star", 2 * (i - 2), 0)).status()
     }))
 
-    expect statuses == [201, 204, 201, 201] and cy.get(alone).int_at("tiles.size") == 2
-    shown = ann.get(game)
+    expect statuses == [201, 204, 201, 201] and alone.shown().int_at("tiles.size") == 2
+    shown = bench.shown()
     expect shown.int_at("tiles.size") == 1 and shown.int_at("turn") == 0
     expect shown.json_at("players.1.has_left") == "true"
   })
-}
-
-fn two_squares_each() -> Design {
-  design = plain_design(rectangle(3, 3))
-  Design { ..design, tray: design.tray + design.tray }
 }
 
 // This runs many times, each with a different fault: a crash, a power loss or a failing disk.
@@ -391,25 +353,26 @@ test "whatever fails, an acknowledged move is kept, and a retry scores its ring 
     with scenarios {
   set_time_limit(5m)
   with_server(() => {
-    ann = sign_up("ann")
-    var design = two_squares_each()
-    design.tray = List.filled(9, design.tray[0])
-    game = start_small_game([ann], design)
-    for move in 0..8 { _ = lay_square(ann, game, move % 3, move / 3) }
+    bench = start_bench(three_by_three(tray: 9), seats: 1)
+    for move in 0..8 { _ = bench.move(bench.ann(), nth_square(move)) }
 
-    with_key = ann.with_header("idempotency-key", "last")
-    reply = simulate(() => lay_square(with_key, game, 2, 2))
-    if reply.end is :status(201) { expect ann.get(game).int_at("tiles.size") == 9 }
+    with_key = bench.ann().with_header("idempotency-key", "last")
+    reply = simulate(() => bench.move(with_key, white("star", 2, 2)))
+    if reply.end is :status(201) { expect bench.shown().int_at("tiles.size") == 9 }
 
-    expect lay_square(with_key, game, 2, 2).json_at("closed_rings") == "[4]"
-    expect ann.get(game).int_at("tiles.size") == 9 and ann.get(game).int_at("players.0.score") == 1
+    expect bench.move(with_key, white("star", 2, 2)).json_at("closed_rings") == "[4]"
+    expect bench.shown().int_at("tiles.size") == 9 and bench.shown().int_at("players.0.score") == 1
   })
 }
 
-fn set_up_customer(name: Str) -> Customer {
-  (owner, spare) = (sign_up(name), log_in(name))
+// The outline shows no text but the names of pieces, so one of those is the customer's.
+fn personalized(take design: Design, name: Str) -> Design {
+  design.pieces.push(Piece { ..design.pieces[1], name: "{name}'s domino" })
+  Design { ..design, name }
+}
 
-  // The outline shows no text but the names of pieces, so one of those is the customer's.
+// This game has had a move, a preview and a swap.
+fn set_up_moves(owner: TestClient, name: Str) {
   var design = plain_design(rectangle(3, 3), [("{name}'s domino", rectangle(2, 1))])
   design = Design {
     ..design,
@@ -418,35 +381,34 @@ fn set_up_customer(name: Str) -> Customer {
     first_tile: white("star", 3, 2, rotation: 90),
   }
 
-  game = start_small_game([owner], design)
-  _ = lay_square(owner, game, 0, 0)
+  bench = Bench.start(owner, design, [owner])
+  _ = bench.move(owner, white("star", 0, 0))
   move = `{"piece":"star","color":"white","rotation":0,"at":{"x":"1","y":"0"},"order":{"piece":"star","color":"red"}}`
-  _ = owner.post("{game}/previews", move)
-  swap = `{"swap":{"give":{"piece":"star","color":"white"},"order":{"piece":"star","color":"red"}}}`
-  _ = owner.post("{game}/passes", swap)
+  _ = owner.post("{bench.game}/previews", move)
+  _ = bench.pass(owner, Swap { give: design.tray[0], order: Cut { piece: "star", color: "red" } })
+}
+
+// This one has had a lift, and is left with another to make.
+fn set_up_lifts(owner: TestClient, name: Str) {
+  bench = Bench.start(owner, personalized(stars_and_dominoes(), name), [owner])
+  for placement in [honey("star", 0, 0), blue("domino", 2, 0)] { _ = bench.move(owner, placement) }
+  _ = bench.lift(owner, 2)
+  _ = bench.move(owner, blue("domino", 2, 0))
+}
+
+// This one has had an exchange, and its scored star is left to be exchanged.
+fn set_up_exchanges(owner: TestClient, name: Str) {
+  bench = Bench.start(owner, personalized(stars_in_two_colors(), name), [owner])
+  for placement in ring_around_tile_1() { _ = bench.move(owner, placement) }
+  _ = bench.exchange(owner, 1, "green", Cut { piece: "star", color: "honey" })
+}
+
+fn set_up_customer(name: Str) -> Customer {
+  (owner, spare) = (sign_up(name), log_in(name))
+  set_up_moves(owner, name)
   _ = owner.post("/designs", rosettes_json.replace("Four", name))
-
-  // This game has had a lift, and is left with another to make.
-  var spoilable = Design { ..stars_and_dominoes(), name }
-  spoilable.pieces.push(Piece { ..spoilable.pieces[1], name: "{name}'s domino" })
-  spoiled = start_small_game([owner], spoilable)
-  for placement in [honey("star", 0, 0), blue("domino", 2, 0)] {
-    _ = owner.post("{spoiled}/moves", json.encode(placement))
-  }
-
-  _ = owner.post("{spoiled}/lifts", `{"tile":2}`)
-  _ = owner.post("{spoiled}/moves", json.encode(blue("domino", 2, 0)))
-
-  // This one has had an exchange, and its scored star is left to be exchanged.
-  var patchy = Design { ..stars_in_two_colors(), name }
-  patchy.pieces.push(Piece { ..patchy.pieces[1], name: "{name}'s domino" })
-  ringed = start_small_game([owner], patchy)
-  for placement in ring_around_tile_1() { _ = owner.post("{ringed}/moves", json.encode(placement)) }
-
-  _ = owner.post(
-    "{ringed}/exchanges",
-    `{"tile":1,"color":"green","order":{"piece":"star","color":"honey"}}`,
-  )
+  set_up_lifts(owner, name)
+  set_up_exchanges(owner, name)
   Customer { people: [owner], leavers: [(spare, spare.new_request("POST", "/logout", ""))] }
 }
 
@@ -469,21 +431,21 @@ test "a stranger can't tell that a game exists" with scenarios {
     with_server,
     worlds => {
       (ann, cy) = (sign_up("ann"), sign_up("cy"))
-      (_, own_invitation) = open_game(cy, json.encode(two_squares_each()), seats: 2)
+      own = Bench.open(cy, three_by_three(tray: 2), seats: 2)
       hidden = worlds.secretly(owner: ann, outsiders: [cy, anonymous()], () => {
-        game = start_small_game([ann])
-        expect lay_square(ann, game, 0, 0).status() == 201
-        ann.get(game)
+        bench = Bench.start(ann, three_by_three(), [ann])
+        expect bench.move(ann, white("star", 0, 0)).status() == 201
+        ann.get(bench.game)
       })
 
-      path = "/games/{hidden.text_at("id")}"
+      guessed = Bench { ..own, game: "/games/{hidden.text_at("id")}" }
       for outsider in [cy, anonymous()] {
-        _ = outsider.post("{path}/join", own_invitation)
-        _ = outsider.post("{path}/passes", `{}`)
-        _ = outsider.post("{path}/previews", json.encode(white("star", 1, 0)))
-        _ = outsider.post("{path}/lifts", `{"tile":0}`)
-        _ = outsider.post("{path}/exchanges", `{"tile":0,"color":"red"}`)
-        _ = outsider.post("{path}/leave", "")
+        _ = guessed.join(outsider)
+        _ = guessed.pass(outsider)
+        _ = guessed.preview(outsider, white("star", 1, 0))
+        _ = guessed.lift(outsider, 0)
+        _ = guessed.exchange(outsider, 0, "red")
+        _ = guessed.leave(outsider)
       }
 
       worlds.also_get(["/games?limit=1"])
@@ -495,34 +457,34 @@ test "a stranger can't tell that a game exists" with scenarios {
 test "nothing that a player is sent has the invitation in it" with scenarios {
   with_server(() => {
     (teacher, ann) = (sign_up("teacher"), sign_up("ann"))
-    (game, invitation) = open_game(teacher, json.encode(two_squares_each()), seats: 1)
-    code = teacher.get(game).text_at("invitation")
-    expect invitation.contains(code) and code.size == 36
+    bench = Bench.open(teacher, three_by_three(tray: 2), seats: 1)
+    code = teacher.get(bench.game).text_at("invitation")
+    expect bench.invitation == code and code.size == 36
 
     replies = [
-      ann.post("{game}/join", `{"invitation":"wrong"}`),
-      ann.post("{game}/join", invitation),
-      ann.post("{game}/join", invitation),
-      lay_square(ann, game, 0, 0),
-      lay_square(ann, game, 0, 0),
-      ann.post("{game}/passes", `{}`),
-      ann.post("{game}/lifts", `{"tile":0}`),
-      ann.post("{game}/exchanges", `{"tile":0,"color":"red"}`),
+      ann.post("{bench.game}/join", `{"invitation":"wrong"}`),
+      bench.join(ann),
+      bench.join(ann),
+      bench.move(ann, white("star", 0, 0)),
+      bench.move(ann, white("star", 0, 0)),
+      bench.pass(ann),
+      bench.lift(ann, 0),
+      bench.exchange(ann, 0, "red"),
       ann.get("/games"),
-      ann.get(game),
-      ann.get("{game}/design"),
-      ann.get("{game}/outline"),
-      ann.get("{game}/picture"),
-      ann.post("{game}/previews", json.encode(white("star", 1, 0))),
-      ann.post("{game}/end", ""),
-      ann.delete(game),
-      ann.post("{game}/leave", ""),
+      ann.get(bench.game),
+      ann.get("{bench.game}/design"),
+      ann.get("{bench.game}/outline"),
+      ann.get("{bench.game}/picture"),
+      bench.preview(ann, white("star", 1, 0)),
+      bench.end(ann),
+      ann.delete(bench.game),
+      bench.leave(ann),
     ]
 
     expect replies.map(reply => reply.status())
       == [404, 200, 409, 201, 409, 200, 409, 409, 200, 200, 200, 200, 200, 200, 403, 403, 204]
     expect not replies.any(reply => reply.contains(code))
-    expect teacher.get(game).text_at("invitation") == code
+    expect teacher.get(bench.game).text_at("invitation") == code
   })
 }
 
@@ -530,14 +492,15 @@ test "an invitation opens only its own game, and giving up a seat gives up the v
     with scenarios {
   with_server(() => {
     (teacher, ann) = (sign_up("teacher"), sign_up("ann"))
-    (game, invitation) = open_game(teacher, rosettes_json, seats: 2)
-    (other_game, _) = open_game(teacher, rosettes_json, seats: 2)
-    expect ann.post("{other_game}/join", invitation).status() == 404
-    expect ann.post("{game}/join", invitation).status() == 200
-    expect ann.get("{game}/outline").status() == 200
+    bench = Bench.open(teacher, rosettes(), seats: 2)
+    other = Bench.open(teacher, rosettes(), seats: 2)
+    expect Bench { ..other, invitation: bench.invitation }.join(ann).status() == 404
+    expect bench.join(ann).status() == 200
+    expect ann.get("{bench.game}/outline").status() == 200
 
-    expect ann.post("{game}/leave", "").status() == 204
-    expect ann.get("{game}/outline").status() == 404 and ann.get("/games").int_at("games.size") == 0
+    expect bench.leave(ann).status() == 204
+    expect ann.get("{bench.game}/outline").status() == 404
+      and ann.get("/games").int_at("games.size") == 0
   })
 }
 
@@ -557,49 +520,6 @@ test "an old session needs the password to delete the account" with scenarios {
   })
 }
 
-// A game that Ann, in seat 0, and Bo are playing. Its teacher has no seat.
-data Bench { game: Text, teacher: TestClient, ann: TestClient, bo: TestClient }
-
-// With one seat, Ann plays alone.
-fn start_bench(design: Design = stars_and_dominoes(), seats: Size = 2) -> Bench {
-  (teacher, ann, bo) = (sign_up("teacher"), sign_up("ann"), sign_up("bo"))
-  (game, invitation) = open_game(teacher, json.encode(design), seats)
-  for player in [ann, bo].first_items(seats) { _ = player.post("{game}/join", invitation) }
-  Bench { game, teacher, ann, bo }
-}
-
-fn Bench.shown(self) -> Reply { @ann.get(@game) }
-
-fn Bench.mover(self) -> TestClient {
-  if @shown().int_at("turn") == 0 { @ann } else { @bo }
-}
-
-// The players lay these by turns. Returns the last one's reply.
-fn Bench.lay(self, placements: [Placement]) -> Reply {
-  replies = placements.map(placement => @mover().post("{@game}/moves", json.encode(placement)))
-  for reply in replies { expect reply.status() == 201 }
-  replies[replies.size - 1]
-}
-
-fn Bench.outline(self) -> Outline { json.decode<Outline>(@ann.get("{@game}/outline").body) }
-
-data DeadEdge { from: Point, to: Point, heading: Int, tile: Int? }
-DeadEdge is json.Json { writes_null = true }
-
-fn Bench.dead_edges(self) -> List<DeadEdge> {
-  @outline().edges
-    .filter(edge => edge.dead)
-    .map(edge => DeadEdge { from: edge.from, to: edge.to, heading: edge.heading, tile: edge.tile })
-}
-
-// What a star at (0, 0) and a domino at (2, 0) leave between them.
-const dead_hole: List<DeadEdge> = [
-  DeadEdge { from: at(2, 0), to: at(2, 1), heading: 90, tile: 2 },
-  DeadEdge { from: at(1, 1), to: at(1, 0), heading: 270, tile: 1 },
-  DeadEdge { from: at(2, 1), to: at(1, 1), heading: 180, tile: 0 },
-  DeadEdge { from: at(1, 0), to: at(2, 0), heading: 0, tile: none },
-]
-
 test "an edge is dead if no piece of the design fits it, whatever the trays hold" with scenarios {
   with_server(() => {
     bench = start_bench(Design {
@@ -614,31 +534,19 @@ test "an edge is dead if no piece of the design fits it, whatever the trays hold
   })
 }
 
-fn Bench.preview(self, asker: TestClient, placement: Placement) -> Reply {
-  asker.post("{@game}/previews", json.encode(placement))
-}
-
-fn Bench.picture(self) -> Text { @ann.get("{@game}/picture").body }
-
-// The code of a 409.
-fn conflict(reply: Reply) -> Text {
-  expect reply.status() == 409
-  reply.text_at("error")
-}
-
 test "a preview warns anyone in the game of dead edges, and changes nothing" with scenarios {
   with_server(() => {
     bench = start_bench()
     _ = bench.lay([honey("star", 0, 0)])
     before = (bench.shown().body, bench.outline())
-    tried = bench.preview(bench.ann, blue("domino", 2, 0))
+    tried = bench.preview(bench.ann(), blue("domino", 2, 0))
     expect tried.status() == 200 and tried.json_at("closed_rings") == "[]"
     expect tried.json_at("dead_edges") == json.encode(dead_hole)
     expect bench.preview(bench.teacher, blue("domino", 2, 0)).body == tried.body
     expect bench.preview(sign_up("cy"), blue("domino", 2, 0)).status() == 404
 
-    expect conflict(bench.preview(bench.ann, honey("star", 2, 1))) == "colors_clash"
-    expect conflict(bench.preview(bench.ann, honey("domino", 2, 0))) == "not_offered"
+    expect conflict(bench.preview(bench.ann(), honey("star", 2, 1))) == "colors_clash"
+    expect conflict(bench.preview(bench.ann(), honey("domino", 2, 0))) == "not_offered"
     expect (bench.shown().body, bench.outline()) == before
 
     _ = bench.lay([blue("domino", 2, 0)])
@@ -652,14 +560,14 @@ test "a preview leaves out edges that are dead already, and shows the ring that 
     bench = start_bench()
     _ = bench.lay([blue("domino", 2, 1), honey("star", 2, 0)])
     expect bench.dead_edges().size == 4 and bench.dead_edges().count(edge => edge.tile == 2) == 1
-    expect bench.preview(bench.ann, honey("star", 2, 2)).json_at("dead_edges") == "[]"
+    expect bench.preview(bench.ann(), honey("star", 2, 2)).json_at("dead_edges") == "[]"
 
     _ = bench.lay([honey("star", 2, 2), blue("domino", 0, 0), blue("domino", 1, 1, 90)])
-    tried = bench.preview(bench.ann, blue("domino", 2, 2, 90))
+    tried = bench.preview(bench.ann(), blue("domino", 2, 2, 90))
     expect tried.json_at("closed_rings") == "[0]"
     expect bench.lay([blue("domino", 2, 2, 90)]).json_at("closed_rings") == "[0]"
     expect bench.picture() == tried.text_at("picture")
-    expect bench.preview(bench.ann, blue("domino", 2, 3)).json_at("closed_rings") == "[]"
+    expect bench.preview(bench.ann(), blue("domino", 2, 3)).json_at("closed_rings") == "[]"
   })
 }
 
@@ -667,20 +575,16 @@ test "a preview ignores the trays and any order, but needs a game in play" with 
   with_server(() => {
     (teacher, ann) = (sign_up("teacher"), sign_up("ann"))
     design = Design { ..stars_and_dominoes(), tray: [honey("star", 0, 0).cut()] }
-    (game, invitation) = open_game(teacher, json.encode(design), seats: 1)
+    bench = Bench.open(teacher, design, seats: 1)
     order = each(`{"piece":"vase","color":"gold"}`, "null", "7")
     move = `{"piece":"domino","color":"blue","at":{"x":"0","y":"0"},"order":` + order + "}"
-    expect conflict(teacher.post("{game}/previews", move)) == "not_started"
-    _ = ann.post("{game}/join", invitation)
-    expect ann.post("{game}/previews", move).status() == 200
-    expect ann.post("{game}/previews", move.replace("order", "rotaton")).status() == 400
-    _ = teacher.post("{game}/end", "")
-    expect conflict(ann.post("{game}/previews", move)) == "game_over"
+    expect conflict(teacher.post("{bench.game}/previews", move)) == "not_started"
+    _ = bench.join(ann)
+    expect ann.post("{bench.game}/previews", move).status() == 200
+    expect ann.post("{bench.game}/previews", move.replace("order", "rotaton")).status() == 400
+    _ = bench.end(teacher)
+    expect conflict(ann.post("{bench.game}/previews", move)) == "game_over"
   })
-}
-
-fn Bench.lift(self, player: TestClient, tile: Int) -> Reply {
-  player.post("{@game}/lifts", json.object().put("tile", tile).finish())
 }
 
 test "a lift takes a turn, and leaves the board as if the piece had never been laid"
@@ -694,23 +598,23 @@ test "a lift takes a turn, and leaves the board as if the piece had never been l
     before = bench.shown()
     expect bench.lift(sign_up("cy"), 2).status() == 404
     expect conflict(bench.lift(bench.teacher, 2)) == "not_playing"
-    expect conflict(bench.lift(bench.bo, 2)) == "not_your_turn"
-    expect conflict(bench.lift(bench.ann, 0)) == "tile_set"
+    expect conflict(bench.lift(bench.bo(), 2)) == "not_your_turn"
+    expect conflict(bench.lift(bench.ann(), 0)) == "tile_set"
     for tile in [9, -1] {
-      expect conflict(bench.lift(bench.ann, tile)) == "no_such_tile"
+      expect conflict(bench.lift(bench.ann(), tile)) == "no_such_tile"
     }
 
     expect bench.shown().body == before.body
 
-    lifted = bench.lift(bench.ann, 2)
+    lifted = bench.lift(bench.ann(), 2)
     expect lifted.status() == 200 and lifted.int_at("turn") == 1
     after = bench.shown()
     expect after.int_at("tiles.2.laid_by") == 1 and after.int_at("tiles.2.lifted_by") == 0
     expect after.json_at("tiles.1.lifted_by") == "null"
     expect after.json_at("players") == before.json_at("players")
     expect bench.outline() == Outline { version: 4, tile_count: 2, edges: unspoiled.edges }
-    expect conflict(bench.lift(bench.bo, 2)) == "no_such_tile"
-    expect conflict(bench.lift(bench.bo, 1)) == "no_dead_edge"
+    expect conflict(bench.lift(bench.bo(), 2)) == "no_such_tile"
+    expect conflict(bench.lift(bench.bo(), 1)) == "no_dead_edge"
   })
 }
 
@@ -718,20 +622,20 @@ test "a mended ring scores, and a lifted tile's number isn't used again" with sc
   with_server(() => {
     bench = start_bench()
     _ = bench.lay([honey("star", 0, 0), blue("domino", 2, 0)])
-    expect bench.lift(bench.ann, 2).status() == 200
+    expect bench.lift(bench.ann(), 2).status() == 200
     kill()
     start([])
     expect bench.lay([blue("domino", 1, 0)]).int_at("tile") == 3
-    expect bench.preview(bench.ann, blue("domino", 2, 0)).text_at("message")
+    expect bench.preview(bench.ann(), blue("domino", 2, 0)).text_at("message")
       == "the piece would overlap tile 3"
-    expect bench.outline().edges[0].tile == 3
+    expect bench.outline().edges[0].place.value.tile == 3
     svg = bench.picture()
     expect svg.contains(">3</text>")
       and svg.contains("<title>3: blue domino")
       and not svg.contains(">2")
 
     _ = bench.lay([blue("domino", 3, 1, 90), blue("domino", 2, 2, 90)])
-    expect bench.preview(bench.ann, blue("domino", 1, 1, 90)).json_at("closed_rings") == "[0]"
+    expect bench.preview(bench.ann(), blue("domino", 1, 1, 90)).json_at("closed_rings") == "[0]"
     last = bench.lay([blue("domino", 1, 1, 90)])
     expect last.int_at("tile") == 6 and last.json_at("closed_rings") == "[0]"
     expect bench.shown().int_at("players.0.score") == 1
@@ -750,8 +654,8 @@ test "a scored ring is set, and a lift lets the frame be filled" with scenarios 
     expect closing.json_at("closed_rings") == "[0]"
     expect bench.lay([honey("star", 3, 1)]).int_at("tile") == 5
     expect bench.dead_edges().map(edge => edge.tile) == [some(5), some(2), none, none]
-    expect conflict(bench.lift(bench.bo, 2)) == "tile_set"
-    expect bench.lift(bench.bo, 5).status() == 200
+    expect conflict(bench.lift(bench.bo(), 2)) == "tile_set"
+    expect bench.lift(bench.bo(), 5).status() == 200
 
     _ = bench.lay([
       blue("domino", 4, 0, 90),
@@ -777,7 +681,7 @@ test "a tile that touches a scored star only at a point is set" with scenarios {
       blue("domino", 2, 2, 90),
     ]
     expect bench.lay(moves).json_at("closed_rings") == "[0]"
-    expect conflict(bench.lift(bench.ann, 2)) == "tile_set"
+    expect conflict(bench.lift(bench.ann(), 2)) == "tile_set"
   })
 }
 
@@ -785,7 +689,7 @@ test "a lifted star never scores" with scenarios {
   with_server(() => {
     bench = start_bench()
     _ = bench.lay([blue("domino", 2, 1), honey("star", 2, 2), blue("domino", 2, 3)])
-    expect bench.lift(bench.bo, 2).status() == 200
+    expect bench.lift(bench.bo(), 2).status() == 200
     for move in [
       blue("domino", 2, 2),
       blue("domino", 2, 2, 90),
@@ -806,17 +710,16 @@ test "a lift starts the count of passes afresh" with scenarios {
   with_server(() => {
     bench = start_bench()
     _ = bench.lay([honey("star", 0, 0), blue("domino", 2, 0)])
-    passes = "{bench.game}/passes"
-    for _ in 0..3 { expect bench.mover().post(passes, `{}`).status() == 200 }
-    expect bench.lift(bench.bo, 2).status() == 200
+    for _ in 0..3 { expect bench.pass(bench.mover()).status() == 200 }
+    expect bench.lift(bench.bo(), 2).status() == 200
     for _ in 0..3 {
-      expect bench.mover().post(passes, `{}`).text_at("status") == "playing"
+      expect bench.pass(bench.mover()).text_at("status") == "playing"
     }
 
-    expect bench.bo.post(passes, `{}`).status() == 200
+    expect bench.pass(bench.bo()).status() == 200
     expect bench.shown().text_at("ending") == "all_passed"
-    expect conflict(bench.lift(bench.ann, 1)) == "game_over"
-    expect conflict(bench.preview(bench.ann, blue("domino", 1, 0))) == "game_over"
+    expect conflict(bench.lift(bench.ann(), 1)) == "game_over"
+    expect conflict(bench.preview(bench.ann(), blue("domino", 1, 0))) == "game_over"
   })
 }
 
@@ -826,9 +729,9 @@ test "of two lifts and a move sent at once on one turn, one is taken" with scena
     bench = start_bench()
     _ = bench.lay([honey("star", 0, 0), blue("domino", 2, 0)])
     statuses = simulate(only: [], () => tasks.map_index(4, i => match i {
-      0 => bench.preview(bench.bo, blue("domino", 0, 3)).status()
-      1 | 2 => bench.lift(bench.ann, i).status()
-      else => bench.ann.post("{bench.game}/moves", json.encode(blue("domino", 2, 3))).status()
+      0 => bench.preview(bench.bo(), blue("domino", 0, 3)).status()
+      1 | 2 => bench.lift(bench.ann(), i).status()
+      else => bench.move(bench.ann(), blue("domino", 2, 3)).status()
     }))
 
     expect statuses[0] == 200 and statuses.count(status => status == 409) == 2
@@ -845,7 +748,7 @@ test "whatever fails, an acknowledged lift is kept, and a retry gets its reply" 
   with_server(() => {
     bench = start_bench()
     _ = bench.lay([honey("star", 0, 0), blue("domino", 2, 0)])
-    with_key = bench.ann.with_header("idempotency-key", "lift")
+    with_key = bench.ann().with_header("idempotency-key", "lift")
     reply = simulate(() => bench.lift(with_key, 2))
     if reply.end is :status(200) { expect bench.outline().version == 4 }
 
@@ -854,12 +757,6 @@ test "whatever fails, an acknowledged lift is kept, and a retry gets its reply" 
     expect bench.lift(with_key, 2).int_at("turn") == 1
     expect bench.outline().version == 5 and bench.shown().int_at("turn") == 0
   })
-}
-
-data Exchange is json.Json { tile: Int, color: Text, order: Cut? }
-
-fn Bench.exchange(self, player: TestClient, tile: Int, color: Str, order: Cut? = none) -> Reply {
-  player.post("{@game}/exchanges", json.encode(Exchange { tile, color, order }))
 }
 
 data Held is json.Json { piece: Text, color: Text, ready_at: Moment }
@@ -885,13 +782,13 @@ test "an exchange takes a turn and a piece, and changes only a tile's color and 
   with_server(() => {
     bench = start_patchy_bench()
     for move in [blue("domino", 3, 0, 90), green("domino", 3, 0, 90)] {
-      expect conflict(bench.ann.post("{bench.game}/moves", json.encode(move))) == "colors_clash"
+      expect conflict(bench.move(bench.ann(), move)) == "colors_clash"
     }
 
-    expect conflict(bench.lift(bench.ann, 1)) == "no_dead_edge"
+    expect conflict(bench.lift(bench.ann(), 1)) == "no_dead_edge"
     before = bench.outline()
 
-    reply = bench.exchange(bench.ann, 1, "green")
+    reply = bench.exchange(bench.ann(), 1, "green")
     expect reply.status() == 201 and reply.int_at("tile") == 3 and reply.int_at("game.turn") == 1
     expect reply.json_at("closed_rings") == "[]" and reply.int_at("score") == 0
     shown = bench.shown()
@@ -906,8 +803,9 @@ test "an exchange takes a turn and a piece, and changes only a tile's color and 
     expect after.tile_count == 3 and after.version == 5
     expect before.edges.size == 12 and after.edges.size == 12
     for edge in before.edges {
-      tile = if edge.tile == 1 { some(3) } else { edge.tile }
-      expect after.edges.any(it => it.from == edge.from and it.to == edge.to and it.tile == tile)
+      place = edge.place.value
+      tile = if place.tile == 1 { some(3) } else { place.tile }
+      expect after.edge(place.from, place.to).place.value == EdgePlace { ..place, tile }
     }
 
     svg = bench.picture()
@@ -919,23 +817,23 @@ test "an exchange takes a turn and a piece, and changes only a tile's color and 
 test "a refused exchange says why, and changes nothing" with scenarios {
   with_server(() => {
     bench = start_patchy_bench()
-    expect bench.exchange(bench.ann, 1, "green").status() == 201
+    expect bench.exchange(bench.ann(), 1, "green").status() == 201
     before = (bench.shown().body, bench.outline())
-    expect conflict(bench.exchange(bench.ann, 3, "blue")) == "not_your_turn"
+    expect conflict(bench.exchange(bench.ann(), 3, "blue")) == "not_your_turn"
     expect bench.exchange(sign_up("cy"), 3, "blue").status() == 404
     expect conflict(bench.exchange(bench.teacher, 3, "blue")) == "not_playing"
     for tile in [1, 9, -1] {
-      expect conflict(bench.exchange(bench.bo, tile, "blue")) == "no_such_tile"
+      expect conflict(bench.exchange(bench.bo(), tile, "blue")) == "no_such_tile"
     }
 
     for tile in [0, 3] {
-      expect conflict(bench.exchange(bench.bo, tile, "blue")) == "not_your_tile"
+      expect conflict(bench.exchange(bench.bo(), tile, "blue")) == "not_your_tile"
     }
 
-    expect conflict(bench.exchange(bench.bo, 2, "green")) == "same_color"
-    expect conflict(bench.exchange(bench.bo, 2, "honey")) == "not_in_tray"
+    expect conflict(bench.exchange(bench.bo(), 2, "green")) == "same_color"
+    expect conflict(bench.exchange(bench.bo(), 2, "honey")) == "not_in_tray"
     blue_star = Cut { piece: "star", color: "blue" }
-    expect conflict(bench.exchange(bench.bo, 2, "blue", blue_star)) == "order_not_offered"
+    expect conflict(bench.exchange(bench.bo(), 2, "blue", blue_star)) == "order_not_offered"
     expect (bench.shown().body, bench.outline()) == before
   })
 }
@@ -943,7 +841,7 @@ test "a refused exchange says why, and changes nothing" with scenarios {
 test "after a restart, an exchange isn't repeated, and its new color counts" with scenarios {
   with_server(() => {
     bench = start_patchy_bench()
-    with_key = bench.ann.with_header("idempotency-key", "exchange")
+    with_key = bench.ann().with_header("idempotency-key", "exchange")
     first = bench.exchange(with_key, 1, "green")
     kill()
     start([])
@@ -953,7 +851,7 @@ test "after a restart, an exchange isn't repeated, and its new color counts" wit
 
     expect bench.lay([blue("domino", 3, 0, 90)]).int_at("tile") == 4
     before = bench.shown().body
-    clash = bench.exchange(bench.ann, 3, "blue")
+    clash = bench.exchange(bench.ann(), 3, "blue")
     expect conflict(clash) == "colors_clash" and bench.shown().body == before
     expect clash.text_at("message") == "that color may not border tile 4's"
     closing = bench.lay([blue("domino", 0, 3, 270)])
@@ -965,10 +863,10 @@ test "each exchange takes a piece from the tray" with scenarios {
   with_server(() => {
     bench = start_bench(blue_and_green(), seats: 1)
     _ = bench.lay([blue("domino", 0, 0)])
-    expect bench.exchange(bench.ann, 1, "green").status() == 201
-    expect bench.exchange(bench.ann, 2, "blue").status() == 201
-    expect bench.exchange(bench.ann, 3, "green", honey("star", 0, 0).cut()).status() == 201
-    expect conflict(bench.exchange(bench.ann, 4, "blue")) == "being_cut"
+    expect bench.exchange(bench.ann(), 1, "green").status() == 201
+    expect bench.exchange(bench.ann(), 2, "blue").status() == 201
+    expect bench.exchange(bench.ann(), 3, "green", honey("star", 0, 0).cut()).status() == 201
+    expect conflict(bench.exchange(bench.ann(), 4, "blue")) == "being_cut"
     expect bench.anns_pieces(are_ready: false)
       == ["blue domino", "blue domino", "green domino", "honey star"]
     expect bench.outline().tile_count == 2 and bench.outline().version == 8
@@ -979,16 +877,15 @@ test "an exchange starts the count of passes afresh" with scenarios {
   with_server(() => {
     bench = start_bench(blue_and_green())
     _ = bench.lay([blue("domino", 0, 0)])
-    passes = "{bench.game}/passes"
-    for _ in 0..3 { expect bench.mover().post(passes, `{}`).status() == 200 }
-    expect bench.exchange(bench.ann, 1, "green").status() == 201
+    for _ in 0..3 { expect bench.pass(bench.mover()).status() == 200 }
+    expect bench.exchange(bench.ann(), 1, "green").status() == 201
     for _ in 0..3 {
-      expect bench.mover().post(passes, `{}`).text_at("status") == "playing"
+      expect bench.pass(bench.mover()).text_at("status") == "playing"
     }
 
-    expect bench.ann.post(passes, `{}`).status() == 200
+    expect bench.pass(bench.ann()).status() == 200
     expect bench.shown().text_at("ending") == "all_passed"
-    expect conflict(bench.exchange(bench.ann, 2, "blue")) == "game_over"
+    expect conflict(bench.exchange(bench.ann(), 2, "blue")) == "game_over"
   })
 }
 
@@ -998,8 +895,8 @@ test "a tile that touches nothing can be exchanged" with scenarios {
     design.keep_apart.push(("honey", "blue"))
     bench = start_bench(design, seats: 1)
     _ = bench.lay([green("domino", 2, 1), blue("domino", 4, 2, 90)])
-    expect bench.lift(bench.ann, 1).status() == 200
-    reply = bench.exchange(bench.ann, 2, "green")
+    expect bench.lift(bench.ann(), 1).status() == 200
+    reply = bench.exchange(bench.ann(), 2, "green")
     expect reply.status() == 201 and reply.int_at("tile") == 3
   })
 }
@@ -1009,12 +906,12 @@ test "an exchanged star's ring stays with whoever closed it, and is shown on the
   with_server(() => {
     bench = start_bench(stars_in_two_colors())
     expect bench.lay(ring_around_tile_1()).json_at("closed_rings") == "[1]"
-    reply = bench.exchange(bench.bo, 1, "green")
+    reply = bench.exchange(bench.bo(), 1, "green")
     expect reply.json_at("closed_rings") == "[]" and reply.int_at("score") == 0
     kill()
     start([])
     expect bench.picture().count("stroke='#b3261e'") == 1
-    expect bench.preview(bench.ann, honey("star", 3, 1)).json_at("closed_rings") == "[]"
+    expect bench.preview(bench.ann(), honey("star", 3, 1)).json_at("closed_rings") == "[]"
     expect bench.lay([honey("star", 3, 1)]).json_at("closed_rings") == "[]"
 
     shown = bench.shown()
@@ -1032,7 +929,7 @@ test "of two exchanges and a lift of one tile that are sent at once, one is take
     bench = start_bench(design, seats: 1)  // So it's always Ann's turn.
     _ = bench.lay([blue("domino", 1, 0, 90), blue("domino", 2, 0)])
     replies = simulate(only: [], () => tasks.map_index(3, i => {
-      if i == 0 { bench.lift(bench.ann, 2) } else { bench.exchange(bench.ann, 2, "green") }
+      if i == 0 { bench.lift(bench.ann(), 2) } else { bench.exchange(bench.ann(), 2, "green") }
     }))
 
     refused = replies.filter(reply => reply.status() >= 300)
@@ -1049,7 +946,7 @@ test "whatever fails, an exchange is saved whole or not at all, and a retry make
   with_server(() => {
     bench = start_patchy_bench()
     before = bench.shown().body
-    with_key = bench.ann.with_header("idempotency-key", "exchange")
+    with_key = bench.ann().with_header("idempotency-key", "exchange")
     reply = simulate(() => bench.exchange(with_key, 1, "green"))
     between = bench.shown().body
 
@@ -1060,10 +957,6 @@ test "whatever fails, an exchange is saved whole or not at all, and a retry make
   })
 }
 
-fn Outline.edge(self, from: Point, to: Point) -> Edge {
-  @edges.first_where(it => it.from == from and it.to == to) else panic("there's no such edge")
-}
-
 fn blue_fit(piece: Str, x: Int, y: Int) -> Fit {
   Fit { piece, rotation: 0, at: at(x, y), colors: ["blue"] }
 }
@@ -1072,16 +965,16 @@ test "an edge isn't dead if a piece would cover it, and be flush with another" w
   with_server(() => {
     bench = start_bench(all_blue(rectangle(3, 4), [("bar", rectangle(3, 1))]))
     _ = bench.lay([blue("bar", 1, 0, 90)])
-    expect bench.preview(bench.bo, blue("bar", 2, 0, 90)).json_at("dead_edges") == "[]"
+    expect bench.preview(bench.bo(), blue("bar", 2, 0, 90)).json_at("dead_edges") == "[]"
     _ = bench.lay([blue("bar", 2, 0, 90), blue("bar", 3, 0, 90)])
     shown = bench.outline()
-    expect shown.edges.size == 6 and shown.edge(at(1, 3), at(2, 3)).tile == 1
+    expect shown.edges.size == 6 and shown.edge(at(1, 3), at(2, 3)).place.value.tile == 1
     for edge in shown.edges {
       expect not edge.dead and edge.fits == [blue_fit("bar", 0, 3)]
     }
 
     expect not bench.picture().contains("#9b1fff")
-    expect conflict(bench.lift(bench.bo, 1)) == "no_dead_edge"
+    expect conflict(bench.lift(bench.bo(), 1)) == "no_dead_edge"
     _ = bench.lay([blue("bar", 0, 3)])
     expect bench.shown().text_at("ending") == "frame_full"
   })
@@ -1098,20 +991,20 @@ test "on the sample, only a petal with an edge that no move covers can be lifted
     second = Placement { ..first, rotation: 225, at: point("4+3.5√2", "1+0.5√2") }
     third = Placement { ..first, color: "green", rotation: 270, at: point("1+2.5√2", "4+1.5√2") }
     corner = point("1+2.5√2", "3+1.5√2")
-    dead: List<DeadEdge> = [DeadEdge { from: corner, to: third.at, heading: 90, tile: 3 }]
+    dead: List<EdgePlace> = [EdgePlace { from: corner, to: third.at, heading: 90, tile: 3 }]
 
     _ = bench.lay([first, second])
-    expect bench.preview(bench.ann, third).json_at("dead_edges") == json.encode(dead)
+    expect bench.preview(bench.ann(), third).json_at("dead_edges") == json.encode(dead)
     _ = bench.lay([third])
     expect bench.outline().edges.size == 47 and bench.dead_edges() == dead
 
     spanned = bench.outline().edge(point("1+1.5√2", "3+1.5√2"), corner)
     colors: List<Name> = ["green", "blue", "black"]
-    expect spanned.tile == 1
+    expect spanned.place.value.tile == 1
     expect spanned.fits
       == [Fit { piece: "petal", rotation: 180, at: point("2√2", "4+2√2"), colors }]
-    expect conflict(bench.lift(bench.bo, 1)) == "no_dead_edge"
-    expect bench.lift(bench.bo, 3).status() == 200
+    expect conflict(bench.lift(bench.bo(), 1)) == "no_dead_edge"
+    expect bench.lift(bench.bo(), 3).status() == 200
   })
 }
 
@@ -1145,7 +1038,7 @@ test "an edge that no move would cover is still dead" with scenarios {
         == [blue_fit("bar", 0, 1), blue_fit("bar", 1, 1)]
     }
 
-    expect bench.lift(bench.ann, 1).status() == 200
+    expect bench.lift(bench.ann(), 1).status() == 200
   })
 }
 
@@ -1191,7 +1084,7 @@ test "an edge lists the fits that are flush with it first, whatever the size of 
       blue_fit("square", 1, 3),
     ]
 
-    pages = List.filled_by(6, i => bench.ann.get("{bench.game}/outline?limit=1&from={i}"))
+    pages = List.filled_by(6, i => bench.ann().get("{bench.game}/outline?limit=1&from={i}"))
     expect pages.map(page => page.json_at("next")) == ["1", "2", "3", "4", "5", "null"]
     expect pages.flat_map(page => json.decode<Outline>(page.body).edges) == whole.edges
   })
@@ -1203,9 +1096,9 @@ test "a fit leaves out a color that would clash farther along the piece" with sc
     bench = start_bench(samples.also_in_green(bars, keep_apart: [("green", "green")]))
     _ = bench.lay([blue("bar", 1, 0, 90), blue("bar", 2, 0, 90), green("bar", 3, 0, 90)])
     expect bench.outline().edge(at(1, 3), at(2, 3)).fits == [blue_fit("bar", 0, 3)]
-    expect conflict(bench.preview(bench.bo, green("bar", 0, 3))) == "colors_clash"
+    expect conflict(bench.preview(bench.bo(), green("bar", 0, 3))) == "colors_clash"
 
-    tried = bench.preview(bench.bo, blue("bar", 0, 3))
+    tried = bench.preview(bench.bo(), blue("bar", 0, 3))
     expect tried.json_at("closed_rings") == "[]" and tried.json_at("dead_edges") == "[]"
     expect bench.shown().text_at("status") == "playing"
     expect bench.lay([blue("bar", 0, 3)]).int_at("game.your_seat") == 1
@@ -1221,20 +1114,13 @@ test "an exchange can leave a rival's tile with a dead edge, and so let it be li
     bench =
       start_bench(samples.also_in_green(row, keep_apart: [("blue", "blue"), ("green", "green")]))
     _ = bench.lay([blue("square", 0, 0), blue("square", 2, 0)])
-    expect conflict(bench.lift(bench.ann, 1)) == "no_dead_edge"
-    expect bench.exchange(bench.ann, 0, "green").int_at("tile") == 2
+    expect conflict(bench.lift(bench.ann(), 1)) == "no_dead_edge"
+    expect bench.exchange(bench.ann(), 0, "green").int_at("tile") == 2
     expect bench.outline().edges.size == 4 and bench.dead_edges().size == 4
-    expect bench.bo.post("{bench.game}/passes", `{}`).status() == 200
-    expect bench.lift(bench.ann, 1).status() == 200
+    expect bench.pass(bench.bo()).status() == 200
+    expect bench.lift(bench.ann(), 1).status() == 200
   })
 }
-
-fn Bench.swap(self, player: TestClient, give: Cut, order: Cut) -> Reply {
-  player.post("{@game}/passes", json.encode(Passing { swap: Swap { give, order } }))
-}
-
-data Swap { give: Cut, order: Cut }
-data Passing is json.Json { swap: Swap }
 
 test "a swap that's refused doesn't count as a pass" with scenarios {
   with_server(() => {
@@ -1242,14 +1128,16 @@ test "a swap that's refused doesn't count as a pass" with scenarios {
     offered = Cut { piece: "square", color: "blue" }
     unknown = Cut { piece: "square", color: "green" }
     before = bench.shown().body
-    expect conflict(bench.swap(bench.ann, give: unknown, order: offered)) == "not_in_tray"
-    expect conflict(bench.swap(bench.ann, give: offered, order: unknown)) == "order_not_offered"
+    expect conflict(bench.pass(bench.ann(), Swap { give: unknown, order: offered }))
+      == "not_in_tray"
+    expect conflict(bench.pass(bench.ann(), Swap { give: offered, order: unknown }))
+      == "order_not_offered"
     expect bench.shown().body == before
 
-    expect bench.swap(bench.ann, give: offered, order: offered).status() == 200
-    expect conflict(bench.swap(bench.ann, give: offered, order: offered)) == "being_cut"
+    expect bench.pass(bench.ann(), Swap { give: offered, order: offered }).status() == 200
+    expect conflict(bench.pass(bench.ann(), Swap { give: offered, order: offered })) == "being_cut"
     expect bench.shown().text_at("status") == "playing"
-    expect bench.ann.post("{bench.game}/passes", `{}`).status() == 200
+    expect bench.pass(bench.ann()).status() == 200
     expect bench.shown().text_at("ending") == "all_passed"
   })
 }
@@ -1258,15 +1146,15 @@ test "a teacher who plays can end the game while ahead, and wins it" with scenar
   with_server(() => {
     (ann, bo) = (sign_up("ann"), sign_up("bo"))
     design = all_blue(rectangle(4, 4), [("square", rectangle(1, 1))])
-    bench = Bench { game: start_small_game([ann, bo], design), teacher: ann, ann, bo }
+    bench = Bench.start(ann, design, [ann, bo])
     ninth = bench.lay(List.filled_by(9, i => blue("square", i % 3, i / 3)))
     expect ninth.int_at("game.your_seat") == 0 and ninth.json_at("closed_rings") == "[4]"
     expect bench.shown().json_at("winners") == "[]"
 
-    expect ann.post("{bench.game}/end", "").status() == 204
+    expect bench.end(ann).status() == 204
     shown = bench.shown()
     expect shown.text_at("ending") == "ended_by_teacher" and shown.json_at("winners") == "[0]"
-    expect conflict(ann.post("{bench.game}/end", "")) == "game_over"
+    expect conflict(bench.end(ann)) == "game_over"
   })
 }
 
@@ -1307,19 +1195,19 @@ test "a move and a preview read one body alike, but for the tray and the order" 
       (`"rotation":0`, `"extra":0`, "unknown_name", "extra"),
     ] {
       for route in [moves, previews] {
-        reply = bench.ann.post(route, body.replace(good, bad))
+        reply = bench.ann().post(route, body.replace(good, bad))
         expect reply.status() == 400
         expect reply.text_at("error") == code and reply.text_at("field") == field
       }
     }
 
     vase = body.replace("square", "vase")
-    expect conflict(bench.ann.post(moves, vase)) == "not_in_tray"
-    expect conflict(bench.ann.post(previews, vase)) == "not_offered"
+    expect conflict(bench.ann().post(moves, vase)) == "not_in_tray"
+    expect conflict(bench.ann().post(previews, vase)) == "not_offered"
 
     odd_order = body.replace(`"rotation":0`, `"order":7`)
-    expect bench.ann.post(moves, odd_order).status() == 400
-    expect bench.ann.post(previews, odd_order).status() == 200
+    expect bench.ann().post(moves, odd_order).status() == 400
+    expect bench.ann().post(previews, odd_order).status() == 200
   })
 }
 
