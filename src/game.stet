@@ -45,18 +45,22 @@ pub type Game {
   claim every method { @keeps_history_of(old self) }
 
   // Only `lay` and `exchange` add a piece or change the rings, and only `lift` and `exchange` take
-  // a piece off, so their claims cover all.
+  // a piece off, so their claims tell the whole story.
   claim every method except [lay, exchange] {
     @laid.size == (old @laid).size and identical(@rings, old @rings)
   }
   claim every method except [lay, lift, exchange] { @laid == old @laid }
 
   // Once play begins, a seat and so its rings stay with one member, and only a turn changes a tray.
-  claim every method { @keeps_seats_of(old self) }
-  claim every method except [lay, pass, exchange] {
+  claim every method {
     if (old @stage) is not :waiting {
-      every seat, player in old @players { @players[seat].tray == player.tray }
+      @stage is not :waiting
+        and @players.size == (old @players).size
+        and every seat, player in old @players { @players[seat].member == player.member }
     }
+  }
+  claim every method except [lay, pass, exchange] {
+    if (old @stage) is not :waiting { @keeps_trays_of(old self) }
   }
 
   // A result is final.

@@ -43,13 +43,6 @@ pub spec fn Game.keeps_history_of(self, earlier: Game) -> Bool {
     }
 }
 
-spec fn Game.keeps_seats_of(self, earlier: Game) -> Bool {
-  earlier.stage is :waiting
-    or (@stage is not :waiting
-      and @players.size == earlier.players.size
-      and every seat, player in earlier.players { @players[seat].member == player.member })
-}
-
 // It's this member's turn, and they hold such a piece that's ready.
 spec fn Game.may_use(self, member: Str, cut: Cut, now: Moment) -> Bool {
   @stage is :turn_of(seat)
@@ -57,12 +50,24 @@ spec fn Game.may_use(self, member: Str, cut: Cut, now: Moment) -> Bool {
     and @players[seat].tray.any(held => held.cut == cut and held.ready_at <= now)
 }
 
-// Whether no tray has changed, apart from this swap in the one at `seat`.
-spec fn Game.has_restocked(self, earlier: Game, seat: Size, swap: Swap?, now: Moment) -> Bool {
+spec fn Game.keeps_trays_of(self, earlier: Game) -> Bool {
+  @players.size == earlier.players.size
+    and every seat, player in earlier.players { @players[seat].tray == player.tray }
+}
+
+// Whether the tray at `seat` has given up a ready piece for the order, and no other has changed.
+spec fn Game.has_restocked(
+  self,
+  earlier: Game,
+  seat: Size,
+  used: Cut,
+  order: Cut,
+  now: Moment,
+) -> Bool {
   opaque
   @players.size == earlier.players.size and every each_seat, player in earlier.players {
-    if each_seat == seat and swap is some(it) {
-      tray.is_restocked(player.tray, @players[seat].tray, it.give, it.order, now)
+    if each_seat == seat {
+      tray.is_restocked(player.tray, @players[seat].tray, used, order, now)
     } else {
       @players[each_seat].tray == player.tray
     }

@@ -13,11 +13,7 @@ pub fn Game.lay(
   claim if succeeds {
     (old @stage) is :turn_of(seat)
       and (old @players)[seat].member == member
-      and (old @players)[seat].tray.any(
-        held => held.cut == placement.cut() and held.ready_at <= now
-      )
-      and @players[seat].tray.has(Held { cut: order, ready_at: now + 24h })
-      and @has_restocked(old self, seat, Swap { give: placement.cut(), order }, now)
+      and @has_restocked(old self, seat, placement.cut(), order, now)
       and @laid == old @laid + [Laid { placement, seat }]
       and every star, closer in @rings.closers { (old @rings).closers.has(star) or closer == seat }
       and every player: Size {
@@ -60,13 +56,13 @@ pub fn Game.lay(
   board.lay(placement)
 
   @players[seat].tray = restocked
-  for edit player in @players { player.passes = 0 }
   @laid.push(Laid { placement, seat })
   closed = @rings.award(board, seat)
 
   // Without this, proving the type's claim takes a long search.
   prove every star, closer in @rings.closers { star < @laid.size and closer < @players.size }
-  @stage = if outline.is_full(board) { :over(:frame_full) } else { @stage_after(seat) }
+  @end_board_turn(seat)
+  if outline.is_full(board) { @stage = :over(:frame_full) }
   prove every rebuilt: Board {
     if @is_played_on(rebuilt) { identical(rebuilt, board) }
   } by {
@@ -83,11 +79,14 @@ pub fn Game.pass(edit self, member: Str, swap: Swap?, now: Moment) {
   claim if succeeds {
     (old @stage) is :turn_of(seat)
       and (old @players)[seat].member == member
-      and @has_restocked(old self, seat, swap, now)
+      and if swap is some(it) {
+        @has_restocked(old self, seat, it.give, it.order, now)
+      } else {
+        @keeps_trays_of(old self)
+      }
   }
 
   claim if fails { identical(self, old self) }
-  claim @laid == old @laid and identical(@rings, old @rings)
 
   seat = @seat_to_move(member)
   if swap is some(it) {
@@ -135,9 +134,8 @@ pub fn Game.lift(edit self, member: Str, number: Int) {
   if @laid[number].seat is none or @rings.include(board, tile) { fail Refusal.tile_set }
   if not outline.has_dead_edge(board, tile) { fail Refusal.no_dead_edge }
 
-  for edit player in @players { player.passes = 0 }
   @laid[number].lifted_by = seat
-  @stage = @stage_after(seat)
+  @end_board_turn(seat)
   prove every after: Board {
     if after.design == @design and has_what_remains(after, @laid) {
       @rings.stay_closed(board, after)
@@ -160,7 +158,7 @@ pub fn Game.exchange(edit self, member: Str, number: Int, color: Name, order: Cu
         and @laid
           == (old @laid).with_item_at(number, Laid { ..laid, lifted_by: seat })
             + [Laid { placement: Placement { ..laid.placement, color }, seat }]
-        and @has_restocked(old self, seat, Swap { give: cut, order: order else cut }, now)
+        and @has_restocked(old self, seat, cut, order else cut, now)
         and every player in @players { player.passes == 0 }
     }
   }
@@ -209,11 +207,10 @@ pub fn Game.exchange(edit self, member: Str, number: Int, color: Name, order: Cu
   if board.clashing_neighbor(tile, color) is some(neighbor) { fail Misfit.colors_clash(neighbor) }
 
   @players[seat].tray = restocked
-  for edit player in @players { player.passes = 0 }
   @laid[number].lifted_by = seat
   @rings.renumber(tile.number, @laid.size)
   @laid.push(Laid { placement, seat })
-  @stage = @stage_after(seat)
+  @end_board_turn(seat)
   prove every after: Board {
     if after.design == @design and has_what_remains(after, @laid) {
       after.has_recolored(board, tile, color) and rings.has_same_rings(board, tile.number, after)
@@ -235,4 +232,14 @@ fn Game.restocked_tray(self, seat: Size, used: Cut, order: Cut, now: Moment) -> 
   tray.replace_piece(edit held, used, order, now)
   if not @design.offers(order) { fail Refusal.order_not_offered }
   held
+}
+
+// Ends a turn that has changed the board, which starts the count of passes afresh.
+fn Game.end_board_turn(edit self, seat: Size) {
+  proved require @stage == :turn_of(seat)
+  claim every player in @players { player.passes == 0 }
+  claim if @laid.size >= max_tiles { @is_over() }
+
+  for edit player in @players { player.passes = 0 }
+  @stage = @stage_after(seat)
 }
