@@ -1,7 +1,9 @@
 # Notes
 
 ## Open questions
-None.
+- May a move name the same fault as a preview does, when its body has several? Today a move names the
+  first, and a preview names an unknown or repeated field before a bad value. If so, `Move` and
+  `Previewing` can become one record.
 
 ## Rules that must always hold
 1. Pieces never overlap, and never cross the frame.

@@ -13,6 +13,7 @@ import server/saved_state
 import ./access
 import ./accounts
 import ./board
+import ./boards
 import ./designs
 import ./games
 import ./play
@@ -45,6 +46,7 @@ fn add_routes(edit router: http.Router<Text>) {
   designs.add_routes(edit router)
   games.add_routes(edit router)
   play.add_routes(edit router)
+  boards.add_routes(edit router)
   router.health("/healthz", () => true)
 }
 

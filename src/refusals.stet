@@ -35,6 +35,17 @@ fn describe(fault: ShapeFault) -> error.Sentence {
   }
 }
 
+// Runs a turn or a preview. If that's refused, it fails with what the client is told.
+pub fn as_errors<T>(attempt: fn() -> T fails Refusal | TrayRefusal | Misfit) -> T {
+  attempt() catch e {
+    fail match e {
+      Refusal(refusal) => of_game(refusal)
+      TrayRefusal(refusal) => of_tray(refusal)
+      Misfit(misfit) => of_misfit(misfit)
+    }
+  }
+}
+
 pub fn of_game(refusal: Refusal) -> Error {
   reason: error.Sentence = match refusal {
     :not_waiting => "the game has no free seat"
@@ -54,7 +65,7 @@ pub fn of_game(refusal: Refusal) -> Error {
   error.conflict(reason, code: "{refusal}")
 }
 
-pub fn of_tray(refusal: TrayRefusal) -> Error {
+fn of_tray(refusal: TrayRefusal) -> Error {
   match refusal {
     :not_in_tray => error.conflict("your tray has no such piece in that color", code: "not_in_tray")
     :being_cut(ready_at) =>
@@ -62,7 +73,7 @@ pub fn of_tray(refusal: TrayRefusal) -> Error {
   }
 }
 
-pub fn of_misfit(misfit: Misfit) -> Error {
+fn of_misfit(misfit: Misfit) -> Error {
   (code, reason) = explain(misfit)
   error.conflict(reason, code)
 }

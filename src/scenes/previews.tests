@@ -86,6 +86,20 @@ test "a move and a preview read one body alike, but for the tray and the order" 
   })
 }
 
+test "of several faults in a body, a move names the first, and a preview a stray or repeated field"
+    with scenarios {
+  with_server(() => {
+    bench = start_bench(one_blue_square(), seats: 1)
+    for (body, stray) in [
+      (`{"rotation":30,"extra":0}`, "extra"),
+      (`{"rotation":30,"order":null,"order":null}`, "order"),
+    ] {
+      expect bench.ann().post("{bench.game}/moves", body).text_at("field") == "rotation"
+      expect bench.ann().post("{bench.game}/previews", body).text_at("field") == stray
+    }
+  })
+}
+
 test "the picture shows each tile, and escapes the teacher's words" with scenarios {
   with_server(() => {
     bench = start_bench(Design { ..three_by_three(tray: 2), name: "<script>" }, seats: 1)
