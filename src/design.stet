@@ -108,9 +108,13 @@ pub fn Design.fault(self) -> DesignFault? {
     return :first_tile_terms_too_large
   }
 
-  position =
-    try @pieces.find_where(it => it.shape.sides.any(side => not @can_fill_notch(side.angle)))
-  :notch_too_sharp(position, @pieces[position].name)
+  for position, piece in @pieces {
+    if not piece.shape.sides.all(side => @can_fill_notch(side.angle)) {
+      return :notch_too_sharp(position, piece.name)
+    }
+  }
+
+  none
 }
 
 // A corner's notch is the rest of the turn around it, which only pieces or the frame can fill.

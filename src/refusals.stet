@@ -7,25 +7,34 @@ import ./geometry/shape { ShapeFault }
 import ./tray { TrayRefusal }
 
 pub fn of_design(fault: DesignFault) -> Error {
-  reason: error.Sentence = match fault {
-    :bad_piece(position, why) => "pieces[{position}] {describe(why)}"
-    :bad_frame(why) => "the frame {describe(why)}"
-    :repeated_name => "a list of pieces or colors has the same name twice"
-    :unknown_color => "a piece or a rule names a color that isn't in colors"
-    :no_star => "no piece is a star, so nobody could score"
-    :frame_too_sharp => "the frame has a corner sharper than any piece"
-    :tray_not_offered => "the tray has a piece or a color that the design doesn't offer"
-    :first_tile_terms_too_large => "first_tile's place may have terms of at most a billion"
-    :notch_too_sharp(_, _) =>
-      "has a notch that's sharper than any piece, and that the frame can't fill"
+  match fault {
+    :bad_piece(position, why) => bad_design("pieces[{position}] {describe(why)}")
+    :bad_frame(why) => bad_design("the frame {describe(why)}")
+    :repeated_name => bad_design("a list of pieces or colors has the same name twice")
+    :unknown_color => bad_design("a piece or a rule names a color that isn't in colors")
+    :no_star => bad_design("no piece is a star, so nobody could score")
+    :frame_too_sharp => bad_design("the frame has a corner sharper than any piece")
+    :tray_not_offered => bad_design("the tray has a piece or a color that the design doesn't offer")
+    :first_tile_terms_too_large =>
+      bad_design("first_tile's place may have terms of at most a billion")
+    // The field begins the message with the teacher's name for the piece, which isn't logged.
+    :notch_too_sharp(position, name) => error.with_field(
+      bad_design("has a notch that's sharper than any piece, and that the frame can't fill"),
+      "pieces[{position}] ({name})",
+      logged_as: "pieces[{position}]",
+    )
   }
-
-  refusal = error.bad_request(reason, code: "bad_design")
-  :notch_too_sharp(position, name) = fault else return refusal
-
-  // This begins the message with the teacher's name for the piece, and keeps that out of the log.
-  error.with_field(refusal, "pieces[{position}] ({name})", logged_as: "pieces[{position}]")
 }
+
+pub fn of_first_tile(misfit: Misfit) -> Error {
+  bad_design("first_tile doesn't fit: {explain(misfit).1}")
+}
+
+pub fn of_full_frame() -> Error {
+  bad_design("first_tile fills the frame, so nobody could move")
+}
+
+fn bad_design(reason: error.Sentence) -> Error { error.bad_request(reason, code: "bad_design") }
 
 fn describe(fault: ShapeFault) -> error.Sentence {
   match fault {
@@ -76,14 +85,6 @@ fn of_tray(refusal: TrayRefusal) -> Error {
 fn of_misfit(misfit: Misfit) -> Error {
   (code, reason) = explain(misfit)
   error.conflict(reason, code)
-}
-
-pub fn of_first_tile(misfit: Misfit) -> Error {
-  error.bad_request("first_tile doesn't fit: {explain(misfit).1}", code: "bad_design")
-}
-
-pub fn of_full_frame() -> Error {
-  error.bad_request("first_tile fills the frame, so nobody could move", code: "bad_design")
 }
 
 // Returns a code for programs, and a reason for people.

@@ -65,10 +65,10 @@ pub fn Rings.renumber(edit self, star: Size, successor: Size) {
 // A point for each ring.
 pub fn Rings.score(self, seat: Size) -> Int { @closers.count((_, closer) => closer == seat) }
 
-// Whether the tile is a star whose ring has scored, or touches one, even at a point. Two pieces
+// A tile is set if it's a star whose ring has scored, or touches one, even at a point. Two pieces
 // that touch always do so at a corner of one of them.
-pub fn Rings.include(self, board: Board, tile: Tile) -> Bool {
-  claim result == @take_in(board, tile)
+pub fn Rings.is_tile_set(self, board: Board, tile: Tile) -> Bool {
+  claim result == @is_set_by_a_ring(board, tile)
 
   if @closers.has(tile.number) { return true }
 
@@ -179,8 +179,8 @@ spec fn has_tiles_all_round(board: Board, point: Point) -> Bool {
   }
 }
 
-// What `include` returns. Unlike the code, this looks at every tile on the board.
-pub spec fn Rings.take_in(self, board: Board, tile: Tile) -> Bool {
+// What `is_tile_set` returns. Unlike the code, this looks at every tile on the board.
+pub spec fn Rings.is_set_by_a_ring(self, board: Board, tile: Tile) -> Bool {
   @closers.has(tile.number) or any star in board.tiles {
     @closers.has(star.number) and meet_at_a_corner(board, tile.region, star.region)
   }
@@ -209,7 +209,7 @@ pub spec fn has_same_rings(before: Board, exchanged: Size, after: Board) -> Bool
 
 // Taking off a tile that's in no scored ring leaves them all closed.
 pub proof fn scored_rings_survive(rings: Rings, before: Board, lifted: Tile, after: Board) {
-  require not rings.take_in(before, lifted), after.design == before.design
+  require not rings.is_set_by_a_ring(before, lifted), after.design == before.design
   require every tile in after.tiles { before.tiles.has(tile) }
   require every tile in before.tiles { tile == lifted or after.tiles.has(tile) }
   claim rings.stay_closed(before, after)

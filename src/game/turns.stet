@@ -118,7 +118,7 @@ pub fn Game.lift(edit self, member: Str, number: Int) {
         and any tile in before.tiles {
           tile.number == number
             and (old @laid)[number].seat is not none
-            and not (old @rings).take_in(before, tile)
+            and not (old @rings).is_set_by_a_ring(before, tile)
             and outline.has_dead_edge(before, tile)
         })
   }
@@ -131,7 +131,7 @@ pub fn Game.lift(edit self, member: Str, number: Int) {
   seat = @seat_to_move(member)
   board = @board()
   tile = board.tiles.first_where(it => it.number == number) else fail Refusal.no_such_tile
-  if @laid[number].seat is none or @rings.include(board, tile) { fail Refusal.tile_set }
+  if @laid[number].seat is none or @rings.is_tile_set(board, tile) { fail Refusal.tile_set }
   if not outline.has_dead_edge(board, tile) { fail Refusal.no_dead_edge }
 
   @laid[number].lifted_by = seat
