@@ -1,10 +1,24 @@
 # Close the Rosette
 
-A correspondence tiling game for mosaic apprentices, as an HTTP service. A teacher defines pieces, a
-frame and color rules. Players take turns laying a piece against an open edge, and order a
-replacement that takes a day to cut. Whoever closes the ring around a star scores a point.
+Close the Rosette is a correspondence tiling game for mosaic apprentices, who learn from it how small
+hand-cut shapes fit into a larger pattern. It's an HTTP service that stores its own data, and it
+compares shapes exactly, so rounding never opens a gap.
+
+A teacher makes a **design**, which has a frame, a set of pieces and rules about colors. Some of the
+pieces are **stars**. Players take turns laying a piece from their **tray**, and order a replacement
+that takes a day to cut. A piece that has been laid is a **tile**.
+
+An **open edge** is a stretch of a tile's side, or of the frame, that has nothing against it yet, and
+the **outline** is all of those edges. A new piece has to lie along an open edge, **flush** with one of
+its ends. It may not overlap a tile, cross the frame, share an edge with a color that's kept apart from
+its own, or leave a corner sharper than any piece in the set.
+
+A star's **ring** is closed when tiles shut in every side and every corner of that star. Whoever closes
+a ring scores a point, and the player with the most points wins.
 
 ## Run it
+
+Build the server and start it:
 
     stet build && tmp/main
 
@@ -13,50 +27,54 @@ It listens on 127.0.0.1:8080 and keeps its data in data/. HOST, PORT and DATA ch
 **Whoever can reach the service can sign up,** and fill its memory with games. Keep it on the
 workshop's own network.
 
-In another shell, this sets up the sample design and lays a petal against its first star:
+## Play a first move
+
+Run these commands in another shell, from this folder. They need curl and python3. The first ones sign
+up Amina, save the sample design, open a game with one seat and join it.
 
 ```sh
-field() { python3 -c "import json, sys; print(json.load(sys.stdin)['$1'])"; }
+url=http://127.0.0.1:8080
 json='Content-Type: application/json'
-token=$(curl -s 127.0.0.1:8080/join -H "$json" -d '{"name": "amina", "password": "a long password"}' | field token)
-api() { route=$1; shift; curl -s "127.0.0.1:8080$route" -H "$json" -H "Authorization: Bearer $token" "$@"; }
+field() { python3 -c "import json, sys; print(json.load(sys.stdin)['$1'])"; }
+token=$(curl -s "$url/join" -H "$json" -d '{"name": "amina", "password": "a long password"}' | field token)
+api() { route=$1; shift; curl -s -w '\n' "$url$route" -H "$json" -H "Authorization: Bearer $token" "$@"; }
 
 design=$(api /designs -d @designs/four-rosettes.json | field id)
 game=$(api /games -d "{\"design\": \"$design\", \"seats\": 1}" | field id)
-api /games/$game/join -d "{\"invitation\": \"$(api /games/$game | field invitation)\"}"
+invitation=$(api "/games/$game" | field invitation)
+api "/games/$game/join" -d "{\"invitation\": \"$invitation\"}"
+```
+
+The reply says that play has begun, and that it's her turn. Your game will have another `id`. A name
+can only sign up once, so to run this again, change `$url/join` to `$url/login`.
+
+```json
+{"id":"06648bd3944020d6c3cfdd48074726e2","design":"Four rosettes","status":"playing","your_seat":0,"turn":0}
+```
+
+The sample starts with one star on the board, which is tile 0. Ask what fits at the first open edge.
+
+```sh
 api "/games/$game/outline?limit=1"
-api /games/$game/moves -d '{"piece": "petal", "color": "green", "rotation": 180, "at": {"x": "0.5√2", "y": "1+0.5√2"}}'
-api /games/$game/picture > board.svg
 ```
 
-## Backups
+There are 36 open edges. The first is a side of the star, where a petal fits in any of three colors.
 
-**Keep a backup, since damaged data can lose moves that were accepted.** If a data file is cut short
-after a kill or a crash, the server still starts, with the games as they were at some earlier time.
-Players aren't told, and what's lost can't be recovered. The only sign is a line like this in the log,
-on standard error:
-
-    journal: state has 8577 valid bytes. The 215 bytes after them weren't complete lines, so they're being removed. They were saved in state.torn
-
-A crash in the middle of a write can leave that line with no accepted move lost, and a file that's cut
-just at the end of a line leaves no sign at all.
-
-To take a backup, stop the server with Ctrl-C or SIGTERM, and wait for it to exit. Run this in the
-folder that you start it from, with the same DATA if you set one, and then start it again:
-
-```sh
-(umask 077 && tar -czf backup.new -C "${DATA:-data}" . && mv backup.new backup.tgz)
+```json
+{"version":1,"tile_count":1,"edge_count":36,"edges":[{"from":{"x":"0.5√2","y":"1+0.5√2"},"to":{"x":"-1+0.5√2","y":"1+0.5√2"},"heading":180,"tile":0,"dead":false,"fits":[{"piece":"petal","rotation":180,"at":{"x":"0.5√2","y":"1+0.5√2"},"colors":["green","blue","black"]}]}],"next":1}
 ```
 
-Copy backup.tgz to another machine under a dated name, since the next backup replaces it. Keep it
-private, as it has every account and game.
-
-To restore one, stop the server, put backup.tgz in that folder, run this, and start the server. It
-sets aside any data that's there. Accounts and games go back to how they were at the backup.
+Lay that petal in green, and save a picture of the board as board.svg, which a browser can open.
 
 ```sh
-[ ! -e "${DATA:-data}" ] || mv "${DATA:-data}" "old-data-$(date +%s)"
-mkdir -m 700 "${DATA:-data}" && tar -xzf backup.tgz -C "${DATA:-data}"
+api "/games/$game/moves" -d '{"piece": "petal", "color": "green", "rotation": 180, "at": {"x": "0.5√2", "y": "1+0.5√2"}}'
+api "/games/$game/picture" > board.svg
+```
+
+The petal is now tile 1. It closes no ring, since this star needs eight petals.
+
+```json
+{"tile":1,"closed_rings":[],"score":0,"game":{"id":"06648bd3944020d6c3cfdd48074726e2","design":"Four rosettes","status":"playing","your_seat":0,"turn":0}}
 ```
 
 ## Routes
@@ -86,6 +104,24 @@ reply has a secret, so look for the game in `GET /games`. Seats and tiles are nu
 
 The picture's longer side is 800 pixels, and the frame takes at least half of that. A tiny piece in a
 huge frame may still not show, and nor may its number.
+
+## Shapes and numbers
+
+Numbers are exact, and are sent as text: `"3"`, `"2√2"` or `"-1+0.5√2"`. `r2` may stand for `√2`.
+
+A shape is a counterclockwise walk. Each side has a `length` (1 if it's left out) and the inside
+`angle` at its end, and the list is walked `repeat` times. So the eight-pointed star is
+`{"sides": [{"angle": 225}, {"angle": 90}], "repeat": 8}`. The frame starts at (0, 0) heading east,
+with y to the north. A laid piece starts `at` its point, heading `rotation` degrees counterclockwise
+from east. An open edge has the empty space on its left.
+
+designs/four-rosettes.json shows every field of a design. `keep_apart` lists the colors that may not
+share an edge, `tray` is what each player starts with, and `first_tile` is optional.
+
+A piece's corner of angle A has a notch of 360 − A. If that's sharper than every corner in the set, and
+the frame has no corner of angle A to fill it, the piece could never be laid. A new design then gets
+400 `bad_design`, with the piece's name. One that's already saved can still start games. **An accepted
+design may still be impossible to fill.**
 
 ## Dead edges, previews and lifts
 
@@ -125,6 +161,16 @@ afresh. There's no preview of an exchange. The first of these that applies refus
 The old tile counts as lifted by you. The new one gets the next number, and counts toward the limit of
 1,000. So `version` goes up by two, and `tile_count` stays the same. No score changes: if the tile is a
 star whose ring has scored, its `ring_closed_by` moves to the new star, and the ring stays set.
+The new color can leave a rival's tile with a dead edge, and so let it be lifted.
+
+## Limits
+
+- A design has at most 16 pieces of 32 corners, 16 colors, a tray of 16 and a frame of 128 corners.
+- A length is a + b√2 with whole a and b, each within 1000 of zero. The terms of the first tile's place
+  are within a billion, and a move's within two billion.
+- A game ends at 1,000 pieces, counting those that were thrown away.
+- A member may keep 200 designs, teach 200 games and be playing 200.
+- A name has at most 64 bytes. A design's JSON may take 1 MiB, and any other body 64 KiB.
 
 ## Times on large boards
 
@@ -146,114 +192,102 @@ happen when many slow ones are asked for at once, on a slower machine, or on a b
 these. Eight previews at once of the stacked combs each took 11 seconds, and of 24 at once, 15 got 504.
 Such a 504 changes nothing, so ask again when the server is quieter.
 
-## Shapes and numbers
+## Backups
 
-Numbers are exact, and are sent as text: `"3"`, `"2√2"` or `"-1+0.5√2"`. `r2` may stand for `√2`.
+**Keep a backup, since damaged data can lose moves that were accepted.** If a data file is cut short
+after a kill or a crash, the server still starts, with the games as they were at some earlier time.
+Players aren't told, and what's lost can't be recovered. The only sign is a line like this in the log,
+on standard error:
 
-A shape is a counterclockwise walk. Each side has a `length` (1 if it's left out) and the inside
-`angle` at its end, and the list is walked `repeat` times. So the eight-pointed star is
-`{"sides": [{"angle": 225}, {"angle": 90}], "repeat": 8}`. The frame starts at (0, 0) heading east,
-with y to the north. A laid piece starts `at` its point, heading `rotation` degrees counterclockwise
-from east. An open edge has the empty space on its left.
+    journal: state has 8577 valid bytes. The 215 bytes after them weren't complete lines, so they're being removed. They were saved in state.torn
 
-designs/four-rosettes.json shows every field of a design. `keep_apart` lists the colors that may not
-share an edge, `tray` is what each player starts with, and `first_tile` is optional.
+A crash in the middle of a write can leave that line with no accepted move lost, and a file that's cut
+just at the end of a line leaves no sign at all.
 
-A piece's corner of angle A has a notch of 360 − A. If that's sharper than every corner in the set, and
-the frame has no corner of angle A to fill it, the piece could never be laid. A new design then gets
-400 `bad_design`, with the piece's name. One that's already saved can still start games. **An accepted
-design may still be impossible to fill.**
+To take a backup, stop the server with Ctrl-C or SIGTERM, and wait for it to exit. Run this in the
+folder that you start it from, with the same DATA if you set one, and then start it again:
 
-## What's proved, and what isn't
+```sh
+(umask 077 && tar -czf backup.new -C "${DATA:-data}" . && mv backup.new backup.tgz)
+```
 
-These gaps apply to all the rules below:
-- The proofs are about the outlines that the program draws for pieces. That an outline is the
-  teacher's shape, put where the player asked, is only tested.
-- To measure a gap, close a ring or tell that tiles touch, the program cuts shapes into simple parts.
-  It's proved that the parts cover the whole shape, and only tested that they cover no more.
-- Finding the open edges is only tested.
-- The rules of the board and of a game are proved of the code that judges a turn. That a route gives
-  it the real caller, request and time, and saves and reports its answer, is only tested. So are the
-  tile numbers in replies, and which refusal comes first.
-- The proofs say nothing of a request that panics or runs out of time.
+Copy backup.tgz to another machine under a dated name, since the next backup replaces it. Keep it
+private, as it has every account and game.
 
-Proved of the board:
-- Two different numbers are never taken for equal, however close they are.
-- Pieces never overlap or cross the frame. For saved pieces, this is checked each time that they're
-  put back on the board.
-- An accepted piece shares no stretch of a side with a color that's kept apart from its own.
-- An accepted piece leaves no gap sharper than every piece, at any corner that it touches.
-- An accepted piece has a side against the frame or a tile, which ends at a corner that was already
-  there. That this is the end of an open edge is only tested.
-- A move is refused for a color or a corner only if it breaks that rule. The same is only tested of
-  refusals for an overlap, the frame or the edge rule.
-- Each listed fit has just the colors that the board would accept there, and covers some of its edge.
-- An edge lists every accepted move that covers some of it and is flush with any open edge, and if
-  there's one, it isn't dead. An edge is dead if no accepted move covers it or is flush with it. It's
-  only tested that every accepted move is flush with an open edge and covers it, that each is listed
-  once, and that the rotations which are left out for a symmetrical piece add nothing.
-- The board has just the pieces that haven't been lifted, each under its own number.
+To restore one, stop the server, put backup.tgz in that folder, run this, and start the server. It
+sets aside any data that's there. Accounts and games go back to how they were at the backup.
 
-Proved of turns and trays:
-- A move is accepted just when it's the player's turn, the piece is ready in their tray, the design
-  offers what they order, and the board accepts the piece. That piece is the one that's added.
-- A player who joins gets every piece of the design's tray, ready to use. That they begin play with
-  just those is only tested.
-- Once play begins, each seat stays with its player, and only a move, an exchange or a swap changes a
-  tray. Each of those uses up one piece, orders one that's ready 24 hours later, and changes nothing
-  else in any tray.
-- A refused move, lift, exchange or pass changes nothing.
+```sh
+[ ! -e "${DATA:-data}" ] || mv "${DATA:-data}" "old-data-$(date +%s)"
+mkdir -m 700 "${DATA:-data}" && tar -xzf backup.tgz -C "${DATA:-data}"
+```
 
-Proved of rings and endings:
-- A move wins just the rings that are now closed and hadn't scored. A ring counts as closed when tiles
-  surround every corner on the star's outline, its own or a neighbor's. That this leaves no gap along
-  a side is only tested.
-- Each ring scores once, as a point for the mover alone, who keeps it. The scores add up to the rings.
-- A move ends the game with `frame_full` just when it leaves no open edge, and a design is refused if
-  its first tile leaves none.
-- No game goes on past the limit on pieces.
-- The winners are those who stayed and have the most rings, if they have any.
-- A game that's over never changes, until it's deleted.
+## What's proved
 
-Proved of lifts, exchanges and previews:
-- A lift is accepted just when it's the player's turn, and the tile is on the board, isn't set and has
-  a dead edge. Touching a scored star is judged at corners, and that this finds every contact is only
-  tested.
-- A lift removes that tile alone, leaves every scored ring closed, and changes no tray or score.
-- An exchange is accepted just when it's the player's turn, they laid the tile, it's still on the
-  board, and the color is new and may border its neighbors. The tray and the order are as for a move.
-- After an exchange, the same shapes lie in the same places, and only that tile has a new color and
-  number. The same rings are closed, each stays with whoever closed it, and no score changes.
-- A lift or an exchange starts the count of passes afresh.
-- In play, a preview is given just when the board accepts the piece. If that move is made next, it
-  gives the same board and closes the rings that the preview named. The preview's `dead_edges` and
-  `picture` are only tested.
+`stet prove --thorough` proves these of the code that judges a turn or a request. They say nothing of a
+request that panics or runs out of time, and they rest on the parts that the next section lists.
 
-Proved of every route:
-- Only its teacher changes a design or deletes a game. Only its teacher and players change a game,
-  counting one who joins. That joining takes the invitation, and that only the teacher can end a game
-  early, are only tested.
-- While a game is kept, its design stays the same, and no piece, lift or ring is dropped from its
-  record. A ring moves only to the tile that takes its star's place.
-- Routes can read designs and games only through src/access.stet. It gives away nothing of another
-  teacher's design, or of a game that you aren't in and have no invitation to. It shows an invitation
-  only to the teacher. That no route gives a game away by counting or searching is only tested, and
-  timing isn't covered.
-- A board, which can be slow to build, is never built while other writes have to wait. So a turn is
-  judged first, and saved only if its game hasn't changed meanwhile. That check is proved, and the
-  routes' use of it is only tested.
+- **The board.** Two different numbers are never taken for equal. Pieces never overlap or cross the
+  frame. An accepted piece has a side against the frame or a tile, ending at a corner that was already
+  there. It keeps the rules on colors and sharp corners, and none is refused for one that it keeps.
+- **Fits.** An edge lists every accepted move that covers some of it and is flush with an open edge.
+  Each fit covers some of its edge, and has just the colors that the board would accept. An edge is
+  dead just when there's no such move, for the outline, lifts, previews and pictures alike.
+- **Turns.** A move, a lift or an exchange is accepted just when it's the player's turn and it keeps
+  the rules above, given the board's verdict on the piece. A refused turn changes nothing. An accepted
+  one adds, removes or recolors just that tile, and a lift or an exchange restarts the count of passes.
+- **Trays.** A player who joins gets the design's tray, ready to use. In play, each seat stays with its
+  player, and only a move, an exchange or a swap changes a tray. It replaces one ready piece of the
+  mover's with one that takes 24 hours.
+- **Rings.** A move wins just the rings that are now closed and hadn't scored. Each is one point for the
+  mover, who keeps it. No lift or exchange changes a score or breaks a scored ring.
+- **Endings.** A move ends the game with `frame_full` just when it leaves no open edge, and a first tile
+  can't fill the frame. No game goes past the limit on pieces, or changes once it's over. The winners
+  are those who stayed and have the most rings, if they have any.
+- **Previews.** In play, a preview is given just when the board accepts the piece. It has the board,
+  the rings and the newly dead edges that the move would leave.
+- **Saved games.** Only its teacher changes a design or deletes a game, and only its teacher and players
+  change a game, counting one who joins. A game keeps its design, and every piece, lift and ring in its
+  record. A board is never built while other writes wait, and a turn that was judged on a game which
+  has since changed gives nothing to save.
+- **Privacy.** Routes read designs and games only through src/access.stet. It shows an invitation only
+  to the teacher, and nothing of another teacher's design, or of a game that you aren't in and have no
+  invitation to.
 
-Checked on every change, and not proved: the quotas of designs and games.
+Two rules are checked as the program runs. Saved pieces are checked for overlaps and against the frame
+each time that they're put back on the board, and the quotas are checked on every change.
 
-Also only tested:
-- Which walks are sound shapes, and their symmetries. These and the board's tested parts above are
-  compared with a plain model in floats, on drawn shapes of up to 128 corners and in random games of up
-  to 60 pieces.
-- The picture, its scale, and that each tile's number is inside it.
-- Which notches a design is refused for.
-- That a preview of nested pieces is done in time, and that the steps for a backup work.
-- Whose turn is next, when a pass is accepted, that a game ends when all have passed or left, and that
-  it doesn't end too soon.
-- That a game goes the same way at any size, that every place that it could reach can be sent, and
-  that a design at every limit is saved.
-- That moves, lifts and exchanges survive crashes and retries.
+## What's only tested
+
+`stet test --thorough --scripts` tests the rest. It compares the geometry with a plain model in floats,
+on drawn shapes of up to 128 corners and in random games of up to 60 pieces. Only tests show that:
+
+- **The board.** The right walks are accepted as shapes, and a tile is the teacher's shape, put where
+  the player asked. The simple parts that it's cut into, to judge gaps, rings and contact, take up no
+  more than that shape. The open edges are found correctly, and the refusals for an overlap, the frame,
+  the edge rule or a notch are deserved.
+- **Fits.** Every accepted move is flush with an open edge, and is listed only once at an edge. The
+  rotations that are left out for a symmetrical piece add nothing.
+- **Turns and trays.** The right player moves next, the right passes are accepted, and the right
+  refusal comes first. A player begins with no more than the design's tray.
+- **Rings.** Looking at corners, as the proofs do, finds every gap in a ring and every tile that touches
+  a scored star.
+- **Endings.** A game ends when all have passed or left, and doesn't end too soon.
+- **Pictures.** A picture, in a preview too, draws the tiles, rings and dead edges that were found. Its
+  scale is right, and each tile's number is inside it.
+- **Routes.** Each passes on the real caller, request and time, saves a turn only if its game hasn't
+  changed meanwhile, and reports the answer with the right tile numbers.
+- **Saved games.** Moves, lifts and exchanges survive crashes and retries. Joining takes the
+  invitation, and only the teacher can end a game early.
+- **Privacy.** No route gives a game away by counting or searching. Timing isn't checked at all.
+- **Sizes.** A game goes the same way at any size, and every place that it could reach can be sent. A
+  design at every limit is saved, and a preview of nested pieces is done in time.
+- **This page.** The first move and the steps for a backup work as shown.
+
+## Finding your way in the code
+
+src/main.stet starts the server, whose routes are in accounts.stet, designs.stet, games.stet, play.stet
+and boards.stet. A game's rules are in game.stet and game/, and the board's in board.stet, rings.stet
+and outline.stet, which stand on geometry/. A file of rules holds the terms that claims use, and a file
+of lemmas holds their proofs. src/scenes/ tests the server over HTTP, and test/ runs the built program.
+NOTES.md lists the rules that must always hold.
