@@ -27,44 +27,32 @@
     that one has changed color. One that's refused changes nothing.
 
 ## Other rules
-- A ring is closed when pieces shut in every side and every corner of the star. The frame isn't part
-  of a ring, so a star that touches it never scores.
+- The frame isn't part of a ring, so a star that touches it never scores.
 - "Sharper than any piece" goes by the sharpest corner in the whole set, whatever the players hold
   and whatever its color.
-- "Against an existing edge" is along an open edge of a piece or of the frame, and flush with one end
-  of it.
 - Anyone with an account is a teacher, for the designs and games that they make.
 - A teacher may play, and so one who is ahead can end the game and win.
 - A teacher may delete a game at any time, even one that others have played.
 - A piece is never flipped, since one face is glazed. A teacher defines its mirror image separately.
-- The teacher says which pieces are stars. A design needs one, and its frame may have no corner
-  sharper than any piece. Its first tile may not fill the frame.
+- A design needs a star, and its frame may have no corner sharper than any piece.
 - If several pieces have a notch that nothing fills, the refusal names the first, as `pieces[1] (name)`.
-- A length is a + b√2 with whole a and b, each within 1000 of zero. The terms of the first
-  tile's place are within a billion, and a move's within two billion.
 - Colors that are kept apart may still meet at a point. The frame has no color.
 - One move may close several rings. Laying a star in a hole that shuts it in closes its ring.
 - Any piece and color of the design can be ordered, without limit. Everyone in a game sees all trays.
 - A starting piece is ready whatever the date, so its `ready_at` is the start of 1970. A
   replacement's day goes by the server's clock, from when the move is judged.
-- A swap gives up a piece that's ready, and the new one takes a day.
-- The outline has its own route, and isn't in a move's reply. It lists fits for the whole design,
-  whatever the trays hold, and a page ends at 50 edges or once it has 500 fits. A move that covers
-  several edges is listed, and counted, at each.
+- The outline isn't in a move's reply. A page of it ends at 50 edges or once it has 500 fits, and a
+  move that covers several edges is counted at each.
+- An edge lists first the fits that are flush with it.
 - A turn has no deadline, so a player may wait for a piece. The teacher can end a stalled game.
-- A game ends when the frame is full, when every player has passed twice since the last piece was
-  laid, lifted or exchanged, when all have left, or at 1,000 pieces, counting those thrown away.
+- A game also ends when every player has passed twice since the last piece was laid, lifted or
+  exchanged, or when all have left.
 - A lift or an exchange of any whole number that isn't a tile's, even a negative one, gets
   `no_such_tile`.
-- A tile in a scored ring can be exchanged, and so can its star. The ring's `ring_closed_by` then moves
-  from the old star to the new one, and still names whoever closed it.
 - The picture's numbers and lines shrink with its tiles, so a large board may need zooming.
 - A preview's `order` may be any JSON at all.
-- The most rings wins, and ties are shared. It takes a ring to win, and a player who left can't.
+- Players who tie share the win.
 - A player who leaves is skipped, and can still watch. Leaving before the start frees the seat.
-- A game has its own copy of its design. The teacher alone sees the invitation.
+- A game has its own copy of its design, so it goes on if the teacher deletes that.
 - Deleting an account deletes its designs and the games that it teaches. It leaves the games that it
   plays in, where its tiles stay without a name.
-- A design has at most 16 pieces of 32 corners, 16 colors, a tray of 16 and a frame of 128 corners.
-  A member may keep 200 designs, teach 200 games and be playing 200.
-- A name has at most 64 bytes. A design's JSON may take 1 MiB, and any other body 64 KiB.
