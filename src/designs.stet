@@ -46,6 +46,8 @@ fn refuse_if_unplayable(design: Design) {
     var board = Board(design)
     board.lay_first(placement) catch misfit { fail refusals.of_first_tile(misfit) }
     if outline.is_full(board) { fail refusals.of_full_frame() }
+
+    // A game's first board has the same placement as this one, so it isn't full either.
     prove every start: Board {
       if Game(design, 1).is_played_on(start) { identical(start, board) }
     } by {
