@@ -93,7 +93,7 @@ The petal is now tile 1. It closes no ring, since this star needs eight petals.
 | `POST /games/:id/previews` | Says what a move would do, without making it |
 | `POST /games/:id/lifts` | Spends your turn on taking a `tile` off the board, and replies as a pass does |
 | `POST /games/:id/exchanges` | Spends your turn on replacing a `tile` of yours with the same piece in another `color`, and replies as a move does |
-| `POST /games/:id/passes` | Passes, with `{}` or a `swap` of `{give, order}` |
+| `POST /games/:id/passes` | Passes, with `{}` or a `swap` of `{give, order}`, which gives up a ready piece for one that takes a day |
 | `POST /games/:id/leave` | Leaves a game |
 | `POST /games/:id/end`, `DELETE /games/:id` | The teacher ends or deletes it |
 
@@ -229,13 +229,15 @@ request that panics or runs out of time, and they rest on the parts that the nex
 
 - **The board.** Two different numbers are never taken for equal. Pieces never overlap or cross the
   frame. An accepted piece has a side against the frame or a tile, ending at a corner that was already
-  there. It keeps the rules on colors and sharp corners, and none is refused for one that it keeps.
+  there. It keeps the rules on colors and sharp corners, and a piece is refused for a color or a corner
+  only if it breaks that rule.
 - **Fits.** An edge lists every accepted move that covers some of it and is flush with an open edge.
   Each fit covers some of its edge, and has just the colors that the board would accept. An edge is
   dead just when there's no such move, for the outline, lifts, previews and pictures alike.
-- **Turns.** A move, a lift or an exchange is accepted just when it's the player's turn and it keeps
-  the rules above, given the board's verdict on the piece. A refused turn changes nothing. An accepted
-  one adds, removes or recolors just that tile, and a lift or an exchange restarts the count of passes.
+- **Turns.** A move is accepted just when it's the player's turn, the piece is ready in their tray, the
+  design offers their order and the board accepts the piece. A lift or an exchange is accepted just
+  when it's their turn and none of its refusals above applies. Each changes only its own tile, and a
+  lift or an exchange restarts the count of passes. A refused turn changes nothing.
 - **Trays.** A player who joins gets the design's tray, ready to use. In play, each seat stays with its
   player, and only a move, an exchange or a swap changes a tray. It replaces one ready piece of the
   mover's with one that takes 24 hours.
